@@ -1,0 +1,14 @@
+# Notes
+
+## Open questions
+- **Which date names a night?** A round often crosses midnight. We use the date that's printed on the papers, so from noon onward the program suggests tomorrow's date for tonight.
+- **What if a move shares a night with a hold, or with another move, of the same paper?** Either guess could cost a subscriber her paper, so the book is refused, and the message names both lines. Holds may overlap each other.
+- **What if the cabin isn't on this route?** The paper's one address is then outside the book. Its home mailbox says where it went, and no count includes it.
+
+## Rules that must always hold
+1. A redirected paper appears at exactly one address on any night: the one that it was sent to.
+2. A mailbox gets the papers that are ordered for that night, and none that are on hold.
+3. A stop is marked as changed when its papers differ between the two chosen nights, and only then.
+4. The counts for a street, an entrance or the whole route equal the sum of its mailboxes.
+5. The pocket list has every changed stop, in walking order, and no other.
+6. The program never changes the route book, and never skips a line of it that it can't understand.
