@@ -1,0 +1,97 @@
+// Reads the text of a route book. README.md describes the format.
+import unicode
+import ./book { Book, Entrance, Mailbox, Place, Street }
+
+pub data Mistake { line: Int, message: Text }
+
+// A mistake whose line the caller knows.
+type Problem { message: Text }
+
+fn problem(message: Str) -> Problem { Problem { message } }
+
+// What has been read so far.
+type Draft {
+  name: Text? = none,
+  streets: List<Street> = [],
+  entrances: List<Entrance> = [],
+  mailboxes: List<Mailbox> = [],
+  // The place that was named last, which the next lines are about.
+  current: Place = :route,
+  mailbox_by_address: Map<Text, Size> = Map(),
+}
+
+pub fn parse(text: Str) -> Book {
+  var draft = Draft {}
+  for index, line in text.trim_prefix("\u{feff}").lines() {
+    draft.read_line(line) catch e { fail Mistake { line: index + 1, message: e.message } }
+  }
+
+  name = draft.name else fail Mistake { line: 1, message: route_comes_first }
+  Book { name, streets: draft.streets, entrances: draft.entrances, mailboxes: draft.mailboxes }
+}
+
+const route_comes_first = "a book begins with a line such as: route Birch Hill"
+
+fn Draft.read_line(edit self, line: Str) {
+  words = unicode.words(line)
+  keyword = words.first() else return
+  if keyword.starts_with("#") { return }
+
+  // Names end up on a terminal and a printer, which would obey these characters.
+  if words.any(word => word.char_list().any(char => char.is_unsafe_to_print())) {
+    fail problem("this line has a control character")
+  }
+
+  if @name is none and keyword != "route" { fail problem(route_comes_first) }
+  rest = words[1..]
+  match keyword {
+    "route" => @name_route(text_of(rest))
+    "street" => @add_street(text_of(rest))
+    "entrance" => @add_entrance(text_of(rest))
+    "mailbox" => @add_mailbox(text_of(rest))
+    "note" => @add_note(text_of(rest))
+    else => fail problem("a line can't begin with '{keyword}'")
+  }
+}
+
+fn text_of(words: [Str]) -> Text {
+  if words.is_empty() { fail problem("this line needs a name or some text") }
+  words.join(" ")
+}
+
+fn Draft.name_route(edit self, name: Str) {
+  if @name is not none { fail problem("a book has only one route") }
+  @name = name
+}
+
+fn Draft.add_street(edit self, name: Str) {
+  @current = :street(@streets.size)
+  @streets.push(Street { name })
+}
+
+fn Draft.add_entrance(edit self, name: Str) {
+  if @current is :route { fail problem("an entrance belongs under a street") }
+  @current = :entrance(@entrances.size)
+  @entrances.push(Entrance { name, street: @streets.size - 1 })
+}
+
+fn Draft.add_mailbox(edit self, name: Str) {
+  if @current is :route | :street(_) { fail problem("a mailbox belongs under an entrance") }
+  entrance = @entrances.size - 1
+  address = "{@streets[@streets.size - 1].name} / {@entrances[entrance].name} / {name}"
+  key = unicode.name_key(address)
+  if @mailbox_by_address.has(key) { fail problem("there's already a mailbox at {address}") }
+
+  @mailbox_by_address[key] = @mailboxes.size
+  @current = :mailbox(@mailboxes.size)
+  @mailboxes.push(Mailbox { name, entrance })
+}
+
+fn Draft.add_note(edit self, note: Str) {
+  match @current {
+    :route => fail problem("a note belongs under a street, an entrance or a mailbox")
+    :street(at) => @streets[at].notes.push(note)
+    :entrance(at) => @entrances[at].notes.push(note)
+    :mailbox(at) => @mailboxes[at].notes.push(note)
+  }
+}

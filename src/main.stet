@@ -1,0 +1,58 @@
+// paper-route BOOK
+//
+// Loads a route book, and lets a carrier browse it on the terminal.
+import cli
+import io
+import screen_io { ScreenIo }
+import system
+import terminal
+import extra/term_ui as ui
+import ./app { App }
+import ./book { Book }
+import ./book_file
+import ./view
+
+// Browses a newspaper route, and shows what has changed since you last walked it.
+data Options { book: cli.File }
+
+Options is cli.Cli { book as "BOOK" }
+
+type Failure { message: LogLine }
+
+// How long the program has to finish after a signal such as SIGTERM.
+const time_to_stop = 5s
+
+fn read_book(file: cli.File) -> Book {
+  text = io.read_text(file.path()) catch e { fail Failure { message: "can't read the book: {e}" } }
+  book_file.parse(text) catch e {
+    fail Failure { message: "{file}, line {e.line}: {system.unquoted_line(e.message)}" }
+  }
+}
+
+// Takes over the terminal, runs the view until it ends, and then puts the terminal back.
+fn browse(edit app: App) -> u8 {
+  (ending, received) = terminal.full_screen(time_to_stop, screen => with ScreenIo = screen.io() {
+    ui.run(edit app, (edit draft, edit provider) => with ui.View = edit provider {
+      view.show(edit draft)
+    })
+  }) catch e {
+    fail Failure { message: "can't use the terminal: {e}" }
+  }
+
+  // If a signal stopped the program, it exits by that signal once main has returned.
+  if received is some(signal) { Signals.exit_with_signal(signal) }
+  match ending {
+    :quit => 0
+    :interrupted => 130  // as a shell reports Ctrl-C
+  }
+}
+
+fn run(options: Options) -> u8 {
+  var app = App.new(read_book(options.book))
+  browse(edit app)
+}
+
+fn main() -> u8 {
+  options = cli.read<Options>("paper-route") catch e { return cli.report(e) }
+  run(options) catch failure { io.report(1, "paper-route: {failure.message}") }
+}

@@ -1,0 +1,55 @@
+// These tests run the real main on a fake terminal. Time is simulated, so waiting takes no time.
+import sockets { FakeSignals }
+import system { FakeDisk, FakeEnv, FakeLog, FakeStdin, FakeStdout }
+import unix { FakeTerminal }
+
+fn disk_with_book() -> FakeDisk {
+  var disk = FakeDisk.new()
+  disk.files["book.txt"] = copy "route Birch Hill\nstreet Elm".bytes
+  disk
+}
+
+with Env = FakeEnv { vars: Map(), arguments: ["book.txt"] },
+  Fs, Disk, FileInfo, FileControl = disk_with_book(),
+  Log = FakeLog.new(),
+  Signals = FakeSignals.new(),
+  Stdin = FakeStdin { input: [], stays_open: true },
+  Stdout, Console = FakeStdout.new(),
+  Terminal = FakeTerminal.new()
+
+test "q quits, and the terminal is put back" {
+  // If the q were lost, the program would rightly keep running.
+  run_as_written()
+  Stdin.after(2s, "q")
+  expect main() == 0 and Terminal.mode is :normal
+  expect Stdout.out.contains("Birch Hill")
+}
+
+test "Ctrl-C isn't a success" {
+  run_as_written()
+  Stdin.after(1s, "\x03")
+  expect main() == 130
+}
+
+test "the terminal is put back after SIGTERM" {
+  run_as_written()  // If the signal were lost, the program would rightly keep running.
+  Signals.after(1s, :term)
+  _ = main()
+  expect Terminal.mode is :normal and Signals.exit_signal == :term
+}
+
+test "it says so if there's no terminal" {
+  Terminal.attached = false
+  expect main() == 1 and Log.lines.any(line => line.contains("can't use the terminal"))
+}
+
+test "a mistake in the book is reported with its line" {
+  Fs.files["book.txt"] = copy "route R\nstret Elm".bytes
+  expect main() == 1
+  expect Log.lines == ["paper-route: book.txt, line 2: a line can't begin with 'stret'"]
+}
+
+test "a book that's missing is reported" {
+  Fs.files.clear()
+  expect main() == 1 and Log.lines.any(line => line.contains("can't read the book"))
+}
