@@ -5,7 +5,8 @@ import ./book { Book, Place }
 // The state is copied for each key, so its large parts are Frozen.
 pub type App {
   pub readonly book: Frozen<Book>,
-  // The places on the screen.
+  pub readonly opened: Place = :route,
+  // The places inside the one that's open.
   pub readonly rows: List<Place>,
   pub selected: Size = 0,
 }
@@ -13,4 +14,26 @@ pub type App {
 pub fn App.new(take book: Book) -> App {
   rows = book.places_in(:route)
   App { book: Frozen.of(book), rows }
+}
+
+pub fn App.selected_place(self) -> Place? { @rows.get(@selected) }
+
+// A mailbox has nothing inside it, so it doesn't open.
+pub fn App.open_selected(edit self) {
+  if @selected_place() is some(place) and place is not :mailbox(_) { @open(place) }
+}
+
+// Goes up a level, and selects the place that was open.
+pub fn App.go_back(edit self) { @go_to(@opened) }
+
+fn App.open(edit self, place: Place) {
+  @opened = place
+  @rows = @book.places_in(place)
+  @selected = 0
+}
+
+fn App.go_to(edit self, place: Place) {
+  outer = @book.around(place) else return
+  @open(outer)
+  @selected = @rows.find(place) else panic("a place is inside the one around it")
 }

@@ -42,3 +42,30 @@ pub fn Book.places_in(self, place: Place) -> List<Place> {
 
   inner
 }
+
+// Returns the place one level up.
+pub fn Book.around(self, place: Place) -> Place? {
+  match place {
+    :route => none
+    :street(_) => :route
+    :entrance(at) => :street(@entrances[at].street)
+    :mailbox(at) => :entrance(@mailboxes[at].entrance)
+  }
+}
+
+// Returns a text such as "Birch Road / 12 A / Andersen", or just the name of a street or the route.
+pub fn Book.address_of(self, place: Place) -> Text {
+  match @around(place) {
+    none | some(:route) => @name_of(place)
+    some(outer) => "{@address_of(outer)} / {@name_of(place)}"
+  }
+}
+
+pub fn Book.notes_of(self, place: Place) -> [Text] {
+  match place {
+    :route => []
+    :street(at) => @streets[at].notes
+    :entrance(at) => @entrances[at].notes
+    :mailbox(at) => @mailboxes[at].notes
+  }
+}
