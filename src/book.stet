@@ -1,4 +1,9 @@
-// A route book: the streets, entrances and mailboxes of one route, each in walking order.
+// A route book: the streets, entrances and mailboxes of one route, each in walking order, and
+// who subscribes to what.
+import ./subscription { Subscription }
+
+// `code` is the short name that the screen and the pocket list use.
+pub data Title { code: Text, name: Text }
 
 pub data Street { name: Text, notes: List<Text> = [] }
 pub data Entrance { name: Text, street: Size, notes: List<Text> = [] }
@@ -7,12 +12,16 @@ pub data Mailbox { name: Text, entrance: Size, notes: List<Text> = [] }
 // Records refer to each other by their positions in these lists.
 pub data Book {
   name: Text,
+  titles: List<Title>,
   streets: List<Street>,
   entrances: List<Entrance>,
   mailboxes: List<Mailbox>,
+  subscriptions: List<Subscription>,
 }
   where entrances.all(entrance => entrance.street < streets.size)
     and mailboxes.all(mailbox => mailbox.entrance < entrances.size)
+    and subscriptions.all(paper => paper.order.title < titles.size)
+    and subscriptions.all(paper => paper.order.home < mailboxes.size)
 
 // Something that a carrier can open or select.
 pub type Place = route | street(Size) | entrance(Size) | mailbox(Size)

@@ -1,6 +1,11 @@
 // Reads the text of a route book. README.md describes the format.
+part book_terms
+
+import time { Date }
 import unicode
-import ./book { Book, Entrance, Mailbox, Place, Street }
+import ./book { Book, Entrance, Mailbox, Place, Street, Title }
+import ./nights { Span, Weekdays }
+import ./subscription { Copies, Order, Subscription }
 
 pub data Mistake { line: Int, message: Text }
 
@@ -12,12 +17,15 @@ fn problem(message: Str) -> Problem { Problem { message } }
 // What has been read so far.
 type Draft {
   name: Text? = none,
+  titles: List<Title> = [],
   streets: List<Street> = [],
   entrances: List<Entrance> = [],
   mailboxes: List<Mailbox> = [],
+  subscriptions: List<Subscription> = [],
   // The place that was named last, which the next lines are about.
   current: Place = :route,
   mailbox_by_address: Map<Text, Size> = Map(),
+  title_by_code: Map<Text, Size> = Map(),
 }
 
 pub fn parse(text: Str) -> Book {
@@ -27,7 +35,14 @@ pub fn parse(text: Str) -> Book {
   }
 
   name = draft.name else fail Mistake { line: 1, message: route_comes_first }
-  Book { name, streets: draft.streets, entrances: draft.entrances, mailboxes: draft.mailboxes }
+  Book {
+    name,
+    titles: draft.titles,
+    streets: draft.streets,
+    entrances: draft.entrances,
+    mailboxes: draft.mailboxes,
+    subscriptions: draft.subscriptions,
+  }
 }
 
 const route_comes_first = "a book begins with a line such as: route Birch Hill"
@@ -46,10 +61,12 @@ fn Draft.read_line(edit self, line: Str) {
   rest = words[1..]
   match keyword {
     "route" => @name_route(text_of(rest))
+    "title" => @add_title(rest)
     "street" => @add_street(text_of(rest))
     "entrance" => @add_entrance(text_of(rest))
     "mailbox" => @add_mailbox(text_of(rest))
     "note" => @add_note(text_of(rest))
+    "takes" => @add_subscription(rest)
     else => fail problem("a line can't begin with '{keyword}'")
   }
 }
@@ -62,6 +79,19 @@ fn text_of(words: [Str]) -> Text {
 fn Draft.name_route(edit self, name: Str) {
   if @name is not none { fail problem("a book has only one route") }
   @name = name
+}
+
+fn Draft.add_title(edit self, words: [Str]) {
+  [code, _, ..] = words else fail problem("write a code and a name, as in: title POST Morning Post")
+  key = unicode.name_key(code)
+  if @title_by_code.has(key) { fail problem("there's already a title {code}") }
+
+  @title_by_code[key] = @titles.size
+  @titles.push(Title { code, name: text_of(words[1..]) })
+}
+
+fn Draft.title_of(self, code: Str) -> Size {
+  @title_by_code.get(unicode.name_key(code)) else fail problem("no title {code} is listed above")
 }
 
 fn Draft.add_street(edit self, name: Str) {
@@ -94,4 +124,21 @@ fn Draft.add_note(edit self, note: Str) {
     :entrance(at) => @entrances[at].notes.push(note)
     :mailbox(at) => @mailboxes[at].notes.push(note)
   }
+}
+
+fn Draft.current_mailbox(self) -> Size {
+  :mailbox(at) = @current else fail problem("this line belongs under a mailbox")
+  at
+}
+
+fn Draft.add_subscription(edit self, words: [Str]) {
+  home = @current_mailbox()
+  [code, days, ..] = words else fail problem("write a title and days, as in: takes POST mon-sat")
+  title = @title_of(code)
+  weekdays =
+    Weekdays.parse(days) else fail problem("'{days}' isn't days such as daily, mon-sat or wed,fri")
+
+  terms = read_terms(words[2..], ["copies", "from", "through"])
+  order = Order { title, home, copies: read_copies(terms), weekdays, span: read_span(terms) }
+  @subscriptions.push(Subscription.new(order))
 }

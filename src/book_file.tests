@@ -1,3 +1,5 @@
+import ./helpers { january }
+
 // Returns what's wrong with a book, as "LINE: MESSAGE".
 fn mistake_in(text: Str) -> Text {
   _ = parse(text) catch e { return "{e.line}: {e.message}" }
@@ -44,4 +46,39 @@ test "a line that makes no sense is refused" {
 test "two mailboxes can't have the same address" {
   expect mistake_in("{one_mailbox}mailbox ANN") == "5: there's already a mailbox at Elm / 1 / ANN"
   expect mistake_in("{one_mailbox}entrance 2\nmailbox Ann") == "nothing"
+}
+
+// The next line after this is line 6.
+const with_title = "{one_mailbox}title POST Morning Post\n"
+
+test "a subscription is due on its weekdays, between its dates" {
+  route = parse("{with_title}takes post mon-wed through 2027-01-11 copies 2 from 2027-01-05")
+  paper = route.subscriptions[0]
+  expect route.titles == [Title { code: "POST", name: "Morning Post" }] and paper.order.copies == 2
+  expect [4, 5, 6, 7, 11, 12].map(day => paper.whereabouts(january(day)))
+    == [:not_started, :home, :home, :day_off, :home, :ended]
+}
+
+test "a title or a subscription that makes no sense is refused" {
+  (line, message) = each(
+    ("title post Evening Post", "there's already a title post"),
+    ("title FIN", "write a code and a name, as in: title POST Morning Post"),
+    ("takes POST", "write a title and days, as in: takes POST mon-sat"),
+    ("takes FIN daily", "no title FIN is listed above"),
+    ("takes POST often", "'often' isn't days such as daily, mon-sat or wed,fri"),
+    ("takes POST mon, tue", "'mon,' isn't days such as daily, mon-sat or wed,fri"),
+    ("takes POST mon tue", "'tue' isn't one of: copies, from, through"),
+    ("takes POST mon from", "'from' needs a value after it"),
+    ("takes POST mon copies 2 copies 3", "'copies' is given twice"),
+    ("takes POST mon copies 0", "'0' isn't a number of copies"),
+    ("takes POST mon copies 1000000001", "'1000000001' isn't a number of copies"),
+    ("takes POST mon from 2027-02-29", "'2027-02-29' isn't a date such as 2027-01-06"),
+    ("takes POST mon from 2027-01-05 through 2027-01-04", "this ends before it begins"),
+  )
+  expect mistake_in("{with_title}{line}") == "6: {message}"
+}
+
+test "a subscription belongs to a mailbox" {
+  expect mistake_in("{with_title}entrance 2\ntakes POST daily")
+    == "7: this line belongs under a mailbox"
 }

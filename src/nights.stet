@@ -1,0 +1,38 @@
+// Sets of nights. A night is known by the date that's printed on its papers.
+import time { Date }
+
+// Both ends are included, and an end that's missing is open.
+pub data Span { first: Date? = none, last: Date? = none }
+
+pub fn Span.begins_after(self, night: Date) -> Bool { @first is some(first) and night < first }
+pub fn Span.ends_before(self, night: Date) -> Bool { @last is some(last) and last < night }
+
+pub fn Span.has(self, night: Date) -> Bool {
+  claim result == ((@first else night) <= night and night <= (@last else night))
+
+  not @begins_after(night) and not @ends_before(night)
+}
+
+// Monday comes first.
+pub data Weekdays { is_included: [Bool; 7] }
+
+pub fn Weekdays.has(self, night: Date) -> Bool { @is_included[night.weekday() - 1] }
+
+const weekday_names = ["mon", "tue", "wed", "thu", "fri", "sat", "sun"]
+
+// Reads "daily", or days and ranges such as "mon,wed-fri". A range may pass Sunday, as in
+// "fri-mon".
+pub fn Weekdays.parse(text: Str) -> Weekdays? {
+  lower = text.lower_ascii()
+  if lower == "daily" { return Weekdays { is_included: [true; 7] } }
+
+  var is_included = [false; 7]
+  for range in lower.split(',') {
+    (first_name, last_name) = range.cut('-')
+    first = try weekday_names.find(first_name)
+    last = try weekday_names.find(last_name else first_name)
+    for step in 0..=(last - first).floor_mod(7) { is_included[(first + step) % 7] = true }
+  }
+
+  Weekdays { is_included }
+}
