@@ -12,3 +12,9 @@
 4. The counts for a street, an entrance or the whole route equal the sum of its mailboxes.
 5. The pocket list has every changed stop, in walking order, and no other.
 6. The program never changes the route book, and never skips a line of it that it can't understand.
+
+## Other rules
+- A hold, a move or a forward applies only to its own mailbox's subscriptions. A paper that was moved to a cabin stays there, even if the cabin's own papers are held or moved on.
+- A hold, a move or a forward that applies to none of its mailbox's subscriptions is refused, since it's probably under the wrong name.
+- Two `takes` lines for one title add up, as for two readers in one household.
+- A street may be listed twice, if it's walked in two stretches. Each stretch has its own row and its own counts.

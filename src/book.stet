@@ -22,6 +22,9 @@ pub data Book {
     and mailboxes.all(mailbox => mailbox.entrance < entrances.size)
     and subscriptions.all(paper => paper.order.title < titles.size)
     and subscriptions.all(paper => paper.order.home < mailboxes.size)
+    and subscriptions.all(paper => paper.detours.all(detour => {
+      if detour.to is :mailbox(cabin) { cabin < mailboxes.size } else { true }
+    }))
 
 // Something that a carrier can open or select.
 pub type Place = route | street(Size) | entrance(Size) | mailbox(Size)

@@ -1,11 +1,11 @@
 // Reads the text of a route book. README.md describes the format.
-part book_terms
+part book_detours, book_terms
 
 import time { Date }
 import unicode
 import ./book { Book, Entrance, Mailbox, Place, Street, Title }
 import ./nights { Span, Weekdays }
-import ./subscription { Copies, Order, Subscription }
+import ./subscription { Copies, Destination, Detour, Order, Subscription }
 
 pub data Mistake { line: Int, message: Text }
 
@@ -22,6 +22,7 @@ type Draft {
   entrances: List<Entrance> = [],
   mailboxes: List<Mailbox> = [],
   subscriptions: List<Subscription> = [],
+  requests: List<Request> = [],
   // The place that was named last, which the next lines are about.
   current: Place = :route,
   mailbox_by_address: Map<Text, Size> = Map(),
@@ -31,9 +32,12 @@ type Draft {
 pub fn parse(text: Str) -> Book {
   var draft = Draft {}
   for index, line in text.trim_prefix("\u{feff}").lines() {
-    draft.read_line(line) catch e { fail Mistake { line: index + 1, message: e.message } }
+    draft.read_line(line, index + 1) catch e {
+      fail Mistake { line: index + 1, message: e.message }
+    }
   }
 
+  draft.apply_requests()
   name = draft.name else fail Mistake { line: 1, message: route_comes_first }
   Book {
     name,
@@ -47,7 +51,7 @@ pub fn parse(text: Str) -> Book {
 
 const route_comes_first = "a book begins with a line such as: route Birch Hill"
 
-fn Draft.read_line(edit self, line: Str) {
+fn Draft.read_line(edit self, line: Str, line_number: Int) {
   words = unicode.words(line)
   keyword = words.first() else return
   if keyword.starts_with("#") { return }
@@ -67,6 +71,8 @@ fn Draft.read_line(edit self, line: Str) {
     "mailbox" => @add_mailbox(text_of(rest))
     "note" => @add_note(text_of(rest))
     "takes" => @add_subscription(rest)
+    "hold" => @add_request(line_number, rest, :hold)
+    "move" | "forward" => @add_redirection(line_number, keyword, rest)
     else => fail problem("a line can't begin with '{keyword}'")
   }
 }

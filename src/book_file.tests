@@ -82,3 +82,70 @@ test "a subscription belongs to a mailbox" {
   expect mistake_in("{with_title}entrance 2\ntakes POST daily")
     == "7: this line belongs under a mailbox"
 }
+
+// Ann takes two titles, and these lines of hers begin at line 9. Her cabin is mailbox 1.
+fn book_with(lines: Str) -> Text {
+  papers = "title FIN Finance Daily\ntakes POST daily\ntakes FIN mon-fri\n"
+  "{with_title}{papers}{lines}\nstreet Lake\nentrance Cabins\nmailbox 1/2"
+}
+
+// Returns the mailbox that gets a subscription's paper on each night from Thursday to Monday.
+fn mailboxes_of(text: Str, subscription: Size) -> List<Size?> {
+  paper = parse(text).subscriptions[subscription]
+  [7, 8, 9, 10, 11].map(day => paper.mailbox_on(january(day)))
+}
+
+test "a hold stops every title from its first night through its last" {
+  text = book_with("hold from 2027-01-08 through 2027-01-10")
+  expect mailboxes_of(text, 0) == [0, none, none, none, 0]
+  expect mailboxes_of(text, 1) == [0, none, none, none, 0]
+}
+
+test "a hold also covers a subscription that's listed after it" {
+  text = book_with("hold from 2027-01-09\ntakes POST daily")
+  expect mailboxes_of(text, 2) == [0, 0, none, none, none]
+}
+
+test "a moved paper keeps its weekdays" {
+  text = book_with("move from 2027-01-08 to lake / cabins / 1/2")
+  expect mailboxes_of(text, 0) == [0, 1, 1, 1, 1]
+  expect mailboxes_of(text, 1) == [0, 1, none, none, 1]
+}
+
+test "one title can be forwarded while another is moved" {
+  text = book_with(
+    "forward from 2027-01-08 only FIN to Way to Rome\nmove from 2027-01-08 only POST to Lake / Cabins / 1/2"
+  )
+  expect mailboxes_of(text, 0) == [0, 1, 1, 1, 1]
+  expect mailboxes_of(text, 1) == [0, none, none, none, none]
+  expect parse(text).subscriptions[1].detours[0].to == :elsewhere("Way to Rome")
+}
+
+test "a paper can't have two destinations on one night" {
+  move = "move from 2027-01-04 through 2027-01-08 to Lake / Cabins / 1/2"
+  (verb, ending) = each(("hold", ""), ("hold", "only FIN"), ("forward", "to Rome"))
+  expect mistake_in(book_with("{move}\n{verb} from 2027-01-08 {ending}"))
+    == "10: line 9 has other plans for this paper on these nights"
+  expect mistake_in(book_with("{move}\n{verb} from 2027-01-09 {ending}")) == "nothing"
+}
+
+test "holds may overlap" {
+  text =
+    book_with("hold from 2027-01-08 through 2027-01-09\nhold from 2027-01-09 through 2027-01-10")
+  expect mailboxes_of(text, 0) == [0, none, none, none, 0]
+}
+
+test "a hold or a move that makes no sense is refused" {
+  (line, message) = each(
+    ("hold", "say when this begins"),
+    ("hold from 2027-01-04 only SUN", "no title SUN"),
+    ("move from 2027-01-04", "end this line with 'to'"),
+    ("move from 2027-01-04 to", "this line needs a name"),
+    ("move from 2027-01-04 to Lake / Cabins / 3", "no mailbox is at 'Lake / Cabins / 3'"),
+    ("move from 2027-01-04 to Elm / 1 / Ann", "this moves the papers to their own mailbox"),
+    ("forward from 2027-01-04 to Lake / Cabins / 1/2", "that's on this route"),
+  )
+  expect mistake_in(book_with(line)).starts_with("9: {message}")
+  expect mistake_in("{with_title}hold from 2027-01-04")
+    .starts_with("6: this mailbox takes no paper")
+}

@@ -13,6 +13,18 @@ pub fn Span.has(self, night: Date) -> Bool {
   not @begins_after(night) and not @ends_before(night)
 }
 
+pub fn Span.overlaps(self, other: Span) -> Bool {
+  claim every night: Date {
+    if @has(night) and other.has(night) { result }
+  }
+
+  not @is_all_before(other) and not other.is_all_before(self)
+}
+
+fn Span.is_all_before(self, other: Span) -> Bool {
+  other.first is some(first) and @ends_before(first)
+}
+
 // Monday comes first.
 pub data Weekdays { is_included: [Bool; 7] }
 
