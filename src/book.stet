@@ -81,3 +81,5 @@ pub fn Book.notes_of(self, place: Place) -> [Text] {
     :mailbox(at) => @mailboxes[at].notes
   }
 }
+
+pub fn Book.street_of(self, mailbox: Mailbox) -> Size { @entrances[mailbox.entrance].street }

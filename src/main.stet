@@ -6,16 +6,22 @@ import io
 import screen_io { ScreenIo }
 import system
 import terminal
+import time { Date }
+import zone
 import extra/term_ui as ui
 import ./app { App }
 import ./book { Book }
 import ./book_file
+import ./nights
 import ./view
 
 // Browses a newspaper route, and shows what has changed since you last walked it.
-data Options { book: cli.File }
+data Options {
+  book: cli.File,
+  tonight: Date?,  // the date on tonight's papers, such as 2027-01-06
+}
 
-Options is cli.Cli { book as "BOOK" }
+Options is cli.Cli { book as "BOOK", tonight as "--tonight DATE" }
 
 type Failure { message: LogLine }
 
@@ -27,6 +33,14 @@ fn read_book(file: cli.File) -> Book {
   book_file.parse(text) catch e {
     fail Failure { message: "{file}, line {e.line}: {system.unquoted_line(e.message)}" }
   }
+}
+
+fn tonight_by_the_clock() -> Date {
+  local = zone.local(system.time_zone()) catch e {
+    fail Failure { message: "can't tell the date, so give --tonight: {e}" }
+  }
+
+  nights.tonight_at(local.to_local(Clock.now()))
 }
 
 // Takes over the terminal, runs the view until it ends, and then puts the terminal back.
@@ -48,7 +62,7 @@ fn browse(edit app: App) -> u8 {
 }
 
 fn run(options: Options) -> u8 {
-  var app = App.new(read_book(options.book))
+  var app = App.new(read_book(options.book), options.tonight else tonight_by_the_clock())
   browse(edit app)
 }
 

@@ -1,5 +1,15 @@
-// Sets of nights. A night is known by the date that's printed on its papers.
+// Nights, and sets of them. A night is known by the date that's printed on its papers.
 import time { Date }
+import zone { LocalTime }
+
+// From noon onward, the next papers are tomorrow's.
+pub fn tonight_at(now: LocalTime) -> Date {
+  if now.time.hour < 12 { return now.date }
+  now.date.plus_days(1) else panic("the clock is before the last day of 9999")
+}
+
+// Returns a text such as "Wed 6 Jan 2027".
+pub fn long_name(night: Date) -> Text { zone.format("%a %-d %b %Y", night.start_of_day()) }
 
 // Both ends are included, and an end that's missing is open.
 pub data Span { first: Date? = none, last: Date? = none }

@@ -23,3 +23,9 @@ test "a span includes both of its ends" {
   expect [4, 5, 6, 7].filter(day => span.has(january(day))) == [5, 6]
   expect Span {}.has(january(1))
 }
+
+test "tonight keeps its date across midnight" {
+  (day, hour): (Int, time.Hour) = each((5, 12), (5, 23), (6, 0), (6, 11))
+  clock = time.TimeOfDay { hour, minute: 0, second: 0, ms: 0 }
+  expect tonight_at(LocalTime { date: january(day), time: clock }) == january(6)
+}

@@ -1,27 +1,14 @@
 // A Session runs the view with no terminal.
+import unicode
 import extra/tui { Frame }
 import ./book_file
+import ./helpers { january, small_book }
 
 const down = "\x1b[B"
 const right = "\x1b[C"
 const left = "\x1b[D"
 
-const route = """
-  route Birch Hill
-  street Oak
-    entrance 9
-      note Door code 4471
-      mailbox Ann
-      mailbox Bo
-    entrance 2
-      mailbox Cy
-  street Elm
-    entrance Cabin
-      mailbox Ann
-  street Ash
-  """
-
-fn new_app() -> App { App.new(book_file.parse(route)) }
+fn new_app() -> App { App.new(book_file.parse(small_book), january(6)) }
 
 fn render(edit session: ui.Session, edit app: App) -> Frame {
   session.render((edit provider) => with ui.View = edit provider { show(edit app) })
@@ -33,28 +20,33 @@ fn frame_after(keys: Str) -> Frame {
   render(edit session, edit app)
 }
 
-fn screen_after(keys: Str) -> Text { frame_after(keys).text() }
+// Puts single spaces between words, and leaves out the borders.
+fn squeezed(text: Str) -> Text { unicode.words(text.replace("│", " ")).join(" ") }
 
-// Returns the selected row, with single spaces between its words.
-fn row_after(keys: Str) -> Text {
-  ui.highlighted_text(frame_after(keys)).words().list().join(" ")
-}
+fn screen_after(keys: Str) -> Text { squeezed(frame_after(keys).text()) }
+fn row_after(keys: Str) -> Text { squeezed(ui.highlighted_text(frame_after(keys))) }
 
 test "the streets are listed in walking order" {
-  expect row_after("") == "Oak"
-  expect row_after(down) == "Elm"
+  expect row_after("") == "Oak 2 POST 1 FIN"
+  expect row_after(down) == "Elm 1 POST"
 }
 
 test "a street opens to its entrances, and an entrance to its notes and mailboxes" {
-  expect row_after("\r") == "9"
-  expect row_after("\r{right}") == "Ann"
+  expect row_after("\r") == "9 2 POST 1 FIN"
+  expect row_after("\r{right}") == "Ann no papers"
   expect screen_after("\r\r").contains("Oak / 9") and screen_after("\r\r").contains("code 4471")
   expect screen_after("\r\r\r") == screen_after("\r\r")
 }
 
+test "each level says what to carry in" {
+  expect screen_after("").contains("Carry in 3 POST 1 FIN")
+  expect screen_after("\r").contains("Carry in 2 POST 1 FIN")
+  expect screen_after("\r{down}\r").contains("Carry in no papers")
+}
+
 test "going back selects the place that was open" {
-  expect row_after("\r{down}\r{left}") == "2"
-  expect row_after("{down}\r\r{left}{left}{left}") == "Elm"
+  expect row_after("\r{down}\r{left}") == "2 no papers"
+  expect row_after("{down}\r\r{left}{left}{left}") == "Elm 1 POST"
 }
 
 test "a street with no entrances says so" {

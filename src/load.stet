@@ -1,0 +1,147 @@
+// How many copies of each title go to each place on one night.
+import time { Date }
+import ./book { Book, Place }
+import ./subscription { Subscription }
+
+// A number of copies for each of the book's titles.
+pub type Counts = List<Int>
+
+pub data Load {
+  mailboxes: List<Counts>,
+  entrances: List<Counts>,
+  streets: List<Counts>,
+  route: Counts,
+}
+
+pub fn Load.at(self, place: Place) -> [Int] {
+  match place {
+    :route => @route
+    :street(at) => @streets[at]
+    :entrance(at) => @entrances[at]
+    :mailbox(at) => @mailboxes[at]
+  }
+}
+
+spec fn has_shape(rows: [Counts], places: Int, titles: Int) -> Bool {
+  rows.size == places and every row in rows { row.size == titles }
+}
+
+// The copies of a title that the subscriptions send to one mailbox.
+pub spec fn copies_sent(papers: [Subscription], night: Date, mailbox: Int, title: Int) -> Int {
+  papers.sum(paper => {
+    is_sent = paper.order.title == title and paper.mailbox_on(night) is some(to) and to == mailbox
+    if is_sent { paper.order.copies } else { 0 }
+  })
+}
+
+// The copies of a title that the subscriptions send anywhere on the route.
+spec fn copies_on_route(papers: [Subscription], night: Date, title: Int) -> Int {
+  papers.sum(paper => {
+    is_sent = paper.order.title == title and paper.mailbox_on(night) is not none
+    if is_sent { paper.order.copies } else { 0 }
+  })
+}
+
+// The sum of a title over the mailboxes in one group. `groups` has each mailbox's group.
+spec fn group_sum(mailboxes: [Counts], groups: [Size], group: Int, title: Int) -> Int {
+  range_list(0, groups.size).sum(at => {
+    if groups[at] == group { mailboxes.get(at)?.get(title) else 0 } else { 0 }
+  })
+}
+
+pub fn Load.new(book: Book, night: Date) -> Load {
+  claim has_shape(result.mailboxes, book.mailboxes.size, book.titles.size)
+  claim has_shape(result.entrances, book.entrances.size, book.titles.size)
+  claim has_shape(result.streets, book.streets.size, book.titles.size)
+  claim result.route.size == book.titles.size
+
+  claim every at, counts in result.mailboxes {
+    every title, count in counts { count == copies_sent(book.subscriptions, night, at, title) }
+  }
+
+  // An entrance, a street and the route each have the sum of their mailboxes.
+  claim every at, counts in result.entrances {
+    every title, count in counts {
+      count == group_sum(result.mailboxes, book.mailboxes.map(box => box.entrance), at, title)
+    }
+  }
+
+  claim every at, counts in result.streets {
+    every title, count in counts {
+      count
+        == group_sum(result.mailboxes, book.mailboxes.map(box => book.street_of(box)), at, title)
+    }
+  }
+
+  claim every title, count in result.route {
+    count == result.mailboxes.sum(counts => counts[title])
+  }
+
+  // The bag is empty at the end of the round: no paper is counted twice or left out.
+  claim every title, count in result.route {
+    count == copies_on_route(book.subscriptions, night, title)
+  }
+
+  titles = book.titles.size
+  mailboxes = fill_mailboxes(book, night)
+  entrances =
+    add_up(mailboxes, book.mailboxes.map(box => box.entrance), book.entrances.size, titles)
+  streets =
+    add_up(mailboxes, book.mailboxes.map(box => book.street_of(box)), book.streets.size, titles)
+  route = List.filled_by(titles, title => mailboxes.sum(counts => counts[title]))
+  Load { mailboxes, entrances, streets, route }
+}
+
+fn fill_mailboxes(book: Book, night: Date) -> List<Counts> {
+  claim has_shape(result, book.mailboxes.size, book.titles.size)
+  claim every at, counts in result {
+    every title, count in counts { count == copies_sent(book.subscriptions, night, at, title) }
+  }
+
+  claim every title in 0..book.titles.size {
+    result.sum(counts => counts[title]) == copies_on_route(book.subscriptions, night, title)
+  }
+
+  var mailboxes = List.filled(book.mailboxes.size, List.filled(book.titles.size, 0))
+  for done, paper in book.subscriptions {
+    invariant has_shape(mailboxes, book.mailboxes.size, book.titles.size)
+    invariant every at, counts in mailboxes {
+      every title, count in counts {
+        count == copies_sent(book.subscriptions[..done], night, at, title)
+      }
+    }
+
+    invariant every title in 0..book.titles.size {
+      mailboxes.sum(counts => counts[title])
+        == copies_on_route(book.subscriptions[..done], night, title)
+    }
+
+    if paper.mailbox_on(night) is some(to) {
+      mailboxes[to][paper.order.title] += paper.order.copies
+    }
+  }
+
+  mailboxes
+}
+
+// Adds each mailbox to the total of its group.
+fn add_up(mailboxes: [Counts], groups: [Size], group_count: Size, titles: Size) -> List<Counts> {
+  proved require has_shape(mailboxes, groups.size, titles)
+
+  claim has_shape(result, group_count, titles)
+  claim every at, counts in result {
+    every title, count in counts { count == group_sum(mailboxes, groups, at, title) }
+  }
+
+  var totals = List.filled(group_count, List.filled(titles, 0))
+  for done, group in groups {
+    invariant has_shape(totals, group_count, titles)
+    invariant every at, counts in totals {
+      every title, count in counts { count == group_sum(mailboxes, groups[..done], at, title) }
+    }
+
+    totals[group] = List.filled_by(titles, title => totals[group][title] + mailboxes[done][title])
+  }
+
+  totals
+}
