@@ -18,3 +18,5 @@
 - A hold, a move or a forward that applies to none of its mailbox's subscriptions is refused, since it's probably under the wrong name.
 - Two `takes` lines for one title add up, as for two readers in one household.
 - A street may be listed twice, if it's walked in two stretches. Each stretch has its own row and its own counts.
+- A stop is a mailbox. A street or an entrance is marked when a mailbox in it is, even if its totals are the same, as when a paper moves next door.
+- The night last worked may be tonight itself, which shows the route with no changes, but it can't be later.

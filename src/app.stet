@@ -1,24 +1,22 @@
 // The state of the browser, and what a carrier can do to it. This module knows nothing about keys
 // or the screen.
-import time { Date }
 import ./book { Book, Place }
-import ./load { Load }
+import ./comparison { Comparison, Shifts }
 
 // The state is copied for each key, so its large parts are Frozen.
 pub type App {
   pub readonly book: Frozen<Book>,
-  pub readonly tonight: Date,
-  pub readonly load: Frozen<Load>,
+  pub readonly comparison: Frozen<Comparison>,
   pub readonly opened: Place = :route,
   // The places inside the one that's open.
   pub readonly rows: List<Place>,
   pub selected: Size = 0,
 }
 
-pub fn App.new(take book: Book, tonight: Date) -> App {
+pub fn App.new(take book: Book, shifts: Shifts) -> App {
   rows = book.places_in(:route)
-  load = Frozen.of(Load.new(book, tonight))
-  App { book: Frozen.of(book), tonight, load, rows }
+  comparison = Frozen.of(Comparison.new(book, shifts))
+  App { book: Frozen.of(book), comparison, rows }
 }
 
 pub fn App.selected_place(self) -> Place? { @rows.get(@selected) }

@@ -1,7 +1,12 @@
 import time { Date }
+import ./comparison { Shifts }
 
 // In January 2027, the 4th and the 11th are Mondays.
 pub fn january(day: Int) -> Date { Date.of(2027, 1, day) else panic("January has 31 days") }
+
+pub fn shifts_of(last_worked: Int, tonight: Int) -> Shifts {
+  Shifts { last_worked: january(last_worked), tonight: january(tonight) }
+}
 
 // Between Monday the 4th and Wednesday the 6th, Ann goes to her cabin and Cy goes on vacation.
 pub const small_book = """

@@ -12,16 +12,20 @@ import extra/term_ui as ui
 import ./app { App }
 import ./book { Book }
 import ./book_file
+import ./comparison { Shifts }
 import ./nights
 import ./view
 
 // Browses a newspaper route, and shows what has changed since you last walked it.
 data Options {
   book: cli.File,
-  tonight: Date?,  // the date on tonight's papers, such as 2027-01-06
+  tonight: Date?,      // the date on tonight's papers, such as 2027-01-06
+  last_worked: Date?,  // the date on the papers that you last delivered
 }
 
-Options is cli.Cli { book as "BOOK", tonight as "--tonight DATE" }
+Options is cli.Cli {
+  book as "BOOK", tonight as "--tonight DATE", last_worked as "--last DATE"
+}
 
 type Failure { message: LogLine }
 
@@ -62,7 +66,13 @@ fn browse(edit app: App) -> u8 {
 }
 
 fn run(options: Options) -> u8 {
-  var app = App.new(read_book(options.book), options.tonight else tonight_by_the_clock())
+  tonight = options.tonight else tonight_by_the_clock()
+  shifts = Shifts { last_worked: options.last_worked else nights.night_before(tonight), tonight }
+  if shifts.last_worked > tonight {
+    return cli.report(cli.invalid("paper-route", "--last is after tonight, which is {tonight}"))
+  }
+
+  var app = App.new(read_book(options.book), shifts)
   browse(edit app)
 }
 

@@ -53,3 +53,8 @@ test "a book that's missing is reported" {
   Fs.files.clear()
   expect main() == 1 and Log.lines.any(line => line.contains("can't read the book"))
 }
+
+test "the night last worked can't be after tonight" {
+  Env.arguments = ["book.txt", "--tonight", "2027-01-06", "--last", "2027-01-07"]
+  expect main() == 2 and Log.lines.any(line => line.contains("--last is after tonight"))
+}

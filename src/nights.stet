@@ -8,6 +8,9 @@ pub fn tonight_at(now: LocalTime) -> Date {
   now.date.plus_days(1) else panic("the clock is before the last day of 9999")
 }
 
+// The first date of all has no night before it, and is returned as it is.
+pub fn night_before(night: Date) -> Date { night.plus_days(-1) else night }
+
 // Returns a text such as "Wed 6 Jan 2027".
 pub fn long_name(night: Date) -> Text { zone.format("%a %-d %b %Y", night.start_of_day()) }
 

@@ -1,23 +1,25 @@
 // What the screen shows, and what each key does.
 import extra/term_ui as ui
-import extra/tui { Style }
+import extra/tui { Run, Style }
 import ./app { App }
 import ./book { Place }
+import ./comparison { Comparison, Count }
 import ./nights
 
 const bold = Style { bold: true }
 const muted = Style { dim: true }
 const note_style = Style { color: :cyan }
+const changed_style = Style { color: :yellow, bold: true }
 
-// The percentage of a row that its name gets.
-const name_share = 35
+const name_width: ui.Length = :percent(30)
+const mark_width: ui.Length = :fixed(13)
 
 // This keeps a count on the same line as its title.
 const no_break_space = "\u{a0}"
 
 // This runs again after every key, so it changes the state only inside a handler.
 pub fn show(edit app: App) {
-  ui.label(" Tonight: {nights.long_name(app.tonight)}", style: bold)
+  heading(app.comparison)
   opened_place(edit app)
   if ui.is_pressed(:enter, help: "open") or ui.is_pressed(:right) { app.open_selected() }
   if ui.is_pressed(:left, help: "back") or ui.is_pressed(:escape) or ui.is_pressed(:backspace) {
@@ -28,39 +30,67 @@ pub fn show(edit app: App) {
   ui.key_help()
 }
 
+fn heading(comparison: Comparison) {
+  ui.styled_text([
+    Run { text: " Tonight " },
+    Run { text: nights.long_name(comparison.shifts.tonight), style: bold },
+    Run { text: "   Last worked " },
+    Run { text: nights.long_name(comparison.shifts.last_worked), style: bold },
+  ])
+}
+
 fn opened_place(edit app: App) {
   ui.panel(app.book.address_of(app.opened), height: :fill, padding: (1, 0), () => {
     notes(app, app.opened)
-    ui.row(gap: 1, () => {
-      ui.label("Carry in", style: bold, width: :percent(name_share))
-      papers(app, app.opened)
-    })
-
+    place_row(app, app.opened, "Carry in")
     ui.separator()
     if app.rows.is_empty() { ui.label("The book lists nothing here.", style: muted) }
-    app.selected =
-      ui.list("places", app.rows.size, app.selected, row => { place_row(app, app.rows[row]) })
+    app.selected = ui.list("places", app.rows.size, app.selected, row => {
+      place = app.rows[row]
+      place_row(app, place, app.book.name_of(place))
+    })
   })
 }
 
-fn place_row(app: App, place: Place) {
+// A change is marked in words as well as in color, for terminals that have none.
+fn place_row(app: App, place: Place, name: Str) {
+  changes = app.comparison.changes_at(place)
+  style = if changes > 0 { changed_style } else { Style {} }
+  mark = if changes == 0 {
+    ""
+  } else if place is :mailbox(_) {
+    "changed"
+  } else {
+    "{changes} changed"
+  }
+
   ui.row(gap: 1, () => {
-    ui.text(app.book.name_of(place), width: :percent(name_share))
+    ui.label(if changes > 0 { "*" } else { " " }, style: style, width: :fixed(1))
+    ui.text(name, style: style, width: name_width)
     papers(app, place)
+    ui.text(mark, style: style, align: :right, width: mark_width)
   })
 }
 
 // The counts wrap onto more lines rather than being cut off, however many titles there are.
 fn papers(app: App, place: Place) {
-  var counts = List<Text>()
-  for title, count in app.load.at(place) {
-    if count > 0 {
-      counts.push("{count}{no_break_space}{app.book.titles[title].code}")
-    }
+  var runs = List<Run>()
+  for count in app.comparison.counts_at(place) {
+    if not runs.is_empty() { runs.push(Run { text: "   " }) }
+    runs.push(count_run(count, app.book.titles[count.title].code))
   }
 
-  if counts.is_empty() { return ui.text("no papers", style: muted, width: :fill) }
-  ui.text(counts.join("   "), width: :fill)
+  if runs.is_empty() { runs.push(Run { text: "no papers", style: muted }) }
+  ui.styled_text(runs, width: :fill)
+}
+
+fn count_run(count: Count, code: Str) -> Run {
+  text = "{count.tonight}{no_break_space}{code}"
+  if count.tonight == count.before { return Run { text } }
+  Run {
+    text: "{text}{no_break_space}({count.difference()})",
+    style: Style { color: if count.tonight > count.before { :green } else { :red }, bold: true },
+  }
 }
 
 fn notes(app: App, place: Place) {

@@ -2,13 +2,13 @@
 import unicode
 import extra/tui { Frame }
 import ./book_file
-import ./helpers { january, small_book }
+import ./helpers { shifts_of, small_book }
 
 const down = "\x1b[B"
 const right = "\x1b[C"
 const left = "\x1b[D"
 
-fn new_app() -> App { App.new(book_file.parse(small_book), january(6)) }
+fn new_app() -> App { App.new(book_file.parse(small_book), shifts_of(4, 6)) }
 
 fn render(edit session: ui.Session, edit app: App) -> Frame {
   session.render((edit provider) => with ui.View = edit provider { show(edit app) })
@@ -27,26 +27,31 @@ fn screen_after(keys: Str) -> Text { squeezed(frame_after(keys).text()) }
 fn row_after(keys: Str) -> Text { squeezed(ui.highlighted_text(frame_after(keys))) }
 
 test "the streets are listed in walking order" {
-  expect row_after("") == "Oak 2 POST 1 FIN"
-  expect row_after(down) == "Elm 1 POST"
+  expect row_after("") == "* Oak 2 POST (-2) 1 FIN 2 changed"
+  expect row_after(down) == "* Elm 1 POST (+1) 1 changed"
 }
 
 test "a street opens to its entrances, and an entrance to its notes and mailboxes" {
-  expect row_after("\r") == "9 2 POST 1 FIN"
-  expect row_after("\r{right}") == "Ann no papers"
+  expect row_after("\r") == "* 9 2 POST (-1) 1 FIN 1 changed"
+  expect row_after("\r{right}") == "* Ann 0 POST (-1) changed"
   expect screen_after("\r\r").contains("Oak / 9") and screen_after("\r\r").contains("code 4471")
   expect screen_after("\r\r\r") == screen_after("\r\r")
 }
 
 test "each level says what to carry in" {
-  expect screen_after("").contains("Carry in 3 POST 1 FIN")
-  expect screen_after("\r").contains("Carry in 2 POST 1 FIN")
-  expect screen_after("\r{down}\r").contains("Carry in no papers")
+  expect screen_after("").contains("Carry in 3 POST (-1) 1 FIN 3 changed")
+  expect screen_after("\r").contains("Carry in 2 POST (-2) 1 FIN 2 changed")
+  expect screen_after("\r{down}\r").contains("Carry in 0 POST (-1) 1 changed")
+}
+
+test "a place with the same papers as before has no mark" {
+  expect row_after("\r\r{down}") == "Bo 2 POST 1 FIN"
+  expect row_after("{down}{down}") == "Ash no papers"
 }
 
 test "going back selects the place that was open" {
-  expect row_after("\r{down}\r{left}") == "2 no papers"
-  expect row_after("{down}\r\r{left}{left}{left}") == "Elm 1 POST"
+  expect row_after("\r{down}\r{left}") == "* 2 0 POST (-1) 1 changed"
+  expect row_after("{down}\r\r{left}{left}{left}") == "* Elm 1 POST (+1) 1 changed"
 }
 
 test "a street with no entrances says so" {
