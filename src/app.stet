@@ -2,11 +2,13 @@
 // or the screen.
 import ./book { Book, Place }
 import ./comparison { Comparison, Shifts }
+import ./remarks { Remark }
 
 // The state is copied for each key, so its large parts are Frozen.
 pub type App {
   pub readonly book: Frozen<Book>,
   pub readonly comparison: Frozen<Comparison>,
+  pub readonly remarks: Frozen<List<List<Remark>>>,
   pub readonly opened: Place = :route,
   // The places inside the one that's open.
   pub readonly rows: List<Place>,
@@ -16,7 +18,8 @@ pub type App {
 pub fn App.new(take book: Book, shifts: Shifts) -> App {
   rows = book.places_in(:route)
   comparison = Frozen.of(Comparison.new(book, shifts))
-  App { book: Frozen.of(book), comparison, rows }
+  explained = Frozen.of(remarks.by_mailbox(book, comparison))
+  App { book: Frozen.of(book), comparison, remarks: explained, rows }
 }
 
 pub fn App.selected_place(self) -> Place? { @rows.get(@selected) }

@@ -3,7 +3,7 @@ import time { Date }
 import ./book { Book, Place }
 import ./load { Counts, Load, copies_sent }
 
-pub data Shifts { last_worked: Date, tonight: Date }
+pub data Shifts { last_worked: Date, tonight: Date } where last_worked <= tonight
 
 pub type Comparison {
   pub readonly shifts: Shifts,

@@ -67,12 +67,12 @@ fn browse(edit app: App) -> u8 {
 
 fn run(options: Options) -> u8 {
   tonight = options.tonight else tonight_by_the_clock()
-  shifts = Shifts { last_worked: options.last_worked else nights.night_before(tonight), tonight }
-  if shifts.last_worked > tonight {
+  last_worked = options.last_worked else nights.night_before(tonight)
+  if last_worked > tonight {
     return cli.report(cli.invalid("paper-route", "--last is after tonight, which is {tonight}"))
   }
 
-  var app = App.new(read_book(options.book), shifts)
+  var app = App.new(read_book(options.book), Shifts { last_worked, tonight })
   browse(edit app)
 }
 

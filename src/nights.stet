@@ -14,6 +14,8 @@ pub fn night_before(night: Date) -> Date { night.plus_days(-1) else night }
 // Returns a text such as "Wed 6 Jan 2027".
 pub fn long_name(night: Date) -> Text { zone.format("%a %-d %b %Y", night.start_of_day()) }
 
+pub fn weekday_name(night: Date) -> Text { zone.format("%A", night.start_of_day()) }
+
 // Both ends are included, and an end that's missing is open.
 pub data Span { first: Date? = none, last: Date? = none }
 

@@ -48,6 +48,7 @@ fn opened_place(edit app: App) {
     app.selected = ui.list("places", app.rows.size, app.selected, row => {
       place = app.rows[row]
       place_row(app, place, app.book.name_of(place))
+      if place is :mailbox(at) { ui.column(padding: (4, 0), () => mailbox_remarks(app, at)) }
     })
   })
 }
@@ -91,6 +92,14 @@ fn count_run(count: Count, code: Str) -> Run {
     text: "{text}{no_break_space}({count.difference()})",
     style: Style { color: if count.tonight > count.before { :green } else { :red }, bold: true },
   }
+}
+
+fn mailbox_remarks(app: App, mailbox: Size) {
+  for remark in app.remarks[mailbox] {
+    ui.text("{app.book.titles[remark.title].code}: {remark.text}", style: muted)
+  }
+
+  notes(app, :mailbox(mailbox))
 }
 
 fn notes(app: App, place: Place) {

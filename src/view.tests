@@ -33,7 +33,8 @@ test "the streets are listed in walking order" {
 
 test "a street opens to its entrances, and an entrance to its notes and mailboxes" {
   expect row_after("\r") == "* 9 2 POST (-1) 1 FIN 1 changed"
-  expect row_after("\r{right}") == "* Ann 0 POST (-1) changed"
+  expect row_after("\r{right}")
+    == "* Ann 0 POST (-1) changed POST: moved to Elm / Cabin / Ann through Fri 8 Jan 2027"
   expect screen_after("\r\r").contains("Oak / 9") and screen_after("\r\r").contains("code 4471")
   expect screen_after("\r\r\r") == screen_after("\r\r")
 }
@@ -45,7 +46,7 @@ test "each level says what to carry in" {
 }
 
 test "a place with the same papers as before has no mark" {
-  expect row_after("\r\r{down}") == "Bo 2 POST 1 FIN"
+  expect row_after("\r\r{down}") == "Bo 2 POST 1 FIN Beware of the dog"
   expect row_after("{down}{down}") == "Ash no papers"
 }
 

@@ -1,0 +1,52 @@
+import ./book_file
+import ./helpers { shifts_of }
+
+// Returns the remarks for Ann's home, which has these lines, and for her two cabins. The nights are
+// Monday the 4th and Wednesday the 6th.
+fn remarks_for(lines: Str) -> List<Text> {
+  start = "route R\ntitle POST Post\nstreet Elm\nentrance 1\nmailbox Ann"
+  book = book_file.parse("{start}\n{lines}\nentrance Cabin\nmailbox A\nmailbox B")
+  by_mailbox(book, Comparison.new(book, shifts_of(4, 6)))
+    .map(remarks => remarks.map(remark => copy remark.text).join("; "))
+}
+
+fn remarks_for_daily(lines: Str) -> List<Text> { remarks_for("takes POST daily\n{lines}") }
+
+test "a subscription's dates and weekdays explain a change" {
+  expect remarks_for("takes POST daily from 2027-01-05") == ["new subscription", "", ""]
+  expect remarks_for("takes POST daily through 2027-01-05") == ["subscription ended", "", ""]
+  expect remarks_for("takes POST wed") == ["comes on Wednesdays", "", ""]
+  expect remarks_for("takes POST mon") == ["not on Wednesdays", "", ""]
+}
+
+test "there's nothing to say of papers that are the same" {
+  expect remarks_for("takes POST daily\ntakes POST sun") == ["", "", ""]
+  expect remarks_for("takes POST mon\ntakes POST wed") == ["", "", ""]
+}
+
+test "a hold is mentioned while it lasts, and when it has just ended" {
+  expect remarks_for_daily("hold from 2027-01-06") == ["on hold", "", ""]
+  expect remarks_for_daily("hold from 2027-01-01 through 2027-01-09")[0]
+    == "on hold through Sat 9 Jan 2027"
+  expect remarks_for_daily("hold from 2027-01-01 through 2027-01-05")[0] == "back from hold"
+}
+
+test "each end of a move names the other" {
+  expect remarks_for_daily("move from 2027-01-05 to Elm / Cabin / A")
+    == ["moved to Elm / Cabin / A", "moved here from Elm / 1 / Ann", ""]
+  expect remarks_for_daily("move from 2027-01-01 through 2027-01-05 to Elm / Cabin / A")
+    == ["back from Elm / Cabin / A", "gone home to Elm / 1 / Ann", ""]
+}
+
+test "a paper can go from one cabin to another" {
+  first = "move from 2027-01-01 through 2027-01-05 to Elm / Cabin / A"
+  expect remarks_for_daily("{first}\nmove from 2027-01-06 to Elm / Cabin / B")
+    == ["moved to Elm / Cabin / B", "moved to Elm / Cabin / B", "moved here from Elm / 1 / Ann"]
+}
+
+test "a forwarded paper's address is given at its home" {
+  expect remarks_for_daily("forward from 2027-01-05 to Rome")[0]
+    == "forwarded off the route to Rome"
+  expect remarks_for_daily("forward from 2027-01-01 through 2027-01-04 to Rome")[0]
+    == "back from Rome"
+}
