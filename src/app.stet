@@ -24,9 +24,8 @@ pub fn App.new(take book: Book, shifts: Shifts) -> App {
 
 pub fn App.selected_place(self) -> Place? { @rows.get(@selected) }
 
-// A mailbox has nothing inside it, so it doesn't open.
 pub fn App.open_selected(edit self) {
-  if @selected_place() is some(place) and place is not :mailbox(_) { @open(place) }
+  if @selected_place() is some(place) { @open(place) }
 }
 
 // Goes up a level, and selects the place that was open.

@@ -40,24 +40,43 @@ fn Span.is_all_before(self, other: Span) -> Bool {
   other.first is some(first) and @ends_before(first)
 }
 
+// Returns a text such as " from Mon 4 Jan 2027", or nothing if both ends are open.
+pub fn Span.suffix(self) -> Text {
+  from = if @first is some(first) { " from {long_name(first)}" } else { "" }
+  through = if @last is some(last) { " through {long_name(last)}" } else { "" }
+  from + through
+}
+
 // Monday comes first.
 pub data Weekdays { is_included: [Bool; 7] }
 
 pub fn Weekdays.has(self, night: Date) -> Bool { @is_included[night.weekday() - 1] }
 
-const weekday_names = ["mon", "tue", "wed", "thu", "fri", "sat", "sun"]
+const weekday_names = ["Mon", "Tue", "Wed", "Thu", "Fri", "Sat", "Sun"]
+
+pub fn Weekdays.text(self) -> Text {
+  var names = List<Str>()
+  for day, name in weekday_names {
+    if @is_included[day] { names.push(name) }
+  }
+
+  if names.size == 7 { "daily" } else { names.join(" ") }
+}
+
+fn find_weekday(name: Str) -> Size? {
+  weekday_names.find_where(known => known.equals_no_case_ascii(name))
+}
 
 // Reads "daily", or days and ranges such as "mon,wed-fri". A range may pass Sunday, as in
 // "fri-mon".
 pub fn Weekdays.parse(text: Str) -> Weekdays? {
-  lower = text.lower_ascii()
-  if lower == "daily" { return Weekdays { is_included: [true; 7] } }
+  if text.equals_no_case_ascii("daily") { return Weekdays { is_included: [true; 7] } }
 
   var is_included = [false; 7]
-  for range in lower.split(',') {
+  for range in text.split(',') {
     (first_name, last_name) = range.cut('-')
-    first = try weekday_names.find(first_name)
-    last = try weekday_names.find(last_name else first_name)
+    first = try find_weekday(first_name)
+    last = try find_weekday(last_name else first_name)
     for step in 0..=(last - first).floor_mod(7) { is_included[(first + step) % 7] = true }
   }
 

@@ -72,6 +72,4 @@ pub fn destination(book: Book, detour: Detour) -> Text {
   }
 }
 
-fn ending(span: Span) -> Text {
-  if span.last is some(last) { " through {nights.long_name(last)}" } else { "" }
-}
+fn ending(span: Span) -> Text { Span { last: span.last }.suffix() }

@@ -1,10 +1,14 @@
 // What the screen shows, and what each key does.
+part view_mailbox
+
 import extra/term_ui as ui
 import extra/tui { Run, Style }
 import ./app { App }
-import ./book { Place }
+import ./book { Book, Place }
 import ./comparison { Comparison, Count }
 import ./nights
+import ./remarks
+import ./subscription { Subscription }
 
 const bold = Style { bold: true }
 const muted = Style { dim: true }
@@ -44,12 +48,21 @@ fn opened_place(edit app: App) {
     notes(app, app.opened)
     place_row(app, app.opened, "Carry in")
     ui.separator()
-    if app.rows.is_empty() { ui.label("The book lists nothing here.", style: muted) }
-    app.selected = ui.list("places", app.rows.size, app.selected, row => {
-      place = app.rows[row]
-      place_row(app, place, app.book.name_of(place))
-      if place is :mailbox(at) { ui.column(padding: (4, 0), () => mailbox_remarks(app, at)) }
-    })
+    if app.opened is :mailbox(at) { mailbox_page(app, at) } else { place_list(edit app) }
+  })
+}
+
+fn place_list(edit app: App) {
+  if app.rows.is_empty() { ui.label("The book lists nothing here.", style: muted) }
+  app.selected = ui.list("places", app.rows.size, app.selected, row => {
+    place = app.rows[row]
+    place_row(app, place, app.book.name_of(place))
+    if place is :mailbox(at) {
+      ui.column(padding: (4, 0), () => {
+        mailbox_remarks(app, at)
+        notes(app, place)
+      })
+    }
   })
 }
 
@@ -98,8 +111,6 @@ fn mailbox_remarks(app: App, mailbox: Size) {
   for remark in app.remarks[mailbox] {
     ui.text("{app.book.titles[remark.title].code}: {remark.text}", style: muted)
   }
-
-  notes(app, :mailbox(mailbox))
 }
 
 fn notes(app: App, place: Place) {
