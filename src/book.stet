@@ -83,3 +83,13 @@ pub fn Book.notes_of(self, place: Place) -> [Text] {
 }
 
 pub fn Book.street_of(self, mailbox: Mailbox) -> Size { @entrances[mailbox.entrance].street }
+
+// Returns a key that sorts places in walking order, with each before the places inside it.
+pub fn Book.walking_order(self, place: Place) -> (Int, Int, Int) {
+  match place {
+    :route => (-1, -1, -1)
+    :street(at) => (at, -1, -1)
+    :entrance(at) => (@entrances[at].street, at, -1)
+    :mailbox(at) => (@street_of(@mailboxes[at]), @mailboxes[at].entrance, at)
+  }
+}

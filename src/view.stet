@@ -30,6 +30,8 @@ pub fn show(edit app: App) {
     app.go_back()
   }
 
+  if ui.is_pressed(:char('n'), help: "next change") { app.go_to_next_change() }
+  if ui.is_pressed(:char('N')) { app.go_to_previous_change() }
   if ui.is_pressed(:char('q'), help: "quit") { ui.quit() }
   ui.key_help()
 }

@@ -64,6 +64,26 @@ test "going back selects the place that was open" {
   expect row_after("{down}\r\r{left}{left}{left}") == "* Elm 1 POST (+1) 1 changed"
 }
 
+test "n and N walk through the changed mailboxes, and start over at either end" {
+  expect row_after("n").starts_with("* Ann 0 POST")
+  expect row_after("nn").starts_with("* Cy 0 POST")
+  expect row_after("nnn").starts_with("* Ann 1 POST")
+  expect row_after("nnnn") == row_after("n") and row_after("nnN") == row_after("n")
+  expect row_after("N") == row_after("nnn")
+}
+
+test "n goes on from the selected street or the open mailbox" {
+  expect row_after("{down}n") == row_after("nnn")
+  expect row_after("n\rn") == row_after("nn")
+}
+
+test "n and N stay put if nothing has changed" {
+  var app = App.new(book_file.parse(small_book), shifts_of(4, 4))
+  var session = ui.Session.new((80, 24))
+  session.send_keys("nN")
+  expect not render(edit session, edit app).text().contains("*") and app.opened == :route
+}
+
 test "a street with no entrances says so" {
   expect screen_after("{down}{down}\r\r").contains("The book lists nothing here.")
 }
