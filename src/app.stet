@@ -2,6 +2,7 @@
 // or the screen.
 import ./book { Book, Place }
 import ./comparison { Comparison, Shifts }
+import ./picker { Picker, Step }
 import ./remarks { Remark }
 
 // The state is copied for each key, so its large parts are Frozen.
@@ -13,6 +14,8 @@ pub type App {
   // The places inside the one that's open.
   pub readonly rows: List<Place>,
   pub selected: Size = 0,
+  // This is set while the calendar is showing.
+  pub picker: Picker? = none,
 }
 
 pub fn App.new(take book: Book, shifts: Shifts) -> App {
@@ -20,6 +23,17 @@ pub fn App.new(take book: Book, shifts: Shifts) -> App {
   comparison = Frozen.of(Comparison.new(book, shifts))
   explained = Frozen.of(remarks.by_mailbox(book, comparison))
   App { book: Frozen.of(book), comparison, remarks: explained, rows }
+}
+
+pub fn App.start_picking(edit self, step: Step) { @picker = Picker.new(step, @comparison.shifts) }
+
+// The nights change only once both have been picked, and the carrier keeps her place in the book.
+pub fn App.confirm_date(edit self) {
+  edit picking = @picker else return
+  shifts = picking.confirm() else return
+  @picker = none
+  @comparison = Frozen.of(Comparison.new(@book, shifts))
+  @remarks = Frozen.of(remarks.by_mailbox(@book, @comparison))
 }
 
 pub fn App.selected_place(self) -> Place? { @rows.get(@selected) }

@@ -73,6 +73,10 @@ fn run(options: Options) -> u8 {
   }
 
   var app = App.new(read_book(options.book), Shifts { last_worked, tonight })
+  if options.last_worked is none {
+    app.start_picking(if options.tonight is none { :tonight } else { :last_worked })
+  }
+
   browse(edit app)
 }
 

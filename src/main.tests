@@ -58,3 +58,18 @@ test "the night last worked can't be after tonight" {
   Env.arguments = ["book.txt", "--tonight", "2027-01-06", "--last", "2027-01-07"]
   expect main() == 2 and Log.lines.any(line => line.contains("--last is after tonight"))
 }
+
+test "it asks for the nights that the command line leaves out" {
+  run_as_written()
+  (options, asked) = each(
+    ("", "What date is on"),
+    ("--tonight 2027-01-06", "Which night did"),
+    ("--tonight 2027-01-06 --last 2027-01-04", "nothing"),
+  )
+  Env.arguments = "book.txt {options}".words().map(word => copy word)
+  Stdin.after(1s, "q")
+  expect main() == 0
+  for question in ["What date is on", "Which night did"] {
+    expect Stdout.out.contains(question) == (question == asked)
+  }
+}

@@ -1,12 +1,14 @@
 // What the screen shows, and what each key does.
-part view_mailbox
+part view_calendar, view_mailbox
 
+import time { Date }
 import extra/term_ui as ui
 import extra/tui { Run, Style }
 import ./app { App }
 import ./book { Book, Place }
 import ./comparison { Comparison, Count }
 import ./nights
+import ./picker { Picker, Step }
 import ./remarks
 import ./subscription { Subscription }
 
@@ -32,8 +34,10 @@ pub fn show(edit app: App) {
 
   if ui.is_pressed(:char('n'), help: "next change") { app.go_to_next_change() }
   if ui.is_pressed(:char('N')) { app.go_to_previous_change() }
+  if ui.is_pressed(:char('d'), help: "dates") { app.start_picking(:tonight) }
   if ui.is_pressed(:char('q'), help: "quit") { ui.quit() }
   ui.key_help()
+  calendar_dialog(edit app)
 }
 
 fn heading(comparison: Comparison) {

@@ -4,6 +4,10 @@ import extra/tui { Frame }
 import ./book_file
 import ./helpers { shifts_of, small_book }
 
+const up = "\x1b[A"
+const page_up = "\x1b[5~"
+const page_down = "\x1b[6~"
+const escape = "\x1b"
 const down = "\x1b[B"
 const right = "\x1b[C"
 const left = "\x1b[D"
@@ -86,6 +90,42 @@ test "n and N stay put if nothing has changed" {
 
 test "a street with no entrances says so" {
   expect screen_after("{down}{down}\r\r").contains("The book lists nothing here.")
+}
+
+test "the calendar puts each date under its weekday" {
+  lines = frame_after("d").text().lines().map(line => copy line)
+  expect lines.any(line => line.contains(" Mo  Tu  We  Th  Fr  Sa  Su"))
+  expect lines.any(line => line.contains("  4   5 [ 6]  7   8   9  10"))
+}
+
+test "picking other nights changes the marks and the remarks, and keeps the place" {
+  keys = "\r\rd{down}{left}\r{right}{right}\r"
+  expect screen_after(keys).contains("Tonight Tue 12 Jan 2027 Last worked Wed 6 Jan 2027")
+  expect row_after(keys) == "* Ann 1 POST (+1) changed POST: back from Elm / Cabin / Ann"
+}
+
+test "the night last worked never gets ahead of tonight" {
+  expect screen_after("d\r{page_down}\r").contains("Wed 6 Jan 2027 Last worked Wed 6 Jan 2027")
+  expect screen_after("d{page_up}{up}\r\r").contains("Sun 29 Nov 2026 Last worked Sat 28 Nov 2026")
+}
+
+test "looking at an earlier month and coming back keeps the night last worked" {
+  expect screen_after("d{page_up}{page_down}\r\r") == screen_after("")
+}
+
+test "Esc leaves both nights as they were" {
+  expect screen_after("d{down}\r{right}{escape}") == screen_after("")
+}
+
+test "the calendar stops at its first and last dates" {
+  (text, keys) = each(("0000-01-01", "{left}{up}{page_up}"), ("9999-12-31", "{right}{page_down}"))
+  night = Date.parse(text) else panic("that's a date")
+  var app =
+    App.new(book_file.parse(small_book), comparison.Shifts { last_worked: night, tonight: night })
+  var session = ui.Session.new((80, 24))
+  session.send_keys("d{keys}\r{keys}\r")
+  _ = render(edit session, edit app)
+  expect app.picker is none and app.comparison.shifts.tonight == night
 }
 
 test "no keys or clicks lose the selection, on a screen of any size" (

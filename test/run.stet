@@ -30,7 +30,9 @@ fn main() {
   :started(child) = exec.start("{program} book.txt", options) else panic("it didn't start")
   terminal = Exec.stream(child, :input) else panic("it has no terminal")
   var screen = tui.Pane.new(80, 24, 0)
-  wait_for(terminal, edit screen, "Elm")
+  wait_for(terminal, edit screen, "What date is on tonight's papers?")
+  terminal.add("\r\r\r".bytes)
+  wait_for(terminal, edit screen, "The book lists nothing here.")
   terminal.add("q".bytes)
 
   // Read to the end, since it can't end while the terminal's buffer is full.
