@@ -14,6 +14,12 @@ pub fn night_before(night: Date) -> Date { night.plus_days(-1) else night }
 // Returns a text such as "Wed 6 Jan 2027".
 pub fn long_name(night: Date) -> Text { zone.format("%a %-d %b %Y", night.start_of_day()) }
 
+// Like `long_name`, but leaves out the year if it's tonight's.
+pub fn short_name(night: Date, tonight: Date) -> Text {
+  if night.year != tonight.year { return long_name(night) }
+  zone.format("%a %-d %b", night.start_of_day())
+}
+
 pub fn weekday_name(night: Date) -> Text { zone.format("%A", night.start_of_day()) }
 
 // Both ends are included, and an end that's missing is open.
@@ -40,10 +46,10 @@ fn Span.is_all_before(self, other: Span) -> Bool {
   other.first is some(first) and @ends_before(first)
 }
 
-// Returns a text such as " from Mon 4 Jan 2027", or nothing if both ends are open.
-pub fn Span.suffix(self) -> Text {
-  from = if @first is some(first) { " from {long_name(first)}" } else { "" }
-  through = if @last is some(last) { " through {long_name(last)}" } else { "" }
+// Returns a text such as " from Mon 4 Jan", or nothing if both ends are open.
+pub fn Span.suffix(self, tonight: Date) -> Text {
+  from = if @first is some(first) { " from {short_name(first, tonight)}" } else { "" }
+  through = if @last is some(last) { " through {short_name(last, tonight)}" } else { "" }
   from + through
 }
 

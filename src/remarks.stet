@@ -39,7 +39,8 @@ pub fn by_mailbox(book: Book, comparison: Comparison) -> List<List<Remark>> {
 
 fn why_here(book: Book, paper: Subscription, shifts: Shifts) -> Text {
   if paper.whereabouts(shifts.tonight) is :detoured(move) {
-    return "moved here from {book.address_of(:mailbox(paper.order.home))}{ending(move.span)}"
+    home = book.address_of(:mailbox(paper.order.home))
+    return "moved here from {home}{ending(move.span, shifts.tonight)}"
   }
 
   match paper.whereabouts(shifts.last_worked) {
@@ -59,7 +60,7 @@ fn why_not_here(book: Book, paper: Subscription, tonight: Date) -> Text {
     :ended => "subscription ended"
     :day_off => "not on {nights.weekday_name(tonight)}s"
     :home => "gone home to {book.address_of(:mailbox(paper.order.home))}"
-    :detoured(detour) => "{destination(book, detour)}{ending(detour.span)}"
+    :detoured(detour) => "{destination(book, detour)}{ending(detour.span, tonight)}"
     :not_started => panic("the paper has already been delivered, or is detoured")
   }
 }
@@ -72,4 +73,4 @@ pub fn destination(book: Book, detour: Detour) -> Text {
   }
 }
 
-fn ending(span: Span) -> Text { Span { last: span.last }.suffix() }
+fn ending(span: Span, tonight: Date) -> Text { Span { last: span.last }.suffix(tonight) }

@@ -27,7 +27,9 @@ test "there's nothing to say of papers that are the same" {
 test "a hold is mentioned while it lasts, and when it has just ended" {
   expect remarks_for_daily("hold from 2027-01-06") == ["on hold", "", ""]
   expect remarks_for_daily("hold from 2027-01-01 through 2027-01-09")[0]
-    == "on hold through Sat 9 Jan 2027"
+    == "on hold through Sat 9 Jan"
+  expect remarks_for_daily("hold from 2027-01-01 through 2028-01-09")[0]
+    == "on hold through Sun 9 Jan 2028"
   expect remarks_for_daily("hold from 2027-01-01 through 2027-01-05")[0] == "back from hold"
 }
 

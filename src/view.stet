@@ -10,7 +10,7 @@ import ./comparison { Comparison, Count }
 import ./nights
 import ./picker { Picker, Step }
 import ./remarks
-import ./subscription { Subscription }
+import ./subscription { Order, Subscription }
 
 const bold = Style { bold: true }
 const muted = Style { dim: true }
@@ -52,7 +52,11 @@ fn heading(comparison: Comparison) {
 fn opened_place(edit app: App) {
   ui.panel(app.book.address_of(app.opened), height: :fill, padding: (1, 0), () => {
     notes(app, app.opened)
-    place_row(app, app.opened, "Carry in")
+    ui.row(() => {
+      place_row(app, app.opened, "Carry in")
+      ui.label(" ")  // The list below keeps this column for its scrollbar.
+    })
+
     ui.separator()
     if app.opened is :mailbox(at) { mailbox_page(app, at) } else { place_list(edit app) }
   })

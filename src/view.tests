@@ -38,7 +38,7 @@ test "the streets are listed in walking order" {
 test "a street opens to its entrances, and an entrance to its notes and mailboxes" {
   expect row_after("\r") == "* 9 2 POST (-1) 1 FIN 1 changed"
   expect row_after("\r{right}")
-    == "* Ann 0 POST (-1) changed POST: moved to Elm / Cabin / Ann through Fri 8 Jan 2027"
+    == "* Ann 0 POST (-1) changed POST: moved to Elm / Cabin / Ann through Fri 8 Jan"
   expect screen_after("\r\r").contains("Oak / 9") and screen_after("\r\r").contains("code 4471")
 }
 
@@ -46,7 +46,7 @@ test "a mailbox opens to its papers on both nights, and its subscriptions" {
   ann = screen_after("\r\r\r")
   expect ann.contains("Oak / 9 / Ann") and ann == screen_after("\r\r\r\r")
   expect ann.contains("Morning Post: 0 tonight, 1 when you last worked")
-  expect ann.contains("daily moved to Elm / Cabin / Ann from Tue 5 Jan 2027 through Fri 8 Jan 2027")
+  expect ann.contains("daily moved to Elm / Cabin / Ann from Tue 5 Jan through Fri 8 Jan")
   expect screen_after("\r\r{down}\r").contains("1 Finance Daily, Mon Tue Wed Thu Fri")
   expect screen_after("{down}\r\r\r").contains("None of its own.")
   expect row_after("\r\r{down}\r{left}").starts_with("Bo")

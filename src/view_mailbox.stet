@@ -13,19 +13,18 @@ fn mailbox_page(app: App, mailbox: Size) {
     ui.label("Subscriptions", style: bold)
     own = app.book.subscriptions.filter(paper => paper.order.home == mailbox)
     if own.is_empty() { ui.label("None of its own.", style: muted) }
-    for paper in own { subscription_lines(app.book, paper) }
+    for paper in own {
+      subscription_lines(app.book, paper, app.comparison.shifts.tonight)
+    }
   })
 }
 
-fn subscription_lines(book: Book, paper: Subscription) {
-  order = paper.order
-  ui.text(
-    "{order.copies} {book.titles[order.title].name}, {order.weekdays.text()}{order.span.suffix()}"
-  )
-  ui.column(
-    padding: (2, 0),
-    () => for detour in paper.detours {
-      ui.text("{remarks.destination(book, detour)}{detour.span.suffix()}", style: muted)
-    },
-  )
+fn subscription_lines(book: Book, paper: Subscription, tonight: Date) {
+  Order { title, copies, weekdays, span, .. } = paper.order
+  ui.text("{copies} {book.titles[title].name}, {weekdays.text()}{span.suffix(tonight)}")
+  ui.column(padding: (2, 0), () => {
+    for detour in paper.detours {
+      ui.text(remarks.destination(book, detour) + detour.span.suffix(tonight), style: muted)
+    }
+  })
 }
