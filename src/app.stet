@@ -3,6 +3,7 @@
 import ./book { Book, Place }
 import ./comparison { Comparison, Shifts }
 import ./picker { Picker, Step }
+import ./pocket
 import ./remarks { Remark }
 
 // The state is copied for each key, so its large parts are Frozen.
@@ -35,6 +36,8 @@ pub fn App.confirm_date(edit self) {
   @comparison = Frozen.of(Comparison.new(@book, shifts))
   @remarks = Frozen.of(remarks.by_mailbox(@book, @comparison))
 }
+
+pub fn App.pocket_list(self) -> Text { pocket.text(@book, @comparison, @remarks) }
 
 pub fn App.selected_place(self) -> Place? { @rows.get(@selected) }
 

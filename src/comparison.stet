@@ -124,7 +124,9 @@ pub fn Comparison.counts_at(self, place: Place) -> List<Count> {
   counts
 }
 
-// Returns a text such as "+2" or "-1".
-pub fn Count.difference(self) -> Text {
-  if @tonight > @before { "+{@tonight - @before}" } else { "{@tonight - @before}" }
+// Returns a text such as "3 POST", or "3 POST (+1)" if there was one less before.
+pub fn Count.text(self, book: Book) -> Text {
+  copies = "{@tonight} {book.titles[@title].code}"
+  if @tonight == @before { return copies }
+  "{copies} ({if @tonight > @before { "+" } else { "" }}{@tonight - @before})"
 }

@@ -21,6 +21,7 @@ data Options {
   book: cli.File,
   tonight: Date?,      // the date on tonight's papers, such as 2027-01-06
   last_worked: Date?,  // the date on the papers that you last delivered
+  print: Bool,         // print the pocket list, instead of opening the browser
 }
 
 Options is cli.Cli {
@@ -73,6 +74,11 @@ fn run(options: Options) -> u8 {
   }
 
   var app = App.new(read_book(options.book), Shifts { last_worked, tonight })
+  if options.print {
+    io.write_stdout(app.pocket_list()) catch e { fail Failure { message: "can't print: {e}" } }
+    return 0
+  }
+
   if options.last_worked is none {
     app.start_picking(if options.tonight is none { :tonight } else { :last_worked })
   }

@@ -2,10 +2,11 @@
 import sockets { FakeSignals }
 import system { FakeDisk, FakeEnv, FakeLog, FakeStdin, FakeStdout }
 import unix { FakeTerminal }
+import ./helpers { small_book }
 
 fn disk_with_book() -> FakeDisk {
   var disk = FakeDisk.new()
-  disk.files["book.txt"] = copy "route Birch Hill\nstreet Elm".bytes
+  disk.files["book.txt"] = copy small_book.bytes
   disk
 }
 
@@ -72,4 +73,12 @@ test "it asks for the nights that the command line leaves out" {
   for question in ["What date is on", "Which night did"] {
     expect Stdout.out.contains(question) == (question == asked)
   }
+}
+
+test "--print writes the pocket list, and needs no terminal" {
+  run_as_written()
+  Terminal.attached = false
+  Env.arguments = ["book.txt", "--print", "--tonight", "2027-01-06"]
+  expect main() == 0 and Stdout.out.starts_with("Birch Hill\n")
+  expect Stdout.out.contains("Last worked: Tue 5 Jan 2027") and Stdout.out.contains("[ ] Cy")
 }

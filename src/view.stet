@@ -101,20 +101,17 @@ fn papers(app: App, place: Place) {
   var runs = List<Run>()
   for count in app.comparison.counts_at(place) {
     if not runs.is_empty() { runs.push(Run { text: "   " }) }
-    runs.push(count_run(count, app.book.titles[count.title].code))
+    text = count.text(app.book).replace(" ", no_break_space)
+    runs.push(Run { text, style: count_style(count) })
   }
 
   if runs.is_empty() { runs.push(Run { text: "no papers", style: muted }) }
   ui.styled_text(runs, width: :fill)
 }
 
-fn count_run(count: Count, code: Str) -> Run {
-  text = "{count.tonight}{no_break_space}{code}"
-  if count.tonight == count.before { return Run { text } }
-  Run {
-    text: "{text}{no_break_space}({count.difference()})",
-    style: Style { color: if count.tonight > count.before { :green } else { :red }, bold: true },
-  }
+fn count_style(count: Count) -> Style {
+  if count.tonight == count.before { return Style {} }
+  Style { color: if count.tonight > count.before { :green } else { :red }, bold: true }
 }
 
 fn mailbox_remarks(app: App, mailbox: Size) {
