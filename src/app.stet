@@ -6,6 +6,11 @@ import ./picker { Picker, Step }
 import ./pocket
 import ./remarks { Remark }
 
+// How an attempt to save the pocket list went.
+pub type Saving = saved(file: Text) | failed(reason: Text)
+
+pub data Preview { lines: Frozen<List<Text>>, saving: Saving? = none }
+
 // The state is copied for each key, so its large parts are Frozen.
 pub type App {
   pub readonly book: Frozen<Book>,
@@ -17,6 +22,8 @@ pub type App {
   pub selected: Size = 0,
   // This is set while the calendar is showing.
   pub picker: Picker? = none,
+  // This is set while the pocket list is showing.
+  pub preview: Preview? = none,
 }
 
 pub fn App.new(take book: Book, shifts: Shifts) -> App {
@@ -38,6 +45,10 @@ pub fn App.confirm_date(edit self) {
 }
 
 pub fn App.pocket_list(self) -> Text { pocket.text(@book, @comparison, @remarks) }
+
+pub fn App.show_pocket_list(edit self) {
+  @preview = Preview { lines: Frozen.of(@pocket_list().lines().map(line => copy line)) }
+}
 
 pub fn App.selected_place(self) -> Place? { @rows.get(@selected) }
 

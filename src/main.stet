@@ -9,7 +9,7 @@ import terminal
 import time { Date }
 import zone
 import extra/term_ui as ui
-import ./app { App }
+import ./app { App, Saving }
 import ./book { Book }
 import ./book_file
 import ./comparison { Shifts }
@@ -22,10 +22,11 @@ data Options {
   tonight: Date?,      // the date on tonight's papers, such as 2027-01-06
   last_worked: Date?,  // the date on the papers that you last delivered
   print: Bool,         // print the pocket list, instead of opening the browser
+  out: cli.File?,      // where the browser saves the pocket list, instead of pocket-list.txt
 }
 
 Options is cli.Cli {
-  book as "BOOK", tonight as "--tonight DATE", last_worked as "--last DATE"
+  book as "BOOK", tonight as "--tonight DATE", last_worked as "--last DATE", out as "--out FILE"
 }
 
 type Failure { message: LogLine }
@@ -33,10 +34,13 @@ type Failure { message: LogLine }
 // How long the program has to finish after a signal such as SIGTERM.
 const time_to_stop = 5s
 
-fn read_book(file: cli.File) -> Book {
-  text = io.read_text(file.path()) catch e { fail Failure { message: "can't read the book: {e}" } }
+fn read_book(options: Options) -> Book {
+  text = io.read_text(options.book.path()) catch e {
+    fail Failure { message: "can't read the book: {e}" }
+  }
+
   book_file.parse(text) catch e {
-    fail Failure { message: "{file}, line {e.line}: {system.unquoted_line(e.message)}" }
+    fail Failure { message: "{options.book}, line {e.line}: {system.unquoted_line(e.message)}" }
   }
 }
 
@@ -48,11 +52,23 @@ fn tonight_by_the_clock() -> Date {
   nights.tonight_at(local.to_local(Clock.now()))
 }
 
+fn save_pocket_list(options: Options, list: Str) -> Saving {
+  path: Path = if options.out is some(file) { file.path() } else { "pocket-list.txt" }
+  {
+    if io.is_same_file(path, options.book.path()) { return :failed("that would replace the book") }
+    io.save(path, list)
+  } catch e {
+    return :failed("{e}")
+  }
+
+  :saved(path.display())
+}
+
 // Takes over the terminal, runs the view until it ends, and then puts the terminal back.
-fn browse(edit app: App) -> u8 {
+fn browse(edit app: App, options: Options) -> u8 {
   (ending, received) = terminal.full_screen(time_to_stop, screen => with ScreenIo = screen.io() {
     ui.run(edit app, (edit draft, edit provider) => with ui.View = edit provider {
-      view.show(edit draft)
+      view.show(edit draft, list => save_pocket_list(options, list))
     })
   }) catch e {
     fail Failure { message: "can't use the terminal: {e}" }
@@ -67,13 +83,17 @@ fn browse(edit app: App) -> u8 {
 }
 
 fn run(options: Options) -> u8 {
+  if options.print and options.out is not none {
+    return cli.report(cli.invalid("paper-route", "--print writes to standard output, not to --out"))
+  }
+
   tonight = options.tonight else tonight_by_the_clock()
   last_worked = options.last_worked else nights.night_before(tonight)
   if last_worked > tonight {
     return cli.report(cli.invalid("paper-route", "--last is after tonight, which is {tonight}"))
   }
 
-  var app = App.new(read_book(options.book), Shifts { last_worked, tonight })
+  var app = App.new(read_book(options), Shifts { last_worked, tonight })
   if options.print {
     io.write_stdout(app.pocket_list()) catch e { fail Failure { message: "can't print: {e}" } }
     return 0
@@ -83,7 +103,7 @@ fn run(options: Options) -> u8 {
     app.start_picking(if options.tonight is none { :tonight } else { :last_worked })
   }
 
-  browse(edit app)
+  browse(edit app, options)
 }
 
 fn main() -> u8 {

@@ -82,3 +82,38 @@ test "--print writes the pocket list, and needs no terminal" {
   expect main() == 0 and Stdout.out.starts_with("Birch Hill\n")
   expect Stdout.out.contains("Last worked: Tue 5 Jan 2027") and Stdout.out.contains("[ ] Cy")
 }
+
+// Opens the pocket list for Monday and Wednesday, asks to save it, and quits.
+fn save_list(options: [Text]) {
+  run_as_written()
+  Env.arguments = ["book.txt", "--tonight", "2027-01-06", "--last", "2027-01-04"]
+  Env.arguments.extend(options)
+  Stdin.after(1s, "ps")
+  Stdin.after(2s, "q")
+  expect main() == 0
+}
+
+test "s saves the same list that --print writes" {
+  save_list([])
+  save_list(["--out", "slip.txt"])
+  Stdout.out.clear()
+  Env.arguments = ["book.txt", "--tonight", "2027-01-06", "--last", "2027-01-04", "--print"]
+  expect main() == 0
+  expect Fs.files["pocket-list.txt"] == Stdout.out and Fs.files["slip.txt"] == Stdout.out
+}
+
+test "the pocket list never replaces the book" {
+  save_list(["--out", each("book.txt", "./book.txt")])
+  expect Fs.files["book.txt"] == small_book and Stdout.out.contains("that would replace the book")
+}
+
+test "a save that fails is reported, and the browser carries on" {
+  Fs.free_bytes = 0
+  save_list([])
+  expect Stdout.out.contains("Not saved") and not Fs.files.has("pocket-list.txt")
+}
+
+test "--print and --out don't go together" {
+  Env.arguments = ["book.txt", "--print", "--out", "slip.txt"]
+  expect main() == 2
+}

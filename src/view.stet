@@ -1,10 +1,10 @@
 // What the screen shows, and what each key does.
-part view_calendar, view_mailbox
+part view_calendar, view_mailbox, view_pocket
 
 import time { Date }
 import extra/term_ui as ui
 import extra/tui { Run, Style }
-import ./app { App }
+import ./app { App, Saving }
 import ./book { Book, Place }
 import ./comparison { Comparison, Count }
 import ./nights
@@ -23,21 +23,28 @@ const mark_width: ui.Length = :fixed(13)
 // This keeps a count on the same line as its title.
 const no_break_space = "\u{a0}"
 
-// This runs again after every key, so it changes the state only inside a handler.
-pub fn show(edit app: App) {
-  heading(app.comparison)
-  opened_place(edit app)
-  if ui.is_pressed(:enter, help: "open") or ui.is_pressed(:right) { app.open_selected() }
-  if ui.is_pressed(:left, help: "back") or ui.is_pressed(:escape) or ui.is_pressed(:backspace) {
-    app.go_back()
-  }
-
-  if ui.is_pressed(:char('n'), help: "next change") { app.go_to_next_change() }
-  if ui.is_pressed(:char('N')) { app.go_to_previous_change() }
-  if ui.is_pressed(:char('d'), help: "dates") { app.start_picking(:tonight) }
+// This runs again after every key, so it changes the state only inside a handler. `save` is called
+// with the pocket list when the carrier asks to save it.
+pub fn show(edit app: App, save: fn(Str) -> Saving) {
+  if app.preview is none { browser_page(edit app) } else { pocket_page(edit app, save) }
   if ui.is_pressed(:char('q'), help: "quit") { ui.quit() }
   ui.key_help()
   calendar_dialog(edit app)
+}
+
+fn browser_page(edit app: App) {
+  heading(app.comparison)
+  opened_place(edit app)
+  if ui.is_pressed(:enter, help: "open") or ui.is_pressed(:right) { app.open_selected() }
+  if is_back_pressed() { app.go_back() }
+  if ui.is_pressed(:char('n'), help: "next change") { app.go_to_next_change() }
+  if ui.is_pressed(:char('N')) { app.go_to_previous_change() }
+  if ui.is_pressed(:char('d'), help: "dates") { app.start_picking(:tonight) }
+  if ui.is_pressed(:char('p'), help: "pocket list") { app.show_pocket_list() }
+}
+
+fn is_back_pressed() -> Bool {
+  ui.is_pressed(:left, help: "back") or ui.is_pressed(:escape) or ui.is_pressed(:backspace)
 }
 
 fn heading(comparison: Comparison) {

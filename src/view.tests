@@ -15,7 +15,9 @@ const left = "\x1b[D"
 fn new_app() -> App { App.new(book_file.parse(small_book), shifts_of(4, 6)) }
 
 fn render(edit session: ui.Session, edit app: App) -> Frame {
-  session.render((edit provider) => with ui.View = edit provider { show(edit app) })
+  session.render((edit provider) => with ui.View = edit provider {
+    show(edit app, _ => :saved("list.txt"))
+  })
 }
 
 fn frame_after(keys: Str) -> Frame {
@@ -126,6 +128,14 @@ test "the calendar stops at its first and last dates" {
   session.send_keys("d{keys}\r{keys}\r")
   _ = render(edit session, edit app)
   expect app.picker is none and app.comparison.shifts.tonight == night
+}
+
+test "p shows the pocket list, and going back returns to the same place" {
+  expect screen_after("p").contains("3 stops have changed.")
+  expect screen_after("p\x1b[F").contains("moved here from")
+  expect screen_after("ps").contains("Saved in list.txt")
+    and not screen_after("pspp").contains("Saved")
+  expect screen_after("nnp{left}") == screen_after("nn")
 }
 
 test "no keys or clicks lose the selection, on a screen of any size" (
