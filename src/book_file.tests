@@ -149,3 +149,18 @@ test "a hold or a move that makes no sense is refused" {
   expect mistake_in("{with_title}hold from 2027-01-04")
     .starts_with("6: this mailbox takes no paper")
 }
+
+const vocabulary = [
+  "\n", "\nroute", "\ntitle", "\nstreet", "\nentrance", "\nmailbox", "\nnote", "\ntakes", "\nhold",
+  "\nmove", "\nforward", "POST", "daily", "from 2027-01-04", "through", "only", "copies", "2", "to",
+  "Elm / 1 / Ann", "é",
+]
+
+test "any jumble of words is either a book or a mistake on one of its lines" (choices: List<u8>) {
+  jumble = choices.map(choice => vocabulary[choice % vocabulary.size]).join(" ")
+  text = "{with_title}takes POST daily\n{jumble}"
+  _ = parse(text) catch e {
+    expect 7 <= e.line <= text.lines().size
+    return
+  }
+}

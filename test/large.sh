@@ -1,0 +1,26 @@
+#!/bin/sh
+# Prints the pocket list for a route far longer than anyone could walk: 100,000 mailboxes, of which
+# half move next door.
+set -e
+
+awk 'BEGIN {
+  print "route Large"
+  for (title = 0; title < 20; title++) print "title T" title " Title " title
+  for (street = 0; street < 1000; street++) {
+    print "street S" street
+    for (entrance = 0; entrance < 10; entrance++) {
+      print "entrance E" entrance
+      for (box = 0; box < 10; box++) {
+        print "mailbox M" box
+        print "takes T" box " daily"
+        print "takes T19 mon-fri copies 2"
+        if (box % 2 == 0) print "move from 2027-01-05 to S" street " / E" entrance " / M" box + 1
+      }
+    }
+  }
+}' > book.txt
+
+"$PROGRAM" book.txt --tonight 2027-01-06 --last 2027-01-04 --print > list.txt
+grep -qx ' *200000 T19' list.txt
+grep -qx '100,000 stops have changed.' list.txt
+test "$(grep -c '^\[ \]' list.txt)" = 100000
