@@ -43,7 +43,7 @@ pub fn Comparison.new(book: Book, shifts: Shifts) -> Comparison {
 
   claim every at in 0..book.streets.size {
     result.changes_at(:street(at))
-      == result.changed.count(box => book.street_of(book.mailboxes[box]) == at)
+      == result.changed.count(box => book.entrances[book.mailboxes[box].entrance].street == at)
   }
 
   before = Load.new(book, shifts.last_worked)
@@ -64,6 +64,7 @@ pub fn Comparison.new(book: Book, shifts: Shifts) -> Comparison {
 // Returns how many changed mailboxes a place has. It's marked if there are any.
 pub fn Comparison.changes_at(self, place: Place) -> Int {
   claim if place is :mailbox(at) { (result > 0) == @changed.has(at) }
+  claim if place is :route { result == @changed.size }
 
   match place {
     :route => @changed.size
@@ -104,21 +105,27 @@ pub data Count { title: Size, before: Int, tonight: Int }
 
 // Leaves out the titles that the place gets on neither night.
 pub fn Comparison.counts_at(self, place: Place) -> List<Count> {
+  pair_up(@before.at(place), @tonight.at(place))
+}
+
+fn pair_up(before: [Int], tonight: [Int]) -> List<Count> {
+  require before.size == tonight.size
+
   claim every count in result {
-    count.title < @tonight.at(place).size
-      and count.title < @before.at(place).size
-      and count.tonight == @tonight.at(place)[count.title]
-      and count.before == @before.at(place)[count.title]
+    count.title < tonight.size
+      and count.before == before[count.title]
+      and count.tonight == tonight[count.title]
   }
 
-  claim every title, copies in @tonight.at(place) {
-    copies == 0 or result.any(count => count.title == title)
+  claim every title in 0..tonight.size {
+    result.any(count => count.title == title) == (before[title] != 0 or tonight[title] != 0)
   }
 
   var counts = List<Count>()
-  for title, tonight in @tonight.at(place) {
-    before = @before.at(place)[title]
-    if before != 0 or tonight != 0 { counts.push(Count { title, before, tonight }) }
+  for title in 0..tonight.size {
+    if before[title] != 0 or tonight[title] != 0 {
+      counts.push(Count { title, before: before[title], tonight: tonight[title] })
+    }
   }
 
   counts

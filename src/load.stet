@@ -68,8 +68,12 @@ pub fn Load.new(book: Book, night: Date) -> Load {
 
   claim every at, counts in result.streets {
     every title, count in counts {
-      count
-        == group_sum(result.mailboxes, book.mailboxes.map(box => book.street_of(box)), at, title)
+      count == group_sum(
+        result.mailboxes,
+        book.mailboxes.map(box => book.entrances[box.entrance].street),
+        at,
+        title,
+      )
     }
   }
 
