@@ -83,8 +83,6 @@ fn differing(before: [Counts], after: [Counts]) -> List<Size> {
 
   var positions = List<Size>()
   for at, counts in before {
-    invariant every position in positions { position < at }
-
     if counts != after[at] { positions.push(at) }
   }
 

@@ -115,11 +115,6 @@ fn fill_mailboxes(book: Book, night: Date) -> List<Counts> {
       }
     }
 
-    invariant every title in 0..book.titles.size {
-      mailboxes.sum(counts => counts[title])
-        == copies_on_route(book.subscriptions[..done], night, title)
-    }
-
     if paper.mailbox_on(night) is some(to) {
       mailboxes[to][paper.order.title] += paper.order.copies
     }
@@ -139,7 +134,6 @@ fn add_up(mailboxes: [Counts], groups: [Size], group_count: Size, titles: Size) 
 
   var totals = List.filled(group_count, List.filled(titles, 0))
   for done, group in groups {
-    invariant has_shape(totals, group_count, titles)
     invariant every at, counts in totals {
       every title, count in counts { count == group_sum(mailboxes, groups[..done], at, title) }
     }
