@@ -1,162 +1,227 @@
-// Generates route books, and compares the program with a plain model of the spec, from the book's
-// text to the pocket list. The model uses only days of the month and none of the program's code.
-import ./app { App }
-import ./book
-import ./book_file
-import ./helpers { january, shifts_of }
+// A plain model of the spec, and the route books that are generated from it. It uses none of the
+// program's code, and has its own calendar. agreement.tests compares the program with it.
 
 // There are few of each, so that orders and plans often meet.
-type Day = Int where 4 <= it <= 12
-type Door = Int where 0 <= it <= 3
-type Paper = Int where 0 <= it <= 1
+pub type Day = Int where 0 <= it <= 13
+pub type Door = Int where 0 <= it <= 7
+pub type Paper = Int where 0 <= it <= 2
+type Name = Int where 0 <= it <= 1
+type Weekday = Int where 0 <= it <= 6
 type FewCopies = Int where 1 <= it <= 3
-type Days = daily | weekends | monday_to_friday
-type Kind = hold | move(Door) | forward
 
-data Takes { door: Door, paper: Paper, copies: FewCopies, days: Days, from: Day?, through: Day? }
-data Plan { door: Door, only: Paper?, kind: Kind, a: Day, b: Day }
+// The dates of the fourteen days. `weekday` is the first one's, with 0 for Monday.
+pub table Fortnight | year: Int | month: Int | day: Int | month_size: Int | weekday: Int {
+  new_year          | 2026      | 12         | 26       | 31              | 5
+  leap_day          | 2028      | 2          | 23       | 29              | 2
+  no_leap_day       | 2100      | 2          | 21       | 28              | 6
+  into_1970         | 1969      | 12         | 25       | 31              | 3
+  end_of_calendar   | 9999      | 12         | 18       | 31              | 5
+}
 
-const addresses = ["Oak / 1 / Door 0", "Oak / 1 / Door 1", "Oak / 2 / Door 2", "Elm / 1 / Door 3"]
-const headings = ["street Oak\nentrance 1\n", "", "entrance 2\n", "street Elm\nentrance 1\n"]
+// Returns the year, the month and the day of the month.
+fn Fortnight.date(self, day: Int) -> (Int, Int, Int) {
+  over = @day + day - @month_size
+  if over <= 0 { return (@year, @month, @day + day) }
+  if @month == 12 { (@year + 1, 1, over) } else { (@year, @month + 1, over) }
+}
 
-fn Takes.line(self) -> Text {
-  days = match @days {
+pub fn Fortnight.written(self, day: Int) -> Text {
+  (year, month, date) = @date(day)
+  "{year}-{month.zero_pad(2)}-{date.zero_pad(2)}"
+}
+
+fn Fortnight.weekday_of(self, day: Int) -> Int { (@weekday + day) % 7 }
+
+const weekday_names = ["Mon", "Tue", "Wed", "Thu", "Fri", "Sat", "Sun"]
+
+type Days = daily | range(Weekday, Weekday) | two(Weekday, Weekday)
+
+fn Days.text(self) -> Text {
+  match self {
     :daily => "daily"
-    :weekends => "sat,sun"
-    :monday_to_friday => "mon-fri"
-  }
-
-  from = if @from is some(day) { " from {january(day)}" } else { "" }
-  through = if @through is some(day) { " through {january(day)}" } else { "" }
-  "takes T{@paper} {days} copies {@copies}{from}{through}\n"
-}
-
-fn Plan.line(self) -> Text {
-  only = if @only is some(paper) { " only T{paper}" } else { "" }
-  terms = "from {january(min(@a, @b))} through {january(max(@a, @b))}{only}"
-  match @kind {
-    :hold => "hold {terms}\n"
-    :move(door) => "move {terms} to {addresses[door]}\n"
-    :forward => "forward {terms} to Rome\n"
+    :range(first, last) => "{weekday_names[first]}-{weekday_names[last]}"
+    :two(one, other) => "{weekday_names[one]},{weekday_names[other]}"
   }
 }
 
-fn Takes.is_due(self, day: Int) -> Bool {
-  is_weekend = day == 9 or day == 10
-  (@from else 1) <= day <= (@through else 31)
-    and (@days is :daily or (@days is :weekends) == is_weekend)
+fn Days.has(self, weekday: Int) -> Bool {
+  match self {
+    :daily => true
+    :range(first, last) if first <= last => first <= weekday <= last
+    :range(first, last) => weekday >= first or weekday <= last
+    :two(one, other) => weekday == one or weekday == other
+  }
 }
+
+pub data Takes {
+  door: Door,
+  paper: Paper,
+  copies: FewCopies,
+  days: Days,
+  from: Day?,
+  through: Day?,
+}
+
+type Kind = hold | move(Door) | forward(Name)
+
+// A plan that has no length has no end.
+pub data Plan { door: Door, only: Paper?, kind: Kind, from: Day, length: Day? }
+
+fn Plan.through(self) -> Int? { min(@from + try @length, 13) }
+fn Plan.has(self, day: Int) -> Bool { @from <= day <= (@through() else day) }
 
 fn Plan.is_for(self, takes: Takes) -> Bool {
   @door == takes.door and (@only else takes.paper) == takes.paper
 }
 
-fn Plan.has(self, day: Int) -> Bool { min(@a, @b) <= day <= max(@a, @b) }
+const street_names = ["Oak", "Elm"]
+const towns = ["Rome", "Oslo"]
 
-type Model { orders: List<Takes>, plans: List<Plan> = [] }
+// Names repeat, so a street may be walked twice, and so may an entrance.
+pub type Stride = mailbox | entrance(Name) | street(Name) | empty_entrance | empty_street
 
-fn Model.text(self) -> Text {
-  var text = "route R\ntitle T0 Zero\ntitle T1 One\n"
-  for door in 0..4 {
-    text.add("{headings[door]}mailbox Door {door}\n")
-    for plan in @plans.filter(plan => plan.door == door) { text.add(plan.line()) }
-    for takes in @orders.filter(takes => takes.door == door) { text.add(takes.line()) }
-  }
+// A place, with the depth 0 for the route, 1 for a street, 2 for an entrance and 3 for a mailbox.
+// `number` counts the places of that depth, and `doors` are the mailboxes in it.
+pub data Spot { depth: Int, number: Size, name: Text, address: Text, doors: List<Int> = [] }
 
-  text
+pub data Model {
+  fortnight: Fortnight,
+  // These are in walking order, with each before the places inside it.
+  spots: List<Spot> = [Spot { depth: 0, number: 0, name: "Route", address: "Route" }],
+  orders: List<Takes> = [],
+  plans: List<Plan> = [],
 }
 
-fn Model.allows(self, plan: Plan) -> Bool {
-  affected = @orders.filter(takes => plan.is_for(takes))
-  for other in @plans {
-    for day in 4..=12 {
-      shares_a_paper = affected.any(takes => other.is_for(takes))
-      if shares_a_paper and plan.has(day) and other.has(day) and plan.kind != other.kind {
-        return false
+// Lays out a route, which always has a mailbox.
+pub fn Model.new(fortnight: Fortnight, strides: [Stride]) -> Model {
+  var model = Model { fortnight }
+  for stride in [Stride.street(0)] + strides.first_items(7) {
+    match stride {
+      :mailbox => {}
+      :entrance(name) => model.add_spot(2, "E{name}")
+      :street(name) => {
+        model.add_spot(1, street_names[name])
+        model.add_spot(2, "E0")
+      }
+      :empty_entrance => {
+        model.add_spot(2, "Locked")
+        model.add_spot(2, "E1")
+      }
+      :empty_street => {
+        model.add_spot(1, "Ash")
+        model.add_spot(1, "Oak")
+        model.add_spot(2, "E1")
       }
     }
-  }
 
-  not affected.is_empty() and plan.kind != :move(plan.door)
-}
-
-// Returns the copies of each title that go through these doors.
-fn Model.counts(self, doors: [Int], day: Int) -> List<Int> {
-  var counts: List<Int> = [0, 0]
-  for takes in @orders.filter(takes => takes.is_due(day)) {
-    plan = @plans.first_where(plan => plan.is_for(takes) and plan.has(day))
-    if (plan?.kind else :move(takes.door)) is :move(door) and doors.has(door) {
-      counts[takes.paper] += takes.copies
-    }
-  }
-
-  counts
-}
-
-// Leaves out the orders and plans that a book may not have, and checks that those are refused.
-fn model_of(orders: [Takes], plans: [Plan]) -> Model {
-  var model = Model { orders: [] }
-  for takes in orders.first_items(12) {
-    longer = Model { orders: model.orders + [takes] }
-    if (takes.from else 1) <= (takes.through else 31) {
-      model = longer
-    } else {
-      expect book_file.parse(longer.text()) fails book_file.Mistake { .. }
-    }
-  }
-
-  for plan in plans.first_items(12) {
-    longer = Model { orders: model.orders, plans: model.plans + [plan] }
-    if model.allows(plan) {
-      model = longer
-    } else {
-      expect book_file.parse(longer.text()) fails book_file.Mistake { .. }
-    }
+    entrance = model.spots[model.latest(2)].address
+    namesakes = model.spots.count(spot => spot.depth == 3 and spot.address.starts_with(entrance))
+    model.add_spot(3, "Door {namesakes}")
   }
 
   model
 }
 
-const doors_by_place: List<(book.Place, List<Int>)> = [
-  (:route, [0, 1, 2, 3]),
-  (:street(0), [0, 1, 2]),
-  (:street(1), [3]),
-  (:entrance(0), [0, 1]),
-  (:entrance(1), [2]),
-  (:entrance(2), [3]),
-  (:mailbox(0), [0]),
-  (:mailbox(1), [1]),
-  (:mailbox(2), [2]),
-  (:mailbox(3), [3]),
-]
+fn Model.latest(self, depth: Int) -> Size {
+  @spots.find_last_where(spot => spot.depth == depth) else panic("a place is inside another")
+}
 
-test "counts, marks and the pocket list agree with the model" (
-  orders: List<Takes>,
-  plans: List<Plan>,
-  a: Day,
-  b: Day,
-) {
-  (last, tonight) = (min(a, b), max(a, b))
-  model = model_of(orders, plans)
-  app = App.new(book_file.parse(model.text()), shifts_of(last, tonight))
-  changed = [0, 1, 2, 3].filter(door => model.counts([door], last) != model.counts([door], tonight))
+fn Model.add_spot(edit self, depth: Int, name: Str) {
+  number = @spots.count(spot => spot.depth == depth)
+  address = if depth == 1 { copy name } else { "{@spots[@latest(depth - 1)].address} / {name}" }
+  @spots.push(Spot { depth, number, name, address })
+  if depth == 3 {
+    for level in 0..=3 { @spots[@latest(level)].doors.push(number) }
+  }
+}
 
-  for (place, doors) in doors_by_place {
-    expect app.comparison.before.at(place) == model.counts(doors, last)
-    expect app.comparison.tonight.at(place) == model.counts(doors, tonight)
-    expect app.comparison.changes_at(place) == doors.count(door => changed.has(door))
+pub fn Model.doors(self) -> [Int] { @spots[0].doors }
+
+fn Model.address(self, door: Int) -> Text { @spots.filter(spot => spot.depth == 3)[door].address }
+
+// Turns a generated door into one that this route has.
+fn Model.fitted(self, door: Door) -> Door { door % @doors().size }
+
+pub fn Model.with_order(self, takes: Takes) -> Model {
+  Model { ..self, orders: @orders + [Takes { ..takes, door: @fitted(takes.door) }] }
+}
+
+pub fn Model.with_plan(self, plan: Plan) -> Model {
+  kind = if plan.kind is :move(door) { Kind.move(@fitted(door)) } else { plan.kind }
+  Model { ..self, plans: @plans + [Plan { ..plan, door: @fitted(plan.door), kind }] }
+}
+
+// Returns whether the program has to accept this book. Otherwise it has to refuse it.
+pub fn Model.is_valid(self) -> Bool {
+  @orders.all(takes => (takes.from else 0) <= (takes.through else 13))
+    and @plans.all(plan => @orders.any(takes => plan.is_for(takes)))
+    and @plans.all(plan => plan.kind != :move(plan.door))
+    and @plans.all(plan => @plans.all(other => not @clash(plan, other)))
+}
+
+fn Model.clash(self, plan: Plan, other: Plan) -> Bool {
+  if plan.kind == other.kind { return false }
+  @orders.any(takes => plan.is_for(takes) and other.is_for(takes))
+    and any day in 0..14 { plan.has(day) and other.has(day) }
+}
+
+pub fn Model.text(self) -> Text {
+  var text = ""
+  for spot in @spots {
+    text.add("{["route", "street", "entrance", "mailbox"][spot.depth]} {spot.name}\n")
+    if spot.depth == 0 { text.add("title T0 Zero\ntitle T1 One\ntitle T2 Two\n") }
+    if spot.depth < 3 { continue }
+    for plan in @plans.filter(plan => plan.door == spot.number) { text.add(@plan_line(plan)) }
+    for takes in @orders.filter(takes => takes.door == spot.number) { text.add(@order_line(takes)) }
   }
 
-  list = app.pocket_list()
-  expect list.lines().filter(line => line.starts_with("[ ]")).join(",")
-    == changed.map(door => "[ ] Door {door}").join(",")
+  text
+}
 
-  // No count changes without a reason being given.
-  for door in changed {
-    for paper in 0..2 {
-      if model.counts([door], last)[paper] != model.counts([door], tonight)[paper] {
-        expect app.remarks[door].any(remark => remark.title == paper)
-      }
-    }
+fn Model.term(self, name: Str, day: Int?) -> Text {
+  if day is some(known) { " {name} {@fortnight.written(known)}" } else { "" }
+}
+
+fn Model.order_line(self, takes: Takes) -> Text {
+  dates = @term("from", takes.from) + @term("through", takes.through)
+  "takes T{takes.paper} {takes.days.text()} copies {takes.copies}{dates}\n"
+}
+
+fn Model.plan_line(self, plan: Plan) -> Text {
+  only = if plan.only is some(paper) { " only T{paper}" } else { "" }
+  terms = @term("from", plan.from) + @term("through", plan.through()) + only
+  match plan.kind {
+    :hold => "hold{terms}\n"
+    :move(door) => "move{terms} to {@address(door)}\n"
+    :forward(town) => "forward{terms} to {towns[town]}\n"
   }
+}
+
+fn Model.is_due(self, takes: Takes, day: Int) -> Bool {
+  (takes.from else day) <= day <= (takes.through else day)
+    and takes.days.has(@fortnight.weekday_of(day))
+}
+
+// What's to be done with a paper on a day, whether or not it's due.
+fn Model.kind_on(self, takes: Takes, day: Int) -> Kind {
+  @plans.first_where(plan => plan.is_for(takes) and plan.has(day))?.kind else :move(takes.door)
+}
+
+fn Model.goes_to(self, takes: Takes, door: Int, day: Int) -> Bool {
+  @is_due(takes, day) and @kind_on(takes, day) is :move(to) and to == door
+}
+
+// Returns the copies of each title that go through these doors.
+pub fn Model.counts(self, doors: [Int], day: Int) -> List<Int> {
+  var counts: List<Int> = [0, 0, 0]
+  for takes in @orders {
+    if doors.any(door => @goes_to(takes, door, day)) { counts[takes.paper] += takes.copies }
+  }
+
+  counts
+}
+
+// Returns how many of these doors have different papers on the two days.
+pub fn Model.changes(self, doors: [Int], last: Int, tonight: Int) -> Int {
+  doors.count(door => @counts([door], last) != @counts([door], tonight))
 }

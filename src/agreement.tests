@@ -1,0 +1,73 @@
+// Compares the program with the plain model in model.tests, from a generated book's text to what
+// the carrier reads.
+import time { Date }
+import ./app { App }
+import ./book { Place }
+import ./book_file
+import ./comparison { Shifts }
+import ./model { Day, Fortnight, Model, Plan, Spot, Stride, Takes }
+
+data Sketch { fortnight: Fortnight, strides: List<Stride>, orders: List<Takes>, plans: List<Plan> }
+
+// Leaves out the orders and plans that a book may not have, and checks that those are refused.
+fn model_of(sketch: Sketch) -> Model {
+  var model = Model.new(sketch.fortnight, sketch.strides)
+  for takes in sketch.orders.first_items(12) { keep_if_valid(edit model, model.with_order(takes)) }
+  for plan in sketch.plans.first_items(12) { keep_if_valid(edit model, model.with_plan(plan)) }
+  model
+}
+
+fn keep_if_valid(edit model: Model, take longer: Model) {
+  if longer.is_valid() {
+    model = longer
+  } else {
+    expect book_file.parse(longer.text()) fails book_file.Mistake { .. }
+  }
+}
+
+fn app_of(model: Model, last: Int, tonight: Int) -> App {
+  shifts = Shifts { last_worked: date_of(model, last), tonight: date_of(model, tonight) }
+  App.new(book_file.parse(model.text()), shifts)
+}
+
+fn date_of(model: Model, day: Int) -> Date {
+  Date.parse(model.fortnight.written(day)) else panic("the model writes dates")
+}
+
+fn place_of(spot: Spot) -> Place {
+  [Place.route, :street(spot.number), :entrance(spot.number), :mailbox(spot.number)][spot.depth]
+}
+
+// Pairs one day with each day of the fortnight, as the night last worked and tonight.
+fn pairs_with(day: Day) -> List<(Int, Int)> {
+  List.filled_by(14, other => (min(day, other), max(day, other)))
+}
+
+test "counts, marks and the pocket list agree with the model" (sketch: Sketch, day: Day) {
+  model = model_of(sketch)
+  for (last, tonight) in pairs_with(day) {
+    app = app_of(model, last, tonight)
+    for spot in model.spots {
+      place = place_of(spot)
+      expect app.book.address_of(place) == spot.address
+      expect app.comparison.before.at(place) == model.counts(spot.doors, last)
+      expect app.comparison.tonight.at(place) == model.counts(spot.doors, tonight)
+      expect app.comparison.changes_at(place) == model.changes(spot.doors, last, tonight)
+    }
+
+    changed =
+      model.spots.filter(spot => spot.depth == 3 and model.changes(spot.doors, last, tonight) > 0)
+    list = app.pocket_list()
+    expect list.lines().filter(line => line.starts_with("[ ]")).join(",")
+      == changed.map(spot => "[ ] {spot.name}").join(",")
+
+    // No count changes without a reason being given.
+    for door in model.doors() {
+      for paper in 0..3 {
+        if model.counts([door], last)[paper] != model.counts([door], tonight)[paper] {
+          expect app.remarks[door].any(remark => remark.title == paper)
+        }
+      }
+    }
+  }
+}
