@@ -43,6 +43,9 @@ fn pairs_with(day: Day) -> List<(Int, Int)> {
   List.filled_by(14, other => (min(day, other), max(day, other)))
 }
 
+// On the pocket list, only the lines of a reason are indented by six spaces.
+fn is_reason(line: Str) -> Bool { line.size - line.trim_start().size == 6 }
+
 test "counts, marks and the pocket list agree with the model" (sketch: Sketch, day: Day) {
   model = model_of(sketch)
   for (last, tonight) in pairs_with(day) {
@@ -55,11 +58,8 @@ test "counts, marks and the pocket list agree with the model" (sketch: Sketch, d
       expect app.comparison.changes_at(place) == model.changes(spot.doors, last, tonight)
     }
 
-    changed =
-      model.spots.filter(spot => spot.depth == 3 and model.changes(spot.doors, last, tonight) > 0)
-    list = app.pocket_list()
-    expect list.lines().filter(line => line.starts_with("[ ]")).join(",")
-      == changed.map(spot => "[ ] {spot.name}").join(",")
+    expect app.pocket_list().lines().filter(line => not is_reason(line)).join("\n")
+      == model.pocket_list(last, tonight).join("\n")
 
     // No count changes without a reason being given.
     for door in model.doors() {

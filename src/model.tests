@@ -33,6 +33,13 @@ pub fn Fortnight.written(self, day: Int) -> Text {
 fn Fortnight.weekday_of(self, day: Int) -> Int { (@weekday + day) % 7 }
 
 const weekday_names = ["Mon", "Tue", "Wed", "Thu", "Fri", "Sat", "Sun"]
+const month_names = ["Jan", "Feb", "Mar", "", "", "", "", "", "", "", "", "Dec"]
+
+// Returns a text such as "Wed 6 Jan 2027".
+pub fn Fortnight.spoken(self, day: Int) -> Text {
+  (year, month, date) = @date(day)
+  "{weekday_names[@weekday_of(day)]} {date} {month_names[month - 1]} {year}"
+}
 
 type Days = daily | range(Weekday, Weekday) | two(Weekday, Weekday)
 
@@ -224,4 +231,46 @@ pub fn Model.counts(self, doors: [Int], day: Int) -> List<Int> {
 // Returns how many of these doors have different papers on the two days.
 pub fn Model.changes(self, doors: [Int], last: Int, tonight: Int) -> Int {
   doors.count(door => @counts([door], last) != @counts([door], tonight))
+}
+
+// Returns a text such as "2 T0 (+1)" for each title that these doors get on either day.
+pub fn Model.count_texts(self, doors: [Int], last: Int, tonight: Int) -> List<Text> {
+  var texts = List<Text>()
+  for paper, now in @counts(doors, tonight) {
+    was = @counts(doors, last)[paper]
+    if now > was { texts.push("{now} T{paper} (+{now - was})") }
+    if now < was { texts.push("{now} T{paper} (-{was - now})") }
+    if now == was and now > 0 { texts.push("{now} T{paper}") }
+  }
+
+  texts
+}
+
+// Returns the lines of the pocket list, apart from the reasons.
+pub fn Model.pocket_list(self, last: Int, tonight: Int) -> List<Text> {
+  var lines: List<Text> = [
+    "Route",
+    "Tonight:     {@fortnight.spoken(tonight)}",
+    "Last worked: {@fortnight.spoken(last)}",
+  ]
+  for index, count in @count_texts(@doors(), last, tonight) {
+    lines.push((if index == 0 { "Carry:" } else { "" }).pad_end(13) + count)
+  }
+
+  lines.push(match @changes(@doors(), last, tonight) {
+    0 => "No stop has changed."
+    1 => "1 stop has changed."
+    several => "{several} stops have changed."
+  })
+
+  for spot in @spots.filter(spot => @changes(spot.doors, last, tonight) > 0) {
+    if spot.depth == 1 { lines.extend(["-".repeat(32), spot.name.upper_ascii()]) }
+    if spot.depth == 2 { lines.push(spot.name) }
+    if spot.depth == 3 {
+      lines.push("[ ] {spot.name}")
+      for count in @count_texts(spot.doors, last, tonight) { lines.push("    {count}") }
+    }
+  }
+
+  lines
 }
