@@ -71,3 +71,25 @@ test "counts, marks and the pocket list agree with the model" (sketch: Sketch, d
     }
   }
 }
+
+test "every reason is true, and none is missing" (sketch: Sketch, day: Day) {
+  model = model_of(sketch)
+  for (last, tonight) in pairs_with(day) {
+    app = app_of(model, last, tonight)
+    for door in model.doors() {
+      for paper in 0..3 {
+        said =
+          app.remarks[door].filter(remark => remark.title == paper).map(remark => copy remark.text)
+        var allowed = List<Text>()
+        for takes in model.orders.filter(takes => takes.paper == paper) {
+          if not model.needs_remark(takes, door, last, tonight) { continue }
+          truths = model.truths(takes, door, last, tonight)
+          expect truths.any(truth => said.has(truth))
+          allowed.extend(truths)
+        }
+
+        expect said.all(text => allowed.has(text) and said.count(other => other == text) == 1)
+      }
+    }
+  }
+}

@@ -33,6 +33,11 @@ pub fn Fortnight.written(self, day: Int) -> Text {
 fn Fortnight.weekday_of(self, day: Int) -> Int { (@weekday + day) % 7 }
 
 const weekday_names = ["Mon", "Tue", "Wed", "Thu", "Fri", "Sat", "Sun"]
+
+const weekday_plurals = [
+  "Mondays", "Tuesdays", "Wednesdays", "Thursdays", "Fridays", "Saturdays", "Sundays",
+]
+
 const month_names = ["Jan", "Feb", "Mar", "", "", "", "", "", "", "", "", "Dec"]
 
 // Returns a text such as "Wed 6 Jan 2027".
@@ -273,4 +278,64 @@ pub fn Model.pocket_list(self, last: Int, tonight: Int) -> List<Text> {
   }
 
   lines
+}
+
+// Returns a text such as " through Thu 7 Jan", for the last day before something else is done with
+// a paper. It's empty if that never happens.
+fn Model.ending(self, takes: Takes, tonight: Int) -> Text {
+  for day in tonight..14 {
+    if @kind_on(takes, day + 1) != @kind_on(takes, tonight) {
+      return " through {@fortnight.spoken(day).trim_suffix(" {@fortnight.date(tonight).0}")}"
+    }
+  }
+
+  ""
+}
+
+// Returns all that can truly be said of a paper at a door.
+pub fn Model.truths(self, takes: Takes, door: Int, last: Int, tonight: Int) -> List<Text> {
+  (was, now) = (@kind_on(takes, last), @kind_on(takes, tonight))
+  (home, ending) = (@address(takes.door), @ending(takes, tonight))
+  weekday = weekday_plurals[@fortnight.weekday_of(tonight)]
+  (was_here, is_here) = (@goes_to(takes, door, last), @goes_to(takes, door, tonight))
+  var truths = List<Text>()
+
+  if is_here and door != takes.door { truths.push("moved here from {home}{ending}") }
+  if is_here and not was_here {
+    if last < (takes.from else 0) { truths.push("new subscription") }
+    if not takes.days.has(@fortnight.weekday_of(last)) { truths.push("comes on {weekday}") }
+    if door == takes.door and was != now {
+      truths.push(match was {
+        :hold => "back from hold"
+        :move(cabin) => "back from {@address(cabin)}"
+        :forward(town) => "back from {towns[town]}"
+      })
+    }
+  }
+
+  if was_here and not is_here {
+    if (takes.through else 13) < tonight { truths.push("subscription ended") }
+    if not takes.days.has(@fortnight.weekday_of(tonight)) { truths.push("not on {weekday}") }
+    if @goes_to(takes, takes.door, tonight) { truths.push("gone home to {home}") }
+  }
+
+  is_away = @is_due(takes, tonight) and now != :move(takes.door)
+  if is_away and not is_here and (was_here or door == takes.door) {
+    truths.push(match now {
+      :hold => "on hold{ending}"
+      :move(cabin) => "moved to {@address(cabin)}{ending}"
+      :forward(town) => "forwarded off the route to {towns[town]}{ending}"
+    })
+  }
+
+  truths
+}
+
+// Returns whether a paper has to be remarked on at a door: it's part of a count that has changed
+// there, or it's away from this home or at this cabin tonight.
+pub fn Model.needs_remark(self, takes: Takes, door: Int, last: Int, tonight: Int) -> Bool {
+  is_here = @goes_to(takes, door, tonight)
+  if @is_due(takes, tonight) and is_here != (door == takes.door) { return true }
+  is_here != @goes_to(takes, door, last)
+    and @counts([door], last)[takes.paper] != @counts([door], tonight)[takes.paper]
 }

@@ -46,6 +46,12 @@ fn Span.is_all_before(self, other: Span) -> Bool {
   other.first is some(first) and @ends_before(first)
 }
 
+// Returns whether the span has the night after this one. Every night is in a span with no end.
+pub fn Span.goes_on_after(self, night: Date) -> Bool {
+  if @last is some(last) and last <= night { return false }
+  (@first else night).day_number() <= night.day_number() + 1
+}
+
 // Returns a text such as " from Mon 4 Jan", or nothing if both ends are open.
 pub fn Span.suffix(self, tonight: Date) -> Text {
   from = if @first is some(first) { " from {short_name(first, tonight)}" } else { "" }

@@ -40,7 +40,7 @@ pub fn by_mailbox(book: Book, comparison: Comparison) -> List<List<Remark>> {
 fn why_here(book: Book, paper: Subscription, shifts: Shifts) -> Text {
   if paper.whereabouts(shifts.tonight) is :detoured(move) {
     home = book.address_of(:mailbox(paper.order.home))
-    return "moved here from {home}{ending(move.span, shifts.tonight)}"
+    return "moved here from {home}{ending(paper, move, shifts.tonight)}"
   }
 
   match paper.whereabouts(shifts.last_worked) {
@@ -60,7 +60,7 @@ fn why_not_here(book: Book, paper: Subscription, tonight: Date) -> Text {
     :ended => "subscription ended"
     :day_off => "not on {nights.weekday_name(tonight)}s"
     :home => "gone home to {book.address_of(:mailbox(paper.order.home))}"
-    :detoured(detour) => "{destination(book, detour)}{ending(detour.span, tonight)}"
+    :detoured(detour) => "{destination(book, detour)}{ending(paper, detour, tonight)}"
     :not_started => panic("the paper has already been delivered, or is detoured")
   }
 }
@@ -73,4 +73,8 @@ pub fn destination(book: Book, detour: Detour) -> Text {
   }
 }
 
-fn ending(span: Span, tonight: Date) -> Text { Span { last: span.last }.suffix(tonight) }
+fn ending(paper: Subscription, detour: Detour, tonight: Date) -> Text {
+  proved require paper.detours.has(detour)
+
+  Span { last: paper.end_of(detour) }.suffix(tonight)
+}

@@ -33,6 +33,33 @@ test "a hold is mentioned while it lasts, and when it has just ended" {
   expect remarks_for_daily("hold from 2027-01-01 through 2027-01-05")[0] == "back from hold"
 }
 
+test "a hold that's extended by another ends when that one does" {
+  first = "hold from 2027-01-05 through 2027-01-07"
+  (more, remark) = each(
+    ("hold from 2027-01-06 through 2027-01-20", "on hold through Wed 20 Jan"),
+    ("hold from 2027-01-08 through 2027-01-20", "on hold through Wed 20 Jan"),
+    (
+      "hold from 2027-01-10 through 2027-01-20\nhold from 2027-01-08 through 2027-01-09",
+      "on hold through Wed 20 Jan",
+    ),
+    ("hold from 2027-01-08", "on hold"),
+    ("hold from 2027-01-09 through 2027-01-20", "on hold through Thu 7 Jan"),
+    ("forward from 2027-01-08 to Rome", "on hold through Thu 7 Jan"),
+  )
+  expect remarks_for_daily("{first}\n{more}")[0] == remark
+  expect remarks_for_daily("{more}\n{first}")[0] == remark
+}
+
+test "so does a move that's extended" {
+  first = "move from 2027-01-05 through 2027-01-07 to Elm / Cabin / A"
+  expect remarks_for_daily("{first}\nmove from 2027-01-08 through 2027-01-09 to Elm / Cabin / A")
+    == [
+      "moved to Elm / Cabin / A through Sat 9 Jan",
+      "moved here from Elm / 1 / Ann through Sat 9 Jan",
+      "",
+    ]
+}
+
 test "each end of a move names the other" {
   expect remarks_for_daily("move from 2027-01-05 to Elm / Cabin / A")
     == ["moved to Elm / Cabin / A", "moved here from Elm / 1 / Ann", ""]

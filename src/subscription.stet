@@ -71,3 +71,49 @@ pub fn Subscription.mailbox_on(self, night: Date) -> Size? {
     :not_started | :ended | :day_off => none
   }
 }
+
+// Returns whether the book has a hold or a move to this destination for a night.
+pub spec fn Subscription.is_detoured(self, to: Destination, night: Date) -> Bool {
+  any detour in @detours { detour.to == to and detour.span.has(night) }
+}
+
+// The paper has this destination on every night from `first` through `last`, and not on the night
+// after. If `last` is none, it always will.
+pub spec fn Subscription.stays(self, to: Destination, first: Date, last: Date?) -> Bool {
+  first <= (last else first)
+    and every night: Date {
+      if first <= night <= (last else night) { @is_detoured(to, night) }
+    }
+    and every night: Date {
+      if last is some(end) and night.day_number() == end.day_number() + 1 {
+        not @is_detoured(to, night)
+      }
+    }
+}
+
+// Returns a detour's last night, or none if it has no end. One that's extended by another to the
+// same destination lasts as long as that does.
+pub fn Subscription.end_of(self, detour: Detour) -> Date? {
+  proved require @detours.has(detour)
+
+  claim every night: Date {
+    if detour.span.has(night) { @stays(detour.to, night, result) }
+  }
+
+  claim terminates
+
+  var end = try detour.span.last
+  while @detours.first_where(other => other.to == detour.to and other.span.goes_on_after(end))
+      is some(extension) {
+    invariant detour.span.last is some(own_end) and own_end <= end
+    invariant every night: Date {
+      if (detour.span.first else night) <= night <= end { @is_detoured(detour.to, night) }
+    }
+
+    decreases 2_932_896 - end.day_number()
+
+    end = try extension.span.last
+  }
+
+  end
+}
