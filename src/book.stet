@@ -29,6 +29,26 @@ pub data Book {
 // Something that a carrier can open or select.
 pub type Place = route | street(Size) | entrance(Size) | mailbox(Size)
 
+pub spec fn Book.has(self, place: Place) -> Bool {
+  match place {
+    :route => true
+    :street(at) => at < @streets.size
+    :entrance(at) => at < @entrances.size
+    :mailbox(at) => at < @mailboxes.size
+  }
+}
+
+// Returns whether a mailbox is this place, or is somewhere inside it.
+pub spec fn Book.is_within(self, mailbox: Int, place: Place) -> Bool {
+  box = @mailboxes.get(mailbox) else return false
+  match place {
+    :route => true
+    :street(at) => @entrances.get(box.entrance)?.street == at
+    :entrance(at) => box.entrance == at
+    :mailbox(at) => mailbox == at
+  }
+}
+
 pub fn Book.name_of(self, place: Place) -> Str {
   match place {
     :route => @name

@@ -1,7 +1,7 @@
 // What differs between the night that a carrier last worked and tonight.
 import time { Date }
 import ./book { Book, Place }
-import ./load { Counts, Load, copies_sent }
+import ./load { Counts, Load, copies_at, copies_sent }
 
 pub data Shifts { last_worked: Date, tonight: Date } where last_worked <= tonight
 
@@ -16,14 +16,41 @@ pub type Comparison {
 }
 
 // This is worked out from the subscriptions, and not from the counts that the code compares.
-spec fn papers_differ(book: Book, shifts: Shifts, mailbox: Int) -> Bool {
+pub spec fn papers_differ(book: Book, shifts: Shifts, mailbox: Int) -> Bool {
   any title in 0..book.titles.size {
     copies_sent(book.subscriptions, shifts.last_worked, mailbox, title)
       != copies_sent(book.subscriptions, shifts.tonight, mailbox, title)
   }
 }
 
+// The number of mailboxes in a place whose papers differ.
+pub spec fn changes_in(book: Book, shifts: Shifts, place: Place) -> Int {
+  if place is :mailbox(at) { return Int(papers_differ(book, shifts, at)) }
+  range_list(0, book.mailboxes.size)
+    .count(at => book.is_within(at, place) and papers_differ(book, shifts, at))
+}
+
+// Returns whether this is the comparison of its two nights for this book.
+pub spec fn Comparison.is_for(self, book: Book) -> Bool {
+  @before.is_for(book, @shifts.last_worked)
+    and @tonight.is_for(book, @shifts.tonight)
+    and every at in 0..book.mailboxes.size { @changed.has(at) == papers_differ(book, @shifts, at) }
+    and every at in @changed { at < book.mailboxes.size }
+    and every i in 1..@changed.size { @changed[i - 1] < @changed[i] }
+    and @changed
+      == range_list(0, book.mailboxes.size).filter(at => papers_differ(book, @shifts, at))
+    and @changed_by_entrance.size == book.entrances.size
+    and @changed_by_street.size == book.streets.size
+    and every at, changes in @changed_by_entrance {
+      changes == changes_in(book, @shifts, :entrance(at))
+    }
+    and every at, changes in @changed_by_street {
+      changes == changes_in(book, @shifts, :street(at))
+    }
+}
+
 pub fn Comparison.new(book: Book, shifts: Shifts) -> Comparison {
+  claim result.is_for(book)
   claim result.shifts == shifts
   claim result.before == Load.new(book, shifts.last_worked)
   claim result.tonight == Load.new(book, shifts.tonight)
@@ -49,6 +76,16 @@ pub fn Comparison.new(book: Book, shifts: Shifts) -> Comparison {
   before = Load.new(book, shifts.last_worked)
   tonight = Load.new(book, shifts.tonight)
   changed = differing(before.mailboxes, tonight.mailboxes)
+  prove every at in 0..book.mailboxes.size {
+    (before.mailboxes[at] != tonight.mailboxes[at]) == papers_differ(book, shifts, at)
+  }
+
+  proof filter_same(
+    range_list(0, book.mailboxes.size),
+    at => before.mailboxes[at] != tonight.mailboxes[at],
+    at => papers_differ(book, shifts, at),
+  )
+  prove changed == range_list(0, book.mailboxes.size).filter(at => papers_differ(book, shifts, at))
   entrances = changed.map(at => book.mailboxes[at].entrance)
   streets = changed.map(at => book.street_of(book.mailboxes[at]))
   Comparison {
@@ -65,6 +102,19 @@ pub fn Comparison.new(book: Book, shifts: Shifts) -> Comparison {
 pub fn Comparison.changes_at(self, place: Place) -> Int {
   claim if place is :mailbox(at) { (result > 0) == @changed.has(at) }
   claim if place is :route { result == @changed.size }
+  claim every book: Book {
+    if @is_for(book) and book.has(place) { result == changes_in(book, @shifts, place) }
+  }
+
+  prove every book: Book {
+    if @is_for(book) { @changed.size == changes_in(book, @shifts, :route) }
+  } by {
+    count_same(
+      range_list(0, book.mailboxes.size),
+      at => papers_differ(book, @shifts, at),
+      at => book.is_within(at, :route) and papers_differ(book, @shifts, at),
+    )
+  }
 
   match place {
     :route => @changed.size
@@ -77,6 +127,7 @@ pub fn Comparison.changes_at(self, place: Place) -> Int {
 fn differing(before: [Counts], after: [Counts]) -> List<Size> {
   require before.size == after.size
 
+  claim result == range_list(0, before.size).filter(at => before[at] != after[at])
   claim every at in 0..before.size { result.has(at) == (before[at] != after[at]) }
   claim every at in result { at < before.size }
   claim every i in 1..result.size { result[i - 1] < result[i] }
@@ -101,8 +152,27 @@ fn histogram(values: [Size], size: Size) -> List<Int> {
 // One title at one place.
 pub data Count { title: Size, before: Int, tonight: Int }
 
-// Leaves out the titles that the place gets on neither night.
+// Returns whether these are a place's counts on the two nights. They're in the book's order, and
+// leave out just the titles that it gets on neither night.
+pub spec fn are_counts_at(counts: [Count], book: Book, shifts: Shifts, place: Place) -> Bool {
+  every count in counts {
+    count.title < book.titles.size
+      and count.before == copies_at(book, shifts.last_worked, place, count.title)
+      and count.tonight == copies_at(book, shifts.tonight, place, count.title)
+  }
+    and every i in 1..counts.size { counts[i - 1].title < counts[i].title }
+    and every title in 0..book.titles.size {
+      counts.any(count => count.title == title)
+        == (copies_at(book, shifts.last_worked, place, title) != 0
+          or copies_at(book, shifts.tonight, place, title) != 0)
+    }
+}
+
 pub fn Comparison.counts_at(self, place: Place) -> List<Count> {
+  claim every book: Book {
+    if @is_for(book) and book.has(place) { are_counts_at(result, book, @shifts, place) }
+  }
+
   pair_up(@before.at(place), @tonight.at(place))
 }
 
@@ -115,6 +185,7 @@ fn pair_up(before: [Int], tonight: [Int]) -> List<Count> {
       and count.tonight == tonight[count.title]
   }
 
+  claim every i in 1..result.size { result[i - 1].title < result[i].title }
   claim every title in 0..tonight.size {
     result.any(count => count.title == title) == (before[title] != 0 or tonight[title] != 0)
   }

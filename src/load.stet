@@ -14,6 +14,10 @@ pub data Load {
 }
 
 pub fn Load.at(self, place: Place) -> [Int] {
+  claim every book: Book, night: Date {
+    if @is_for(book, night) and book.has(place) { are_counts_of(result, book, night, place) }
+  }
+
   match place {
     :route => @route
     :street(at) => @streets[at]
@@ -34,6 +38,32 @@ pub spec fn copies_sent(papers: [Subscription], night: Date, mailbox: Int, title
   })
 }
 
+// The sum of those over the mailboxes in a place.
+pub spec fn copies_at(book: Book, night: Date, place: Place, title: Int) -> Int {
+  if place is :mailbox(at) { return copies_sent(book.subscriptions, night, at, title) }
+  range_list(0, book.mailboxes.size).sum(at => {
+    if book.is_within(at, place) { copies_sent(book.subscriptions, night, at, title) } else { 0 }
+  })
+}
+
+spec fn are_counts_of(counts: [Int], book: Book, night: Date, place: Place) -> Bool {
+  counts.size == book.titles.size
+    and every title, count in counts { count == copies_at(book, night, place, title) }
+}
+
+// Returns whether the load has the right counts for every place in this book, on this night.
+pub spec fn Load.is_for(self, book: Book, night: Date) -> Bool {
+  has_shape(@mailboxes, book.mailboxes.size, book.titles.size)
+    and @entrances.size == book.entrances.size
+    and @streets.size == book.streets.size
+    and every at, counts in @mailboxes {
+      every title, count in counts { count == copies_sent(book.subscriptions, night, at, title) }
+    }
+    and every at, counts in @entrances { are_counts_of(counts, book, night, :entrance(at)) }
+    and every at, counts in @streets { are_counts_of(counts, book, night, :street(at)) }
+    and are_counts_of(@route, book, night, :route)
+}
+
 // The copies of a title that the subscriptions send anywhere on the route.
 spec fn copies_on_route(papers: [Subscription], night: Date, title: Int) -> Int {
   papers.sum(paper => {
@@ -50,6 +80,7 @@ spec fn group_sum(mailboxes: [Counts], groups: [Size], group: Int, title: Int) -
 }
 
 pub fn Load.new(book: Book, night: Date) -> Load {
+  claim result.is_for(book, night)
   claim has_shape(result.mailboxes, book.mailboxes.size, book.titles.size)
   claim has_shape(result.entrances, book.entrances.size, book.titles.size)
   claim has_shape(result.streets, book.streets.size, book.titles.size)
