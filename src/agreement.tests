@@ -78,8 +78,9 @@ test "every reason is true, and none is missing" (sketch: Sketch, day: Day) {
     app = app_of(model, last, tonight)
     for door in model.doors() {
       for paper in 0..3 {
-        said =
-          app.remarks[door].filter(remark => remark.title == paper).map(remark => copy remark.text)
+        said = app.remarks[door]
+          .filter(remark => remark.title == paper)
+          .map(remark => remark.reason.text(app.book, date_of(model, tonight)))
         var allowed = List<Text>()
         for takes in model.orders.filter(takes => takes.paper == paper) {
           if not model.needs_remark(takes, door, last, tonight) { continue }

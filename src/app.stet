@@ -25,6 +25,9 @@ pub type App {
   // This is set while the pocket list is showing.
   pub preview: Preview? = none,
 }
+  // The comparison and the remarks are always those of this book and the two nights.
+  claim @comparison.is_for(@book)
+  claim remarks.explain(@remarks, @book, @comparison.shifts)
 
 pub fn App.new(take book: Book, shifts: Shifts) -> App {
   rows = book.places_in(:route)

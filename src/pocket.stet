@@ -1,4 +1,5 @@
 // The pocket list: the changed stops in walking order, as plain text on a narrow slip.
+import time { Date }
 import unicode
 import extra/tui
 import ./book { Book, Place }
@@ -22,7 +23,9 @@ pub fn text(book: Book, comparison: Comparison, remarks: [List<Remark>]) -> Text
     entrance = mailbox.entrance
 
     slip.add_place("[ ] ", book, :mailbox(at))
-    for count in comparison.counts_at(:mailbox(at)) { slip.add_papers(book, count, remarks[at]) }
+    for count in comparison.counts_at(:mailbox(at)) {
+      slip.add_papers(book, count, remarks[at], comparison.shifts.tonight)
+    }
   }
 
   slip.text
@@ -56,11 +59,11 @@ fn Slip.add_place(edit self, prefix: Str, book: Book, place: Place) {
 }
 
 // A title that hasn't changed is listed too, so that the slip says all that goes in the mailbox.
-fn Slip.add_papers(edit self, book: Book, count: Count, remarks: [Remark]) {
+fn Slip.add_papers(edit self, book: Book, count: Count, remarks: [Remark], tonight: Date) {
   @add("    ", count.text(book))
   if count.tonight == count.before { return }
   for remark in remarks {
-    if remark.title == count.title { @add("      ", remark.text) }
+    if remark.title == count.title { @add("      ", remark.reason.text(book, tonight)) }
   }
 }
 

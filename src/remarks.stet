@@ -1,80 +1,89 @@
-// Says in words why a mailbox's papers aren't what the carrier remembers.
-import time { Date }
+// Says why a mailbox's papers aren't what the carrier remembers.
 import ./book { Book }
 import ./comparison { Comparison, Shifts }
-import ./nights { Span }
-import ./subscription { Detour, Order, Subscription }
+import ./load { copies_sent }
+import ./reason { Reason, has_come_or_gone, is_in_force }
+import ./subscription { Order, Subscription }
 
-pub data Remark { title: Size, text: Text }
+pub data Remark { title: Size, reason: Reason }
+
+spec fn Remark.is_true(self, papers: [Subscription], shifts: Shifts, mailbox: Size) -> Bool {
+  any paper in papers {
+    paper.order.title == @title and @reason.is_true(paper, shifts, mailbox)
+  }
+}
+
+// Returns whether each remark is true of its mailbox, and each count that has changed has one.
+pub spec fn explain(remarks: [List<Remark>], book: Book, shifts: Shifts) -> Bool {
+  remarks.size == book.mailboxes.size
+    and every at, said in remarks {
+      every remark in said { remark.is_true(book.subscriptions, shifts, at) }
+    }
+    and every at, said in remarks {
+      every title in 0..book.titles.size {
+        said.any(remark => remark.title == title)
+          or is_unchanged(book.subscriptions, shifts, at, title)
+      }
+    }
+}
+
+spec fn is_unchanged(papers: [Subscription], shifts: Shifts, mailbox: Int, title: Int) -> Bool {
+  copies_sent(papers, shifts.last_worked, mailbox, title)
+    == copies_sent(papers, shifts.tonight, mailbox, title)
+}
 
 // Returns the remarks for each mailbox. They explain each count that has changed, and each hold or
 // move that's in force tonight, even if it already was on the night last worked.
 pub fn by_mailbox(book: Book, comparison: Comparison) -> List<List<Remark>> {
+  proved require comparison.is_for(book)
+
+  claim explain(result, book, comparison.shifts)
+  claim never panics
+
   var remarks = List.filled(book.mailboxes.size, List<Remark>())
   shifts = comparison.shifts
-  for paper in book.subscriptions {
+  for done, paper in book.subscriptions {
+    invariant remarks.size == book.mailboxes.size
+    invariant every at, said in remarks {
+      every remark in said { remark.is_true(book.subscriptions, shifts, at) }
+    }
+
+    invariant every earlier in book.subscriptions[..done] {
+      every at, said in remarks {
+        if has_come_or_gone(earlier, shifts, at)
+            and not is_unchanged(book.subscriptions, shifts, at, earlier.order.title) {
+          said.any(remark => remark.title == earlier.order.title)
+        }
+      }
+    }
+
     Order { title, home, .. } = paper.order
     before = paper.mailbox_on(shifts.last_worked)
     tonight = paper.mailbox_on(shifts.tonight)
-    is_detoured = paper.whereabouts(shifts.tonight) is :detoured(_)
-    for mailbox in Set.of([home, before else home, tonight else home]) {
-      explains_change = (before == mailbox) != (tonight == mailbox)
+    for mailbox in [home, before else home, tonight else home] {
+      explains_change = has_come_or_gone(paper, shifts, mailbox)
         and comparison.before.mailboxes[mailbox][title]
           != comparison.tonight.mailboxes[mailbox][title]
-      is_in_force = is_detoured and (mailbox == home or tonight == mailbox)
-      if not explains_change and not is_in_force { continue }
-
-      text = if tonight == mailbox {
-        why_here(book, paper, shifts)
-      } else {
-        why_not_here(book, paper, shifts.tonight)
+      if explains_change or is_in_force(paper, shifts.tonight, mailbox) {
+        remarks[mailbox].push_unique(Remark { title, reason: Reason.new(paper, shifts, mailbox) })
       }
-
-      remarks[mailbox].push_unique(Remark { title, text })
     }
+  }
+
+  prove every at, said in remarks {
+    every title in 0..book.titles.size {
+      said.any(remark => remark.title == title)
+        or is_unchanged(book.subscriptions, shifts, at, title)
+    }
+  } by {
+    change_has_cause(book.subscriptions, shifts, at, title)
   }
 
   remarks
 }
 
-fn why_here(book: Book, paper: Subscription, shifts: Shifts) -> Text {
-  if paper.whereabouts(shifts.tonight) is :detoured(move) {
-    home = book.address_of(:mailbox(paper.order.home))
-    return "moved here from {home}{ending(paper, move, shifts.tonight)}"
+proof fn change_has_cause(papers: [Subscription], shifts: Shifts, mailbox: Size, title: Size) {
+  claim is_unchanged(papers, shifts, mailbox, title) or any paper in papers {
+    paper.order.title == title and has_come_or_gone(paper, shifts, mailbox)
   }
-
-  match paper.whereabouts(shifts.last_worked) {
-    :not_started => "new subscription"
-    :day_off => "comes on {nights.weekday_name(shifts.tonight)}s"
-    :detoured(detour) => match detour.to {
-      :held => "back from hold"
-      :mailbox(cabin) => "back from {book.address_of(:mailbox(cabin))}"
-      :elsewhere(address) => "back from {address}"
-    }
-    :ended | :home => panic("the paper has come home since an earlier night")
-  }
-}
-
-fn why_not_here(book: Book, paper: Subscription, tonight: Date) -> Text {
-  match paper.whereabouts(tonight) {
-    :ended => "subscription ended"
-    :day_off => "not on {nights.weekday_name(tonight)}s"
-    :home => "gone home to {book.address_of(:mailbox(paper.order.home))}"
-    :detoured(detour) => "{destination(book, detour)}{ending(paper, detour, tonight)}"
-    :not_started => panic("the paper has already been delivered, or is detoured")
-  }
-}
-
-pub fn destination(book: Book, detour: Detour) -> Text {
-  match detour.to {
-    :held => "on hold"
-    :mailbox(cabin) => "moved to {book.address_of(:mailbox(cabin))}"
-    :elsewhere(address) => "forwarded off the route to {address}"
-  }
-}
-
-fn ending(paper: Subscription, detour: Detour, tonight: Date) -> Text {
-  proved require paper.detours.has(detour)
-
-  Span { last: paper.end_of(detour) }.suffix(tonight)
 }

@@ -1,5 +1,5 @@
 import ./book_file
-import ./helpers { shifts_of }
+import ./helpers { january, shifts_of }
 
 // Returns the remarks for Ann's home, which has these lines, and for her two cabins. The nights are
 // Monday the 4th and Wednesday the 6th.
@@ -7,7 +7,7 @@ fn remarks_for(lines: Str) -> List<Text> {
   start = "route R\ntitle POST Post\nstreet Elm\nentrance 1\nmailbox Ann"
   book = book_file.parse("{start}\n{lines}\nentrance Cabin\nmailbox A\nmailbox B")
   by_mailbox(book, Comparison.new(book, shifts_of(4, 6)))
-    .map(remarks => remarks.map(remark => copy remark.text).join("; "))
+    .map(remarks => remarks.map(remark => remark.reason.text(book, january(6))).join("; "))
 }
 
 fn remarks_for_daily(lines: Str) -> List<Text> { remarks_for("takes POST daily\n{lines}") }

@@ -9,7 +9,7 @@ import ./book { Book, Place }
 import ./comparison { Comparison, Count }
 import ./nights
 import ./picker { Picker, Step }
-import ./remarks
+import ./reason
 import ./subscription { Order, Subscription }
 
 const bold = Style { bold: true }
@@ -123,7 +123,8 @@ fn count_style(count: Count) -> Style {
 
 fn mailbox_remarks(app: App, mailbox: Size) {
   for remark in app.remarks[mailbox] {
-    ui.text("{app.book.titles[remark.title].code}: {remark.text}", style: muted)
+    why = remark.reason.text(app.book, app.comparison.shifts.tonight)
+    ui.text("{app.book.titles[remark.title].code}: {why}", style: muted)
   }
 }
 

@@ -24,7 +24,7 @@ fn subscription_lines(book: Book, paper: Subscription, tonight: Date) {
   ui.text("{copies} {book.titles[title].name}, {weekdays.text()}{span.suffix(tonight)}")
   ui.column(padding: (2, 0), () => {
     for detour in paper.detours {
-      ui.text(remarks.destination(book, detour) + detour.span.suffix(tonight), style: muted)
+      ui.text(reason.destination(book, detour.to) + detour.span.suffix(tonight), style: muted)
     }
   })
 }
