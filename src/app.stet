@@ -28,8 +28,15 @@ pub type App {
   // The comparison and the remarks are always those of this book and the two nights.
   claim @comparison.is_for(@book)
   claim remarks.explain(@remarks, @book, @comparison.shifts)
+  // The rows are the places inside the one that's open, with none left out.
+  claim @book.has(@opened) and @book.lists(@rows, @opened)
+  // Nothing changes the book, and only the calendar changes the nights.
+  claim every method { @book == old @book }
+  claim every method except [confirm_date] { @comparison.shifts == old @comparison.shifts }
 
 pub fn App.new(take book: Book, shifts: Shifts) -> App {
+  claim result.book == old book and result.comparison.shifts == shifts
+
   rows = book.places_in(:route)
   comparison = Frozen.of(Comparison.new(book, shifts))
   explained = Frozen.of(remarks.by_mailbox(book, comparison))
@@ -40,6 +47,13 @@ pub fn App.start_picking(edit self, step: Step) { @picker = Picker.new(step, @co
 
 // The nights change only once both have been picked, and the carrier keeps her place in the book.
 pub fn App.confirm_date(edit self) {
+  claim if old @picker is some(picked) and picked.step is :last_worked {
+    @comparison.shifts.tonight == picked.shifts.tonight
+      and @comparison.shifts.last_worked == picked.cursor
+  } else {
+    @comparison.shifts == old @comparison.shifts
+  }
+
   edit picking = @picker else return
   shifts = picking.confirm() else return
   @picker = none
@@ -83,6 +97,8 @@ pub fn App.go_to_previous_change(edit self) {
 fn App.position(self) -> (Int, Int, Int) { @book.walking_order(@selected_place() else @opened) }
 
 fn App.open(edit self, place: Place) {
+  proved require @book.has(place)
+
   @opened = place
   @rows = @book.places_in(place)
   @selected = 0

@@ -29,6 +29,20 @@ pub data Book {
 // Something that a carrier can open or select.
 pub type Place = route | street(Size) | entrance(Size) | mailbox(Size)
 
+pub spec fn Place.position(self) -> Int {
+  match self {
+    :route => 0
+    :street(at) | :entrance(at) | :mailbox(at) => at
+  }
+}
+
+// Returns whether these are all the places one level down from `outer`, each once and in order.
+pub spec fn Book.lists(self, places: [Place], outer: Place) -> Bool {
+  every inner: Place {
+    places.has(inner) == (@has(inner) and @is_parent(outer, inner))
+  } and every i in 1..places.size { places[i - 1].position() < places[i].position() }
+}
+
 pub spec fn Book.has(self, place: Place) -> Bool {
   match place {
     :route => true
@@ -49,6 +63,16 @@ pub spec fn Book.is_within(self, mailbox: Int, place: Place) -> Bool {
   }
 }
 
+// Returns whether `outer` is one level up from `inner`.
+pub spec fn Book.is_parent(self, outer: Place, inner: Place) -> Bool {
+  match inner {
+    :route => false
+    :street(_) => outer is :route
+    :entrance(at) => outer is :street(street) and @entrances.get(at)?.street == street
+    :mailbox(at) => outer is :entrance(entrance) and @mailboxes.get(at)?.entrance == entrance
+  }
+}
+
 pub fn Book.name_of(self, place: Place) -> Str {
   match place {
     :route => @name
@@ -60,6 +84,8 @@ pub fn Book.name_of(self, place: Place) -> Str {
 
 // Returns the places one level down, in walking order.
 pub fn Book.places_in(self, place: Place) -> List<Place> {
+  claim @lists(result, place)
+
   var inner = List<Place>()
   match place {
     :route => for at in 0..@streets.size { inner.push(:street(at)) }

@@ -33,6 +33,15 @@ fn Picker.move_to(edit self, date: Date) {
 
 // Goes on to the next step, or returns the nights if both have been picked.
 pub fn Picker.confirm(edit self) -> Shifts? {
+  // The date under the cursor is the one that's picked.
+  claim if old @step is :tonight {
+    result is none and @step is :last_worked and @shifts.tonight == old @cursor
+  } else {
+    result is some(picked)
+      and picked.tonight == old @shifts.tonight
+      and picked.last_worked == old @cursor
+  }
+
   if @step is :last_worked {
     return Shifts { last_worked: @cursor, tonight: @shifts.tonight }
   }
