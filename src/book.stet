@@ -9,7 +9,8 @@ pub data Street { name: Text, notes: List<Text> = [] }
 pub data Entrance { name: Text, street: Size, notes: List<Text> = [] }
 pub data Mailbox { name: Text, entrance: Size, notes: List<Text> = [] }
 
-// Records refer to each other by their positions in these lists.
+// Records refer to each other by their positions in these lists. The places in one street or
+// entrance are next to each other, so a later position is later in the walk.
 pub data Book {
   name: Text,
   titles: List<Title>,
@@ -20,6 +21,8 @@ pub data Book {
 }
   where entrances.all(entrance => entrance.street < streets.size)
     and mailboxes.all(mailbox => mailbox.entrance < entrances.size)
+    and every i in 1..entrances.size { entrances[i - 1].street <= entrances[i].street }
+    and every i in 1..mailboxes.size { mailboxes[i - 1].entrance <= mailboxes[i].entrance }
     and subscriptions.all(paper => paper.order.title < titles.size)
     and subscriptions.all(paper => paper.order.home < mailboxes.size)
     and subscriptions.all(paper => paper.detours.all(detour => {

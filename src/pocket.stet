@@ -3,7 +3,7 @@ import time { Date }
 import unicode
 import extra/tui
 import ./book { Book, Place }
-import ./comparison { Comparison, Count }
+import ./comparison { Comparison, Count, papers_differ }
 import ./nights
 import ./remarks { Remark }
 
@@ -11,24 +11,92 @@ import ./remarks { Remark }
 pub const width = 32
 
 pub fn text(book: Book, comparison: Comparison, remarks: [List<Remark>]) -> Text {
+  proved require comparison.is_for(book)
+
   var slip = Slip {}
   slip.add_heading(book, comparison)
 
-  var street: Size? = none, entrance: Size? = none
-  for at in comparison.changed {
-    mailbox = book.mailboxes[at]
-    if street != book.street_of(mailbox) { slip.add_street(book, book.street_of(mailbox)) }
-    if entrance != mailbox.entrance { slip.add_place("", book, :entrance(mailbox.entrance)) }
-    street = book.street_of(mailbox)
-    entrance = mailbox.entrance
-
-    slip.add_place("[ ] ", book, :mailbox(at))
-    for count in comparison.counts_at(:mailbox(at)) {
-      slip.add_papers(book, count, remarks[at], comparison.shifts.tonight)
+  for place in outline(book, comparison) {
+    match place {
+      :street(at) => slip.add_street(book, at)
+      :route | :entrance(_) => slip.add_place("", book, place)
+      :mailbox(at) => {
+        slip.add_place("[ ] ", book, place)
+        for count in comparison.counts_at(place) {
+          slip.add_papers(book, count, remarks[at], comparison.shifts.tonight)
+        }
+      }
     }
   }
 
   slip.text
+}
+
+spec fn stops_in(places: [Place]) -> [Int] {
+  places.filter(place => place is :mailbox(_)).map(place => place.position())
+}
+
+// The street and the entrance that the next stop would stand under. A new street has no entrance.
+spec fn headings(places: [Place]) -> (Size?, Size?) {
+  last = places.last() else return (none, none)
+  (street, entrance) = headings(places[..places.size - 1])
+  match last {
+    :street(at) => (at, none)
+    :entrance(at) => (street, at)
+    :route | :mailbox(_) => (street, entrance)
+  }
+}
+
+spec fn is_under_own_headings(book: Book, above: [Place], place: Place) -> Bool {
+  (street, entrance) = headings(above)
+  if place is :mailbox(at) {
+    street is some(s)
+      and entrance is some(e)
+      and book.is_within(at, :street(s))
+      and book.is_within(at, :entrance(e))
+  } else {
+    true
+  }
+}
+
+// Returns the places that the list names, in its order.
+fn outline(book: Book, comparison: Comparison) -> List<Place> {
+  proved require comparison.is_for(book)
+
+  // It has every changed stop, once and in walking order, and no other.
+  claim stops_in(result)
+    == range_list(0, book.mailboxes.size).filter(at => papers_differ(book, comparison.shifts, at))
+
+  // Each stands under its own street and entrance.
+  claim every i, place in result { is_under_own_headings(book, result[..i], place) }
+
+  // No heading sends the carrier to a place where nothing has changed.
+  claim every place in result {
+    any at in comparison.changed { book.is_within(at, place) }
+  }
+
+  var places = List<Place>(), street: Size? = none, entrance: Size? = none
+  for done, at in comparison.changed {
+    invariant stops_in(places) == comparison.changed[..done]
+    invariant headings(places) == (street, entrance)
+    invariant if entrance is some(e) {
+      e < book.entrances.size and street == book.entrances[e].street
+    }
+
+    invariant every i, place in places { is_under_own_headings(book, places[..i], place) }
+    invariant every place in places {
+      any stop in comparison.changed { book.is_within(stop, place) }
+    }
+
+    mailbox = book.mailboxes[at]
+    if street != book.street_of(mailbox) { places.push(:street(book.street_of(mailbox))) }
+    if entrance != mailbox.entrance { places.push(:entrance(mailbox.entrance)) }
+    places.push(:mailbox(at))
+    street = book.street_of(mailbox)
+    entrance = mailbox.entrance
+  }
+
+  places
 }
 
 type Slip { text: Text = "" }
