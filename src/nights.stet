@@ -39,6 +39,15 @@ pub fn Span.overlaps(self, other: Span) -> Bool {
     if @has(night) and other.has(night) { result }
   }
 
+  // A book isn't refused for two spans that share no night.
+  claim if result
+      and @first is some(one)
+      and other.first is some(another)
+      and @has(one)
+      and other.has(another) {
+    @has(max(one, another)) and other.has(max(one, another))
+  }
+
   not @is_all_before(other) and not other.is_all_before(self)
 }
 
@@ -62,7 +71,18 @@ pub fn Span.suffix(self, tonight: Date) -> Text {
 // Monday comes first.
 pub data Weekdays { is_included: [Bool; 7] }
 
-pub fn Weekdays.has(self, night: Date) -> Bool { @is_included[night.weekday() - 1] }
+// Returns 0 for a Monday, and so on. It counts the days from Monday 4 January 2027.
+pub spec fn weekday_of(night: Date) -> Int {
+  claim 0 <= result < 7
+
+  (night.day_number() - Date { year: 2027, month: 1, day: 4 }.day_number()).floor_mod(7)
+}
+
+pub fn Weekdays.has(self, night: Date) -> Bool {
+  claim result == @is_included[weekday_of(night)]
+
+  @is_included[night.weekday() - 1]
+}
 
 const weekday_names = ["Mon", "Tue", "Wed", "Thu", "Fri", "Sat", "Sun"]
 
@@ -79,18 +99,59 @@ fn find_weekday(name: Str) -> Size? {
   weekday_names.find_where(known => known.equals_no_case_ascii(name))
 }
 
+// Returns whether a text such as "wed", "mon-fri" or "fri-mon" includes a day.
+spec fn range_has(range: Str, day: Int) -> Bool {
+  (first_name, last_name) = range.cut('-')
+  first = find_weekday(first_name) else return false
+  last = find_weekday(last_name else first_name) else return false
+  is_between(first, day, last)
+}
+
+spec fn is_between(first: Int, day: Int, last: Int) -> Bool {
+  if first <= last { first <= day <= last } else { day >= first or day <= last }
+}
+
 // Reads "daily", or days and ranges such as "mon,wed-fri". A range may pass Sunday, as in
 // "fri-mon".
 pub fn Weekdays.parse(text: Str) -> Weekdays? {
+  claim if result is some(weekdays) {
+    every day in 0..7 {
+      weekdays.is_included[day]
+        == (text.equals_no_case_ascii("daily")
+          or any range in text.split(',') { range_has(range, day) })
+    }
+  }
+
   if text.equals_no_case_ascii("daily") { return Weekdays { is_included: [true; 7] } }
 
   var is_included = [false; 7]
   for range in text.split(',') {
+    invariant every day in 0..7 {
+      (is_included[day] or any later in _rest.remaining() { range_has(later, day) })
+        == any listed in text.split(',') { range_has(listed, day) }
+    }
+
     (first_name, last_name) = range.cut('-')
     first = try find_weekday(first_name)
     last = try find_weekday(last_name else first_name)
-    for step in 0..=(last - first).floor_mod(7) { is_included[(first + step) % 7] = true }
+    include_range(edit is_included, first, last)
   }
 
   Weekdays { is_included }
+}
+
+fn include_range(edit is_included: [Bool; 7], first: Size, last: Size) {
+  require first < 7 and last < 7
+
+  claim every day in 0..7 {
+    is_included[day] == ((old is_included)[day] or is_between(first, day, last))
+  }
+
+  for step in 0..=(last - first).floor_mod(7) {
+    invariant every day in 0..7 {
+      is_included[day] == ((old is_included)[day] or (day - first).floor_mod(7) < step)
+    }
+
+    is_included[(first + step) % 7] = true
+  }
 }

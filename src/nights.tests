@@ -14,6 +14,18 @@ test "weekdays are listed singly or in ranges" {
   expect dates_of("tue-tue") == [5]
 }
 
+test "a range has the days that are met on the way from its first to its last" {
+  names = ["mon", "tue", "wed", "thu", "fri", "sat", "sun"]
+  (first, last) = (each(0..7), each(0..7))
+  var met: List<Int> = [4 + first], day = first
+  while day != last {
+    day = (day + 1) % 7
+    met.push(4 + day)
+  }
+
+  expect dates_of("{names[first]}-{names[last]}") == met.sorted()
+}
+
 test "weekdays that are misspelled are refused" {
   expect dates_of(each("", "mon,", "mon-", "monday", "mon-tue-wed")) is none
 }

@@ -1,6 +1,6 @@
 // One household's order for one title, and where its paper goes on each night.
 import time { Date }
-import ./nights { Span, Weekdays }
+import ./nights { Span, Weekdays, weekday_of }
 
 // The limit only keeps the totals from overflowing.
 pub type Copies = Int where 1 <= it <= 1_000_000_000
@@ -48,7 +48,7 @@ pub fn Subscription.whereabouts(self, night: Date) -> Whereabouts {
 }
 
 pub spec fn Subscription.is_due(self, night: Date) -> Bool {
-  @order.span.has(night) and @order.weekdays.has(night)
+  @order.span.has(night) and @order.weekdays.is_included[weekday_of(night)]
 }
 
 // Returns the mailbox on this route that gets the paper, if any does.
