@@ -7,6 +7,15 @@ type Action = hold | move(Text) | forward(Text)
 // If `only` is none, the request is for every title.
 type Request { line: Int, home: Size, only: Size?, span: Span, action: Action }
 
+// This leaves out which mailbox the address of a move names.
+spec fn Request.is_met_by(self, plan: Plan) -> Bool {
+  (plan.home, plan.only, plan.detour.span) == (@home, @only, @span) and match @action {
+    :hold => plan.detour.to is :held
+    :move(_) => plan.detour.to is :mailbox(cabin) and cabin != @home
+    :forward(address) => plan.detour.to is :elsewhere(same) and same == address
+  }
+}
+
 fn Draft.add_redirection(edit self, line: Int, keyword: Str, words: [Str]) {
   to = words.find("to") else fail problem("end this line with 'to' and an address")
   address = text_of(words[to + 1..])
@@ -25,34 +34,36 @@ fn Draft.add_request(edit self, line: Int, words: [Str], action: Action) {
   @requests.push(Request { line, home, only, span: read_span(terms), action })
 }
 
-fn Draft.apply_requests(edit self) {
-  var papers_by_home = List.filled(@mailboxes.size, List<Size>())
-  for at, paper in @subscriptions { papers_by_home[paper.order.home].push(at) }
+fn Draft.subscriptions(self) -> List<Subscription> {
+  claim if succeeds {
+    @plans() returns all and plans.carry_out(result, @orders, all)
+  }
 
-  // For each subscription, the line of each of its detours.
-  var lines = List.filled(@subscriptions.size, List<Int>())
-  for request in replace(edit @requests, []) {
-    @apply(request, papers_by_home[request.home], edit lines) catch e {
-      fail Mistake { line: request.line, message: e.message }
+  all = @plans()
+  plans.subscriptions(@orders, all, @mailboxes.size) catch refusal {
+    fail match refusal {
+      :unused(line) => Mistake {
+        line,
+        message: "this mailbox takes no paper that this could apply to",
+      }
+      :clash(line, earlier) => Mistake {
+        line,
+        message: "line {earlier} has other plans for this paper on these nights",
+      }
     }
   }
 }
 
-fn Draft.apply(edit self, request: Request, household: [Size], edit lines: List<List<Int>>) {
-  detour = Detour { span: request.span, to: @destination_of(request) }
-  papers =
-    household.filter(at => request.only is none or request.only == @subscriptions[at].order.title)
-  if papers.is_empty() {
-    fail problem("this mailbox takes no paper that this could apply to")
+fn Draft.plans(self) -> List<Plan> {
+  claim if succeeds {
+    result.size == @requests.size and every at, plan in result { @requests[at].is_met_by(plan) }
   }
 
-  for at in papers {
-    @subscriptions[at].add_detour(detour) catch clash {
-      fail problem("line {lines[at][clash.earlier]} has other plans for this paper on these nights")
-    }
-
-    lines[at].push(request.line)
-  }
+  @requests.map(request => {
+    Request { line, home, only, span, .. } = request
+    to = @destination_of(request) catch e { fail Mistake { line, message: e.message } }
+    Plan { line, home, only, detour: Detour { span, to } }
+  })
 }
 
 fn Draft.destination_of(self, request: Request) -> Destination {

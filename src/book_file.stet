@@ -5,6 +5,7 @@ import time { Date }
 import unicode
 import ./book { Book, Entrance, Mailbox, Place, Street, Title }
 import ./nights { Span, Weekdays }
+import ./plans { Plan }
 import ./subscription { Copies, Destination, Detour, Order, Subscription }
 
 pub data Mistake { line: Int, message: Text }
@@ -21,7 +22,7 @@ type Draft {
   streets: List<Street> = [],
   entrances: List<Entrance> = [],
   mailboxes: List<Mailbox> = [],
-  subscriptions: List<Subscription> = [],
+  orders: List<Order> = [],
   requests: List<Request> = [],
   // The place that was named last, which the next lines are about.
   current: Place = :route,
@@ -37,7 +38,7 @@ pub fn parse(text: Str) -> Book {
     }
   }
 
-  draft.apply_requests()
+  subscriptions = draft.subscriptions()
   name = draft.name else fail Mistake { line: 1, message: route_comes_first }
   Book {
     name,
@@ -45,7 +46,7 @@ pub fn parse(text: Str) -> Book {
     streets: draft.streets,
     entrances: draft.entrances,
     mailboxes: draft.mailboxes,
-    subscriptions: draft.subscriptions,
+    subscriptions,
   }
 }
 
@@ -146,5 +147,5 @@ fn Draft.add_subscription(edit self, words: [Str]) {
 
   terms = read_terms(words[2..], ["copies", "from", "through"])
   order = Order { title, home, copies: read_copies(terms), weekdays, span: read_span(terms) }
-  @subscriptions.push(Subscription.new(order))
+  @orders.push(order)
 }

@@ -129,6 +129,13 @@ test "a paper can't have two destinations on one night" {
   expect mistake_in(book_with("{move}\n{verb} from 2027-01-09 {ending}")) == "nothing"
 }
 
+test "a clash names the line that it's with, among the mailbox's others" {
+  others = "hold from 2027-01-01 only POST\nhold from 2027-01-01 through 2027-01-02 only FIN"
+  clash = "hold from 2027-01-08 only FIN\nforward from 2027-01-09 only FIN to Rome"
+  expect mistake_in(book_with("{others}\n{clash}"))
+    == "12: line 11 has other plans for this paper on these nights"
+}
+
 test "holds may overlap" {
   text =
     book_with("hold from 2027-01-08 through 2027-01-09\nhold from 2027-01-09 through 2027-01-10")
