@@ -7,10 +7,15 @@ import ./book_file
 import ./comparison { Shifts }
 import ./model { Day, Fortnight, Model, Plan, Spot, Stride, Takes }
 
-data Sketch { fortnight: Fortnight, strides: List<Stride>, orders: List<Takes>, plans: List<Plan> }
+pub data Sketch {
+  fortnight: Fortnight,
+  strides: List<Stride>,
+  orders: List<Takes>,
+  plans: List<Plan>,
+}
 
 // Leaves out the orders and plans that a book may not have, and checks that those are refused.
-fn model_of(sketch: Sketch) -> Model {
+pub fn model_of(sketch: Sketch) -> Model {
   var model = Model.new(sketch.fortnight, sketch.strides)
   for takes in sketch.orders.first_items(12) { keep_if_valid(edit model, model.with_order(takes)) }
   for plan in sketch.plans.first_items(12) { keep_if_valid(edit model, model.with_plan(plan)) }
@@ -25,7 +30,7 @@ fn keep_if_valid(edit model: Model, take longer: Model) {
   }
 }
 
-fn app_of(model: Model, last: Int, tonight: Int) -> App {
+pub fn app_of(model: Model, last: Int, tonight: Int) -> App {
   shifts = Shifts { last_worked: date_of(model, last), tonight: date_of(model, tonight) }
   App.new(book_file.parse(model.text()), shifts)
 }

@@ -1,0 +1,87 @@
+// Compares the screen's rows with the plain model, on generated books.
+import unicode
+import extra/term_ui as ui
+import extra/tui { Frame }
+import ./agreement { Sketch, app_of, model_of }
+import ./app { App }
+import ./model { Day, Model, Spot }
+import ./view
+
+const down = "\x1b[B"
+const right = "\x1b[C"
+const left = "\x1b[D"
+
+// A carrier who goes through a generated book by the keys alone.
+type Tour { model: Model, last: Int, tonight: Int, app: App, session: ui.Session }
+
+fn Tour.press(edit self, keys: Str) -> Frame {
+  @session.send_keys(keys)
+  edit app = @app
+  @session.render((edit provider) => with ui.View = edit provider {
+    view.show(edit app, _ => :saved("list.txt"))
+  })
+}
+
+// Returns the words of a text, without the borders and the scrollbar.
+fn words_of(text: Str) -> List<Text> {
+  unicode.words(text.replace("│", " ").replace("┃", " ")).map(word => copy word)
+}
+
+// Expects the words of a place's row, as a wide screen has them on one line.
+fn Tour.expect_row(self, shown: Str, name: Str, spot: Spot) {
+  counts = @model.count_texts(spot.doors, @last, @tonight)
+  papers = if counts.is_empty() { "no papers" } else { counts.join(" ") }
+  changes = @model.changes(spot.doors, @last, @tonight)
+  row = if changes == 0 {
+    "{name} {papers}"
+  } else if spot.depth == 3 {
+    "* {name} {papers} changed"
+  } else {
+    "* {name} {papers} {changes} changed"
+  }
+
+  expect words_of(shown.lines()[0]).join(" ") == row
+}
+
+// Checks the open place, whose position in the model is `at`, and then opens each place inside it.
+fn Tour.visit(edit self, at: Size) {
+  spot = copy @model.spots[at]
+  screen = @press("").text()
+  expect screen.contains(" {spot.address} ─")
+  carry_in = screen.lines().first_where(line => line.contains("Carry in")) else panic("{screen}")
+  @expect_row(carry_in, "Carry in", spot)
+
+  for inner in at + 1..@model.spots.size {
+    place = copy @model.spots[inner]
+    if place.depth <= spot.depth { break }
+    if place.depth > spot.depth + 1 { continue }
+    @expect_row(ui.highlighted_text(@press("")), place.name, place)
+    _ = @press("\r")
+    @visit(inner)
+    _ = @press("{left}{down}")
+  }
+}
+
+test "every row on the screen agrees with the model" (sketch: Sketch, a: Day, b: Day) {
+  (last, tonight) = (min(a, b), max(a, b))
+  model = model_of(sketch)
+  var tour = Tour {
+    model,
+    last,
+    tonight,
+    app: app_of(model, 0, 13),
+    session: ui.Session.new((120, 24)),
+  }
+
+  // The pocket list has been shown for other nights, before these are picked on the calendar.
+  _ = tour.press(
+    "ppd{left.repeat(13 - tonight)}\r{right.repeat(if tonight == 0 { 1 } else { last })}\r"
+  )
+  (last_name, tonight_name) = (model.fortnight.spoken(last), model.fortnight.spoken(tonight))
+  expect tour.press("").text().starts_with(" Tonight {tonight_name}   Last worked {last_name}")
+  tour.visit(0)
+
+  _ = tour.press("p")
+  preview = tour.app.preview else panic("p shows the pocket list")
+  expect preview.lines.join("\n") + "\n" == app_of(model, last, tonight).pocket_list()
+}
