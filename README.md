@@ -24,6 +24,7 @@ Without `--last`, it starts with a calendar. A night goes by the date that's on 
 | Enter or Right | Open it |
 | Left, Esc or Backspace | Go back |
 | `n`, `N` | Go to the next or the previous changed mailbox |
+| `>`, `<` | Scroll the counts and notes at the top, if a small screen has no room for them all |
 | `d` | Pick the two nights |
 | `p` | Show the pocket list. There, `s` saves it over pocket-list.txt, or the file that `--out` names |
 | `q` | Quit |

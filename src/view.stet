@@ -1,7 +1,8 @@
 // What the screen shows, and what each key does.
-part view_calendar, view_mailbox, view_pocket
+part view_calendar, view_mailbox, view_pocket, view_row
 
 import time { Date }
+import unicode
 import extra/term_ui as ui
 import extra/tui { Run, Style }
 import ./app { App, Saving }
@@ -17,11 +18,8 @@ const muted = Style { dim: true }
 const note_style = Style { color: :cyan }
 const changed_style = Style { color: :yellow, bold: true }
 
-const name_width: ui.Length = :percent(30)
-const mark_width: ui.Length = :fixed(13)
-
-// This keeps a count on the same line as its title.
-const no_break_space = "\u{a0}"
+// The separator takes one of the panel's rows, and the list needs two for a name and its counts.
+const rows_below_summary = 3
 
 // This runs again after every key, so it changes the state only inside a handler. `save` is called
 // with the pocket list when the carrier asks to save it.
@@ -47,33 +45,59 @@ fn is_back_pressed() -> Bool {
   ui.is_pressed(:left, help: "back") or ui.is_pressed(:escape) or ui.is_pressed(:backspace)
 }
 
+// On a narrow screen it's shortened, to leave a row for the counts.
 fn heading(comparison: Comparison) {
-  ui.styled_text([
-    Run { text: " Tonight " },
-    Run { text: nights.long_name(comparison.shifts.tonight), style: bold },
-    Run { text: "   Last worked " },
-    Run { text: nights.long_name(comparison.shifts.last_worked), style: bold },
-  ])
+  tonight = Run { text: nights.long_name(comparison.shifts.tonight), style: bold }
+  last_worked = Run { text: nights.long_name(comparison.shifts.last_worked), style: bold }
+  full = [Run { text: " Tonight " }, tonight, Run { text: "   Last worked " }, last_worked]
+  ui.with_size(height: :fit, (columns, _) => {
+    if full.sum(run => run.text.size) <= columns {
+      ui.styled_text(copy full[..])
+    } else {
+      ui.styled_text([Run { text: " " }, tonight, Run { text: " vs " }, last_worked])
+    }
+  })
 }
 
 fn opened_place(edit app: App) {
   ui.panel(app.book.address_of(app.opened), height: :fill, padding: (1, 0), () => {
-    notes(app, app.opened)
-    ui.row(() => {
-      place_row(app, app.opened, "Carry in")
-      ui.label(" ")  // The list below keeps this column for its scrollbar.
+    ui.with_size((columns, rows) => {
+      width = max(columns - 1, 0)  // The last column is for the scrollbars.
+      summary(app, width, max(rows - rows_below_summary, 1))
+      ui.separator()
+      if app.opened is :mailbox(at) { mailbox_page(app, at) } else { place_list(edit app, width) }
     })
-
-    ui.separator()
-    if app.opened is :mailbox(at) { mailbox_page(app, at) } else { place_list(edit app) }
   })
 }
 
-fn place_list(edit app: App) {
+// What to carry into the open place, and its notes. They scroll if they'd crowd out the list.
+fn summary(app: App, width: Size, max_rows: Size) {
+  row = Row.new(app, app.opened, "Carry in", width)
+  note_rows = app.book.notes_of(app.opened).sum(note => tui.wrap([Run { text: note }], width).size)
+  if row.height + note_rows <= max_rows {
+    ui.column(width: :fixed(width), () => {
+      row.show()
+      notes(app, app.opened)
+    })
+
+    return
+  }
+
+  name = "summary of {app.opened}"
+  ui.scroll(name, takes_focus: false, height: :fixed(max_rows), () => {
+    row.show()
+    notes(app, app.opened)
+  })
+
+  if ui.is_pressed(:char('>'), help: "more") { ui.scroll_by(name, 1) }
+  if ui.is_pressed(:char('<')) { ui.scroll_by(name, -1) }
+}
+
+fn place_list(edit app: App, width: Size) {
   if app.rows.is_empty() { ui.label("The book lists nothing here.", style: muted) }
   app.selected = ui.list("places", app.rows.size, app.selected, row => {
     place = app.rows[row]
-    place_row(app, place, app.book.name_of(place))
+    Row.new(app, place, app.book.name_of(place), width).show()
     if place is :mailbox(at) {
       ui.column(padding: (4, 0), () => {
         mailbox_remarks(app, at)
@@ -81,44 +105,6 @@ fn place_list(edit app: App) {
       })
     }
   })
-}
-
-// A change is marked in words as well as in color, for terminals that have none.
-fn place_row(app: App, place: Place, name: Str) {
-  changes = app.comparison.changes_at(place)
-  style = if changes > 0 { changed_style } else { Style {} }
-  mark = if changes == 0 {
-    ""
-  } else if place is :mailbox(_) {
-    "changed"
-  } else {
-    "{changes} changed"
-  }
-
-  ui.row(gap: 1, () => {
-    ui.label(if changes > 0 { "*" } else { " " }, style: style, width: :fixed(1))
-    ui.text(name, style: style, width: name_width)
-    papers(app, place)
-    ui.text(mark, style: style, align: :right, width: mark_width)
-  })
-}
-
-// The counts wrap onto more lines rather than being cut off, however many titles there are.
-fn papers(app: App, place: Place) {
-  var runs = List<Run>()
-  for count in app.comparison.counts_at(place) {
-    if not runs.is_empty() { runs.push(Run { text: "   " }) }
-    text = count.text(app.book).replace(" ", no_break_space)
-    runs.push(Run { text, style: count_style(count) })
-  }
-
-  if runs.is_empty() { runs.push(Run { text: "no papers", style: muted }) }
-  ui.styled_text(runs, width: :fill)
-}
-
-fn count_style(count: Count) -> Style {
-  if count.tonight == count.before { return Style {} }
-  Style { color: if count.tonight > count.before { :green } else { :red }, bold: true }
 }
 
 fn mailbox_remarks(app: App, mailbox: Size) {

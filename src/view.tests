@@ -27,7 +27,9 @@ fn frame_after(keys: Str) -> Frame {
 }
 
 // Puts single spaces between words, and leaves out the borders.
-fn squeezed(text: Str) -> Text { unicode.words(text.replace("│", " ")).join(" ") }
+fn squeezed(text: Str) -> Text {
+  unicode.words(text.replace("│", " ").replace("┃", " ")).join(" ")
+}
 
 fn screen_after(keys: Str) -> Text { squeezed(frame_after(keys).text()) }
 fn row_after(keys: Str) -> Text { squeezed(ui.highlighted_text(frame_after(keys))) }
@@ -136,6 +138,76 @@ test "p shows the pocket list, and going back returns to the same place" {
   expect screen_after("ps").contains("Saved in list.txt")
     and not screen_after("pspp").contains("Saved")
   expect screen_after("nnp{left}") == screen_after("nn")
+}
+
+const sample: [u8] = embed "../sample/birch-hill.txt"
+
+test "the counts are whole on a screen of 40 by 12" {
+  var app = App.new(book_file.parse(sample.utf8_lossy()), shifts_of(4, 6))
+  var session = ui.Session.new((40, 12))
+  session.send_keys("\r\r")
+  lines = render(edit session, edit app).text().lines().map(line => squeezed(line))
+  expect lines[0] == "Wed 6 Jan 2027 vs Mon 4 Jan 2027"
+  expect lines[2..6].join("\n") == """
+    * Carry in 2 changed
+    2 POST 0 FIN (-1)
+    Door code 4471. The mailboxes are
+    behind the stairs.
+    """
+  expect lines[7..9].join("\n") == "* Andersen changed\n0 POST (-1) 0 FIN (-1)"
+}
+
+type Columns = Int where 30 <= it <= 100
+type Rows = Int where 10 <= it <= 30
+type Few = Int where 0 <= it <= 20
+
+// Returns a book whose one mailbox gets more of each title on Wednesday, and the counts for that.
+fn crowded_book(titles: Few, note_words: Few) -> (Text, List<Text>) {
+  var text =
+    "route R\nstreet Elm\nnote {"icy ".repeat(5 * note_words)}last\nentrance 1\nmailbox Ann\n"
+  var counts = List<Text>()
+  for title in 0..=titles {
+    code = "{["T", "SUN-", "山山", "LONGNAME"][title % 4]}{title}"
+    more = 10.pow(title % 3)
+    text.add("title {code} Name\ntakes {code} daily\ntakes {code} wed copies {more}\n")
+    counts.push("{more + 1} {code} (+{more})")
+  }
+
+  (text, counts)
+}
+
+test "on a small screen, each count of the open place can be read whole" (
+  columns: Columns,
+  rows: Rows,
+  titles: Few,
+  note_words: Few,
+) {
+  (text, counts) = crowded_book(titles, note_words)
+  var app = App.new(book_file.parse(text), shifts_of(4, 6))
+  var session = ui.Session.new((columns, rows))
+  session.send_keys("\r")
+  first = render(edit session, edit app)
+  expect squeezed(ui.highlighted_text(first)).starts_with("* 1 ")
+
+  // This collects what's above the separator, as it's scrolled to its end.
+  presses = 2 * titles + note_words + 4
+  var seen = ""
+  for _ in 0..presses {
+    seen.add(render(edit session, edit app).text().cut_text("│ ─").0)
+    session.send_keys(">")
+  }
+
+  for count in counts { expect seen.contains(" {count}") }
+  expect seen.contains(" last")
+  session.send_keys("<".repeat(presses))
+  expect render(edit session, edit app).text() == first.text()
+}
+
+test "a narrow screen wraps the pocket list, and doesn't cut it off" {
+  var app = new_app(), session = ui.Session.new((30, 40))
+  session.send_keys("p")
+  shown = squeezed(render(edit session, edit app).text())
+  expect shown.contains("[ ] Cy 0 POST (-1) on hold through Sun 10 Jan")
 }
 
 test "no keys or clicks lose the selection, on a screen of any size" (

@@ -4,7 +4,7 @@ part of view
 fn pocket_page(edit app: App, save: fn(Str) -> Saving) {
   edit preview = app.preview else return
   ui.panel("Pocket list", height: :fill, padding: (1, 0), () => {
-    ui.scroll_list("pocket list", preview.lines.size, line => ui.label(preview.lines[line]))
+    ui.scroll_list("pocket list", preview.lines.size, line => ui.text(preview.lines[line]))
   })
 
   match preview.saving {
