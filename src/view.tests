@@ -102,6 +102,13 @@ test "the calendar puts each date under its weekday" {
   expect lines.any(line => line.contains("  4   5 [ 6]  7   8   9  10"))
 }
 
+test "the calendar keeps its Sundays on a narrow screen" {
+  var app = new_app(), session = ui.Session.new((each(34, 40), 12))
+  session.send_keys("d{right.repeat(4)}")
+  screen = render(edit session, edit app).text()
+  expect screen.contains(" Mo  Tu  We  Th  Fr  Sa  Su") and screen.contains("  8   9 [10]")
+}
+
 test "picking other nights changes the marks and the remarks, and keeps the place" {
   keys = "\r\rd{down}{left}\r{right}{right}\r"
   expect screen_after(keys).contains("Tonight Tue 12 Jan 2027 Last worked Wed 6 Jan 2027")

@@ -39,10 +39,8 @@ fn month_grid(picker: Picker) {
   for date in month.first_day().through(month.last_day()) { cells.push(day_cell(picker, date)) }
   cells.grow_to(6 * 7, Run { text: "    " })
 
-  ui.column(padding: (5, 0), () => {
-    ui.label(" Mo  Tu  We  Th  Fr  Sa  Su", style: muted)
-    for week in cells.chunks(7) { ui.styled_text(copy week, wraps: false) }
-  })
+  ui.label(" Mo  Tu  We  Th  Fr  Sa  Su ", style: muted, align: :center)
+  for week in cells.chunks(7) { ui.styled_text(copy week, wraps: false, align: :center) }
 }
 
 fn day_cell(picker: Picker, date: Date) -> Run {
