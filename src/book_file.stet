@@ -52,7 +52,21 @@ pub fn parse(text: Str) -> Book {
 
 const route_comes_first = "a book begins with a line such as: route Birch Hill"
 
+// An editor may show these as the end of a line, but `lines` doesn't split at them.
+fn is_line_break(char: Char) -> Bool {
+  char is '\r' | '\u{b}' | '\u{c}' | '\u{85}' | '\u{2028}' | '\u{2029}'
+}
+
 fn Draft.read_line(edit self, line: Str, line_number: Int) {
+  // What follows one would be read as more of a comment or a name, and so be skipped.
+  for char in unicode.trim(line).chars {
+    if is_line_break(char) {
+      fail problem(
+        "this line has an unusual line break in it. Save the book as plain text, with LF or CR LF"
+      )
+    }
+  }
+
   words = unicode.words(line)
   keyword = words.first() else return
   if keyword.starts_with("#") { return }

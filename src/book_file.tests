@@ -157,6 +157,21 @@ test "a hold or a move that makes no sense is refused" {
     .starts_with("6: this mailbox takes no paper")
 }
 
+test "a line can't hide behind a line break of another kind" {
+  start = each("# Away", "note Dog", "mailbox Bo")
+  mark = each("\r", "\x0b", "\x0c", "\u{85}", "\u{2028}", "\u{2029}")
+  expect mistake_in(book_with("{start}{mark}hold from 2027-01-08"))
+    == "9: this line has an unusual line break in it. Save the book as plain text, with LF or CR LF"
+  expect mistake_in(book_with("{mark}{start}{mark}")) == "nothing"
+}
+
+test "a forward's terms aren't taken for part of its address" {
+  forward = "forward from 2027-01-08 to Rome"
+  expect mistake_in(book_with("{forward} through 2027-01-10")) == "9: put 'through' before 'to'"
+  expect mistake_in(book_with("{forward} only fin")) == "9: put 'only' before 'to'"
+  expect mistake_in(book_with("{forward}, through the gate, only door")) == "nothing"
+}
+
 const vocabulary = [
   "\n", "\nroute", "\ntitle", "\nstreet", "\nentrance", "\nmailbox", "\nnote", "\ntakes", "\nhold",
   "\nmove", "\nforward", "POST", "daily", "from 2027-01-04", "through", "only", "copies", "2", "to",
