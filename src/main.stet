@@ -29,6 +29,9 @@ Options is cli.Cli {
   book as "BOOK", tonight as "--tonight DATE", last_worked as "--last DATE", out as "--out FILE"
 }
 
+// Saving the pocket list is the only way in which the program writes to a file.
+claim never uses files except [files.read, save_pocket_list]
+
 type Failure { message: LogLine }
 
 // How long the program has to finish after a signal such as SIGTERM.
@@ -53,6 +56,13 @@ fn tonight_by_the_clock() -> Date {
 }
 
 fn save_pocket_list(options: Options, list: Str) -> Saving {
+  // The list is only saved once its file has been found not to be the book.
+  claim before io.save(file, _) {
+    any io.is_same_file(one, other) returned false { one == file and other == options.book.path() }
+  }
+
+  claim never uses files except [files.read, io.is_same_file, io.save]
+
   path: Path = if options.out is some(file) { file.path() } else { "pocket-list.txt" }
   {
     if io.is_same_file(path, options.book.path()) { return :failed("that would replace the book") }
