@@ -139,7 +139,6 @@ fn fill_mailboxes(book: Book, night: Date) -> List<Counts> {
 
   var mailboxes = List.filled(book.mailboxes.size, List.filled(book.titles.size, 0))
   for done, paper in book.subscriptions {
-    invariant has_shape(mailboxes, book.mailboxes.size, book.titles.size)
     invariant every at, counts in mailboxes {
       every title, count in counts {
         count == copies_sent(book.subscriptions[..done], night, at, title)

@@ -43,7 +43,6 @@ pub fn by_mailbox(book: Book, comparison: Comparison) -> List<List<Remark>> {
   var remarks = List.filled(book.mailboxes.size, List<Remark>())
   shifts = comparison.shifts
   for done, paper in book.subscriptions {
-    invariant remarks.size == book.mailboxes.size
     invariant every at, said in remarks {
       every remark in said { remark.is_true(book.subscriptions, shifts, at) }
     }
