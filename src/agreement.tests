@@ -48,6 +48,12 @@ fn pairs_with(day: Day) -> List<(Int, Int)> {
   List.filled_by(14, other => (min(day, other), max(day, other)))
 }
 
+fn reasons_at(app: App, door: Int, paper: Int) -> List<Text> {
+  app.remarks[door]
+    .filter(remark => remark.title == paper)
+    .map(remark => remark.reason.text(app.book, app.comparison.shifts.tonight))
+}
+
 // On the pocket list, only the lines of a reason are indented by six spaces.
 fn is_reason(line: Str) -> Bool { line.size - line.trim_start().size == 6 }
 
@@ -64,7 +70,11 @@ test "counts, marks and the pocket list agree with the model" (sketch: Sketch, d
     }
 
     expect app.pocket_list().lines().filter(line => not is_reason(line)).join("\n")
-      == model.pocket_list(last, tonight).join("\n")
+      == model.pocket_list(last, tonight, (_, _) => []).join("\n")
+
+    // Each reason stands under the count that it explains, however it's wrapped.
+    whole = model.pocket_list(last, tonight, (door, paper) => reasons_at(app, door, paper))
+    expect app.pocket_list().words().list().join("") == whole.join("").replace(" ", "")
 
     // No count changes without a reason being given.
     for door in model.doors() {
@@ -83,9 +93,7 @@ test "every reason is true, and none is missing" (sketch: Sketch, day: Day) {
     app = app_of(model, last, tonight)
     for door in model.doors() {
       for paper in 0..3 {
-        said = app.remarks[door]
-          .filter(remark => remark.title == paper)
-          .map(remark => remark.reason.text(app.book, date_of(model, tonight)))
+        said = reasons_at(app, door, paper)
         var allowed = List<Text>()
         for takes in model.orders.filter(takes => takes.paper == paper) {
           if not model.needs_remark(takes, door, last, tonight) { continue }

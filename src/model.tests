@@ -251,8 +251,13 @@ pub fn Model.count_texts(self, doors: [Int], last: Int, tonight: Int) -> List<Te
   texts
 }
 
-// Returns the lines of the pocket list, apart from the reasons.
-pub fn Model.pocket_list(self, last: Int, tonight: Int) -> List<Text> {
+// Returns the lines of the pocket list, unwrapped. `reasons` has those for a door and a title.
+pub fn Model.pocket_list(
+  self,
+  last: Int,
+  tonight: Int,
+  reasons: fn(Int, Int) -> List<Text>,
+) -> List<Text> {
   var lines: List<Text> = [
     "Route",
     "Tonight:     {@fortnight.spoken(tonight)}",
@@ -273,7 +278,12 @@ pub fn Model.pocket_list(self, last: Int, tonight: Int) -> List<Text> {
     if spot.depth == 2 { lines.push(spot.name) }
     if spot.depth == 3 {
       lines.push("[ ] {spot.name}")
-      for count in @count_texts(spot.doors, last, tonight) { lines.push("    {count}") }
+      for count in @count_texts(spot.doors, last, tonight) {
+        lines.push("    {count}")
+        for paper in 0..3 {
+          if count.contains(" T{paper} (") { lines.extend(reasons(spot.number, paper)) }
+        }
+      }
     }
   }
 

@@ -43,6 +43,13 @@ fn Tour.expect_row(self, shown: Str, name: Str, spot: Spot) {
   expect words_of(shown.lines()[0]).join(" ") == row
 }
 
+// agreement.tests checks that the remarks are true. This checks that a mailbox's row has its own.
+fn Tour.expect_remarks(self, row: Str, door: Size) {
+  tonight = @app.comparison.shifts.tonight
+  expect row.lines()[1..].map(line => words_of(line).join(" "))
+    == @app.remarks[door].map(remark => "T{remark.title}: {remark.reason.text(@app.book, tonight)}")
+}
+
 // Checks the open place, whose position in the model is `at`, and then opens each place inside it.
 fn Tour.visit(edit self, at: Size) {
   spot = copy @model.spots[at]
@@ -55,7 +62,9 @@ fn Tour.visit(edit self, at: Size) {
     place = copy @model.spots[inner]
     if place.depth <= spot.depth { break }
     if place.depth > spot.depth + 1 { continue }
-    @expect_row(ui.highlighted_text(@press("")), place.name, place)
+    row = ui.highlighted_text(@press(""))
+    @expect_row(row, place.name, place)
+    if place.depth == 3 { @expect_remarks(row, place.number) }
     _ = @press("\r")
     @visit(inner)
     _ = @press("{left}{down}")
