@@ -8,12 +8,12 @@ A newspaper carrier's route book for the terminal. Pick tonight and the night yo
 ```text
  Tonight Wed 6 Jan 2027   Last worked Mon 4 Jan 2027
 ╭ Birch Hill ──────────────────────────────────────────────────────────────────╮
-│ * Carry in              11 POST   4 FIN (-1)   1 LOCAL (+1)       8 changed  │
+│ * Carry in               11 POST   4 FIN (-1)   1 LOCAL (+1)      8 changed  │
 │ ──────────────────────────────────────────────────────────────────────────── │
-│ * Station Road          6 POST   3 FIN (-1)   1 LOCAL (+1)        3 changed  │
-│   Church Street         2 POST                                               │
-│ * Birch Road            2 POST (-1)   0 FIN (-1)                  4 changed  │
-│ * Lake Lane             1 POST (+1)   1 FIN (+1)                  1 changed  │
+│ * Station Road           6 POST   3 FIN (-1)   1 LOCAL (+1)       3 changed  │
+│   Church Street          2 POST                                              │
+│ * Birch Road             2 POST (-1)   0 FIN (-1)                 4 changed  │
+│ * Lake Lane              1 POST (+1)   1 FIN (+1)                 1 changed  │
 ```
 
 Without `--last`, it starts with a calendar. A night goes by the date that's on its papers.
@@ -62,21 +62,34 @@ street Lake Lane
 - Both dates are included. Capitals don't matter in codes, days or addresses.
 
 ## What's proved
-For any book that has been read, and any two nights:
-- A subscription never has two destinations on one night. When its paper is due, it goes to the mailbox that it was moved to, to no mailbox if it's held or forwarded, and otherwise home.
-- A mailbox's count is exactly the copies that go to it, and the route's count has each of those copies once.
-- The counts for an entrance, a street and the route are the sums of their mailboxes.
-- A mailbox counts as changed exactly when its number of some title differs between the nights. An entrance, a street and the route count the changed mailboxes in them.
+The proofs begin once a book's lines have been read, and end before anything is put into words or drawn. For any book and any two nights:
 
-These are only tested: reading the book's text, which weekday a date falls on, the reasons given for changes, the screen and its keys, the pocket list, and that saving the list never replaces the book. One test compares generated books with a plain model, from their text to the pocket list. The book's links between records are checked each time that it's loaded.
+| What's proved | What's only tested there |
+|-|-|
+| Each hold, move and forward reaches every subscription of its mailbox, or those of its one title, and no other. It's refused at this stage just when it reaches none, or clashes with an earlier one. | Reading a line, which mailbox it stands under, which one an address names, and the line numbers in messages |
+| A paper is due between its dates, on its weekdays. Days that are accepted, such as `fri-mon`, include just the days from the first to the last. | The days' names, and which spellings are accepted |
+| A paper never has two destinations on one night. When it's due, it goes to the mailbox that it was moved to, to no mailbox if it's held or forwarded, and otherwise home. | |
+| The counts that are looked up for a mailbox are exactly the copies that go to it. Those for an entrance, a street and the route are the sums of their mailboxes, and the route has each copy once. | Writing a count as `3 POST (+1)` |
+| A mailbox counts as changed exactly when its number of some title differs between the nights. An entrance, a street and the route count the changed mailboxes in them. | Drawing the mark |
+| Each count that has changed at a mailbox has a reason, and each reason is true of a paper of that title there. The end that's given for a hold or a move is the real one, even if others extend it. Working out the reasons can't panic. | Their wording, and that a hold or a move is mentioned when the count hasn't changed |
+| The pocket list's outline has every changed stop, once and in walking order, and no other. Each is under its own street and entrance, and no heading is for a place without changes. | Turning the outline into text, with its counts and reasons |
+| The browser's counts, marks and reasons are always those of its book and its two nights, and its rows are all the places inside the open one, in order. The nights change only when the calendar is confirmed, to those that were picked. | The screen, the keys, the pocket list's preview, and the nights that the command line or the clock gives |
+| The only file that's written is the pocket list, after the system has said that it isn't the book. | That the list which is saved is the one that was shown |
+
+Each time that a book is loaded, the links between its records and their walking order are checked. That the night last worked isn't after tonight is checked at run time too. Apart from the reasons, the program isn't proved never to panic.
+
+Generated books are compared with a plain model, from their text to each row on a wide screen, each reason and the whole pocket list. They have up to eight mailboxes, streets that are walked twice, plans with no end, and fortnights that cross a new year or a leap day. Another test reads the open place's counts on screens from 30 columns by 10 rows. A row in the list may be taller than such a screen has room for, and then its place has to be opened. A script prints the list for 100,000 mailboxes.
 
 ## The code
 | In src/ | What it has |
 |-|-|
 | nights, subscription, book | Dates, where one paper goes on a night, and the route's places |
 | book_file, with book_terms and book_detours | Reading a book |
-| load, comparison, remarks | One night's counts, what differs between two, and why |
+| plans | Which subscriptions each hold, move and forward applies to |
+| load, comparison | One night's counts, and what differs between two |
+| reason, remarks | Why a paper has come or gone, and which mailboxes say so |
 | pocket | The pocket list |
 | app, picker | The browser's state |
 | view, with the view_ files | The screen and its keys |
 | main | The command line, the clock and files |
+| model.tests, with agreement.tests and screen.tests | The plain model, and the tests that compare the program with it |
