@@ -66,7 +66,7 @@ The proofs begin once a book's lines have been read, and end before anything is 
 
 | What's proved | What's only tested there |
 |-|-|
-| Each hold, move and forward reaches every subscription of its mailbox, or those of its one title, and no other. It's refused at this stage just when it reaches none, or clashes with an earlier one. | Reading a line, which mailbox it stands under, which one an address names, and the line numbers in messages |
+| Each hold, move and forward reaches every subscription of its mailbox, or those of its one title, and no other. It's refused at this stage just when it reaches none, or clashes with an earlier one. | Reading a line, which mailbox it stands under, which one an address names, the line numbers in messages, and putting the parts of the book together |
 | A paper is due between its dates, on its weekdays. Days that are accepted, such as `fri-mon`, include just the days from the first to the last. | The days' names, and which spellings are accepted |
 | A paper never has two destinations on one night. When it's due, it goes to the mailbox that it was moved to, to no mailbox if it's held or forwarded, and otherwise home. | |
 | The counts that are looked up for a mailbox are exactly the copies that go to it. Those for an entrance, a street and the route are the sums of their mailboxes, and the route has each copy once. | Writing a count as `3 POST (+1)` |
