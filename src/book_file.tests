@@ -172,6 +172,23 @@ test "a forward's terms aren't taken for part of its address" {
   expect mistake_in(book_with("{forward}, through the gate, only door")) == "nothing"
 }
 
+test "a forward doesn't go on for ever because its end came after 'to'" {
+  (ending, message) = each(
+    (
+      "2027-01-10 to Rome",
+      "an address can't have a date. Write: from DATE through DATE to ADDRESS",
+    ),
+    ("Rome through 2027-1-10", "put 'through' before 'to'"),
+    ("Rome through 2027-01-10.", "put 'through' before 'to'"),
+  )
+  expect mistake_in(book_with("forward from 2027-01-08 to {ending}")) == "9: {message}"
+}
+
+test "a forward doesn't take every title because its 'only' came after 'to'" {
+  ending = each("Rome (only FIN)", "Rome only SUN\ntitle SUN The Sun\ntakes SUN daily")
+  expect mistake_in(book_with("forward from 2027-01-08 to {ending}")) == "9: put 'only' before 'to'"
+}
+
 const vocabulary = [
   "\n", "\nroute", "\ntitle", "\nstreet", "\nentrance", "\nmailbox", "\nnote", "\ntakes", "\nhold",
   "\nmove", "\nforward", "POST", "daily", "from 2027-01-04", "through", "only", "copies", "2", "to",
