@@ -189,6 +189,33 @@ test "a forward doesn't take every title because its 'only' came after 'to'" {
   expect mistake_in(book_with("forward from 2027-01-08 to {ending}")) == "9: put 'only' before 'to'"
 }
 
+// FIN is listed above the forward, and SUN-2 below it.
+const ways_to_limit_a_forward = [
+  "through 2027-01-10", "through 2027-02-30", "through 10.1.2027", "through Sun 10 Jan",
+  "until 2027-01-10", "until January 10th", "to 2027-1-10", "2027-01-10", "from 2027-01-09",
+  "only fin", "only sun-2", "only Finance Daily", "fin only", "only post,fin",
+]
+
+test "what limits a forward is never taken for its address, however it's written" {
+  limit = each(ways_to_limit_a_forward)
+  (opening, closing) = each((" ", ""), (" (", ")"), (",", "."), ("; ", ", Italy"), (" / ", "!"))
+  written = opening + each(limit.lower_ascii(), limit.upper_ascii()) + closing
+  address = each("Rome{written}", "{written} to Rome")
+  text = book_with("forward from 2027-01-08 to {address}\ntitle SUN-2 The Sun")
+  expect mistake_in(text).starts_with("9: ")
+}
+
+test "an address off the route may have numbers, dashes and a title's words" {
+  address = each(
+    "3-2-1 Ginza, Tokyo 104-0061",
+    "Post Office Box 2027, Fin del Mundo",
+    "12 Throughway, Flat 1/2, 90210-1234",
+    "Lonely Post 4",
+  )
+  route = parse(book_with("forward from 2027-01-08 to {address}"))
+  expect route.subscriptions[0].detours[0].to == :elsewhere(address)
+}
+
 const vocabulary = [
   "\n", "\nroute", "\ntitle", "\nstreet", "\nentrance", "\nmailbox", "\nnote", "\ntakes", "\nhold",
   "\nmove", "\nforward", "POST", "daily", "from 2027-01-04", "through", "only", "copies", "2", "to",
