@@ -84,7 +84,7 @@ Generated books are compared with a plain model, from their text to each row on 
 | In src/ | What it has |
 |-|-|
 | nights, subscription, book | Dates, where one paper goes on a night, and the route's places |
-| book_file, with book_terms and book_detours | Reading a book |
+| book_file, with book_terms, book_detours and book_forwards | Reading a book |
 | plans | Which subscriptions each hold, move and forward applies to |
 | load, comparison | One night's counts, and what differs between two |
 | reason, remarks | Why a paper has come or gone, and which mailboxes say so |

@@ -19,22 +19,11 @@ spec fn Request.is_met_by(self, plan: Plan) -> Bool {
 fn Draft.add_redirection(edit self, line: Int, keyword: Str, words: [Str]) {
   to = words.find("to") else fail problem("end this line with 'to' and an address")
   address = text_of(words[to + 1..])
-  if keyword == "forward" { @refuse_terms_in(words[to + 1..]) }
   @add_request(
     line,
     words[..to],
     if keyword == "move" { :move(address) } else { :forward(address) },
   )
-}
-
-// Any text will do as an address off the route, so a term at its end would be ignored.
-fn Draft.refuse_terms_in(self, address: [Str]) {
-  for at in 1..address.size {
-    (name, value) = (address[at - 1], address[at])
-    is_term = (name == "through" and Date.parse(value) is not none)
-      or (name == "only" and @title_by_code.has(unicode.name_key(value)))
-    if is_term { fail problem("put '{name}' before 'to'") }
-  }
 }
 
 fn Draft.add_request(edit self, line: Int, words: [Str], action: Action) {
@@ -88,6 +77,8 @@ fn Draft.destination_of(self, request: Request) -> Destination {
       :mailbox(cabin)
     }
     :forward(address) => {
+      @refuse_terms_in(address)
+
       // Otherwise that mailbox would be walked past.
       if @mailbox_at(address) is not none { fail problem("that's on this route, so use 'move'") }
       :elsewhere(address)

@@ -1,5 +1,5 @@
 // Reads the text of a route book. README.md describes the format.
-part book_detours, book_terms
+part book_detours, book_forwards, book_terms
 
 import time { Date }
 import unicode
