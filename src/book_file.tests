@@ -216,6 +216,11 @@ test "an address off the route may have numbers, dashes and a title's words" {
   expect route.subscriptions[0].detours[0].to == :elsewhere(address)
 }
 
+test "a cabin on the route isn't taken to be off it, for want of spaces" {
+  expect mistake_in(book_with("forward from 2027-01-08 to Lake/Cabins/1/2"))
+    == "9: that's on this route, so use 'move'"
+}
+
 const vocabulary = [
   "\n", "\nroute", "\ntitle", "\nstreet", "\nentrance", "\nmailbox", "\nnote", "\ntakes", "\nhold",
   "\nmove", "\nforward", "POST", "daily", "from 2027-01-04", "through", "only", "copies", "2", "to",
