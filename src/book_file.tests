@@ -221,6 +221,17 @@ test "a cabin on the route isn't taken to be off it, for want of spaces" {
     == "9: that's on this route, so use 'move'"
 }
 
+test "a mailbox's address is on the route, whatever stands between its names" {
+  [street, entrance, mailbox] =
+    each(["Elm", "1", "Ann"], ["lake", "CABINS", "1/2"], ["Øvre vei", "2 A", "St. Clair-Berg"])
+  gaps = ["/", " /", "/ ", ", ", " ", " > "]
+  address = "{street}{each(gaps)}{entrance}{each(gaps)}{mailbox}"
+  more = "street Øvre vei\nentrance 2 A\nmailbox St. Clair-Berg"
+  expect mistake_in(book_with("forward from 2027-01-08 to {address}\n{more}"))
+    == "9: that's on this route, so use 'move'"
+  expect mistake_in(book_with("forward from 2027-01-08 to {address}, Rome\n{more}")) == "nothing"
+}
+
 const vocabulary = [
   "\n", "\nroute", "\ntitle", "\nstreet", "\nentrance", "\nmailbox", "\nnote", "\ntakes", "\nhold",
   "\nmove", "\nforward", "POST", "daily", "from 2027-01-04", "through", "only", "copies", "2", "to",
