@@ -20,6 +20,7 @@
 - A hold, a move or a forward that applies to none of its mailbox's subscriptions is refused, since it's probably under the wrong name.
 - Holds of one paper that overlap or follow on from each other count as one, so a remark gives the last night of them all. So do moves or forwards to one address.
 - A forward is refused if its address has a date, even a mistyped one, or `through` or `until` with a number in the next two words, or `only` and a title's code or name. Those belong before `to`. Capitals, commas and brackets make no difference.
+- A forward to a mailbox on this route is refused, even if its address is written with other punctuation, such as `Lake Lane, Cabins, Red cabin`.
 - Lines end in LF or CR LF. Another kind of line break in the middle of a line, such as a lone CR, is refused, even in a comment.
 - Two `takes` lines for one title add up, as for two readers in one household.
 - A street may be listed twice, if it's walked in two stretches. Each stretch has its own row and its own counts.

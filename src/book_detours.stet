@@ -80,7 +80,10 @@ fn Draft.destination_of(self, request: Request) -> Destination {
       @refuse_terms_in(address)
 
       // Otherwise that mailbox would be walked past.
-      if @mailbox_at(address) is not none { fail problem("that's on this route, so use 'move'") }
+      if @plain_addresses.has(plain_words(address)) {
+        fail problem("that's on this route, so use 'move'")
+      }
+
       :elsewhere(address)
     }
   }

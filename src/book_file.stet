@@ -27,6 +27,8 @@ type Draft {
   // The place that was named last, which the next lines are about.
   current: Place = :route,
   mailbox_by_address: Map<Text, Size> = Map(),
+  // The same addresses, by their `plain_words`.
+  plain_addresses: Set<List<Text>> = Set(),
   title_by_code: Map<Text, Size> = Map(),
 }
 
@@ -134,6 +136,7 @@ fn Draft.add_mailbox(edit self, name: Str) {
   if @mailbox_by_address.has(key) { fail problem("there's already a mailbox at {address}") }
 
   @mailbox_by_address[key] = @mailboxes.size
+  @plain_addresses.add(plain_words(address))
   @current = :mailbox(@mailboxes.size)
   @mailboxes.push(Mailbox { name, entrance })
 }
