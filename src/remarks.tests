@@ -60,6 +60,13 @@ test "so does a move that's extended" {
     ]
 }
 
+test "a forward is extended by one whose address has other capitals" {
+  first = "forward from 2027-01-05 through 2027-01-07 to Rome"
+  more = "forward from {each("2027-01-08", "2027-01-07")} through 2027-01-20 to ROME"
+  expect remarks_for_daily("{first}\n{more}")[0]
+    == "forwarded off the route to Rome through Wed 20 Jan"
+}
+
 test "each end of a move names the other" {
   expect remarks_for_daily("move from 2027-01-05 to Elm / Cabin / A")
     == ["moved to Elm / Cabin / A", "moved here from Elm / 1 / Ann", ""]
