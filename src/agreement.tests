@@ -107,3 +107,47 @@ test "every reason is true, and none is missing" (sketch: Sketch, day: Day) {
     }
   }
 }
+
+const keywords = ["takes", "hold", "move", "forward", "copies", "from", "through", "only", "to"]
+
+// Puts the codes, days and addresses on every other line in capitals.
+fn with_capitals(text: Str, is_odd: Bool) -> Text {
+  var lines = List<Text>()
+  for at, line in text.lines() {
+    words = line.words().list()
+    is_chosen = keywords.has(words[0]) and at % 2 == Int(is_odd)
+    lines.push(
+      words
+        .map(word => if is_chosen and not keywords.has(word) {
+          word.upper_ascii()
+        } else {
+          copy word
+        })
+        .join(" ")
+    )
+  }
+
+  lines.join("\n")
+}
+
+test "capitals make no difference to what the carrier is told" (
+  sketch: Sketch,
+  is_odd: Bool,
+  later: Day,
+) {
+  // Each plan is repeated for other nights on the next line, so that its address has two spellings.
+  plans = sketch.plans.flat_map(plan => [plan, Plan { ..plan, from: later }])
+  model = model_of(Sketch { ..sketch, plans })
+  book = book_file.parse(with_capitals(model.text(), is_odd))
+  for (last, tonight) in pairs_with(0) {
+    expected = app_of(model, last, tonight)
+    app = App.new(book, expected.comparison.shifts)
+    expect app.pocket_list().lower_ascii() == expected.pocket_list().lower_ascii()
+    for door in model.doors() {
+      for paper in 0..3 {
+        expect reasons_at(app, door, paper).join("; ").lower_ascii()
+          == reasons_at(expected, door, paper).join("; ").lower_ascii()
+      }
+    }
+  }
+}
