@@ -18,7 +18,7 @@
 ## Other rules
 - A hold, a move or a forward applies only to its own mailbox's subscriptions. A paper that was moved to a cabin stays there, even if the cabin's own papers are held or moved on.
 - A hold, a move or a forward that applies to none of its mailbox's subscriptions is refused, since it's probably under the wrong name.
-- Holds of one paper that overlap or follow on from each other count as one, so a remark gives the last night of them all. So do moves or forwards to one address.
+- Holds of one paper that overlap or follow on from each other count as one, so a remark gives the last night of them all. So do moves or forwards to one address. An address off the route is shown with the capitals that the book first gives it.
 - A forward is refused if its address has a date, even a mistyped one, or `through` or `until` with a number in the next two words, or `only` and a title's code or name. Those belong before `to`. Capitals, commas and brackets make no difference.
 - A forward to a mailbox on this route is refused, even if its address is written with other punctuation, such as `Lake Lane, Cabins, Red cabin`.
 - Lines end in LF or CR LF. Another kind of line break in the middle of a line, such as a lone CR, is refused, even in a comment.

@@ -22,7 +22,7 @@ fn Draft.add_redirection(edit self, line: Int, keyword: Str, words: [Str]) {
   @add_request(
     line,
     words[..to],
-    if keyword == "move" { :move(address) } else { :forward(address) },
+    if keyword == "move" { :move(address) } else { :forward(@first_spelling(address)) },
   )
 }
 

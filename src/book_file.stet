@@ -29,6 +29,7 @@ type Draft {
   mailbox_by_address: Map<Text, Size> = Map(),
   // The same addresses, by their `plain_words`.
   plain_addresses: Set<List<Text>> = Set(),
+  first_spelling_by_address: Map<Text, Text> = Map(),
   title_by_code: Map<Text, Size> = Map(),
 }
 

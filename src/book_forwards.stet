@@ -10,6 +10,11 @@ fn plain_words(text: Str) -> List<Text> {
   key.split_in(word_breaks).filter(word => not word.is_empty()).map(word => copy word)
 }
 
+// Destinations are compared as text, so each address is stored in just one spelling.
+fn Draft.first_spelling(edit self, address: Str) -> Text {
+  @first_spelling_by_address.get_or_insert(unicode.name_key(address), address)
+}
+
 // An end or a title that's written after 'to' would be ignored.
 fn Draft.refuse_terms_in(self, address: Str) {
   words = plain_words(address)
