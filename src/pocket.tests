@@ -53,3 +53,9 @@ test "long and wide names are wrapped to fit, and not cut off" {
   expect slip.lines().all(line => unicode.display_width(line) <= 32)
   expect slip.words().list().join("").contains(name.replace(" ", ""))
 }
+
+test "a long count to carry stays on one line" {
+  papers = "takes AFTENPOSTEN daily copies 120\ntakes AFTENPOSTEN wed copies 12"
+  slip = list_for("route R\ntitle AFTENPOSTEN A\nstreet S\nentrance 1\nmailbox Ann\n{papers}", 4, 6)
+  expect slip.contains("Carry:\n           132 AFTENPOSTEN (+12)\n1 stop has changed.")
+}

@@ -217,6 +217,14 @@ test "a narrow screen wraps the pocket list, and doesn't cut it off" {
   expect shown.contains("[ ] Cy 0 POST (-1) on hold through Sun 10 Jan")
 }
 
+test "a narrow screen doesn't split a count on the pocket list" {
+  papers = "takes LOCAL daily copies 10\ntakes LOCAL wed"
+  text = "route R\ntitle LOCAL Voice\nstreet Elm\nentrance 1\nmailbox Ann\n{papers}"
+  var app = App.new(book_file.parse(text), shifts_of(4, 6)), session = ui.Session.new((30, 10))
+  session.send_keys("p{down}{down}")
+  expect render(edit session, edit app).text().contains("11 LOCAL (+1)")
+}
+
 test "no keys or clicks lose the selection, on a screen of any size" (
   choices: List<u8>,
   columns: u8,
