@@ -225,6 +225,23 @@ test "a narrow screen doesn't split a count on the pocket list" {
   expect render(edit session, edit app).text().contains("11 LOCAL (+1)")
 }
 
+test "each count on the pocket list is whole, on paper and on a screen of any width" (
+  columns: Columns,
+  titles: Few,
+) {
+  (text, counts) = crowded_book(titles, 0)
+  var app = App.new(book_file.parse(text), shifts_of(4, 6))
+  var session = ui.Session.new((columns, 150))
+  session.send_keys("p")
+  (screen, slip) = (render(edit session, edit app).text(), app.pocket_list())
+  expect slip.lines().all(line => unicode.display_width(line) <= 32)
+
+  // Each is there once for the route, and once for its mailbox.
+  for count in counts {
+    expect screen.count(" {count}") == 2 and slip.count(" {count}") == 2
+  }
+}
+
 test "no keys or clicks lose the selection, on a screen of any size" (
   choices: List<u8>,
   columns: u8,
