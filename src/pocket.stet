@@ -106,7 +106,7 @@ fn Slip.add_heading(edit self, book: Book, comparison: Comparison) {
   @add("Tonight:     ", nights.long_name(comparison.shifts.tonight))
   @add("Last worked: ", nights.long_name(comparison.shifts.last_worked))
   for index, count in comparison.counts_at(:route) {
-    @add(if index == 0 { "Carry:       " } else { "             " }, count.text(book))
+    @add_count(if index == 0 { "Carry:       " } else { "             " }, count.text(book))
   }
 
   match comparison.changed.size {
@@ -128,11 +128,30 @@ fn Slip.add_place(edit self, prefix: Str, book: Book, place: Place) {
 
 // A title that hasn't changed is listed too, so that the slip says all that goes in the mailbox.
 fn Slip.add_papers(edit self, book: Book, count: Count, remarks: [Remark], tonight: Date) {
-  @add("    ", count.text(book))
+  @add_count("    ", count.text(book))
   if count.tonight == count.before { return }
   for remark in remarks {
     if remark.title == count.title { @add("      ", remark.reason.text(book, tonight)) }
   }
+}
+
+// A count is only wrapped if it's wider than the whole slip.
+fn Slip.add_count(edit self, prefix: Str, count: Str) {
+  if unicode.display_width(count) > width {
+    @add(prefix, count)
+  } else {
+    @text.add(shift_left(prefix + count, width) + "\n")
+  }
+}
+
+// Moves the indented part of a line to the left, if that keeps it from being wrapped. A label such
+// as "Carry:" then goes on a line above it.
+pub fn shift_left(line: Str, columns: Int) -> Text {
+  (label, some(padded)) = line.cut_text("  ") else return line
+  content = padded.trim_start()
+  spare = columns - unicode.display_width(content)
+  if spare < 0 or unicode.display_width(line) <= columns { return line }
+  (if label.is_empty() { "" } else { "{label}\n" }) + " ".repeat(spare) + content
 }
 
 // Adds the content after an ASCII prefix, wrapped so that its lines start in the same column.

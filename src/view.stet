@@ -10,6 +10,7 @@ import ./book { Book, Place }
 import ./comparison { Comparison, Count }
 import ./nights
 import ./picker { Picker, Step }
+import ./pocket
 import ./reason
 import ./subscription { Order, Subscription }
 
