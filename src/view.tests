@@ -109,6 +109,13 @@ test "the calendar keeps its Sundays on a narrow screen" {
   expect screen.contains(" Mo  Tu  We  Th  Fr  Sa  Su") and screen.contains("  8   9 [10]")
 }
 
+test "the calendar has its Sundays and its sixth week on the smallest screen" {
+  var app = new_app(), session = ui.Session.new((30, 10))
+  session.send_keys("d{page_down.repeat(4)}")
+  screen = squeezed(render(edit session, edit app).text())
+  expect screen.contains("Thu 6 May 2027") and screen.contains("24 25 26 27 28 29 30 31")
+}
+
 test "picking other nights changes the marks and the remarks, and keeps the place" {
   keys = "\r\rd{down}{left}\r{right}{right}\r"
   expect screen_after(keys).contains("Tonight Tue 12 Jan 2027 Last worked Wed 6 Jan 2027")
