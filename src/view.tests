@@ -116,6 +116,35 @@ test "the calendar has its Sundays and its sixth week on the smallest screen" {
   expect screen.contains("Thu 6 May 2027") and screen.contains("24 25 26 27 28 29 30 31")
 }
 
+type Month = Int where 1 <= it <= 12
+type DayOfMonth = Int where 1 <= it <= 31
+
+test "the calendar shows each day under its weekday, and marks the one picked, at any size" (
+  columns: Columns,
+  rows: Rows,
+  month: Month,
+  day: DayOfMonth,
+) {
+  night = Date.of(2027, month, day) else return
+  var app =
+    App.new(book_file.parse(small_book), comparison.Shifts { last_worked: night, tonight: night })
+  var session = ui.Session.new((columns, rows))
+  session.send_keys("d")
+  frame = render(edit session, edit app)
+  lines = frame.text().lines().map(line => copy line)
+  top = lines.find_where(line => line.contains(" Mo ")) else panic("no weekdays: {frame.text()}")
+
+  var row = top + 1
+  for date in night.year_month().first_day().through(night.year_month().last_day()) {
+    name = ["Mo", "Tu", "We", "Th", "Fr", "Sa", "Su"][date.weekday() - 1]
+    expect lines[top].contains(" {name} ")
+    column = lines[top].cut_text(" {name} ").0.char_count()
+    cell = lines[row].char_list()[column..column + 3].map(char => "{char}").join("")
+    expect cell[1..] == "{date.day}".pad_start(2) and (cell[..1] != " ") == (date == night)
+    if name == "Su" { row += 1 }
+  }
+}
+
 test "picking other nights changes the marks and the remarks, and keeps the place" {
   keys = "\r\rd{down}{left}\r{right}{right}\r"
   expect screen_after(keys).contains("Tonight Tue 12 Jan 2027 Last worked Wed 6 Jan 2027")
