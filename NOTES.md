@@ -13,7 +13,7 @@
 5. The pocket list has every changed stop, in walking order, and no other.
 6. The program never changes the route book, and never skips a line of it that it can't understand.
 7. A reason that's given for a change is true, and so is the end that it gives.
-8. A count is never split or cut short if the screen or the pocket list is wide enough for it. From 30 columns by 10 rows, all the counts of the open place can be read.
+8. A count is never split or cut short if the screen or the pocket list is wide enough for it. From 30 columns by 10 rows, all the counts of the open place can be read, and so can every day on the calendar.
 
 ## Other rules
 - A hold, a move or a forward applies only to its own mailbox's subscriptions. A paper that was moved to a cabin stays there, even if the cabin's own papers are held or moved on.

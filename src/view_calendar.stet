@@ -11,8 +11,8 @@ fn calendar_dialog(edit app: App) {
   var is_confirmed = false, is_canceled = false
   ui.dialog("calendar", question(picker.step), width: :fixed(42), () => {
     ui.label(nights.long_name(picker.cursor), style: bold, align: :center)
+    ui.with_size(height: :fixed(1 + weeks), (columns, _) => month_grid(picker, columns))
     ui.label("")
-    month_grid(picker)
     ui.label("Arrows: day and week  PgUp/PgDn: month", style: muted, align: :center)
     ui.label("Enter: pick  Esc: cancel", style: muted, align: :center)
 
@@ -31,25 +31,38 @@ fn calendar_dialog(edit app: App) {
   if is_canceled { app.picker = none }
 }
 
-// It always has room for six weeks, so that the dialog keeps its size from month to month.
-fn month_grid(picker: Picker) {
-  month = picker.cursor.year_month()
-  blanks = month.first_day().weekday() - 1
-  var cells = List.filled(blanks, Run { text: "    " })
-  for date in month.first_day().through(month.last_day()) { cells.push(day_cell(picker, date)) }
-  cells.grow_to(6 * 7, Run { text: "    " })
+// There's always room for this many, so that the dialog keeps its size from month to month.
+const weeks = 6
 
-  ui.label(" Mo  Tu  We  Th  Fr  Sa  Su ", style: muted, align: :center)
+fn month_grid(picker: Picker, columns: Size) {
+  is_narrow = columns < 7 * 4  // A day then takes three columns, instead of four.
+  month = picker.cursor.year_month()
+  blank = Run { text: cell("", is_narrow) }
+  var cells = List.filled(month.first_day().weekday() - 1, blank)
+  for date in month.first_day().through(month.last_day()) {
+    cells.push(day_cell(picker, date, is_narrow))
+  }
+
+  cells.grow_to(weeks * 7, blank)
+  names = ["Mo", "Tu", "We", "Th", "Fr", "Sa", "Su"].map(name => cell(name, is_narrow))
+  ui.label(names.join(""), style: muted, align: :center)
   for week in cells.chunks(7) { ui.styled_text(copy week, wraps: false, align: :center) }
 }
 
-fn day_cell(picker: Picker, date: Date) -> Run {
+fn cell(text: Str, is_narrow: Bool) -> Text {
+  text.pad_start(3) + if is_narrow { "" } else { " " }
+}
+
+fn day_cell(picker: Picker, date: Date, is_narrow: Bool) -> Run {
   day = "{date.day}".pad_start(2)
   if date == picker.cursor {
-    return Run { text: "[{day}]", style: Style { reverse: true } }
+    return Run {
+      text: if is_narrow { ">{day}" } else { "[{day}]" },
+      style: Style { reverse: true },
+    }
   }
 
   is_too_late = picker.step is :last_worked and date > picker.shifts.tonight
   style = if date == picker.shifts.tonight { changed_style } else { Style { dim: is_too_late } }
-  Run { text: " {day} ", style }
+  Run { text: cell(day, is_narrow), style }
 }
