@@ -54,6 +54,13 @@ pub fn App.confirm_date(edit self) {
     @comparison.shifts == old @comparison.shifts
   }
 
+  // The first date that's confirmed is kept as tonight, while the other is picked.
+  claim if old @picker is some(first) and first.step is :tonight {
+    @picker is some(second)
+      and second.step is :last_worked
+      and second.shifts.tonight == first.cursor
+  }
+
   edit picking = @picker else return
   shifts = picking.confirm() else return
   @picker = none

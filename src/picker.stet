@@ -9,6 +9,8 @@ pub type Step = tonight | last_worked
 pub type Picker { pub readonly step: Step, pub readonly shifts: Shifts, pub readonly cursor: Date }
   // The night last worked can't be picked from after tonight.
   claim @step is :tonight or @cursor <= @shifts.tonight
+  // Moving the cursor doesn't disturb a night that has been picked.
+  claim every method except [confirm] { @step == old @step and @shifts == old @shifts }
 
 pub fn Picker.new(step: Step, shifts: Shifts) -> Picker {
   Picker {
