@@ -58,7 +58,7 @@ street Lake Lane
 
 - `title` gives a one-word code, and then the paper's name.
 - `takes` is a subscription. Its `copies`, `from` and `through` are optional.
-- `hold` stops a mailbox's papers, `move` sends them to another mailbox in the book, and `forward` sends them off the route. Each needs `from`. Without `through` it has no end, and without `only` it's for every title.
+- `hold` stops a mailbox's papers, `move` sends them to another mailbox in the book, and `forward` sends them off the route. Each needs `from`. Without `through` it has no end, and without `only` it's for every title. Those go before `to`.
 - Both dates are included. Capitals don't matter in codes, days or addresses.
 
 ## What's proved
@@ -66,7 +66,7 @@ The proofs begin once a book's lines have been read, and end before anything is 
 
 | What's proved | What's only tested there |
 |-|-|
-| Each hold, move and forward reaches every subscription of its mailbox, or those of its one title, and no other. It's refused at this stage just when it reaches none, or clashes with an earlier one. | Reading a line, which mailbox it stands under, which one an address names, the line numbers in messages, and putting the parts of the book together |
+| Each hold, move and forward reaches every subscription of its mailbox, or those of its one title, and no other. It's refused at this stage just when it reaches none, or clashes with an earlier one. | Reading a line, which mailbox it stands under, which one an address names, whether two addresses are the same, the line numbers in messages, and putting the parts of the book together |
 | A paper is due between its dates, on its weekdays. Days that are accepted, such as `fri-mon`, include just the days from the first to the last. | The days' names, and which spellings are accepted |
 | A paper never has two destinations on one night. When it's due, it goes to the mailbox that it was moved to, to no mailbox if it's held or forwarded, and otherwise home. | |
 | The counts that are looked up for a mailbox are exactly the copies that go to it. Those for an entrance, a street and the route are the sums of their mailboxes, and the route has each copy once. | Writing a count as `3 POST (+1)` |
@@ -78,7 +78,7 @@ The proofs begin once a book's lines have been read, and end before anything is 
 
 Each time that a book is loaded, the links between its records and their walking order are checked. That the night last worked isn't after tonight is checked at run time too. Apart from the reasons, the program isn't proved never to panic.
 
-Generated books are compared with a plain model, from their text to each row on a wide screen, each reason and the whole pocket list. They have up to eight mailboxes, streets that are walked twice, plans with no end, and fortnights that cross a new year or a leap day. Another test reads the open place's counts on screens from 30 columns by 10 rows. A row in the list may be taller than such a screen has room for, and then its place has to be opened. A script prints the list for 100,000 mailboxes.
+Generated books are compared with a plain model, from their text to each row on a wide screen, each reason and the whole pocket list. They have up to eight mailboxes, streets that are walked twice, plans with no end, and fortnights that cross a new year or a leap day. Other tests read the open place's counts, the pocket list's counts and the calendar on screens from 30 columns by 10 rows. A row in the list may be taller than such a screen has room for, and then its place has to be opened. A script prints the list for 100,000 mailboxes.
 
 ## The code
 | In src/ | What it has |
