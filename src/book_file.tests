@@ -198,7 +198,8 @@ const ways_to_limit_a_forward = [
 
 test "what limits a forward is never taken for its address, however it's written" {
   limit = each(ways_to_limit_a_forward)
-  (opening, closing) = each((" ", ""), (" (", ")"), (",", "."), ("; ", ", Italy"), (" / ", "!"))
+  (opening, closing) =
+    each((" ", ""), (" (", ")"), (",", "."), ("; ", ", Italy"), (" / ", "!"), (" --", "-"))
   written = opening + each(limit.lower_ascii(), limit.upper_ascii()) + closing
   address = each("Rome{written}", "{written} to Rome")
   text = book_with("forward from 2027-01-08 to {address}\ntitle SUN-2 The Sun")
@@ -224,7 +225,7 @@ test "a cabin on the route isn't taken to be off it, for want of spaces" {
 test "a mailbox's address is on the route, whatever stands between its names" {
   [street, entrance, mailbox] =
     each(["Elm", "1", "Ann"], ["lake", "CABINS", "1/2"], ["Øvre vei", "2 A", "St. Clair-Berg"])
-  gaps = ["/", " /", "/ ", ", ", " ", " > "]
+  gaps = ["/", " /", "/ ", ", ", " ", " > ", " - "]
   address = "{street}{each(gaps)}{entrance}{each(gaps)}{mailbox}"
   more = "street Øvre vei\nentrance 2 A\nmailbox St. Clair-Berg"
   expect mistake_in(book_with("forward from 2027-01-08 to {address}\n{more}"))

@@ -7,7 +7,9 @@ const word_breaks =
 // Returns the words in lower case, without their punctuation. A date stays in one piece.
 fn plain_words(text: Str) -> List<Text> {
   key = unicode.name_key(text)
-  key.split_in(word_breaks).filter(word => not word.is_empty()).map(word => copy word)
+  key.split_in(word_breaks)
+    .map(word => copy word.trim_chars("-"))
+    .filter(word => not word.is_empty())
 }
 
 // Destinations are compared as text, so each address is stored in just one spelling.
