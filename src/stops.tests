@@ -1,0 +1,69 @@
+// What the carrier reads about Berg's home and cabin, on the screen and on the pocket list.
+import time { Date }
+import unicode
+import extra/term_ui as ui
+import ./app { App }
+import ./book_file
+import ./comparison { Shifts }
+import ./helpers { january }
+import ./view
+
+fn december(day: Int) -> Date { Date.of(2026, 12, day) else panic("December has 31 days") }
+
+fn book_with(lines: Str) -> Text {
+  start = "route R\ntitle POST Post\ntitle FIN Finance\nstreet Elm\nentrance 1\nmailbox Berg"
+  "{start}\n{lines}\nstreet Lake Lane\nentrance Cabins\nmailbox Red cabin"
+}
+
+fn app_with(lines: Str, last_worked: Date, tonight: Date) -> App {
+  App.new(book_file.parse(book_with(lines)), Shifts { last_worked, tonight })
+}
+
+fn squeezed(text: Str) -> Text { unicode.words(text.replace("│", " ")).join(" ") }
+
+// Returns the words of the selected row, and of the whole screen.
+fn shown_after(take app: App, keys: Str) -> (Text, Text) {
+  var session = ui.Session.new((120, 24))
+  session.send_keys(keys)
+  frame = session.render((edit provider) => with ui.View = edit provider {
+    view.show(edit app, _ => :saved("list.txt"))
+  })
+
+  (squeezed(ui.highlighted_text(frame)), squeezed(frame.text()))
+}
+
+// Returns each stop on the pocket list, and expects its row on the screen to say the same.
+fn changed_stops(lines: Str, last_worked: Date, tonight: Date) -> List<Text> {
+  app = app_with(lines, last_worked, tonight)
+  var stops = List<Text>()
+  for at, entry in app.pocket_list().split_text("[ ] ").list()[1..] {
+    stop = squeezed(entry.cut_text("---").0)
+    (row, _) = shown_after(app, "n".repeat(at + 1))
+    expect row.words().filter(word => not ["*", "POST:", "FIN:"].has(word)).sorted()
+      == "{stop} changed".words().list().sorted()
+    stops.push(stop)
+  }
+
+  stops
+}
+
+const renewed = "takes POST mon-sat through 2026-12-31\ntakes POST mon-sat from 2027-01-01"
+
+test "a renewal gives the reasons that one unbroken line would" {
+  expect changed_stops(renewed, december(31), january(3)) == ["Berg 0 POST (-1) not on Sundays"]
+  expect changed_stops(renewed, december(27), january(4)) == ["Berg 1 POST (+1) comes on Mondays"]
+  held = "{renewed}\nhold from 2027-01-01 through 2027-01-05"
+  expect changed_stops(held, december(31), january(2))
+    == ["Berg 0 POST (-1) on hold through Tue 5 Jan"]
+}
+
+test "a subscription has only ended if no line has tonight in its dates" {
+  (second, told) = each(
+    ("", "0 POST (-1) subscription ended"),
+    ("takes POST sat,sun from 2027-01-05", "0 POST (-1) subscription changed"),
+    ("takes POST daily copies 2 from 2027-01-05", "2 POST (+1) subscription changed"),
+    ("takes POST mon-fri from 2027-02-01", "0 POST (-1) subscription ended"),
+  )
+  expect changed_stops("takes POST mon-fri through 2027-01-04\n{second}", january(4), january(6))
+    == ["Berg {told}"]
+}
