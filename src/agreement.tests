@@ -87,15 +87,15 @@ test "counts, marks and the pocket list agree with the model" (sketch: Sketch, d
   }
 }
 
-test "every reason is true, and none is missing" (sketch: Sketch, day: Day) {
-  model = model_of(sketch)
+fn expect_true_reasons(model: Model, day: Day) {
+  orders = model.unbroken_orders()
   for (last, tonight) in pairs_with(day) {
     app = app_of(model, last, tonight)
     for door in model.doors() {
       for paper in 0..3 {
         said = reasons_at(app, door, paper)
         var allowed = List<Text>()
-        for takes in model.orders.filter(takes => takes.paper == paper) {
+        for takes in orders.filter(takes => takes.paper == paper) {
           if not model.needs_remark(takes, door, last, tonight) { continue }
           truths = model.truths(takes, door, last, tonight)
           expect truths.any(truth => said.has(truth))
@@ -105,6 +105,48 @@ test "every reason is true, and none is missing" (sketch: Sketch, day: Day) {
         expect said.all(text => allowed.has(text) and said.count(other => other == text) == 1)
       }
     }
+  }
+}
+
+test "every reason is true, and none is missing" (sketch: Sketch, day: Day) {
+  expect_true_reasons(model_of(sketch), day)
+}
+
+// How the line that follows another differs from a plain renewal.
+type Sequel = renewal | two_renewals | two_ends | gap | overlap | days | copies | title | door
+
+// Cuts an order into lines that meet after a day, since generated ones seldom do.
+fn cut_after(takes: Takes, day: Day, sequel: Sequel) -> List<Takes> {
+  if not ((takes.from else 0) <= day < (takes.through else 13)) { return [takes] }
+  (first, second) = (Takes { ..takes, through: day }, Takes { ..takes, from: day + 1 })
+  match sequel {
+    :renewal => [first, second]
+    :two_renewals => [first, Takes { ..second, through: day + 1 }, second]
+    :two_ends => [Takes { ..first, from: day }, first, second]
+    :gap => [first, Takes { ..second, from: min(day + 2, 13) }]
+    :overlap => [first, Takes { ..second, from: day }]
+    :days => [first, Takes { ..second, days: :range(0, 6) }]
+    :copies => [first, Takes { ..second, copies: takes.copies % 3 + 1 }]
+    :title => [first, Takes { ..second, paper: (takes.paper + 1) % 3 }]
+    :door => [first, Takes { ..second, door: (takes.door + 1) % 8 }]
+  }
+}
+
+test "counts and reasons are right when one line follows another" (
+  sketch: Sketch,
+  cut: Day,
+  sequel: Sequel,
+  is_reversed: Bool,
+  day: Day,
+) {
+  lines = sketch.orders
+    .flat_map(takes => cut_after(takes, cut, sequel))
+    .flat_map(takes => cut_after(takes, 6, :renewal))
+  model = model_of(Sketch { ..sketch, orders: if is_reversed { lines.reversed() } else { lines } })
+  expect_true_reasons(model, day)
+  for night in 0..14 {
+    expect app_of(model, night, night).comparison.tonight.mailboxes
+      == model.doors().map(door => model.counts([door], night))
   }
 }
 

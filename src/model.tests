@@ -46,7 +46,7 @@ pub fn Fortnight.spoken(self, day: Int) -> Text {
   "{weekday_names[@weekday_of(day)]} {date} {month_names[month - 1]} {year}"
 }
 
-type Days = daily | range(Weekday, Weekday) | two(Weekday, Weekday)
+pub type Days = daily | range(Weekday, Weekday) | two(Weekday, Weekday)
 
 fn Days.text(self) -> Text {
   match self {
@@ -72,6 +72,15 @@ pub data Takes {
   days: Days,
   from: Day?,
   through: Day?,
+}
+
+fn Takes.has(self, day: Int) -> Bool { (@from else day) <= day <= (@through else day) }
+
+fn Takes.renews(self, other: Takes) -> Bool {
+  (@door, @paper, @copies) == (other.door, other.paper, other.copies)
+    and other.through is some(end)
+    and @from == end + 1
+    and every weekday in 0..7 { @days.has(weekday) == other.days.has(weekday) }
 }
 
 type Kind = hold | move(Door) | forward(Name)
@@ -209,9 +218,27 @@ fn Model.plan_line(self, plan: Plan) -> Text {
   }
 }
 
+// Returns the orders as if each renewal had been written by extending the line that it renews.
+pub fn Model.unbroken_orders(self) -> List<Takes> {
+  var unbroken = List<Takes>()
+  for takes in @orders.sorted_by(takes => (takes.from else -1, -(takes.through else 14))) {
+    if unbroken.find_where(earlier => takes.renews(earlier)) is some(at) {
+      unbroken[at].through = takes.through
+    } else {
+      unbroken.push(takes)
+    }
+  }
+
+  unbroken
+}
+
+// Returns whether any of this household's lines for this title has a day in its dates.
+fn Model.is_subscribed(self, takes: Takes, day: Int) -> Bool {
+  @orders.any(other => other.door == takes.door and other.paper == takes.paper and other.has(day))
+}
+
 fn Model.is_due(self, takes: Takes, day: Int) -> Bool {
-  (takes.from else day) <= day <= (takes.through else day)
-    and takes.days.has(@fortnight.weekday_of(day))
+  takes.has(day) and takes.days.has(@fortnight.weekday_of(day))
 }
 
 // What's to be done with a paper on a day, whether or not it's due.
@@ -308,11 +335,14 @@ pub fn Model.truths(self, takes: Takes, door: Int, last: Int, tonight: Int) -> L
   (home, ending) = (@address(takes.door), @ending(takes, tonight))
   weekday = weekday_plurals[@fortnight.weekday_of(tonight)]
   (was_here, is_here) = (@goes_to(takes, door, last), @goes_to(takes, door, tonight))
+  changed = "subscription changed"
   var truths = List<Text>()
 
   if is_here and door != takes.door { truths.push("moved here from {home}{ending}") }
   if is_here and not was_here {
-    if last < (takes.from else 0) { truths.push("new subscription") }
+    if last < (takes.from else 0) {
+      truths.push(if @is_subscribed(takes, last) { changed } else { "new subscription" })
+    }
     if not takes.days.has(@fortnight.weekday_of(last)) { truths.push("comes on {weekday}") }
     if door == takes.door and was != now {
       truths.push(match was {
@@ -324,7 +354,9 @@ pub fn Model.truths(self, takes: Takes, door: Int, last: Int, tonight: Int) -> L
   }
 
   if was_here and not is_here {
-    if (takes.through else 13) < tonight { truths.push("subscription ended") }
+    if (takes.through else 13) < tonight {
+      truths.push(if @is_subscribed(takes, tonight) { changed } else { "subscription ended" })
+    }
     if not takes.days.has(@fortnight.weekday_of(tonight)) { truths.push("not on {weekday}") }
     if @goes_to(takes, takes.door, tonight) { truths.push("gone home to {home}") }
   }
