@@ -17,8 +17,12 @@
 6. The program never changes the route book, and never skips a line of it that it can't understand.
 7. A reason that's given for a change is true, and so is the end that it gives.
 8. A count is never split or cut short if the screen or the pocket list is wide enough for it. From 30 columns by 10 rows, all the counts of the open place can be read, and so can every day on the calendar.
+9. The carrier is never told that a subscription has ended while that household still takes the title, or that it's new when they already took it on the night she last worked.
+10. A book that was accepted before a change to the program, and still is, keeps its counts and marks.
 
 ## Other rules
+- A line renews at most one other, and has at most one renewal. If there's a choice, the subscription that began first gets the line that ends last. An open mailbox lists its lines as they're written.
+- At a cabin, whether a moved paper's subscription is new, ended or changed goes by the lines of the household that it came from.
 - A hold, a move or a forward applies only to its own mailbox's subscriptions. A paper that was moved to a cabin stays there, even if the cabin's own papers are held or moved on.
 - A hold, a move or a forward that applies to none of its mailbox's subscriptions is refused, since it's probably under the wrong name.
 - Holds of one paper that overlap or follow on from each other count as one, so a remark gives the last night of them all. So do moves or forwards to one address. An address off the route is shown with the capitals that the book first gives it.

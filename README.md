@@ -58,6 +58,8 @@ street Lake Lane
 
 - `title` gives a one-word code, and then the paper's name.
 - `takes` is a subscription. Its `copies`, `from` and `through` are optional.
+- A renewal is a `takes` line with the same mailbox, title, days and copies as another, which begins the night after the other ends. The two give the reasons that one unbroken line would.
+- "subscription ended" means that none of the household's lines for the title has tonight in its dates, and "new subscription" that none has the night last worked. Any other line that begins or ends gives "subscription changed", once for that title at that stop.
 - `hold` stops a mailbox's papers, `move` sends them to another mailbox in the book, and `forward` sends them off the route. Each needs `from`. Without `through` it has no end, and without `only` it's for every title. Those go before `to`.
 - Both dates are included. Capitals don't matter in codes, days or addresses.
 
@@ -85,6 +87,7 @@ Generated books are compared with a plain model, from their text to each row on 
 |-|-|
 | nights, subscription, book | Dates, where one paper goes on a night, and the route's places |
 | book_file, with book_terms, book_detours and book_forwards | Reading a book |
+| renewals | Joining a `takes` line with those that renew it |
 | plans | Which subscriptions each hold, move and forward applies to |
 | load, comparison | One night's counts, and what differs between two |
 | reason, remarks | Why a paper has come or gone, and which mailboxes say so |

@@ -1,6 +1,6 @@
 // A route book: the streets, entrances and mailboxes of one route, each in walking order, and
 // who subscribes to what.
-import ./subscription { Subscription }
+import ./subscription { Order, Subscription }
 
 // `code` is the short name that the screen and the pocket list use.
 pub data Title { code: Text, name: Text }
@@ -17,6 +17,9 @@ pub data Book {
   streets: List<Street>,
   entrances: List<Entrance>,
   mailboxes: List<Mailbox>,
+  // The `takes` lines, as they're written.
+  orders: List<Order>,
+  // Here a line and its renewals are one subscription.
   subscriptions: List<Subscription>,
 }
   where entrances.all(entrance => entrance.street < streets.size)

@@ -36,11 +36,15 @@ fn Draft.add_request(edit self, line: Int, words: [Str], action: Action) {
 
 fn Draft.subscriptions(self) -> List<Subscription> {
   claim if succeeds {
-    @plans() returns all and plans.carry_out(result, @orders, all)
+    @plans() returns all and plans.carry_out(result, renewals.join(@orders), all)
+  }
+
+  claim if succeeds {
+    renewals.have_same_papers(result.map(paper => paper.order), @orders)
   }
 
   all = @plans()
-  plans.subscriptions(@orders, all, @mailboxes.size) catch refusal {
+  plans.subscriptions(renewals.join(@orders), all, @mailboxes.size) catch refusal {
     fail match refusal {
       :unused(line) => Mistake {
         line,

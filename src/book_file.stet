@@ -6,6 +6,7 @@ import unicode
 import ./book { Book, Entrance, Mailbox, Place, Street, Title }
 import ./nights { Span, Weekdays }
 import ./plans { Plan }
+import ./renewals
 import ./subscription { Copies, Destination, Detour, Order, Subscription }
 
 pub data Mistake { line: Int, message: Text }
@@ -49,6 +50,7 @@ pub fn parse(text: Str) -> Book {
     streets: draft.streets,
     entrances: draft.entrances,
     mailboxes: draft.mailboxes,
+    orders: draft.orders,
     subscriptions,
   }
 }

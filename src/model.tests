@@ -343,6 +343,7 @@ pub fn Model.truths(self, takes: Takes, door: Int, last: Int, tonight: Int) -> L
     if last < (takes.from else 0) {
       truths.push(if @is_subscribed(takes, last) { changed } else { "new subscription" })
     }
+
     if not takes.days.has(@fortnight.weekday_of(last)) { truths.push("comes on {weekday}") }
     if door == takes.door and was != now {
       truths.push(match was {
@@ -357,6 +358,7 @@ pub fn Model.truths(self, takes: Takes, door: Int, last: Int, tonight: Int) -> L
     if (takes.through else 13) < tonight {
       truths.push(if @is_subscribed(takes, tonight) { changed } else { "subscription ended" })
     }
+
     if not takes.days.has(@fortnight.weekday_of(tonight)) { truths.push("not on {weekday}") }
     if @goes_to(takes, takes.door, tonight) { truths.push("gone home to {home}") }
   }

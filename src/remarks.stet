@@ -2,14 +2,14 @@
 import ./book { Book }
 import ./comparison { Comparison, Shifts }
 import ./load { copies_sent }
-import ./reason { Reason, has_come_or_gone, is_in_force }
+import ./reason { Reason, Subscribers, has_come_or_gone, is_in_force }
 import ./subscription { Order, Subscription }
 
 pub data Remark { title: Size, reason: Reason }
 
-spec fn Remark.is_true(self, papers: [Subscription], shifts: Shifts, mailbox: Size) -> Bool {
-  any paper in papers {
-    paper.order.title == @title and @reason.is_true(paper, shifts, mailbox)
+spec fn Remark.is_true(self, book: Book, shifts: Shifts, mailbox: Size) -> Bool {
+  any paper in book.subscriptions {
+    paper.order.title == @title and @reason.is_true(book, paper, shifts, mailbox)
   }
 }
 
@@ -17,7 +17,7 @@ spec fn Remark.is_true(self, papers: [Subscription], shifts: Shifts, mailbox: Si
 pub spec fn explain(remarks: [List<Remark>], book: Book, shifts: Shifts) -> Bool {
   remarks.size == book.mailboxes.size
     and every at, said in remarks {
-      every remark in said { remark.is_true(book.subscriptions, shifts, at) }
+      every remark in said { remark.is_true(book, shifts, at) }
     }
     and every at, said in remarks {
       every title in 0..book.titles.size {
@@ -42,9 +42,10 @@ pub fn by_mailbox(book: Book, comparison: Comparison) -> List<List<Remark>> {
 
   var remarks = List.filled(book.mailboxes.size, List<Remark>())
   shifts = comparison.shifts
+  subscribers = Subscribers.new(book, shifts)
   for done, paper in book.subscriptions {
     invariant every at, said in remarks {
-      every remark in said { remark.is_true(book.subscriptions, shifts, at) }
+      every remark in said { remark.is_true(book, shifts, at) }
     }
 
     invariant every earlier in book.subscriptions[..done] {
@@ -64,7 +65,8 @@ pub fn by_mailbox(book: Book, comparison: Comparison) -> List<List<Remark>> {
         and comparison.before.mailboxes[mailbox][title]
           != comparison.tonight.mailboxes[mailbox][title]
       if explains_change or is_in_force(paper, shifts.tonight, mailbox) {
-        remarks[mailbox].push_unique(Remark { title, reason: Reason.new(paper, shifts, mailbox) })
+        why = Reason.new(paper, subscribers, shifts, mailbox)
+        remarks[mailbox].push_unique(Remark { title, reason: why })
       }
     }
   }

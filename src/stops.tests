@@ -67,3 +67,20 @@ test "a subscription has only ended if no line has tonight in its dates" {
   expect changed_stops("takes POST mon-fri through 2027-01-04\n{second}", january(4), january(6))
     == ["Berg {told}"]
 }
+
+test "a line renews only one of two that end together" {
+  lines = "takes POST mon-sat through 2026-12-31\n{renewed}"
+  expect changed_stops(lines, december(31), january(2)) == ["Berg 1 POST (-1) subscription changed"]
+}
+
+test "a moved paper's reason goes by its own household's lines" {
+  lines =
+    "takes POST daily through 2027-01-04\nmove from 2027-01-01 to Lake Lane / Cabins / Red cabin"
+  expect changed_stops("{lines}\ntakes POST sun", january(4), january(6))
+    == ["Red cabin 0 POST (-1) subscription changed"]
+}
+
+test "an open mailbox lists a renewal as the book has it" {
+  (_, screen) = shown_after(app_with(renewed, january(4), january(6)), "\r\r\r")
+  expect screen.contains("Sat through Thu 31 Dec 2026") and screen.contains("Sat from Fri 1 Jan")
+}

@@ -12,7 +12,7 @@ import ./nights
 import ./picker { Picker, Step }
 import ./pocket
 import ./reason
-import ./subscription { Order, Subscription }
+import ./subscription { Detour, Order }
 
 const bold = Style { bold: true }
 const muted = Style { dim: true }

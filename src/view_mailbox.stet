@@ -13,17 +13,20 @@ fn mailbox_page(app: App, mailbox: Size) {
     ui.label("Subscriptions", style: bold)
     own = app.book.subscriptions.filter(paper => paper.order.home == mailbox)
     if own.is_empty() { ui.label("None of its own.", style: muted) }
-    for paper in own {
-      subscription_lines(app.book, paper, app.comparison.shifts.tonight)
+    for order in app.book.orders.filter(order => order.home == mailbox) {
+      // A mailbox's subscriptions to one title all have the same detours.
+      paper = own.first_where(paper => paper.order.title == order.title)
+        else panic("each line is part of a subscription")
+      subscription_lines(app.book, order, paper.detours, app.comparison.shifts.tonight)
     }
   })
 }
 
-fn subscription_lines(book: Book, paper: Subscription, tonight: Date) {
-  Order { title, copies, weekdays, span, .. } = paper.order
+fn subscription_lines(book: Book, order: Order, detours: [Detour], tonight: Date) {
+  Order { title, copies, weekdays, span, .. } = order
   ui.text("{copies} {book.titles[title].name}, {weekdays.text()}{span.suffix(tonight)}")
   ui.column(padding: (2, 0), () => {
-    for detour in paper.detours {
+    for detour in detours {
       ui.text(reason.destination(book, detour.to) + detour.span.suffix(tonight), style: muted)
     }
   })
