@@ -1,10 +1,4 @@
-import ./helpers { january }
-
-// Returns what's wrong with a book, as "LINE: MESSAGE".
-fn mistake_in(text: Str) -> Text {
-  _ = parse(text) catch e { return "{e.line}: {e.message}" }
-  "nothing"
-}
+import ./helpers { january, mistake_in }
 
 const one_mailbox = "route R\nstreet Elm\nentrance 1\nmailbox Ann\n"
 

@@ -1,4 +1,5 @@
 import time { Date }
+import ./book_file
 import ./comparison { Shifts }
 
 // In January 2027, the 4th and the 11th are Mondays.
@@ -6,6 +7,12 @@ pub fn january(day: Int) -> Date { Date.of(2027, 1, day) else panic("January has
 
 pub fn shifts_of(last_worked: Int, tonight: Int) -> Shifts {
   Shifts { last_worked: january(last_worked), tonight: january(tonight) }
+}
+
+// Returns what's wrong with a book, as "LINE: MESSAGE".
+pub fn mistake_in(text: Str) -> Text {
+  _ = book_file.parse(text) catch e { return "{e.line}: {e.message}" }
+  "nothing"
 }
 
 // Between Monday the 4th and Wednesday the 6th, Ann goes to her cabin and Cy goes on vacation.

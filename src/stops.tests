@@ -5,7 +5,7 @@ import extra/term_ui as ui
 import ./app { App }
 import ./book_file
 import ./comparison { Shifts }
-import ./helpers { january }
+import ./helpers { january, mistake_in }
 import ./view
 
 fn december(day: Int) -> Date { Date.of(2026, 12, day) else panic("December has 31 days") }
@@ -83,4 +83,41 @@ test "a moved paper's reason goes by its own household's lines" {
 test "an open mailbox lists a renewal as the book has it" {
   (_, screen) = shown_after(app_with(renewed, january(4), january(6)), "\r\r\r")
   expect screen.contains("Sat through Thu 31 Dec 2026") and screen.contains("Sat from Fri 1 Jan")
+}
+
+const month_at_cabin = "move from 2027-01-05 through 2027-01-31 to Lake Lane / Cabins / Red cabin"
+const short_hold = "hold from 2027-01-10 through 2027-01-12"
+
+test "a hold interrupts a stay at the cabin, and doesn't shorten it" {
+  plans = each("{month_at_cabin}\n{short_hold}", "{short_hold}\n{month_at_cabin}")
+  lines = "takes POST daily\n{plans}"
+  at_cabin = "Red cabin 1 POST (+1) moved here from Elm / 1 / Berg through Sun 31 Jan"
+  expect changed_stops(lines, january(4), january(6))
+    == ["Berg 0 POST (-1) moved to Lake Lane / Cabins / Red cabin through Sun 31 Jan", at_cabin]
+  expect changed_stops(lines, january(9), january(10))
+    == ["Red cabin 0 POST (-1) on hold through Tue 12 Jan"]
+  expect app_with(lines, january(9), january(10)).pocket_list().contains("Carry:       0 POST (-1)")
+  expect changed_stops(lines, january(12), january(13)) == [at_cabin]
+}
+
+test "one title can be held during a forward, and past its end" {
+  lines = """
+    takes POST daily
+    takes FIN daily
+    forward from 2027-01-05 through 2027-01-10 to Rome
+    hold from 2027-01-08 through 2027-01-14 only FIN
+    """
+  forwarded = "0 POST (-1) forwarded off the route to Rome through Sun 10 Jan"
+  expect changed_stops(lines, january(4), january(9))
+    == ["Berg {forwarded} 0 FIN (-1) on hold through Thu 14 Jan"]
+  expect changed_stops(lines, january(9), january(15))
+    == ["Berg 1 POST (+1) back from Rome 1 FIN (+1) back from hold"]
+}
+
+test "a move and a forward clash even under a hold" {
+  (plans, move_line) =
+    each(("{month_at_cabin}\n{short_hold}", 8), ("{short_hold}\n{month_at_cabin}", 9))
+  forward = "forward from 2027-01-10 through 2027-01-12 to Rome"
+  expect mistake_in(book_with("takes POST daily\n{plans}\n{forward}"))
+    == "10: line {move_line} has other plans for this paper on these nights"
 }
