@@ -112,6 +112,13 @@ test "every reason is true, and none is missing" (sketch: Sketch, day: Day) {
   expect_true_reasons(model_of(sketch), day)
 }
 
+fn expect_true_counts(model: Model) {
+  for night in 0..14 {
+    expect app_of(model, night, night).comparison.tonight.mailboxes
+      == model.doors().map(door => model.counts([door], night))
+  }
+}
+
 // How the line that follows another differs from a plain renewal.
 type Sequel = renewal | two_renewals | two_ends | gap | overlap | days | copies | title | door
 
@@ -144,10 +151,20 @@ test "counts and reasons are right when one line follows another" (
     .flat_map(takes => cut_after(takes, 6, :renewal))
   model = model_of(Sketch { ..sketch, orders: if is_reversed { lines.reversed() } else { lines } })
   expect_true_reasons(model, day)
-  for night in 0..14 {
-    expect app_of(model, night, night).comparison.tonight.mailboxes
-      == model.doors().map(door => model.counts([door], night))
-  }
+  expect_true_counts(model)
+}
+
+test "counts and reasons are right when a hold meets each plan" (
+  sketch: Sketch,
+  from: Day,
+  length: Day?,
+  is_reversed: Bool,
+  day: Day,
+) {
+  plans = sketch.plans.flat_map(plan => [plan, Plan { ..plan, kind: :hold, from, length }])
+  model = model_of(Sketch { ..sketch, plans: if is_reversed { plans.reversed() } else { plans } })
+  expect_true_reasons(model, day)
+  expect_true_counts(model)
 }
 
 const keywords = ["takes", "hold", "move", "forward", "copies", "from", "through", "only", "to"]

@@ -83,7 +83,7 @@ fn Takes.renews(self, other: Takes) -> Bool {
     and every weekday in 0..7 { @days.has(weekday) == other.days.has(weekday) }
 }
 
-type Kind = hold | move(Door) | forward(Name)
+pub type Kind = hold | move(Door) | forward(Name)
 
 // A plan that has no length has no end.
 pub data Plan { door: Door, only: Paper?, kind: Kind, from: Day, length: Day? }
@@ -181,7 +181,7 @@ pub fn Model.is_valid(self) -> Bool {
 }
 
 fn Model.clash(self, plan: Plan, other: Plan) -> Bool {
-  if plan.kind == other.kind { return false }
+  if plan.kind == other.kind or plan.kind is :hold or other.kind is :hold { return false }
   @orders.any(takes => plan.is_for(takes) and other.is_for(takes))
     and any day in 0..14 { plan.has(day) and other.has(day) }
 }
@@ -241,8 +241,13 @@ fn Model.is_due(self, takes: Takes, day: Int) -> Bool {
   takes.has(day) and takes.days.has(@fortnight.weekday_of(day))
 }
 
+fn Model.is_planned(self, takes: Takes, kind: Kind, day: Int) -> Bool {
+  @plans.any(plan => plan.is_for(takes) and plan.kind == kind and plan.has(day))
+}
+
 // What's to be done with a paper on a day, whether or not it's due.
 fn Model.kind_on(self, takes: Takes, day: Int) -> Kind {
+  if @is_planned(takes, :hold, day) { return :hold }
   @plans.first_where(plan => plan.is_for(takes) and plan.has(day))?.kind else :move(takes.door)
 }
 
@@ -317,11 +322,11 @@ pub fn Model.pocket_list(
   lines
 }
 
-// Returns a text such as " through Thu 7 Jan", for the last day before something else is done with
-// a paper. It's empty if that never happens.
+// Returns a text such as " through Thu 7 Jan", for the last day of tonight's plan for a paper and
+// those that extend it. It's empty if there's no end.
 fn Model.ending(self, takes: Takes, tonight: Int) -> Text {
   for day in tonight..14 {
-    if @kind_on(takes, day + 1) != @kind_on(takes, tonight) {
+    if not @is_planned(takes, @kind_on(takes, tonight), day + 1) {
       return " through {@fortnight.spoken(day).trim_suffix(" {@fortnight.date(tonight).0}")}"
     }
   }
