@@ -2,14 +2,13 @@
 
 ## Open questions
 - **Which date names a night?** A round often crosses midnight. We use the date that's printed on the papers, so from noon onward the program suggests tomorrow's date for tonight.
-- **What if a move shares a night with a hold, or with another move, of the same paper?** Either guess could cost a subscriber her paper, so the book is refused, and the message names both lines. Holds may overlap each other.
 - **What if the cabin isn't on this route?** The paper's one address is then outside the book. Its home mailbox says where it went, and no count includes it.
 - **Should a forward's address be held to a stricter form?** Any text is accepted, apart from the mistakes that are listed below. So `to Rome through Easter` forwards for ever, `to Rome only FINN` forwards every title, and a misspelled cabin counts as off the route. Refusing every `through`, `only` and ` / ` there would catch these, but would also refuse `Rome, through the gate`.
 - **Should a hold or a move take account of its subscription's dates?** It doesn't. A remark gives the move's own end, even if the subscription ends sooner. A hold under a mailbox whose subscriptions have all ended is accepted, though it may be under the wrong name.
 - **Is it enough to open a place for its counts on a very small screen?** At 30 by 10, a row in the list may show only its name and its mark. At 40 by 12, it may show only its first line of counts, with just the scrollbar to say that there are more. Hiding the key help would free two or three rows.
 
 ## Rules that must always hold
-1. A redirected paper appears at exactly one address on any night: the one that it was sent to.
+1. A paper that's on hold goes to no address. Any other redirected paper that's due goes to exactly one: the one that it was sent to.
 2. A mailbox gets the papers that are ordered for that night, and none that are on hold.
 3. A stop is marked as changed when its papers differ between the two chosen nights, and only then.
 4. The counts for a street, an entrance or the whole route equal the sum of its mailboxes.

@@ -117,7 +117,11 @@ test "one title can be forwarded while another is moved" {
 
 test "a paper can't have two destinations on one night" {
   move = "move from 2027-01-04 through 2027-01-08 to Lake / Cabins / 1/2"
-  (verb, ending) = each(("hold", ""), ("hold", "only FIN"), ("forward", "to Rome"))
+  (verb, ending) = each(
+    ("forward", "to Rome"),
+    ("forward", "only FIN to Rome"),
+    ("move", "to Elm / 1 / Bo\nmailbox Bo"),
+  )
   expect mistake_in(book_with("{move}\n{verb} from 2027-01-08 {ending}"))
     == "10: line 9 has other plans for this paper on these nights"
   expect mistake_in(book_with("{move}\n{verb} from 2027-01-09 {ending}")) == "nothing"
@@ -125,9 +129,22 @@ test "a paper can't have two destinations on one night" {
 
 test "a clash names the line that it's with, among the mailbox's others" {
   others = "hold from 2027-01-01 only POST\nhold from 2027-01-01 through 2027-01-02 only FIN"
-  clash = "hold from 2027-01-08 only FIN\nforward from 2027-01-09 only FIN to Rome"
+  clash = "forward from 2027-01-08 only FIN to Oslo\nforward from 2027-01-09 only FIN to Rome"
   expect mistake_in(book_with("{others}\n{clash}"))
     == "12: line 11 has other plans for this paper on these nights"
+}
+
+test "a hold wins on a night that it shares with a move" {
+  (only, post) = each(("", none), ("only FIN", some(1)))
+  move = "move from 2027-01-04 through 2027-01-08 to Lake / Cabins / 1/2"
+  text = book_with("{move}\nhold from 2027-01-08 {only}")
+  expect mailboxes_of(text, 0)[1] == post
+  expect mailboxes_of(text, 1) == [1, none, none, none, none]
+}
+
+test "a cabin's own hold doesn't stop a paper that was moved there" {
+  text = book_with("move from 2027-01-08 to Lake / Cabins / 1/2")
+  expect mailboxes_of("{text}\ntakes POST daily\nhold from 2027-01-01", 0) == [0, 1, 1, 1, 1]
 }
 
 test "holds may overlap" {

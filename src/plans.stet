@@ -28,9 +28,7 @@ spec fn detours_for(order: Order, plans: [Plan]) -> [Detour] {
 // does.
 spec fn is_faulty(plan: Plan, earlier: [Plan], orders: [Order]) -> Bool {
   not orders.any(order => plan.is_for(order)) or any order in orders {
-    plan.is_for(order)
-      and detours_for(order, earlier)
-        .any(other => other.to != plan.detour.to and other.span.overlaps(plan.detour.span))
+    plan.is_for(order) and detours_for(order, earlier).any(other => other.clashes_with(plan.detour))
   }
 }
 
@@ -60,8 +58,7 @@ pub fn subscriptions(orders: [Order], plans: [Plan], mailboxes: Size) -> List<Su
       }
 
       invariant every i in affected[..reached] {
-        not detours_for(orders[i], plans[..done])
-          .any(other => other.to != plan.detour.to and other.span.overlaps(plan.detour.span))
+        not detours_for(orders[i], plans[..done]).any(other => other.clashes_with(plan.detour))
       }
 
       papers[at].add_detour(plan.detour) catch clash {
@@ -86,6 +83,12 @@ fn orders_by_home(orders: [Order], mailboxes: Size) -> List<List<Size>> {
   households
 }
 
+spec fn is_held(order: Order, plans: [Plan], night: Date) -> Bool {
+  any plan in plans {
+    plan.is_for(order) and plan.detour.to is :held and plan.detour.span.has(night)
+  }
+}
+
 // No paper is left at an empty house, and none is stopped or sent away that nobody asked about.
 pub proof fn plans_are_obeyed(papers: [Subscription], orders: [Order], plans: [Plan], night: Date) {
   require carry_out(papers, orders, plans)
@@ -93,7 +96,7 @@ pub proof fn plans_are_obeyed(papers: [Subscription], orders: [Order], plans: [P
   claim every paper in papers {
     every plan in plans {
       if plan.is_for(paper.order) and plan.detour.span.has(night) and paper.is_due(night) {
-        if plan.detour.to is :mailbox(cabin) {
+        if plan.detour.to is :mailbox(cabin) and not is_held(paper.order, plans, night) {
           paper.mailbox_on(night) == cabin
         } else {
           paper.mailbox_on(night) is none

@@ -81,7 +81,7 @@ pub spec fn Reason.is_true(
   match self {
     :new_subscription => has_begun and not took_title
     :comes_on_weekday => has_come and not order.weekdays.has(last_worked)
-    :back(from) => has_come and mailbox == order.home and paper.is_detoured(from, last_worked)
+    :back(from) => has_come and mailbox == order.home and paper.is_bound_for(from, last_worked)
     :moved_here(home, through) =>
       is_here and home == order.home and paper.stays(:mailbox(mailbox), tonight, through)
     :ended => has_ended and not takes_title
@@ -91,6 +91,7 @@ pub spec fn Reason.is_true(
     :detoured(to, through) => not is_here
       and (was_here or mailbox == order.home)
       and paper.is_due(tonight)
+      and paper.is_bound_for(to, tonight)
       and paper.stays(to, tonight, through)
   }
 }

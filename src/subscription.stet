@@ -14,10 +14,15 @@ pub type Destination = held | mailbox(Size) | elsewhere(Text)
 // A vacation hold or a temporary move.
 pub data Detour { span: Span, to: Destination }
 
+// Returns whether these are moves or forwards to different places, on one of the same nights.
+pub spec fn Detour.clashes_with(self, other: Detour) -> Bool {
+  @to is not :held and other.to is not :held and @to != other.to and @span.overlaps(other.span)
+}
+
 pub type Subscription { pub readonly order: Order, pub readonly detours: List<Detour> = [] }
-  // A paper never has two destinations on one night.
+  // A paper is never sent to two addresses on one night, even under a hold.
   claim every a in @detours {
-    every b in @detours { a.to == b.to or not a.span.overlaps(b.span) }
+    every b in @detours { not a.clashes_with(b) }
   }
 
 pub fn Subscription.new(order: Order) -> Subscription { Subscription { order } }
@@ -25,15 +30,20 @@ pub fn Subscription.new(order: Order) -> Subscription { Subscription { order } }
 // `earlier` is a position in the subscription's detours.
 pub data Clash { earlier: Size }
 
-// Fails if an earlier detour sends the paper somewhere else on one of the same nights.
+// Fails if this detour and an earlier one send the paper to different addresses on one night.
 pub fn Subscription.add_detour(edit self, detour: Detour) {
-  claim fails
-    == (old @detours).any(other => other.to != detour.to and other.span.overlaps(detour.span))
+  claim fails == (old @detours).any(other => other.clashes_with(detour))
   claim @detours == if succeeds { old @detours + [detour] } else { old @detours }
   claim @order == old @order
 
-  clash = @detours.find_where(other => other.to != detour.to and other.span.overlaps(detour.span))
-  if clash is some(earlier) { fail Clash { earlier } }
+  if detour.to is not :held {
+    clash = @detours.find_where(other => {
+      other.to is not :held and other.to != detour.to and other.span.overlaps(detour.span)
+    })
+
+    if clash is some(earlier) { fail Clash { earlier } }
+  }
+
   @detours.push(detour)
 }
 
@@ -44,7 +54,8 @@ pub fn Subscription.whereabouts(self, night: Date) -> Whereabouts {
   if @order.span.ends_before(night) { return :ended }
   if not @order.weekdays.has(night) { return :day_off }
   detour = @detours.first_where(detour => detour.span.has(night)) else return :home
-  :detoured(detour)
+  hold = @detours.first_where(other => other.to is :held and other.span.has(night))
+  :detoured(hold else detour)
 }
 
 pub spec fn Subscription.is_due(self, night: Date) -> Bool {
@@ -58,9 +69,10 @@ pub fn Subscription.mailbox_on(self, night: Date) -> Size? {
     result == some(@order.home)
   }
 
-  // Every hold and every move is obeyed, whatever others there are.
+  // Every hold is obeyed, and so is every move or forward on a night with no hold.
+  claim if @is_detoured(:held, night) { result is none }
   claim every detour in @detours {
-    if @is_due(night) and detour.span.has(night) {
+    if @is_due(night) and detour.span.has(night) and not @is_detoured(:held, night) {
       if detour.to is :mailbox(cabin) { result == some(cabin) } else { result is none }
     }
   }
@@ -77,8 +89,13 @@ pub spec fn Subscription.is_detoured(self, to: Destination, night: Date) -> Bool
   any detour in @detours { detour.to == to and detour.span.has(night) }
 }
 
-// The paper has this destination on every night from `first` through `last`, and not on the night
-// after. If `last` is none, it always will.
+// Like `is_detoured`, but a hold overrules a move or a forward.
+pub spec fn Subscription.is_bound_for(self, to: Destination, night: Date) -> Bool {
+  if @is_detoured(:held, night) { to is :held } else { @is_detoured(to, night) }
+}
+
+// The book gives this destination for every night from `first` through `last`, and not for the
+// night after. If `last` is none, it always will. A hold doesn't shorten a move.
 pub spec fn Subscription.stays(self, to: Destination, first: Date, last: Date?) -> Bool {
   first <= (last else first)
     and every night: Date {
