@@ -121,3 +121,24 @@ test "a move and a forward clash even under a hold" {
   expect mistake_in(book_with("takes POST daily\n{plans}\n{forward}"))
     == "10: line {move_line} has other plans for this paper on these nights"
 }
+
+fn mistake_in_forward_to(address: Str) -> Text {
+  mistake_in(book_with("takes POST daily\nforward from 2027-01-05 to {address}"))
+}
+
+test "a mistake in a forward's address is refused, with what to write instead" {
+  (address, advice) = each(
+    ("Rome through Easter", "through DATE to ADDRESS"),
+    ("Rome (UNTIL spring)", "through DATE to ADDRESS"),
+    ("Rome only FINN", "only CODE to ADDRESS"),
+    ("Lake Lane / Cabins / Red cabbin", "use 'move'"),
+    ("Lake Lane/ Cabins/ Red cabbin", "use 'move'"),
+  )
+  mistake = mistake_in_forward_to(address)
+  expect mistake.starts_with("8: ") and mistake.contains(advice)
+}
+
+test "a forward's address may have a slash or 'through' inside a word" {
+  address = each("c/o Rossi, Via Roma 4/2, Rome", "Throughgate Farm, Highfell")
+  expect mistake_in_forward_to(address) == "nothing"
+}
