@@ -244,6 +244,24 @@ test "a mailbox's address is on the route, whatever stands between its names" {
   expect mistake_in(book_with("forward from 2027-01-08 to {address}, Rome\n{more}")) == "nothing"
 }
 
+test "'through', 'until' and 'only' are refused in an address just where they're whole words" {
+  word = each("through", "THROUGH", "until", "Until", "only", "oNLy")
+  gap = each(" ", "\t", "\u{a0}", ",", "(", "/", "-", "--", "—", "«", "”", "…")
+  refused = each("Rome{gap}{word}{gap}x", "{word}{gap}x", "Rome{gap}{word}", "{word}")
+  expect mistake_in(book_with("forward from 2027-01-08 to {refused}")).starts_with("9: ")
+  for accepted in ["{word}gate", "Mon{word}", "{word}øya", "Å{word}"] {
+    expect mistake_in(book_with("forward from 2027-01-08 to Rome{gap}{accepted}")) == "nothing"
+  }
+}
+
+test "a slash is refused in an address just where a space is next to it" {
+  spaces = ["", " ", "  ", "\t", "\u{a0}"]
+  slash = "{each(spaces)}/{each(spaces)}"
+  address = each("Lake{slash}Cabbins/3", "Lake/Cabbins{slash}3")
+  mistake = mistake_in(book_with("forward from 2027-01-08 to {address}"))
+  expect if slash == "/" { mistake == "nothing" } else { mistake.starts_with("9: ") }
+}
+
 const vocabulary = [
   "\n", "\nroute", "\ntitle", "\nstreet", "\nentrance", "\nmailbox", "\nnote", "\ntakes", "\nhold",
   "\nmove", "\nforward", "POST", "daily", "from 2027-01-04", "through", "only", "copies", "2", "to",
