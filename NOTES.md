@@ -3,7 +3,7 @@
 ## Open questions
 - **Which date names a night?** A round often crosses midnight. We use the date that's printed on the papers, so from noon onward the program suggests tomorrow's date for tonight.
 - **What if the cabin isn't on this route?** The paper's one address is then outside the book. Its home mailbox says where it went, and no count includes it.
-- **Should a forward's address be held to a stricter form?** Any text is accepted, apart from the mistakes that are listed below. So `to Rome through Easter` forwards for ever, `to Rome only FINN` forwards every title, and a misspelled cabin counts as off the route. Refusing every `through`, `only` and ` / ` there would catch these, but would also refuse `Rome, through the gate`.
+- **Does a hyphen end a word in a forward's address?** We say that it does, as all punctuation does, since `to Rome FIN-only` would otherwise forward every title. So `Drive-through Lane` has to be reworded too.
 - **Should a hold or a move take account of its subscription's dates?** It doesn't. A remark gives the move's own end, even if the subscription ends sooner. A hold under a mailbox whose subscriptions have all ended is accepted, though it may be under the wrong name.
 - **Is it enough to open a place for its counts on a very small screen?** At 30 by 10, a row in the list may show only its name and its mark. At 40 by 12, it may show only its first line of counts, with just the scrollbar to say that there are more. Hiding the key help would free two or three rows.
 
@@ -25,7 +25,7 @@
 - A hold, a move or a forward applies only to its own mailbox's subscriptions. A paper that was moved to a cabin stays there, even if the cabin's own papers are held or moved on.
 - A hold, a move or a forward that applies to none of its mailbox's subscriptions is refused, since it's probably under the wrong name.
 - Holds of one paper that overlap or follow on from each other count as one, so a remark gives the last night of them all. So do moves or forwards to one address. An address off the route is shown with the capitals that the book first gives it.
-- A forward is refused if its address has a date, even a mistyped one, or `through` or `until` with a number in the next two words, or `only` and a title's code or name. Those belong before `to`. Capitals, commas and brackets make no difference.
+- A forward is refused if its address has a date, even a mistyped one.
 - A forward to a mailbox on this route is refused, even if its address is written with other punctuation, such as `Lake Lane, Cabins, Red cabin`.
 - Lines end in LF or CR LF. Another kind of line break in the middle of a line, such as a lone CR, is refused, even in a comment.
 - Two `takes` lines for one title add up, as for two readers in one household.

@@ -81,13 +81,12 @@ fn Draft.destination_of(self, request: Request) -> Destination {
       :mailbox(cabin)
     }
     :forward(address) => {
-      @refuse_terms_in(address)
-
       // Otherwise that mailbox would be walked past.
       if @plain_addresses.has(plain_words(address)) {
         fail problem("that's on this route, so use 'move'")
       }
 
+      refuse_mistakes_in(address)
       :elsewhere(address)
     }
   }

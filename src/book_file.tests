@@ -178,9 +178,10 @@ test "a line can't hide behind a line break of another kind" {
 
 test "a forward's terms aren't taken for part of its address" {
   forward = "forward from 2027-01-08 to Rome"
-  expect mistake_in(book_with("{forward} through 2027-01-10")) == "9: put 'through' before 'to'"
-  expect mistake_in(book_with("{forward} only fin")) == "9: put 'only' before 'to'"
-  expect mistake_in(book_with("{forward}, through the gate, only door")) == "nothing"
+  expect mistake_in(book_with("{forward} through 2027-01-10")) == "9: {through_in_address}"
+  expect mistake_in(book_with("{forward} only fin")) == "9: {only_in_address}"
+  expect mistake_in(book_with("{forward}, through the gate, only door"))
+    == "9: {through_in_address}"
 }
 
 test "a forward doesn't go on for ever because its end came after 'to'" {
@@ -189,15 +190,15 @@ test "a forward doesn't go on for ever because its end came after 'to'" {
       "2027-01-10 to Rome",
       "an address can't have a date. Write: from DATE through DATE to ADDRESS",
     ),
-    ("Rome through 2027-1-10", "put 'through' before 'to'"),
-    ("Rome through 2027-01-10.", "put 'through' before 'to'"),
+    ("Rome through 2027-1-10", through_in_address),
+    ("Rome through 2027-01-10.", through_in_address),
   )
   expect mistake_in(book_with("forward from 2027-01-08 to {ending}")) == "9: {message}"
 }
 
 test "a forward doesn't take every title because its 'only' came after 'to'" {
   ending = each("Rome (only FIN)", "Rome only SUN\ntitle SUN The Sun\ntakes SUN daily")
-  expect mistake_in(book_with("forward from 2027-01-08 to {ending}")) == "9: put 'only' before 'to'"
+  expect mistake_in(book_with("forward from 2027-01-08 to {ending}")) == "9: {only_in_address}"
 }
 
 // FIN is listed above the forward, and SUN-2 below it.
@@ -237,11 +238,14 @@ test "a mailbox's address is on the route, whatever stands between its names" {
   [street, entrance, mailbox] =
     each(["Elm", "1", "Ann"], ["lake", "CABINS", "1/2"], ["Øvre vei", "2 A", "St. Clair-Berg"])
   gaps = ["/", " /", "/ ", ", ", " ", " > ", " - "]
-  address = "{street}{each(gaps)}{entrance}{each(gaps)}{mailbox}"
+  (first_gap, second_gap) = (each(gaps), each(gaps))
+  address = "{street}{first_gap}{entrance}{second_gap}{mailbox}"
   more = "street Øvre vei\nentrance 2 A\nmailbox St. Clair-Berg"
   expect mistake_in(book_with("forward from 2027-01-08 to {address}\n{more}"))
     == "9: that's on this route, so use 'move'"
-  expect mistake_in(book_with("forward from 2027-01-08 to {address}, Rome\n{more}")) == "nothing"
+  has_spaced_slash = [first_gap, second_gap].any(gap => gap == " /" or gap == "/ ")
+  expect mistake_in(book_with("forward from 2027-01-08 to {address}, Rome\n{more}"))
+    == if has_spaced_slash { "9: {slash_in_address}" } else { "nothing" }
 }
 
 test "'through', 'until' and 'only' are refused in an address just where they're whole words" {
