@@ -44,10 +44,20 @@ test "it says so if there's no terminal" {
   expect main() == 1 and Log.lines.any(line => line.contains("can't use the terminal"))
 }
 
+const not_utf8 = "this line isn't UTF-8. Retype it, or save the book as UTF-8"
+
 test "a mistake in the book is reported with its line" {
   Fs.files["book.txt"] = copy "route R\nstret Elm".bytes
   expect main() == 1
   expect Log.lines == ["paper-route: book.txt, line 2: a line can't begin with 'stret'"]
+}
+
+test "a book that isn't UTF-8 is reported with the first line that isn't" {
+  start = "route R\ntitle POST Post\ntitle FIN Finance\nstreet Elm\nentrance 1\nmailbox Bj"
+  middle = "rn\ntakes POST daily\nstreet Lake Lane\nentrance S"
+  Fs.files["book.txt"] = concat([start, [0xf8], middle, [0xf8], "r\nmailbox Red cabin"])
+  expect main() == 1
+  expect Log.lines == ["paper-route: book.txt, line 6: {not_utf8}"]
 }
 
 test "a book that's missing is reported" {
