@@ -60,6 +60,17 @@ test "a book that isn't UTF-8 is reported with the first line that isn't" {
   expect Log.lines == ["paper-route: book.txt, line 6: {not_utf8}"]
 }
 
+test "bytes that aren't UTF-8 are found on any line" {
+  // These are Latin-1, a character that's cut off, and half of a UTF-16 pair.
+  samples: List<List<u8>> = [[0xf8], [0xe2, 0x82], [0xed, 0xa0, 0x80]]
+  lines = ["\u{feff}route Ø", "", "# Café", "street Elm"]
+  (at, ending) = (each(0..lines.size), each("\n", "\r\n"))
+  rest = lines[at + 1..].map(line => "{ending}{line}").join("")
+  Fs.files["book.txt"] = concat([lines[..at + 1].join(ending), each(samples), rest])
+  expect main() == 1
+  expect Log.lines == ["paper-route: book.txt, line {at + 1}: {not_utf8}"]
+}
+
 test "a book that's missing is reported" {
   Fs.files.clear()
   expect main() == 1 and Log.lines.any(line => line.contains("can't read the book"))
