@@ -34,7 +34,7 @@ Without `--last`, it starts with a calendar. A night goes by the date that's on 
     tmp/main sample/birch-hill.txt --tonight 2027-01-06 --last 2027-01-04 --print
 
 ## Writing a route book
-A book is a text file that lists its places in walking order. Indenting is optional, and a line that begins with `#` is a comment. A book with a mistake is refused, and the message gives the line.
+A book is a UTF-8 text file that lists its places in walking order. Indenting is optional, and a line that begins with `#` is a comment. A book with a mistake is refused, and the message gives the line.
 
 ```text
 route Birch Hill

@@ -34,6 +34,15 @@ type Draft {
   title_by_code: Map<Text, Size> = Map(),
 }
 
+pub fn decode(bytes: [u8]) -> Str {
+  if bytes.utf8() is some(text) { return text }
+  at = bytes.find_invalid_utf8() else panic("the bytes aren't UTF-8")
+  fail Mistake {
+    line: bytes[..at].count(byte => byte == '\n') + 1,
+    message: "this line isn't UTF-8. Retype it, or save the book as UTF-8",
+  }
+}
+
 pub fn parse(text: Str) -> Book {
   var draft = Draft {}
   for index, line in text.trim_prefix("\u{feff}").lines() {

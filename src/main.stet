@@ -38,11 +38,11 @@ type Failure { message: LogLine }
 const time_to_stop = 5s
 
 fn read_book(options: Options) -> Book {
-  text = io.read_text(options.book.path()) catch e {
+  bytes = io.read(options.book.path()) catch e {
     fail Failure { message: "can't read the book: {e}" }
   }
 
-  book_file.parse(text) catch e {
+  book_file.parse(book_file.decode(bytes)) catch e {
     fail Failure { message: "{options.book}, line {e.line}: {system.unquoted_line(e.message)}" }
   }
 }
