@@ -1,11 +1,7 @@
 # Notes
 
 ## Open questions
-- **Which date names a night?** A round often crosses midnight. We use the date that's printed on the papers, so from noon onward the program suggests tomorrow's date for tonight.
-- **What if the cabin isn't on this route?** The paper's one address is then outside the book. Its home mailbox says where it went, and no count includes it.
 - **Does a hyphen end a word in a forward's address?** We say that it does, as all punctuation does, since `to Rome FIN-only` would otherwise forward every title. So `Drive-through Lane` has to be reworded too.
-- **Should a hold or a move take account of its subscription's dates?** It doesn't. A remark gives the move's own end, even if the subscription ends sooner. A hold under a mailbox whose subscriptions have all ended is accepted, though it may be under the wrong name.
-- **Is it enough to open a place for its counts on a very small screen?** At 30 by 10, a row in the list may show only its name and its mark. At 40 by 12, it may show only its first line of counts, with just the scrollbar to say that there are more. Hiding the key help would free two or three rows.
 
 ## Rules that must always hold
 1. A paper that's on hold goes to no address. Any other redirected paper that's due goes to exactly one: the one that it was sent to.
@@ -20,6 +16,10 @@
 10. A book that was accepted before a change to the program, and still is, keeps its counts and marks.
 
 ## Other rules
+- A night goes by its papers' date, and from noon the program suggests tomorrow's.
+- A forwarded paper is in no count. Its home mailbox says where it went.
+- A remark gives a hold's or a move's own end, even if the subscription ends sooner. A hold under an ended subscription is accepted.
+- On a very small screen, it's enough that opening a place shows its counts.
 - A line renews at most one other, and has at most one renewal. If there's a choice, the subscription that began first gets the line that ends last. An open mailbox lists its lines as they're written.
 - At a cabin, whether a moved paper's subscription is new, ended or changed goes by the lines of the household that it came from.
 - A hold, a move or a forward applies only to its own mailbox's subscriptions. A paper that was moved to a cabin stays there, even if the cabin's own papers are held or moved on.

@@ -71,19 +71,20 @@ The proofs begin once a book's lines have been read, and end before anything is 
 
 | What's proved | What's only tested there |
 |-|-|
-| Each hold, move and forward reaches every subscription of its mailbox, or those of its one title, and no other. It's refused at this stage just when it reaches none, or clashes with an earlier one. | Reading a line, which mailbox it stands under, which one an address names, whether two addresses are the same, the line numbers in messages, and putting the parts of the book together |
+| Joining renewals never changes how many copies of a title a household is due on any night. That two lines which are joined are a renewal is checked each time. | That every renewal is found, and listing an open mailbox's lines |
+| Each hold, move and forward reaches every subscription of its mailbox, or those of its one title, and no other. It's refused at this stage just when it reaches none, or is a move or forward that clashes with an earlier move or forward. | Reading a line, which mailbox it stands under, which one an address names, whether two addresses are the same, which of a forward's addresses are refused, the line numbers in messages, and putting the parts of the book together |
 | A paper is due between its dates, on its weekdays. Days that are accepted, such as `fri-mon`, include just the days from the first to the last. | The days' names, and which spellings are accepted |
-| A paper never has two destinations on one night. When it's due, it goes to the mailbox that it was moved to, to no mailbox if it's held or forwarded, and otherwise home. | |
+| A paper is never sent to two addresses on one night. One that's on hold goes to no mailbox. Any other that's due goes to the mailbox that it was moved to, to no mailbox if it's forwarded, and otherwise home. | |
 | The counts that are looked up for a mailbox are exactly the copies that go to it. Those for an entrance, a street and the route are the sums of their mailboxes, and the route has each copy once. | Writing a count as `3 POST (+1)` |
 | A mailbox counts as changed exactly when its number of some title differs between the nights. An entrance, a street and the route count the changed mailboxes in them. | Drawing the mark |
-| Each count that has changed at a mailbox has a reason, and each reason is true of a paper of that title there. The end that's given for a hold or a move is the real one, even if others extend it. Working out the reasons can't panic. | Their wording, and that a hold or a move is mentioned when the count hasn't changed |
+| Each count that has changed at a mailbox has a reason, and each reason is true of a paper of that title there. A subscription is only called ended if none of its household's lines for the title has tonight in its dates, and new if none has the night last worked. A held paper is never said to be moved or forwarded. The end that's given for a hold or a move is its own last night, with any extensions. Working out the reasons can't panic. | Their wording, and that a hold or a move is mentioned when the count hasn't changed |
 | The pocket list's outline has every changed stop, once and in walking order, and no other. Each is under its own street and entrance, and no heading is for a place without changes. | Turning the outline into text, with its counts and reasons |
 | The browser's counts, marks and reasons are always those of its book and its two nights, and its rows are all the places inside the open one, in order. The nights change only when the calendar is confirmed, to those that were picked. | The screen, the keys, the pocket list's preview, and the nights that the command line or the clock gives |
 | The only file that's written is the pocket list, after the system has said that it isn't the book. | That the list which is saved is the one that was shown |
 
 Each time that a book is loaded, the links between its records and their walking order are checked. That the night last worked isn't after tonight is checked at run time too. Apart from the reasons, the program isn't proved never to panic.
 
-Generated books are compared with a plain model, from their text to each row on a wide screen, each reason and the whole pocket list. They have up to eight mailboxes, streets that are walked twice, plans with no end, and fortnights that cross a new year or a leap day. Other tests read the open place's counts, the pocket list's counts and the calendar on screens from 30 columns by 10 rows. A row in the list may be taller than such a screen has room for, and then its place has to be opened. A script prints the list for 100,000 mailboxes.
+Generated books are compared with a plain model, from their text to each row on a wide screen, each reason and the whole pocket list. They have up to eight mailboxes, streets that are walked twice, plans with no end, renewals and lines that nearly are, holds during moves, and fortnights that cross a new year or a leap day. Other tests read the open place's counts, the pocket list's counts and the calendar on screens from 30 columns by 10 rows. A row in the list may be taller than such a screen has room for, and then its place has to be opened. A script prints the list for 100,000 mailboxes.
 
 ## The code
 | In src/ | What it has |
