@@ -59,9 +59,7 @@ fn without_gaps(slots: [Order?]) -> List<Order> {
   claim keep_papers(slots, result)
 
   var orders = List<Order>()
-  for done, slot in slots {
-    invariant keep_papers(slots[..done], orders)
-
+  for slot in slots {
     if slot is some(order) { orders.push(order) }
   }
 
