@@ -66,7 +66,7 @@ test "counts, marks and the pocket list agree with the model" (sketch: Sketch, d
       expect app.book.address_of(place) == spot.address
       expect app.comparison.before.at(place) == model.counts(spot.doors, last)
       expect app.comparison.tonight.at(place) == model.counts(spot.doors, tonight)
-      expect app.comparison.changes_at(place) == model.changes(spot.doors, last, tonight)
+      expect app.comparison.marks_at(place) == model.changes(spot.doors, last, tonight)
     }
 
     expect app.pocket_list().lines().filter(line => not is_reason(line)).join("\n")

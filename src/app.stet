@@ -83,22 +83,22 @@ pub fn App.open_selected(edit self) {
 // Goes up a level, and selects the place that was open.
 pub fn App.go_back(edit self) { @go_to(@opened) }
 
-// Selects the next changed mailbox along the route. After the last one, it starts over.
-pub fn App.go_to_next_change(edit self) {
-  changed = @comparison.changed
-  if changed.is_empty() { return }
+// Selects the next marked mailbox along the route. After the last one, it starts over.
+pub fn App.go_to_next_mark(edit self) {
+  marked = @comparison.marked
+  if marked.is_empty() { return }
   here = @position()
-  next = changed.find_where(at => @book.walking_order(:mailbox(at)) > here) else 0
-  @go_to(:mailbox(changed[next]))
+  next = marked.find_where(at => @book.walking_order(:mailbox(at)) > here) else 0
+  @go_to(:mailbox(marked[next]))
 }
 
-pub fn App.go_to_previous_change(edit self) {
-  changed = @comparison.changed
-  if changed.is_empty() { return }
+pub fn App.go_to_previous_mark(edit self) {
+  marked = @comparison.marked
+  if marked.is_empty() { return }
   here = @position()
   previous =
-    changed.find_last_where(at => @book.walking_order(:mailbox(at)) < here) else changed.size - 1
-  @go_to(:mailbox(changed[previous]))
+    marked.find_last_where(at => @book.walking_order(:mailbox(at)) < here) else marked.size - 1
+  @go_to(:mailbox(marked[previous]))
 }
 
 fn App.position(self) -> (Int, Int, Int) { @book.walking_order(@selected_place() else @opened) }

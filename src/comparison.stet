@@ -10,9 +10,9 @@ pub type Comparison {
   pub readonly before: Load,
   pub readonly tonight: Load,
   // The mailboxes whose papers differ, in walking order.
-  pub readonly changed: List<Size>,
-  changed_by_entrance: List<Int>,
-  changed_by_street: List<Int>,
+  pub readonly marked: List<Size>,
+  marked_by_entrance: List<Int>,
+  marked_by_street: List<Int>,
 }
 
 // This is worked out from the subscriptions, and not from the counts that the code compares.
@@ -24,7 +24,7 @@ pub spec fn papers_differ(book: Book, shifts: Shifts, mailbox: Int) -> Bool {
 }
 
 // The number of mailboxes in a place whose papers differ.
-pub spec fn changes_in(book: Book, shifts: Shifts, place: Place) -> Int {
+pub spec fn marks_in(book: Book, shifts: Shifts, place: Place) -> Int {
   if place is :mailbox(at) { return Int(papers_differ(book, shifts, at)) }
   range_list(0, book.mailboxes.size)
     .count(at => book.is_within(at, place) and papers_differ(book, shifts, at))
@@ -34,19 +34,14 @@ pub spec fn changes_in(book: Book, shifts: Shifts, place: Place) -> Int {
 pub spec fn Comparison.is_for(self, book: Book) -> Bool {
   @before.is_for(book, @shifts.last_worked)
     and @tonight.is_for(book, @shifts.tonight)
-    and every at in 0..book.mailboxes.size { @changed.has(at) == papers_differ(book, @shifts, at) }
-    and every at in @changed { at < book.mailboxes.size }
-    and every i in 1..@changed.size { @changed[i - 1] < @changed[i] }
-    and @changed
-      == range_list(0, book.mailboxes.size).filter(at => papers_differ(book, @shifts, at))
-    and @changed_by_entrance.size == book.entrances.size
-    and @changed_by_street.size == book.streets.size
-    and every at, changes in @changed_by_entrance {
-      changes == changes_in(book, @shifts, :entrance(at))
-    }
-    and every at, changes in @changed_by_street {
-      changes == changes_in(book, @shifts, :street(at))
-    }
+    and every at in 0..book.mailboxes.size { @marked.has(at) == papers_differ(book, @shifts, at) }
+    and every at in @marked { at < book.mailboxes.size }
+    and every i in 1..@marked.size { @marked[i - 1] < @marked[i] }
+    and @marked == range_list(0, book.mailboxes.size).filter(at => papers_differ(book, @shifts, at))
+    and @marked_by_entrance.size == book.entrances.size
+    and @marked_by_street.size == book.streets.size
+    and every at, marks in @marked_by_entrance { marks == marks_in(book, @shifts, :entrance(at)) }
+    and every at, marks in @marked_by_street { marks == marks_in(book, @shifts, :street(at)) }
 }
 
 pub fn Comparison.new(book: Book, shifts: Shifts) -> Comparison {
@@ -56,26 +51,25 @@ pub fn Comparison.new(book: Book, shifts: Shifts) -> Comparison {
   claim result.tonight == Load.new(book, shifts.tonight)
 
   claim every at in 0..book.mailboxes.size {
-    result.changed.has(at) == papers_differ(book, shifts, at)
+    result.marked.has(at) == papers_differ(book, shifts, at)
   }
 
-  claim every at in result.changed { at < book.mailboxes.size }
-  claim every i in 1..result.changed.size { result.changed[i - 1] < result.changed[i] }
+  claim every at in result.marked { at < book.mailboxes.size }
+  claim every i in 1..result.marked.size { result.marked[i - 1] < result.marked[i] }
 
   // A street or an entrance is marked for the mailboxes in it, even if its own totals are the same.
   claim every at in 0..book.entrances.size {
-    result.changes_at(:entrance(at))
-      == result.changed.count(box => book.mailboxes[box].entrance == at)
+    result.marks_at(:entrance(at)) == result.marked.count(box => book.mailboxes[box].entrance == at)
   }
 
   claim every at in 0..book.streets.size {
-    result.changes_at(:street(at))
-      == result.changed.count(box => book.entrances[book.mailboxes[box].entrance].street == at)
+    result.marks_at(:street(at))
+      == result.marked.count(box => book.entrances[book.mailboxes[box].entrance].street == at)
   }
 
   before = Load.new(book, shifts.last_worked)
   tonight = Load.new(book, shifts.tonight)
-  changed = differing(before.mailboxes, tonight.mailboxes)
+  marked = differing(before.mailboxes, tonight.mailboxes)
   prove every at in 0..book.mailboxes.size {
     (before.mailboxes[at] != tonight.mailboxes[at]) == papers_differ(book, shifts, at)
   }
@@ -85,29 +79,29 @@ pub fn Comparison.new(book: Book, shifts: Shifts) -> Comparison {
     at => before.mailboxes[at] != tonight.mailboxes[at],
     at => papers_differ(book, shifts, at),
   )
-  prove changed == range_list(0, book.mailboxes.size).filter(at => papers_differ(book, shifts, at))
-  entrances = changed.map(at => book.mailboxes[at].entrance)
-  streets = changed.map(at => book.street_of(book.mailboxes[at]))
+  prove marked == range_list(0, book.mailboxes.size).filter(at => papers_differ(book, shifts, at))
+  entrances = marked.map(at => book.mailboxes[at].entrance)
+  streets = marked.map(at => book.street_of(book.mailboxes[at]))
   Comparison {
     shifts,
     before,
     tonight,
-    changed,
-    changed_by_entrance: histogram(entrances, book.entrances.size),
-    changed_by_street: histogram(streets, book.streets.size),
+    marked,
+    marked_by_entrance: histogram(entrances, book.entrances.size),
+    marked_by_street: histogram(streets, book.streets.size),
   }
 }
 
 // Returns how many changed mailboxes a place has. It's marked if there are any.
-pub fn Comparison.changes_at(self, place: Place) -> Int {
-  claim if place is :mailbox(at) { (result > 0) == @changed.has(at) }
-  claim if place is :route { result == @changed.size }
+pub fn Comparison.marks_at(self, place: Place) -> Int {
+  claim if place is :mailbox(at) { (result > 0) == @marked.has(at) }
+  claim if place is :route { result == @marked.size }
   claim every book: Book {
-    if @is_for(book) and book.has(place) { result == changes_in(book, @shifts, place) }
+    if @is_for(book) and book.has(place) { result == marks_in(book, @shifts, place) }
   }
 
   prove every book: Book {
-    if @is_for(book) { @changed.size == changes_in(book, @shifts, :route) }
+    if @is_for(book) { @marked.size == marks_in(book, @shifts, :route) }
   } by {
     count_same(
       range_list(0, book.mailboxes.size),
@@ -117,10 +111,10 @@ pub fn Comparison.changes_at(self, place: Place) -> Int {
   }
 
   match place {
-    :route => @changed.size
-    :street(at) => @changed_by_street[at]
-    :entrance(at) => @changed_by_entrance[at]
-    :mailbox(at) => Int(@changed.has(at))
+    :route => @marked.size
+    :street(at) => @marked_by_street[at]
+    :entrance(at) => @marked_by_entrance[at]
+    :mailbox(at) => Int(@marked.has(at))
   }
 }
 

@@ -10,31 +10,31 @@ fn compare(ann: Str, bo: Str, last_worked: Int, tonight: Int) -> Comparison {
 
 test "a move changes both mailboxes, and a hold changes one" {
   comparison = Comparison.new(book_file.parse(small_book), shifts_of(4, 6))
-  expect comparison.changed == [0, 2, 3]
-  expect comparison.changes_at(:street(0)) == 2 and comparison.changes_at(:entrance(0)) == 1
+  expect comparison.marked == [0, 2, 3]
+  expect comparison.marks_at(:street(0)) == 2 and comparison.marks_at(:entrance(0)) == 1
   expect comparison.counts_at(:mailbox(0)) == [Count { title: 0, before: 1, tonight: 0 }]
 }
 
 test "a hold and a move that came and went between the two nights are no change" {
-  expect Comparison.new(book_file.parse(small_book), shifts_of(4, 11)).changed.is_empty()
+  expect Comparison.new(book_file.parse(small_book), shifts_of(4, 11)).marked.is_empty()
 }
 
 test "a renewed subscription is no change" {
   renewed = "takes POST daily through 2027-01-04\ntakes POST daily from 2027-01-05"
-  expect compare(renewed, "", 4, 5).changed.is_empty()
+  expect compare(renewed, "", 4, 5).marked.is_empty()
 }
 
 test "neighbors who swap the same title are no change" {
   swap = "takes POST daily\nmove from 2027-01-05 to Elm / 1 /"
-  expect compare("{swap} Bo", "{swap} Ann", 4, 5).changed.is_empty()
+  expect compare("{swap} Bo", "{swap} Ann", 4, 5).marked.is_empty()
 }
 
 test "another title is a change, though it's still one paper" {
-  expect compare("takes POST mon\ntakes FIN tue", "takes POST daily", 4, 5).changed == [0]
+  expect compare("takes POST mon\ntakes FIN tue", "takes POST daily", 4, 5).marked == [0]
 }
 
 test "a street is marked when a paper moves along it, though its totals are the same" {
   comparison = compare("takes POST daily\nmove from 2027-01-05 to Elm / 1 / Bo", "", 4, 5)
-  expect comparison.changes_at(:street(0)) == 2
+  expect comparison.marks_at(:street(0)) == 2
   expect comparison.counts_at(:street(0)) == [Count { title: 0, before: 1, tonight: 1 }]
 }

@@ -72,12 +72,12 @@ fn outline(book: Book, comparison: Comparison) -> List<Place> {
 
   // No heading sends the carrier to a place where nothing has changed.
   claim every place in result {
-    any at in comparison.changed { book.is_within(at, place) }
+    any at in comparison.marked { book.is_within(at, place) }
   }
 
   var places = List<Place>(), street: Size? = none, entrance: Size? = none
-  for done, at in comparison.changed {
-    invariant stops_in(places) == comparison.changed[..done]
+  for done, at in comparison.marked {
+    invariant stops_in(places) == comparison.marked[..done]
     invariant headings(places) == (street, entrance)
     invariant if entrance is some(e) {
       e < book.entrances.size and street == book.entrances[e].street
@@ -85,7 +85,7 @@ fn outline(book: Book, comparison: Comparison) -> List<Place> {
 
     invariant every i, place in places { is_under_own_headings(book, places[..i], place) }
     invariant every place in places {
-      any stop in comparison.changed { book.is_within(stop, place) }
+      any stop in comparison.marked { book.is_within(stop, place) }
     }
 
     mailbox = book.mailboxes[at]
@@ -109,7 +109,7 @@ fn Slip.add_heading(edit self, book: Book, comparison: Comparison) {
     @add_count(if index == 0 { "Carry:       " } else { "             " }, count.text(book))
   }
 
-  match comparison.changed.size {
+  match comparison.marked.size {
     0 => @add("", "No stop has changed.")
     changes => @add("", "{changes.with_noun("stop has", "stops have")} changed.")
   }

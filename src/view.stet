@@ -17,7 +17,7 @@ import ./subscription { Detour, Order }
 const bold = Style { bold: true }
 const muted = Style { dim: true }
 const note_style = Style { color: :cyan }
-const changed_style = Style { color: :yellow, bold: true }
+const marked_style = Style { color: :yellow, bold: true }
 
 // The separator takes one of the panel's rows, and the list needs two for a name and its counts.
 const rows_below_summary = 3
@@ -36,8 +36,8 @@ fn browser_page(edit app: App) {
   opened_place(edit app)
   if ui.is_pressed(:enter, help: "open") or ui.is_pressed(:right) { app.open_selected() }
   if is_back_pressed() { app.go_back() }
-  if ui.is_pressed(:char('n'), help: "next change") { app.go_to_next_change() }
-  if ui.is_pressed(:char('N')) { app.go_to_previous_change() }
+  if ui.is_pressed(:char('n'), help: "next change") { app.go_to_next_mark() }
+  if ui.is_pressed(:char('N')) { app.go_to_previous_mark() }
   if ui.is_pressed(:char('d'), help: "dates") { app.start_picking(:tonight) }
   if ui.is_pressed(:char('p'), help: "pocket list") { app.show_pocket_list() }
 }

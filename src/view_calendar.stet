@@ -63,6 +63,6 @@ fn day_cell(picker: Picker, date: Date, is_narrow: Bool) -> Run {
   }
 
   is_too_late = picker.step is :last_worked and date > picker.shifts.tonight
-  style = if date == picker.shifts.tonight { changed_style } else { Style { dim: is_too_late } }
+  style = if date == picker.shifts.tonight { marked_style } else { Style { dim: is_too_late } }
   Run { text: cell(day, is_narrow), style }
 }

@@ -11,7 +11,7 @@ const counts_indent = 2
 // `counts` has a newline between its lines.
 data Row {
   name: Text,
-  changes: Int,
+  marks: Int,
   mark: Text,
   is_stacked: Bool,
   name_width: Size,
@@ -20,14 +20,8 @@ data Row {
 }
 
 fn Row.new(app: App, place: Place, name: Str, width: Size) -> Row {
-  changes = app.comparison.changes_at(place)
-  mark = if changes == 0 {
-    ""
-  } else if place is :mailbox(_) {
-    "changed"
-  } else {
-    "{changes} changed"
-  }
+  marks = app.comparison.marks_at(place)
+  mark = if marks == 0 { "" } else if place is :mailbox(_) { "changed" } else { "{marks} changed" }
 
   var counts = app.comparison.counts_at(place)
     .map(count => Run { text: count.text(app.book), style: count_style(count) })
@@ -41,7 +35,7 @@ fn Row.new(app: App, place: Place, name: Str, width: Size) -> Row {
   room = if is_stacked { max(width - counts_indent, 1) } else { beside }
   lines = break_between(counts, room)
   height = tui.wrap(lines, room).size + Int(is_stacked)
-  Row { name, changes, mark, is_stacked, name_width, counts: lines, height }
+  Row { name, marks, mark, is_stacked, name_width, counts: lines, height }
 }
 
 // Puts as many counts on each line as fit whole, since half of "0 FIN (-1)" would mislead.
@@ -69,9 +63,9 @@ fn count_style(count: Count) -> Style {
 
 // A change is marked in words as well as in color, for terminals that have none.
 fn Row.show(self) {
-  style = if @changes > 0 { changed_style } else { Style {} }
+  style = if @marks > 0 { marked_style } else { Style {} }
   ui.row(gap: 1, () => {
-    ui.label(if @changes > 0 { "*" } else { " " }, style: style, width: :fixed(1))
+    ui.label(if @marks > 0 { "*" } else { " " }, style: style, width: :fixed(1))
     if @is_stacked {
       ui.text(@name, style: style, width: :fill)
       ui.label(@mark, style: style, width: :fit)
