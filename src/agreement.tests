@@ -5,6 +5,7 @@ import ./app { App }
 import ./book { Place }
 import ./book_file
 import ./comparison { Shifts }
+import ./load { Load }
 import ./model { Day, Fortnight, Model, Plan, Spot, Stride, Takes }
 
 pub data Sketch {
@@ -83,6 +84,17 @@ test "counts, marks and the pocket list agree with the model" (sketch: Sketch, d
           expect app.remarks[door].any(remark => remark.title == paper)
         }
       }
+    }
+  }
+}
+
+test "the usual counts agree with the model" (sketch: Sketch, day: Day) {
+  model = model_of(sketch)
+  book = book_file.parse(model.text())
+  for (last, tonight) in pairs_with(day) {
+    usual = Load.new(book, :usual(date_of(model, last), date_of(model, tonight)))
+    for spot in model.spots {
+      expect usual.at(place_of(spot)) == model.usual_counts(spot.doors, last, tonight)
     }
   }
 }

@@ -18,8 +18,8 @@ pub type Comparison {
 // This is worked out from the subscriptions, and not from the counts that the code compares.
 pub spec fn papers_differ(book: Book, shifts: Shifts, mailbox: Int) -> Bool {
   any title in 0..book.titles.size {
-    copies_sent(book.subscriptions, shifts.last_worked, mailbox, title)
-      != copies_sent(book.subscriptions, shifts.tonight, mailbox, title)
+    copies_sent(book.subscriptions, :on(shifts.last_worked), mailbox, title)
+      != copies_sent(book.subscriptions, :on(shifts.tonight), mailbox, title)
   }
 }
 
@@ -32,8 +32,8 @@ pub spec fn marks_in(book: Book, shifts: Shifts, place: Place) -> Int {
 
 // Returns whether this is the comparison of its two nights for this book.
 pub spec fn Comparison.is_for(self, book: Book) -> Bool {
-  @before.is_for(book, @shifts.last_worked)
-    and @tonight.is_for(book, @shifts.tonight)
+  @before.is_for(book, :on(@shifts.last_worked))
+    and @tonight.is_for(book, :on(@shifts.tonight))
     and every at in 0..book.mailboxes.size { @marked.has(at) == papers_differ(book, @shifts, at) }
     and every at in @marked { at < book.mailboxes.size }
     and every i in 1..@marked.size { @marked[i - 1] < @marked[i] }
@@ -47,8 +47,8 @@ pub spec fn Comparison.is_for(self, book: Book) -> Bool {
 pub fn Comparison.new(book: Book, shifts: Shifts) -> Comparison {
   claim result.is_for(book)
   claim result.shifts == shifts
-  claim result.before == Load.new(book, shifts.last_worked)
-  claim result.tonight == Load.new(book, shifts.tonight)
+  claim result.before == Load.new(book, :on(shifts.last_worked))
+  claim result.tonight == Load.new(book, :on(shifts.tonight))
 
   claim every at in 0..book.mailboxes.size {
     result.marked.has(at) == papers_differ(book, shifts, at)
@@ -67,8 +67,8 @@ pub fn Comparison.new(book: Book, shifts: Shifts) -> Comparison {
       == result.marked.count(box => book.entrances[book.mailboxes[box].entrance].street == at)
   }
 
-  before = Load.new(book, shifts.last_worked)
-  tonight = Load.new(book, shifts.tonight)
+  before = Load.new(book, :on(shifts.last_worked))
+  tonight = Load.new(book, :on(shifts.tonight))
   marked = differing(before.mailboxes, tonight.mailboxes)
   prove every at in 0..book.mailboxes.size {
     (before.mailboxes[at] != tonight.mailboxes[at]) == papers_differ(book, shifts, at)
@@ -151,14 +151,14 @@ pub data Count { title: Size, before: Int, tonight: Int }
 pub spec fn are_counts_at(counts: [Count], book: Book, shifts: Shifts, place: Place) -> Bool {
   every count in counts {
     count.title < book.titles.size
-      and count.before == copies_at(book, shifts.last_worked, place, count.title)
-      and count.tonight == copies_at(book, shifts.tonight, place, count.title)
+      and count.before == copies_at(book, :on(shifts.last_worked), place, count.title)
+      and count.tonight == copies_at(book, :on(shifts.tonight), place, count.title)
   }
     and every i in 1..counts.size { counts[i - 1].title < counts[i].title }
     and every title in 0..book.titles.size {
       counts.any(count => count.title == title)
-        == (copies_at(book, shifts.last_worked, place, title) != 0
-          or copies_at(book, shifts.tonight, place, title) != 0)
+        == (copies_at(book, :on(shifts.last_worked), place, title) != 0
+          or copies_at(book, :on(shifts.tonight), place, title) != 0)
     }
 }
 

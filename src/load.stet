@@ -1,6 +1,6 @@
-// How many copies of each title go to each place on one night.
-import time { Date }
+// How many copies of each title go to each place on one round.
 import ./book { Book, Place }
+import ./round { Round }
 import ./subscription { Subscription }
 
 // A number of copies for each of the book's titles.
@@ -14,8 +14,8 @@ pub data Load {
 }
 
 pub fn Load.at(self, place: Place) -> [Int] {
-  claim every book: Book, night: Date {
-    if @is_for(book, night) and book.has(place) { are_counts_of(result, book, night, place) }
+  claim every book: Book, round: Round {
+    if @is_for(book, round) and book.has(place) { are_counts_of(result, book, round, place) }
   }
 
   match place {
@@ -31,43 +31,43 @@ spec fn has_shape(rows: [Counts], places: Int, titles: Int) -> Bool {
 }
 
 // The copies of a title that the subscriptions send to one mailbox.
-pub spec fn copies_sent(papers: [Subscription], night: Date, mailbox: Int, title: Int) -> Int {
+pub spec fn copies_sent(papers: [Subscription], round: Round, mailbox: Int, title: Int) -> Int {
   papers.sum(paper => {
-    is_sent = paper.order.title == title and paper.mailbox_on(night) is some(to) and to == mailbox
+    is_sent = paper.order.title == title and round.mailbox_for(paper) is some(to) and to == mailbox
     if is_sent { paper.order.copies } else { 0 }
   })
 }
 
 // The sum of those over the mailboxes in a place.
-pub spec fn copies_at(book: Book, night: Date, place: Place, title: Int) -> Int {
-  if place is :mailbox(at) { return copies_sent(book.subscriptions, night, at, title) }
+pub spec fn copies_at(book: Book, round: Round, place: Place, title: Int) -> Int {
+  if place is :mailbox(at) { return copies_sent(book.subscriptions, round, at, title) }
   range_list(0, book.mailboxes.size).sum(at => {
-    if book.is_within(at, place) { copies_sent(book.subscriptions, night, at, title) } else { 0 }
+    if book.is_within(at, place) { copies_sent(book.subscriptions, round, at, title) } else { 0 }
   })
 }
 
-spec fn are_counts_of(counts: [Int], book: Book, night: Date, place: Place) -> Bool {
+spec fn are_counts_of(counts: [Int], book: Book, round: Round, place: Place) -> Bool {
   counts.size == book.titles.size
-    and every title, count in counts { count == copies_at(book, night, place, title) }
+    and every title, count in counts { count == copies_at(book, round, place, title) }
 }
 
-// Returns whether the load has the right counts for every place in this book, on this night.
-pub spec fn Load.is_for(self, book: Book, night: Date) -> Bool {
+// Returns whether the load has the right counts for every place in this book, on this round.
+pub spec fn Load.is_for(self, book: Book, round: Round) -> Bool {
   has_shape(@mailboxes, book.mailboxes.size, book.titles.size)
     and @entrances.size == book.entrances.size
     and @streets.size == book.streets.size
     and every at, counts in @mailboxes {
-      every title, count in counts { count == copies_sent(book.subscriptions, night, at, title) }
+      every title, count in counts { count == copies_sent(book.subscriptions, round, at, title) }
     }
-    and every at, counts in @entrances { are_counts_of(counts, book, night, :entrance(at)) }
-    and every at, counts in @streets { are_counts_of(counts, book, night, :street(at)) }
-    and are_counts_of(@route, book, night, :route)
+    and every at, counts in @entrances { are_counts_of(counts, book, round, :entrance(at)) }
+    and every at, counts in @streets { are_counts_of(counts, book, round, :street(at)) }
+    and are_counts_of(@route, book, round, :route)
 }
 
 // The copies of a title that the subscriptions send anywhere on the route.
-spec fn copies_on_route(papers: [Subscription], night: Date, title: Int) -> Int {
+spec fn copies_on_route(papers: [Subscription], round: Round, title: Int) -> Int {
   papers.sum(paper => {
-    is_sent = paper.order.title == title and paper.mailbox_on(night) is not none
+    is_sent = paper.order.title == title and round.mailbox_for(paper) is not none
     if is_sent { paper.order.copies } else { 0 }
   })
 }
@@ -79,15 +79,15 @@ spec fn group_sum(mailboxes: [Counts], groups: [Size], group: Int, title: Int) -
   })
 }
 
-pub fn Load.new(book: Book, night: Date) -> Load {
-  claim result.is_for(book, night)
+pub fn Load.new(book: Book, round: Round) -> Load {
+  claim result.is_for(book, round)
   claim has_shape(result.mailboxes, book.mailboxes.size, book.titles.size)
   claim has_shape(result.entrances, book.entrances.size, book.titles.size)
   claim has_shape(result.streets, book.streets.size, book.titles.size)
   claim result.route.size == book.titles.size
 
   claim every at, counts in result.mailboxes {
-    every title, count in counts { count == copies_sent(book.subscriptions, night, at, title) }
+    every title, count in counts { count == copies_sent(book.subscriptions, round, at, title) }
   }
 
   // An entrance, a street and the route each have the sum of their mailboxes.
@@ -114,11 +114,11 @@ pub fn Load.new(book: Book, night: Date) -> Load {
 
   // The bag is empty at the end of the round: no paper is counted twice or left out.
   claim every title, count in result.route {
-    count == copies_on_route(book.subscriptions, night, title)
+    count == copies_on_route(book.subscriptions, round, title)
   }
 
   titles = book.titles.size
-  mailboxes = fill_mailboxes(book, night)
+  mailboxes = fill_mailboxes(book, round)
   entrances =
     add_up(mailboxes, book.mailboxes.map(box => box.entrance), book.entrances.size, titles)
   streets =
@@ -127,25 +127,25 @@ pub fn Load.new(book: Book, night: Date) -> Load {
   Load { mailboxes, entrances, streets, route }
 }
 
-fn fill_mailboxes(book: Book, night: Date) -> List<Counts> {
+fn fill_mailboxes(book: Book, round: Round) -> List<Counts> {
   claim has_shape(result, book.mailboxes.size, book.titles.size)
   claim every at, counts in result {
-    every title, count in counts { count == copies_sent(book.subscriptions, night, at, title) }
+    every title, count in counts { count == copies_sent(book.subscriptions, round, at, title) }
   }
 
   claim every title in 0..book.titles.size {
-    result.sum(counts => counts[title]) == copies_on_route(book.subscriptions, night, title)
+    result.sum(counts => counts[title]) == copies_on_route(book.subscriptions, round, title)
   }
 
   var mailboxes = List.filled(book.mailboxes.size, List.filled(book.titles.size, 0))
   for done, paper in book.subscriptions {
     invariant every at, counts in mailboxes {
       every title, count in counts {
-        count == copies_sent(book.subscriptions[..done], night, at, title)
+        count == copies_sent(book.subscriptions[..done], round, at, title)
       }
     }
 
-    if paper.mailbox_on(night) is some(to) {
+    if round.mailbox_for(paper) is some(to) {
       mailboxes[to][paper.order.title] += paper.order.copies
     }
   }

@@ -30,7 +30,7 @@ pub fn Fortnight.written(self, day: Int) -> Text {
   "{year}-{month.zero_pad(2)}-{date.zero_pad(2)}"
 }
 
-fn Fortnight.weekday_of(self, day: Int) -> Int { (@weekday + day) % 7 }
+fn Fortnight.weekday_of(self, day: Int) -> Int { (@weekday + day).floor_mod(7) }
 
 const weekday_names = ["Mon", "Tue", "Wed", "Thu", "Fri", "Sat", "Sun"]
 
@@ -260,6 +260,29 @@ pub fn Model.counts(self, doors: [Int], day: Int) -> List<Int> {
   var counts: List<Int> = [0, 0, 0]
   for takes in @orders {
     if doors.any(door => @goes_to(takes, door, day)) { counts[takes.paper] += takes.copies }
+  }
+
+  counts
+}
+
+// Returns the latest of an order's weekdays, up to and including a day. It may be before day 0.
+fn Model.latest_day(self, takes: Takes, day: Int) -> Int {
+  if takes.days.has(@fortnight.weekday_of(day)) { day } else { @latest_day(takes, day - 1) }
+}
+
+// Returns whether the carrier expects the paper of an unbroken order to go to a door tonight.
+fn Model.is_expected(self, takes: Takes, door: Int, last: Int, tonight: Int) -> Bool {
+  takes.days.has(@fortnight.weekday_of(tonight))
+    and takes.has(last)
+    and @goes_to(takes, door, @latest_day(takes, last))
+}
+
+pub fn Model.usual_counts(self, doors: [Int], last: Int, tonight: Int) -> List<Int> {
+  var counts: List<Int> = [0, 0, 0]
+  for takes in @unbroken_orders() {
+    if doors.any(door => @is_expected(takes, door, last, tonight)) {
+      counts[takes.paper] += takes.copies
+    }
   }
 
   counts

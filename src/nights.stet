@@ -84,6 +84,25 @@ pub fn Weekdays.has(self, night: Date) -> Bool {
   @is_included[night.weekday() - 1]
 }
 
+// Returns whether a night is the latest of these weekdays, up to and including `limit`.
+pub spec fn Weekdays.is_latest(self, night: Date, limit: Date) -> Bool {
+  night <= limit and @is_included[weekday_of(night)] and every later: Date {
+    if night < later <= limit { not @is_included[weekday_of(later)] }
+  }
+}
+
+// Returns none if the calendar has no such night.
+pub fn Weekdays.latest(self, limit: Date) -> Date? {
+  claim every night: Date { (result == night) == @is_latest(night, limit) }
+
+  for days_back in 0..7 {
+    night = try limit.plus_days(-days_back)
+    if @has(night) { return night }
+  }
+
+  none
+}
+
 const weekday_names = ["Mon", "Tue", "Wed", "Thu", "Fri", "Sat", "Sun"]
 
 pub fn Weekdays.text(self) -> Text {

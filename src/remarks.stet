@@ -28,8 +28,8 @@ pub spec fn explain(remarks: [List<Remark>], book: Book, shifts: Shifts) -> Bool
 }
 
 spec fn is_unchanged(papers: [Subscription], shifts: Shifts, mailbox: Int, title: Int) -> Bool {
-  copies_sent(papers, shifts.last_worked, mailbox, title)
-    == copies_sent(papers, shifts.tonight, mailbox, title)
+  copies_sent(papers, :on(shifts.last_worked), mailbox, title)
+    == copies_sent(papers, :on(shifts.tonight), mailbox, title)
 }
 
 // Returns the remarks for each mailbox. They explain each count that has changed, and each hold or

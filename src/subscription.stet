@@ -77,7 +77,11 @@ pub fn Subscription.mailbox_on(self, night: Date) -> Size? {
     }
   }
 
-  match @whereabouts(night) {
+  @mailbox_for(@whereabouts(night))
+}
+
+pub fn Subscription.mailbox_for(self, whereabouts: Whereabouts) -> Size? {
+  match whereabouts {
     :home => @order.home
     :detoured(detour) => if detour.to is :mailbox(cabin) { cabin } else { none }
     :not_started | :ended | :day_off => none

@@ -1,0 +1,45 @@
+// One walk of the route, either as the book has it or as the carrier would make it from habit.
+import time { Date }
+import ./subscription { Subscription, Whereabouts }
+
+// The usual round is what she expects tonight, if she knows the route up to the night last worked.
+pub type Round = on(Date) | usual(last_worked: Date, tonight: Date)
+
+// Returns the night that decides where a paper goes on this round.
+pub fn Round.night_for(self, paper: Subscription) -> Date? {
+  match self {
+    :on(night) => night
+    :usual(last_worked, _) => paper.order.weekdays.latest(last_worked)
+  }
+}
+
+pub fn Round.whereabouts(self, paper: Subscription) -> Whereabouts {
+  if self is :usual(last_worked, tonight) {
+    if paper.order.span.begins_after(last_worked) { return :not_started }
+    if paper.order.span.ends_before(last_worked) { return :ended }
+    if not paper.order.weekdays.has(tonight) { return :day_off }
+  }
+
+  if @night_for(paper) is some(night) { return paper.whereabouts(night) }
+
+  // That night is before the calendar's first date, and so before every date in the book.
+  if paper.order.span.first is none { :home } else { :not_started }
+}
+
+// Returns the mailbox on this route that gets the paper, if any does.
+pub fn Round.mailbox_for(self, paper: Subscription) -> Size? {
+  claim if self is :on(night) { result == paper.mailbox_on(night) }
+
+  // She only expects a paper on its own weekdays, and from a line that she knew.
+  claim if self is :usual(last_worked, tonight) {
+    if paper.order.weekdays.has(tonight) and paper.order.span.has(last_worked) {
+      every night: Date {
+        if paper.order.weekdays.is_latest(night, last_worked) { result == paper.mailbox_on(night) }
+      }
+    } else {
+      result is none
+    }
+  }
+
+  paper.mailbox_for(@whereabouts(paper))
+}

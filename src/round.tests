@@ -1,0 +1,31 @@
+import ./book_file
+import ./helpers { january }
+
+// Returns the mailbox where Berg's one paper is expected: 0 for home, and 1 for the cabin.
+fn expected_at(lines: Str, last_worked: Date, tonight: Date) -> Size? {
+  start = "route R\ntitle POST Post\nstreet Elm\nentrance 1\nmailbox Berg"
+  book = book_file.parse("{start}\n{lines}\nmailbox Cabin")
+  Round.usual(last_worked, tonight).mailbox_for(book.subscriptions[0])
+}
+
+test "a paper is expected where it went on the latest of its weekdays" {
+  (plan, mailbox) = each(
+    ("hold from 2027-01-09", some(0)),
+    ("hold from 2027-01-08 through 2027-01-08", none),
+    ("forward from 2027-01-08 through 2027-01-08 to Rome", none),
+    ("move from 2027-01-08 through 2027-01-08 to Elm / 1 / Cabin", some(1)),
+    ("move from 2027-01-04 through 2027-01-07 to Elm / 1 / Cabin", some(0)),
+  )
+  expect expected_at("takes POST mon-fri\n{plan}", january(10), january(11)) == mailbox
+}
+
+test "a paper isn't expected on another weekday, after its end, or before it has first come" {
+  terms = each("tue-fri", "mon-fri through 2027-01-09", "mon-fri from 2027-01-09")
+  expect expected_at("takes POST {terms}", january(10), january(11)) is none
+}
+
+test "a line with no beginning is known on the calendar's first date" {
+  (saturday, sunday) = (Date { year: 0, month: 1, day: 1 }, Date { year: 0, month: 1, day: 2 })
+  expect expected_at("takes POST sun\nhold from 0000-01-01", saturday, sunday) == 0
+  expect expected_at("takes POST sun from 0000-01-01", saturday, sunday) is none
+}
