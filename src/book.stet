@@ -26,6 +26,7 @@ pub data Book {
     and mailboxes.all(mailbox => mailbox.entrance < entrances.size)
     and every i in 1..entrances.size { entrances[i - 1].street <= entrances[i].street }
     and every i in 1..mailboxes.size { mailboxes[i - 1].entrance <= mailboxes[i].entrance }
+    and orders.all(order => order.title < titles.size and order.home < mailboxes.size)
     and subscriptions.all(paper => paper.order.title < titles.size)
     and subscriptions.all(paper => paper.order.home < mailboxes.size)
     and subscriptions.all(paper => paper.detours.all(detour => {

@@ -1,0 +1,58 @@
+// What a household takes of a title in a week, whatever its holds, moves and forwards.
+import time { Date }
+import ./book { Book }
+import ./subscription { Order }
+
+// The copies on one weekday, from the lines whose dates include a night. Monday is 0.
+spec fn copies_ordered(lines: [Order], home: Int, title: Int, night: Date, day: Int) -> Int {
+  lines.sum(line => {
+    is_own = line.home == home and line.title == title and line.span.has(night)
+    if is_own and line.weekdays.is_included.get(day) == true { line.copies } else { 0 }
+  })
+}
+
+pub spec fn order_differs(book: Book, home: Int, title: Int, before: Date, after: Date) -> Bool {
+  any day in 0..7 {
+    copies_ordered(book.orders, home, title, before, day)
+      != copies_ordered(book.orders, home, title, after, day)
+  }
+}
+
+// Returns the titles, for each mailbox, whose weekly order differs between two nights.
+pub fn reordered_titles(book: Book, before: Date, after: Date) -> List<List<Size>> {
+  claim result.size == book.mailboxes.size
+  claim every home, titles in result {
+    every title: Size {
+      titles.has(title) == order_differs(book, home, title, before, after)
+    }
+  }
+
+  var reordered = List.filled(book.mailboxes.size, List<Size>())
+  for (home, title, _), gain in gains(book.orders, before, after) {
+    if gain != 0 { reordered[home].push_unique(title) }
+  }
+
+  reordered
+}
+
+// Returns how many more copies are ordered on the second night, by mailbox, title and weekday.
+fn gains(lines: [Order], before: Date, after: Date) -> Map<(Size, Size, Size), Int> {
+  claim every home: Size, title: Size, day: Size {
+    (result.get((home, title, day)) else 0)
+      == copies_ordered(lines, home, title, after, day)
+        - copies_ordered(lines, home, title, before, day)
+  }
+
+  var gained = Map<(Size, Size, Size), Int>()
+  for line in lines {
+    if line.span.has(before) == line.span.has(after) { continue }
+    gain = if line.span.has(after) { Int(line.copies) } else { -Int(line.copies) }
+    for day, is_included in line.weekdays.is_included {
+      if is_included {
+        gained.get_or_insert((line.home, line.title, day), 0) += gain
+      }
+    }
+  }
+
+  gained
+}
