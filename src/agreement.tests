@@ -4,8 +4,7 @@ import time { Date }
 import ./app { App }
 import ./book { Place }
 import ./book_file
-import ./comparison { Shifts }
-import ./load { Load }
+import ./comparison { Comparison, Shifts }
 import ./model { Day, Fortnight, Model, Plan, Spot, Stride, Takes }
 
 pub data Sketch {
@@ -67,7 +66,7 @@ test "counts, marks and the pocket list agree with the model" (sketch: Sketch, d
       expect app.book.address_of(place) == spot.address
       expect app.comparison.before.at(place) == model.counts(spot.doors, last)
       expect app.comparison.tonight.at(place) == model.counts(spot.doors, tonight)
-      expect app.comparison.marks_at(place) == model.changes(spot.doors, last, tonight)
+      expect app.comparison.marks_at(place) == model.marks(spot.doors, last, tonight)
     }
 
     expect app.pocket_list().lines().filter(line => not is_reason(line)).join("\n")
@@ -88,13 +87,18 @@ test "counts, marks and the pocket list agree with the model" (sketch: Sketch, d
   }
 }
 
-test "the usual counts agree with the model" (sketch: Sketch, day: Day) {
-  model = model_of(sketch)
+test "the usual counts and the news agree with the model" (sketch: Sketch, day: Day) {
+  model = Model { ..model_of(sketch), is_news: true }
   book = book_file.parse(model.text())
   for (last, tonight) in pairs_with(day) {
-    usual = Load.new(book, :usual(date_of(model, last), date_of(model, tonight)))
+    shifts = Shifts { last_worked: date_of(model, last), tonight: date_of(model, tonight) }
+    news = Comparison.new(book, shifts, :news)
     for spot in model.spots {
-      expect usual.at(place_of(spot)) == model.usual_counts(spot.doors, last, tonight)
+      place = place_of(spot)
+      expect news.before.at(place) == model.usual_counts(spot.doors, last, tonight)
+      expect news.marks_at(place) == model.marks(spot.doors, last, tonight)
+      expect news.counts_at(place).map(count => count.text(book))
+        == model.count_texts(spot, last, tonight)
     }
   }
 }

@@ -1,57 +1,99 @@
-// What differs between the night that a carrier last worked and tonight.
+// What differs between the round that a carrier has in mind and tonight's.
 import time { Date }
 import ./book { Book, Place }
 import ./load { Counts, Load, copies_at, copies_sent }
+import ./round { Round }
+import ./weekly_order { order_differs }
 
 pub data Shifts { last_worked: Date, tonight: Date } where last_worked <= tonight
 
+// The changes compare tonight with the night last worked, and the news with the usual papers.
+pub type Mode = changes | news
+
+pub fn Shifts.round_before(self, mode: Mode) -> Round {
+  match mode {
+    :changes => :on(@last_worked)
+    :news => :usual(@last_worked, @tonight)
+  }
+}
+
 pub type Comparison {
   pub readonly shifts: Shifts,
+  pub readonly mode: Mode,
   pub readonly before: Load,
   pub readonly tonight: Load,
-  // The mailboxes whose papers differ, in walking order.
+  // For each mailbox, the titles that are news because its weekly order differs.
+  pub readonly reordered: List<List<Size>>,
+  // The mailboxes that have changed, or have news, in walking order.
   pub readonly marked: List<Size>,
   marked_by_entrance: List<Int>,
   marked_by_street: List<Int>,
 }
 
-// This is worked out from the subscriptions, and not from the counts that the code compares.
-pub spec fn papers_differ(book: Book, shifts: Shifts, mailbox: Int) -> Bool {
-  any title in 0..book.titles.size {
-    copies_sent(book.subscriptions, :on(shifts.last_worked), mailbox, title)
+pub spec fn is_reordered(book: Book, shifts: Shifts, mode: Mode, mailbox: Int, title: Int) -> Bool {
+  mode is :news and order_differs(book, mailbox, title, shifts.last_worked, shifts.tonight)
+}
+
+// Returns whether a title has changed at a mailbox, or has news there. This is worked out from the
+// subscriptions, and not from the counts that the code compares.
+pub spec fn title_differs(
+  book: Book,
+  shifts: Shifts,
+  mode: Mode,
+  mailbox: Int,
+  title: Int,
+) -> Bool {
+  is_reordered(book, shifts, mode, mailbox, title)
+    or copies_sent(book.subscriptions, shifts.round_before(mode), mailbox, title)
       != copies_sent(book.subscriptions, :on(shifts.tonight), mailbox, title)
-  }
+}
+
+pub spec fn papers_differ(book: Book, shifts: Shifts, mode: Mode, mailbox: Int) -> Bool {
+  any title in 0..book.titles.size { title_differs(book, shifts, mode, mailbox, title) }
 }
 
 // The number of mailboxes in a place whose papers differ.
-pub spec fn marks_in(book: Book, shifts: Shifts, place: Place) -> Int {
-  if place is :mailbox(at) { return Int(papers_differ(book, shifts, at)) }
+pub spec fn marks_in(book: Book, shifts: Shifts, mode: Mode, place: Place) -> Int {
+  if place is :mailbox(at) { return Int(papers_differ(book, shifts, mode, at)) }
   range_list(0, book.mailboxes.size)
-    .count(at => book.is_within(at, place) and papers_differ(book, shifts, at))
+    .count(at => book.is_within(at, place) and papers_differ(book, shifts, mode, at))
 }
 
 // Returns whether this is the comparison of its two nights for this book.
 pub spec fn Comparison.is_for(self, book: Book) -> Bool {
-  @before.is_for(book, :on(@shifts.last_worked))
+  @before.is_for(book, @shifts.round_before(@mode))
     and @tonight.is_for(book, :on(@shifts.tonight))
-    and every at in 0..book.mailboxes.size { @marked.has(at) == papers_differ(book, @shifts, at) }
+    and @reordered.size == book.mailboxes.size
+    and every at, titles in @reordered {
+      every title: Size {
+        titles.has(title) == is_reordered(book, @shifts, @mode, at, title)
+      }
+    }
+    and every at in 0..book.mailboxes.size {
+      @marked.has(at) == papers_differ(book, @shifts, @mode, at)
+    }
     and every at in @marked { at < book.mailboxes.size }
     and every i in 1..@marked.size { @marked[i - 1] < @marked[i] }
-    and @marked == range_list(0, book.mailboxes.size).filter(at => papers_differ(book, @shifts, at))
+    and @marked
+      == range_list(0, book.mailboxes.size).filter(at => papers_differ(book, @shifts, @mode, at))
     and @marked_by_entrance.size == book.entrances.size
     and @marked_by_street.size == book.streets.size
-    and every at, marks in @marked_by_entrance { marks == marks_in(book, @shifts, :entrance(at)) }
-    and every at, marks in @marked_by_street { marks == marks_in(book, @shifts, :street(at)) }
+    and every at, marks in @marked_by_entrance {
+      marks == marks_in(book, @shifts, @mode, :entrance(at))
+    }
+    and every at, marks in @marked_by_street {
+      marks == marks_in(book, @shifts, @mode, :street(at))
+    }
 }
 
-pub fn Comparison.new(book: Book, shifts: Shifts) -> Comparison {
+pub fn Comparison.new(book: Book, shifts: Shifts, mode: Mode = :changes) -> Comparison {
   claim result.is_for(book)
-  claim result.shifts == shifts
-  claim result.before == Load.new(book, :on(shifts.last_worked))
+  claim result.shifts == shifts and result.mode == mode
+  claim result.before == Load.new(book, shifts.round_before(mode))
   claim result.tonight == Load.new(book, :on(shifts.tonight))
 
   claim every at in 0..book.mailboxes.size {
-    result.marked.has(at) == papers_differ(book, shifts, at)
+    result.marked.has(at) == papers_differ(book, shifts, mode, at)
   }
 
   claim every at in result.marked { at < book.mailboxes.size }
@@ -67,46 +109,55 @@ pub fn Comparison.new(book: Book, shifts: Shifts) -> Comparison {
       == result.marked.count(box => book.entrances[book.mailboxes[box].entrance].street == at)
   }
 
-  before = Load.new(book, :on(shifts.last_worked))
+  before = Load.new(book, shifts.round_before(mode))
   tonight = Load.new(book, :on(shifts.tonight))
-  marked = differing(before.mailboxes, tonight.mailboxes)
+  reordered = match mode {
+    :changes => List.filled(book.mailboxes.size, List<Size>())
+    :news => weekly_order.reordered_titles(book, shifts.last_worked, shifts.tonight)
+  }
+
+  marked = differing(before.mailboxes, tonight.mailboxes, reordered)
   prove every at in 0..book.mailboxes.size {
-    (before.mailboxes[at] != tonight.mailboxes[at]) == papers_differ(book, shifts, at)
+    (before.mailboxes[at] != tonight.mailboxes[at] or not reordered[at].is_empty())
+      == papers_differ(book, shifts, mode, at)
   }
 
   proof filter_same(
     range_list(0, book.mailboxes.size),
-    at => before.mailboxes[at] != tonight.mailboxes[at],
-    at => papers_differ(book, shifts, at),
+    at => before.mailboxes[at] != tonight.mailboxes[at] or not reordered[at].is_empty(),
+    at => papers_differ(book, shifts, mode, at),
   )
-  prove marked == range_list(0, book.mailboxes.size).filter(at => papers_differ(book, shifts, at))
+  prove marked
+    == range_list(0, book.mailboxes.size).filter(at => papers_differ(book, shifts, mode, at))
   entrances = marked.map(at => book.mailboxes[at].entrance)
   streets = marked.map(at => book.street_of(book.mailboxes[at]))
   Comparison {
     shifts,
+    mode,
     before,
     tonight,
+    reordered,
     marked,
     marked_by_entrance: histogram(entrances, book.entrances.size),
     marked_by_street: histogram(streets, book.streets.size),
   }
 }
 
-// Returns how many changed mailboxes a place has. It's marked if there are any.
+// Returns how many marked mailboxes a place has. It's marked if there are any.
 pub fn Comparison.marks_at(self, place: Place) -> Int {
   claim if place is :mailbox(at) { (result > 0) == @marked.has(at) }
   claim if place is :route { result == @marked.size }
   claim every book: Book {
-    if @is_for(book) and book.has(place) { result == marks_in(book, @shifts, place) }
+    if @is_for(book) and book.has(place) { result == marks_in(book, @shifts, @mode, place) }
   }
 
   prove every book: Book {
-    if @is_for(book) { @marked.size == marks_in(book, @shifts, :route) }
+    if @is_for(book) { @marked.size == marks_in(book, @shifts, @mode, :route) }
   } by {
     count_same(
       range_list(0, book.mailboxes.size),
-      at => papers_differ(book, @shifts, at),
-      at => book.is_within(at, :route) and papers_differ(book, @shifts, at),
+      at => papers_differ(book, @shifts, @mode, at),
+      at => book.is_within(at, :route) and papers_differ(book, @shifts, @mode, at),
     )
   }
 
@@ -118,17 +169,21 @@ pub fn Comparison.marks_at(self, place: Place) -> Int {
   }
 }
 
-fn differing(before: [Counts], after: [Counts]) -> List<Size> {
-  require before.size == after.size
+fn differing(before: [Counts], after: [Counts], reordered: [List<Size>]) -> List<Size> {
+  require before.size == after.size and before.size == reordered.size
 
-  claim result == range_list(0, before.size).filter(at => before[at] != after[at])
-  claim every at in 0..before.size { result.has(at) == (before[at] != after[at]) }
+  claim result == range_list(0, before.size)
+    .filter(at => before[at] != after[at] or not reordered[at].is_empty())
+  claim every at in 0..before.size {
+    result.has(at) == (before[at] != after[at] or not reordered[at].is_empty())
+  }
+
   claim every at in result { at < before.size }
   claim every i in 1..result.size { result[i - 1] < result[i] }
 
   var positions = List<Size>()
   for at, counts in before {
-    if counts != after[at] { positions.push(at) }
+    if counts != after[at] or not reordered[at].is_empty() { positions.push(at) }
   }
 
   positions
@@ -146,31 +201,43 @@ fn histogram(values: [Size], size: Size) -> List<Int> {
 // One title at one place.
 pub data Count { title: Size, before: Int, tonight: Int }
 
-// Returns whether these are a place's counts on the two nights. They're in the book's order, and
-// leave out just the titles that it gets on neither night.
-pub spec fn are_counts_at(counts: [Count], book: Book, shifts: Shifts, place: Place) -> Bool {
+// Returns whether these are a place's counts on the two rounds. They're in the book's order, and
+// leave out just the titles that it gets on neither, unless it's a stop where they have news.
+pub spec fn are_counts_at(
+  counts: [Count],
+  book: Book,
+  shifts: Shifts,
+  mode: Mode,
+  place: Place,
+) -> Bool {
   every count in counts {
     count.title < book.titles.size
-      and count.before == copies_at(book, :on(shifts.last_worked), place, count.title)
+      and count.before == copies_at(book, shifts.round_before(mode), place, count.title)
       and count.tonight == copies_at(book, :on(shifts.tonight), place, count.title)
   }
     and every i in 1..counts.size { counts[i - 1].title < counts[i].title }
     and every title in 0..book.titles.size {
       counts.any(count => count.title == title)
-        == (copies_at(book, :on(shifts.last_worked), place, title) != 0
-          or copies_at(book, :on(shifts.tonight), place, title) != 0)
+        == (copies_at(book, shifts.round_before(mode), place, title) != 0
+          or copies_at(book, :on(shifts.tonight), place, title) != 0
+          or (place is :mailbox(at) and is_reordered(book, shifts, mode, at, title)))
     }
 }
 
 pub fn Comparison.counts_at(self, place: Place) -> List<Count> {
   claim every book: Book {
-    if @is_for(book) and book.has(place) { are_counts_at(result, book, @shifts, place) }
+    if @is_for(book) and book.has(place) { are_counts_at(result, book, @shifts, @mode, place) }
   }
 
-  pair_up(@before.at(place), @tonight.at(place))
+  pair_up(@before.at(place), @tonight.at(place), @reordered_at(place))
 }
 
-fn pair_up(before: [Int], tonight: [Int]) -> List<Count> {
+fn Comparison.reordered_at(self, place: Place) -> [Size] {
+  if place is :mailbox(at) { @reordered[at] } else { [] }
+}
+
+// The titles in `kept` are listed even if both of their counts are zero.
+fn pair_up(before: [Int], tonight: [Int], kept: [Size]) -> List<Count> {
   require before.size == tonight.size
 
   claim every count in result {
@@ -181,12 +248,13 @@ fn pair_up(before: [Int], tonight: [Int]) -> List<Count> {
 
   claim every i in 1..result.size { result[i - 1].title < result[i].title }
   claim every title in 0..tonight.size {
-    result.any(count => count.title == title) == (before[title] != 0 or tonight[title] != 0)
+    result.any(count => count.title == title)
+      == (before[title] != 0 or tonight[title] != 0 or kept.has(title))
   }
 
   var counts = List<Count>()
   for title in 0..tonight.size {
-    if before[title] != 0 or tonight[title] != 0 {
+    if before[title] != 0 or tonight[title] != 0 or kept.has(title) {
       counts.push(Count { title, before: before[title], tonight: tonight[title] })
     }
   }

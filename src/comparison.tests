@@ -38,3 +38,12 @@ test "a street is marked when a paper moves along it, though its totals are the 
   expect comparison.marks_at(:street(0)) == 2
   expect comparison.counts_at(:street(0)) == [Count { title: 0, before: 1, tonight: 1 }]
 }
+
+test "a title with news and no copies is listed at its stop, and not around it" {
+  start = "route R\ntitle POST Post\nstreet Elm\nentrance 1\nmailbox Ann"
+  book = book_file.parse("{start}\ntakes POST sun from 2027-01-05")
+  news = Comparison.new(book, shifts_of(4, 5), :news)
+  expect news.counts_at(:mailbox(0)) == [Count { title: 0, before: 0, tonight: 0 }]
+  expect news.counts_at(:entrance(0)).is_empty() and news.marks_at(:entrance(0)) == 1
+  expect Comparison.new(book, shifts_of(4, 5)).marked.is_empty()
+}

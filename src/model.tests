@@ -111,6 +111,8 @@ pub data Model {
   spots: List<Spot> = [Spot { depth: 0, number: 0, name: "Route", address: "Route" }],
   orders: List<Takes> = [],
   plans: List<Plan> = [],
+  // Whether the carrier is looking at the news view.
+  is_news: Bool = false,
 }
 
 // Lays out a route, which always has a mailbox.
@@ -289,18 +291,52 @@ pub fn Model.usual_counts(self, doors: [Int], last: Int, tonight: Int) -> List<I
 }
 
 // Returns how many of these doors have different papers on the two days.
-pub fn Model.changes(self, doors: [Int], last: Int, tonight: Int) -> Int {
+fn Model.changes(self, doors: [Int], last: Int, tonight: Int) -> Int {
   doors.count(door => @counts([door], last) != @counts([door], tonight))
 }
 
-// Returns a text such as "2 T0 (+1)" for each title that these doors get on either day.
-pub fn Model.count_texts(self, doors: [Int], last: Int, tonight: Int) -> List<Text> {
+// Returns a household's lines for a title whose dates include a day, in written order.
+fn Model.lines_on(self, door: Int, paper: Int, day: Int) -> List<Takes> {
+  @orders.filter(takes => takes.door == door and takes.paper == paper and takes.has(day))
+}
+
+fn Model.weekly_order(self, door: Int, paper: Int, day: Int) -> List<Int> {
+  lines = @lines_on(door, paper, day)
+  List.filled_by(7, weekday => {
+    lines.sum(takes => if takes.days.has(weekday) { Int(takes.copies) } else { 0 })
+  })
+}
+
+pub fn Model.is_reordered(self, door: Int, paper: Int, last: Int, tonight: Int) -> Bool {
+  @weekly_order(door, paper, last) != @weekly_order(door, paper, tonight)
+}
+
+pub fn Model.has_news(self, door: Int, paper: Int, last: Int, tonight: Int) -> Bool {
+  @counts([door], tonight)[paper] != @usual_counts([door], last, tonight)[paper]
+    or @is_reordered(door, paper, last, tonight)
+}
+
+// Returns how many of these doors have changed, or in the news view, have news.
+pub fn Model.marks(self, doors: [Int], last: Int, tonight: Int) -> Int {
+  if not @is_news { return @changes(doors, last, tonight) }
+  doors.count(door => any paper in 0..3 { @has_news(door, paper, last, tonight) })
+}
+
+// Returns the counts that tonight's are compared with.
+pub fn Model.counts_before(self, doors: [Int], last: Int, tonight: Int) -> List<Int> {
+  if @is_news { @usual_counts(doors, last, tonight) } else { @counts(doors, last) }
+}
+
+// Returns a text such as "2 T0 (+1)" for each title that a place shows.
+pub fn Model.count_texts(self, spot: Spot, last: Int, tonight: Int) -> List<Text> {
   var texts = List<Text>()
-  for paper, now in @counts(doors, tonight) {
-    was = @counts(doors, last)[paper]
+  before = @counts_before(spot.doors, last, tonight)
+  for paper, now in @counts(spot.doors, tonight) {
+    was = before[paper]
+    is_news_here = @is_news and spot.depth == 3 and @has_news(spot.number, paper, last, tonight)
     if now > was { texts.push("{now} T{paper} (+{now - was})") }
     if now < was { texts.push("{now} T{paper} (-{was - now})") }
-    if now == was and now > 0 { texts.push("{now} T{paper}") }
+    if now == was and (now > 0 or is_news_here) { texts.push("{now} T{paper}") }
   }
 
   texts
@@ -318,7 +354,7 @@ pub fn Model.pocket_list(
     "Tonight:     {@fortnight.spoken(tonight)}",
     "Last worked: {@fortnight.spoken(last)}",
   ]
-  for index, count in @count_texts(@doors(), last, tonight) {
+  for index, count in @count_texts(@spots[0], last, tonight) {
     lines.push((if index == 0 { "Carry:" } else { "" }).pad_end(13) + count)
   }
 
@@ -333,7 +369,7 @@ pub fn Model.pocket_list(
     if spot.depth == 2 { lines.push(spot.name) }
     if spot.depth == 3 {
       lines.push("[ ] {spot.name}")
-      for count in @count_texts(spot.doors, last, tonight) {
+      for count in @count_texts(spot, last, tonight) {
         lines.push("    {count}")
         for paper in 0..3 {
           if count.contains(" T{paper} (") { lines.extend(reasons(spot.number, paper)) }

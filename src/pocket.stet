@@ -64,8 +64,8 @@ fn outline(book: Book, comparison: Comparison) -> List<Place> {
   proved require comparison.is_for(book)
 
   // It has every changed stop, once and in walking order, and no other.
-  claim stops_in(result)
-    == range_list(0, book.mailboxes.size).filter(at => papers_differ(book, comparison.shifts, at))
+  claim stops_in(result) == range_list(0, book.mailboxes.size)
+    .filter(at => papers_differ(book, comparison.shifts, comparison.mode, at))
 
   // Each stands under its own street and entrance.
   claim every i, place in result { is_under_own_headings(book, result[..i], place) }

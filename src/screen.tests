@@ -29,9 +29,9 @@ fn words_of(text: Str) -> List<Text> {
 
 // Expects the words of a place's row, as a wide screen has them on one line.
 fn Tour.expect_row(self, shown: Str, name: Str, spot: Spot) {
-  counts = @model.count_texts(spot.doors, @last, @tonight)
+  counts = @model.count_texts(spot, @last, @tonight)
   papers = if counts.is_empty() { "no papers" } else { counts.join(" ") }
-  changes = @model.changes(spot.doors, @last, @tonight)
+  changes = @model.marks(spot.doors, @last, @tonight)
   row = if changes == 0 {
     "{name} {papers}"
   } else if spot.depth == 3 {
