@@ -32,7 +32,7 @@ fn keep_if_valid(edit model: Model, take longer: Model) {
 
 pub fn app_of(model: Model, last: Int, tonight: Int) -> App {
   shifts = Shifts { last_worked: date_of(model, last), tonight: date_of(model, tonight) }
-  App.new(book_file.parse(model.text()), shifts)
+  App.new(book_file.parse(model.text()), shifts, if model.is_news { :news } else { :changes })
 }
 
 fn date_of(model: Model, day: Int) -> Date {
@@ -104,6 +104,10 @@ test "the usual counts and the news agree with the model" (sketch: Sketch, day: 
 }
 
 fn expect_true_reasons(model: Model, day: Day) {
+  for is_news in [false, true] { expect_true_reasons_in_view(Model { ..model, is_news }, day) }
+}
+
+fn expect_true_reasons_in_view(model: Model, day: Day) {
   orders = model.unbroken_orders()
   for (last, tonight) in pairs_with(day) {
     app = app_of(model, last, tonight)
@@ -116,6 +120,16 @@ fn expect_true_reasons(model: Model, day: Day) {
           truths = model.truths(takes, door, last, tonight)
           expect truths.any(truth => said.has(truth))
           allowed.extend(truths)
+        }
+
+        if model.is_news and model.is_reordered(door, paper, last, tonight) {
+          expect said.has(model.new_order(door, paper, tonight))
+          allowed.push(model.new_order(door, paper, tonight))
+        }
+
+        if model.is_news {
+          expect not said.is_empty() or not model.has_news(door, paper, last, tonight)
+          expect not said.any(text => text.starts_with("comes on") or text.starts_with("not on"))
         }
 
         expect said.all(text => allowed.has(text) and said.count(other => other == text) == 1)

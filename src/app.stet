@@ -1,7 +1,7 @@
 // The state of the browser, and what a carrier can do to it. This module knows nothing about keys
 // or the screen.
 import ./book { Book, Place }
-import ./comparison { Comparison, Shifts }
+import ./comparison { Comparison, Mode, Shifts }
 import ./picker { Picker, Step }
 import ./pocket
 import ./remarks { Remark }
@@ -27,18 +27,19 @@ pub type App {
 }
   // The comparison and the remarks are always those of this book and the two nights.
   claim @comparison.is_for(@book)
-  claim remarks.explain(@remarks, @book, @comparison.shifts)
+  claim remarks.explain(@remarks, @book, @comparison.shifts, @comparison.mode)
   // The rows are the places inside the one that's open, with none left out.
   claim @book.has(@opened) and @book.lists(@rows, @opened)
   // Nothing changes the book, and only the calendar changes the nights.
   claim every method { @book == old @book }
   claim every method except [confirm_date] { @comparison.shifts == old @comparison.shifts }
 
-pub fn App.new(take book: Book, shifts: Shifts) -> App {
+pub fn App.new(take book: Book, shifts: Shifts, mode: Mode = :changes) -> App {
   claim result.book == old book and result.comparison.shifts == shifts
+  claim result.comparison.mode == mode
 
   rows = book.places_in(:route)
-  comparison = Frozen.of(Comparison.new(book, shifts))
+  comparison = Frozen.of(Comparison.new(book, shifts, mode))
   explained = Frozen.of(remarks.by_mailbox(book, comparison))
   App { book: Frozen.of(book), comparison, remarks: explained, rows }
 }
@@ -64,7 +65,7 @@ pub fn App.confirm_date(edit self) {
   edit picking = @picker else return
   shifts = picking.confirm() else return
   @picker = none
-  @comparison = Frozen.of(Comparison.new(@book, shifts))
+  @comparison = Frozen.of(Comparison.new(@book, shifts, @comparison.mode))
   @remarks = Frozen.of(remarks.by_mailbox(@book, @comparison))
 }
 

@@ -65,6 +65,11 @@ fn Days.has(self, weekday: Int) -> Bool {
   }
 }
 
+fn Days.spoken(self) -> Text {
+  days = List.filled_by(7, weekday => weekday).filter(weekday => @has(weekday))
+  if days.size == 7 { "daily" } else { days.map(weekday => weekday_names[weekday]).join(" ") }
+}
+
 pub data Takes {
   door: Door,
   paper: Paper,
@@ -393,22 +398,41 @@ fn Model.ending(self, takes: Takes, tonight: Int) -> Text {
   ""
 }
 
+// Returns what the news says of a household's lines for a title.
+pub fn Model.new_order(self, door: Int, paper: Int, tonight: Int) -> Text {
+  lines = @lines_on(door, paper, tonight).map(takes => "{takes.copies} {takes.days.spoken()}")
+  if lines.is_empty() { "subscription ended" } else { "now takes {lines.join(" and ")}" }
+}
+
+// Returns whether the carrier has a paper in mind for a door, in the view that she's looking at.
+fn Model.was_at(self, takes: Takes, door: Int, last: Int, tonight: Int) -> Bool {
+  if @is_news { @is_expected(takes, door, last, tonight) } else { @goes_to(takes, door, last) }
+}
+
 // Returns all that can truly be said of a paper at a door.
 pub fn Model.truths(self, takes: Takes, door: Int, last: Int, tonight: Int) -> List<Text> {
-  (was, now) = (@kind_on(takes, last), @kind_on(takes, tonight))
+  recalled = if @is_news { @latest_day(takes, last) } else { last }
+  (was, now) = (@kind_on(takes, recalled), @kind_on(takes, tonight))
   (home, ending) = (@address(takes.door), @ending(takes, tonight))
   weekday = weekday_plurals[@fortnight.weekday_of(tonight)]
-  (was_here, is_here) = (@goes_to(takes, door, last), @goes_to(takes, door, tonight))
-  changed = "subscription changed"
+  (was_here, is_here) = (@was_at(takes, door, last, tonight), @goes_to(takes, door, tonight))
+  changed = if @is_news {
+    @new_order(takes.door, takes.paper, tonight)
+  } else {
+    "subscription changed"
+  }
+
   var truths = List<Text>()
 
   if is_here and door != takes.door { truths.push("moved here from {home}{ending}") }
   if is_here and not was_here {
-    if last < (takes.from else 0) {
-      truths.push(if @is_subscribed(takes, last) { changed } else { "new subscription" })
+    if recalled < (takes.from else recalled) {
+      truths.push(
+        if @is_news or @is_subscribed(takes, last) { changed } else { "new subscription" }
+      )
     }
 
-    if not takes.days.has(@fortnight.weekday_of(last)) { truths.push("comes on {weekday}") }
+    if not takes.days.has(@fortnight.weekday_of(recalled)) { truths.push("comes on {weekday}") }
     if door == takes.door and was != now {
       truths.push(match was {
         :hold => "back from hold"
@@ -444,6 +468,6 @@ pub fn Model.truths(self, takes: Takes, door: Int, last: Int, tonight: Int) -> L
 pub fn Model.needs_remark(self, takes: Takes, door: Int, last: Int, tonight: Int) -> Bool {
   is_here = @goes_to(takes, door, tonight)
   if @is_due(takes, tonight) and is_here != (door == takes.door) { return true }
-  is_here != @goes_to(takes, door, last)
-    and @counts([door], last)[takes.paper] != @counts([door], tonight)[takes.paper]
+  is_here != @was_at(takes, door, last, tonight)
+    and @counts_before([door], last, tonight)[takes.paper] != @counts([door], tonight)[takes.paper]
 }

@@ -1,9 +1,10 @@
 // Why one paper does or doesn't come to one mailbox tonight.
 import time { Date }
 import ./book { Book }
-import ./comparison { Shifts }
+import ./comparison { Mode, Shifts }
 import ./nights { Span }
 import ./subscription { Destination, Order, Subscription }
+import ./weekly_order { Portion, portions_of }
 
 // `through` is none if there's no end.
 pub type Reason =
@@ -13,6 +14,7 @@ pub type Reason =
   | moved_here(home: Size, through: Date?)
   | ended
   | changed
+  | now_takes(List<Portion>)
   | not_on_weekday
   | gone_home(home: Size)
   | detoured(to: Destination, through: Date?)
@@ -25,22 +27,51 @@ spec fn is_subscribed(lines: [Order], home: Size, title: Size, night: Date) -> B
 }
 
 // Who subscribes to what on each of the two nights, as pairs of a mailbox and a title.
-pub type Subscribers { last_worked: Set<(Size, Size)>, tonight: Set<(Size, Size)> }
+pub type Subscribers {
+  last_worked: Set<(Size, Size)>,
+  tonight: Set<(Size, Size)>,
+  // What each takes tonight. It's empty except for the news.
+  portions: Map<(Size, Size), List<Portion>>,
+}
 
-pub spec fn Subscribers.is_for(self, book: Book, shifts: Shifts) -> Bool {
+pub spec fn Subscribers.is_for(self, book: Book, shifts: Shifts, mode: Mode) -> Bool {
   every home: Size, title: Size {
     @last_worked.has((home, title)) == is_subscribed(book.orders, home, title, shifts.last_worked)
       and @tonight.has((home, title)) == is_subscribed(book.orders, home, title, shifts.tonight)
+      and if mode is :news {
+        (@portions.get((home, title)) else [])
+          == portions_of(book.orders, home, title, shifts.tonight)
+      } else {
+        true
+      }
   }
 }
 
-pub fn Subscribers.new(book: Book, shifts: Shifts) -> Subscribers {
-  claim result.is_for(book, shifts)
+pub fn Subscribers.new(book: Book, shifts: Shifts, mode: Mode) -> Subscribers {
+  claim result.is_for(book, shifts, mode)
 
   Subscribers {
     last_worked: subscribers_on(book, shifts.last_worked),
     tonight: subscribers_on(book, shifts.tonight),
+    portions: if mode is :news {
+      weekly_order.portions_on(book.orders, shifts.tonight)
+    } else {
+      Map()
+    },
   }
+}
+
+// Returns what the news says of a household whose weekly order for a title differs.
+pub fn Subscribers.new_order(self, home: Size, title: Size) -> Reason {
+  claim every book: Book, shifts: Shifts {
+    if @is_for(book, shifts, :news) { result.gives_order(book, home, title, shifts.tonight) }
+  }
+
+  if @tonight.has((home, title)) { @now_takes(home, title) } else { :ended }
+}
+
+fn Subscribers.now_takes(self, home: Size, title: Size) -> Reason {
+  :now_takes(@portions.get((home, title)) else [])
 }
 
 fn subscribers_on(book: Book, night: Date) -> Set<(Size, Size)> {
@@ -60,33 +91,53 @@ fn subscribers_on(book: Book, night: Date) -> Set<(Size, Size)> {
   subscribers
 }
 
+// Returns whether this says just what a household takes of a title tonight.
+pub spec fn Reason.gives_order(self, book: Book, home: Size, title: Size, tonight: Date) -> Bool {
+  if is_subscribed(book.orders, home, title, tonight) {
+    self is :now_takes(portions) and portions == portions_of(book.orders, home, title, tonight)
+  } else {
+    self is :ended
+  }
+}
+
 // What has to be so for a reason to be given at a mailbox.
 pub spec fn Reason.is_true(
   self,
   book: Book,
   paper: Subscription,
   shifts: Shifts,
+  mode: Mode,
   mailbox: Size,
 ) -> Bool {
   Shifts { last_worked, tonight } = shifts
   order = paper.order
-  was_here = paper.mailbox_on(last_worked) == mailbox
+  before = shifts.round_before(mode)
+  was_here = before.mailbox_for(paper) == mailbox
   is_here = paper.mailbox_on(tonight) == mailbox
   has_come = is_here and not was_here
   has_gone = was_here and not is_here
-  has_begun = has_come and order.span.first is some(first) and last_worked < first
+  has_begun = has_come
+    and order.span.first is some(first)
+    and (before.night_for(paper) is none
+      or (before.night_for(paper) is some(night) and night < first))
   has_ended = has_gone and order.span.last is some(last) and last < tonight
   took_title = is_subscribed(book.orders, order.home, order.title, last_worked)
   takes_title = is_subscribed(book.orders, order.home, order.title, tonight)
   match self {
-    :new_subscription => has_begun and not took_title
-    :comes_on_weekday => has_come and not order.weekdays.has(last_worked)
-    :back(from) => has_come and mailbox == order.home and paper.is_bound_for(from, last_worked)
+    :new_subscription => mode is :changes and has_begun and not took_title
+    :comes_on_weekday => mode is :changes and has_come and not order.weekdays.has(last_worked)
+    :back(from) => has_come
+      and mailbox == order.home
+      and before.night_for(paper) is some(night)
+      and paper.is_bound_for(from, night)
     :moved_here(home, through) =>
       is_here and home == order.home and paper.stays(:mailbox(mailbox), tonight, through)
     :ended => has_ended and not takes_title
-    :changed => (has_begun and took_title) or (has_ended and takes_title)
-    :not_on_weekday => has_gone and not order.weekdays.has(tonight)
+    :changed => mode is :changes and ((has_begun and took_title) or (has_ended and takes_title))
+    :now_takes(portions) => mode is :news
+      and (has_begun or (has_ended and takes_title))
+      and portions == portions_of(book.orders, order.home, order.title, tonight)
+    :not_on_weekday => mode is :changes and has_gone and not order.weekdays.has(tonight)
     :gone_home(home) => has_gone and home == order.home and paper.mailbox_on(tonight) == home
     :detoured(to, through) => not is_here
       and (was_here or mailbox == order.home)
@@ -102,39 +153,43 @@ pub fn is_in_force(paper: Subscription, tonight: Date, mailbox: Size) -> Bool {
     and (mailbox == paper.order.home or paper.mailbox_on(tonight) == mailbox)
 }
 
-pub fn has_come_or_gone(paper: Subscription, shifts: Shifts, mailbox: Size) -> Bool {
-  (paper.mailbox_on(shifts.last_worked) == mailbox) != (paper.mailbox_on(shifts.tonight) == mailbox)
+pub fn has_come_or_gone(paper: Subscription, shifts: Shifts, mode: Mode, mailbox: Size) -> Bool {
+  was_here = shifts.round_before(mode).mailbox_for(paper) == mailbox
+  was_here != (paper.mailbox_on(shifts.tonight) == mailbox)
 }
 
 pub fn Reason.new(
   paper: Subscription,
   subscribers: Subscribers,
   shifts: Shifts,
+  mode: Mode,
   mailbox: Size,
 ) -> Reason {
-  proved require has_come_or_gone(paper, shifts, mailbox)
+  proved require has_come_or_gone(paper, shifts, mode, mailbox)
     or is_in_force(paper, shifts.tonight, mailbox)
 
   claim every book: Book {
-    if subscribers.is_for(book, shifts) { result.is_true(book, paper, shifts, mailbox) }
+    if subscribers.is_for(book, shifts, mode) { result.is_true(book, paper, shifts, mode, mailbox) }
   }
 
   claim never panics
 
   if paper.mailbox_on(shifts.tonight) == mailbox {
-    why_here(paper, subscribers, shifts)
+    why_here(paper, subscribers, shifts, mode)
   } else {
-    why_not_here(paper, subscribers, shifts.tonight)
+    why_not_here(paper, subscribers, shifts.tonight, mode)
   }
 }
 
-fn why_here(paper: Subscription, subscribers: Subscribers, shifts: Shifts) -> Reason {
+fn why_here(paper: Subscription, subscribers: Subscribers, shifts: Shifts, mode: Mode) -> Reason {
+  Order { home, title, .. } = paper.order
   if paper.whereabouts(shifts.tonight) is :detoured(move) {
-    return :moved_here(paper.order.home, paper.end_of(move))
+    return :moved_here(home, paper.end_of(move))
   }
 
-  match paper.whereabouts(shifts.last_worked) {
-    :not_started if subscribers.last_worked.has((paper.order.home, paper.order.title)) => :changed
+  match shifts.round_before(mode).whereabouts(paper) {
+    :not_started if mode is :news => subscribers.now_takes(home, title)
+    :not_started if subscribers.last_worked.has((home, title)) => :changed
     :not_started => :new_subscription
     :day_off => :comes_on_weekday
     :detoured(detour) => :back(detour.to)
@@ -142,12 +197,19 @@ fn why_here(paper: Subscription, subscribers: Subscribers, shifts: Shifts) -> Re
   }
 }
 
-fn why_not_here(paper: Subscription, subscribers: Subscribers, tonight: Date) -> Reason {
+fn why_not_here(
+  paper: Subscription,
+  subscribers: Subscribers,
+  tonight: Date,
+  mode: Mode,
+) -> Reason {
+  Order { home, title, .. } = paper.order
   match paper.whereabouts(tonight) {
-    :ended if subscribers.tonight.has((paper.order.home, paper.order.title)) => :changed
+    :ended if mode is :news => subscribers.new_order(home, title)
+    :ended if subscribers.tonight.has((home, title)) => :changed
     :ended => :ended
     :day_off => :not_on_weekday
-    :home => :gone_home(paper.order.home)
+    :home => :gone_home(home)
     :detoured(detour) => :detoured(detour.to, paper.end_of(detour))
     :not_started => panic("the paper has already been delivered, or is detoured")
   }
@@ -164,6 +226,7 @@ pub fn Reason.text(self, book: Book, tonight: Date) -> Text {
       "moved here from {book.address_of(:mailbox(home))}{ending(through, tonight)}"
     :ended => "subscription ended"
     :changed => "subscription changed"
+    :now_takes(portions) => "now takes {portions.map(portion => portion.text()).join(" and ")}"
     :not_on_weekday => "not on {nights.weekday_name(tonight)}s"
     :gone_home(home) => "gone home to {book.address_of(:mailbox(home))}"
     :detoured(to, through) => destination(book, to) + ending(through, tonight)

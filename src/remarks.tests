@@ -3,10 +3,10 @@ import ./helpers { january, shifts_of }
 
 // Returns the remarks for Ann's home, which has these lines, and for her two cabins. The nights are
 // Monday the 4th and Wednesday the 6th.
-fn remarks_for(lines: Str) -> List<Text> {
+fn remarks_for(lines: Str, mode: Mode = :changes) -> List<Text> {
   start = "route R\ntitle POST Post\nstreet Elm\nentrance 1\nmailbox Ann"
   book = book_file.parse("{start}\n{lines}\nentrance Cabin\nmailbox A\nmailbox B")
-  by_mailbox(book, Comparison.new(book, shifts_of(4, 6)))
+  by_mailbox(book, Comparison.new(book, shifts_of(4, 6), mode))
     .map(remarks => remarks.map(remark => remark.reason.text(book, january(6))).join("; "))
 }
 
@@ -85,4 +85,29 @@ test "a forwarded paper's address is given at its home" {
     == "forwarded off the route to Rome"
   expect remarks_for_daily("forward from 2027-01-01 through 2027-01-04 to Rome")[0]
     == "back from Rome"
+}
+
+test "the news gives tonight's lines in written order, and just once" {
+  lines = """
+    takes POST daily copies 2 from 2027-01-05
+    takes POST mon through 2027-01-05
+    takes POST sat,sun
+    takes POST wed from 2027-01-06
+    """
+  expect remarks_for(lines, :news) == ["now takes 2 daily and 1 Sat Sun and 1 Wed", "", ""]
+}
+
+test "a new weekly order is given at home, though the papers are at a cabin" {
+  lines = "takes POST daily through 2027-01-05\nmove from 2027-01-01 to Elm / Cabin / A"
+  expect remarks_for(lines, :news) == ["subscription ended", "subscription ended", ""]
+  expect remarks_for("{lines}\ntakes POST sun", :news) == ["now takes 1 Sun", "now takes 1 Sun", ""]
+}
+
+test "a cabin gives a reason once, though it's true of two households" {
+  lines = """
+    takes POST daily through 2027-01-05
+    takes POST sun
+    move from 2027-01-01 to Elm / Cabin / A
+    """
+  expect remarks_for("{lines}\nmailbox Bo\n{lines}", :news)[2] == "now takes 1 Sun"
 }

@@ -1,7 +1,37 @@
 // What a household takes of a title in a week, whatever its holds, moves and forwards.
 import time { Date }
 import ./book { Book }
-import ./subscription { Order }
+import ./nights { Weekdays }
+import ./subscription { Copies, Order }
+
+// What one `takes` line adds to a weekly order.
+pub data Portion { copies: Copies, weekdays: Weekdays }
+
+pub fn Portion.text(self) -> Text { "{@copies} {@weekdays.text()}" }
+
+// A household's lines for a title whose dates include a night, in written order.
+pub spec fn portions_of(lines: [Order], home: Size, title: Size, night: Date) -> [Portion] {
+  lines
+    .filter(line => line.home == home and line.title == title and line.span.has(night))
+    .map(line => Portion { copies: line.copies, weekdays: line.weekdays })
+}
+
+// Returns those for each pair of a mailbox and a title.
+pub fn portions_on(lines: [Order], night: Date) -> Map<(Size, Size), List<Portion>> {
+  claim every home: Size, title: Size {
+    (result.get((home, title)) else []) == portions_of(lines, home, title, night)
+  }
+
+  var portions = Map<(Size, Size), List<Portion>>()
+  for line in lines {
+    Order { home, title, copies, weekdays, span } = line
+    if span.has(night) {
+      portions.get_or_insert((home, title), []).push(Portion { copies, weekdays })
+    }
+  }
+
+  portions
+}
 
 // The copies on one weekday, from the lines whose dates include a night. Monday is 0.
 spec fn copies_ordered(lines: [Order], home: Int, title: Int, night: Date, day: Int) -> Int {
