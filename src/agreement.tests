@@ -4,7 +4,7 @@ import time { Date }
 import ./app { App }
 import ./book { Place }
 import ./book_file
-import ./comparison { Comparison, Shifts }
+import ./comparison { Shifts }
 import ./model { Day, Fortnight, Model, Plan, Spot, Stride, Takes }
 
 pub data Sketch {
@@ -57,16 +57,17 @@ fn reasons_at(app: App, door: Int, paper: Int) -> List<Text> {
 // On the pocket list, only the lines of a reason are indented by six spaces.
 fn is_reason(line: Str) -> Bool { line.size - line.trim_start().size == 6 }
 
-test "counts, marks and the pocket list agree with the model" (sketch: Sketch, day: Day) {
-  model = model_of(sketch)
+fn expect_true_marks_and_list(model: Model, day: Day) {
   for (last, tonight) in pairs_with(day) {
     app = app_of(model, last, tonight)
     for spot in model.spots {
       place = place_of(spot)
       expect app.book.address_of(place) == spot.address
-      expect app.comparison.before.at(place) == model.counts(spot.doors, last)
+      expect app.comparison.before.at(place) == model.counts_before(spot.doors, last, tonight)
       expect app.comparison.tonight.at(place) == model.counts(spot.doors, tonight)
       expect app.comparison.marks_at(place) == model.marks(spot.doors, last, tonight)
+      expect app.comparison.counts_at(place).map(count => count.text(app.book))
+        == model.count_texts(spot, last, tonight)
     }
 
     expect app.pocket_list().lines().filter(line => not is_reason(line)).join("\n")
@@ -79,7 +80,8 @@ test "counts, marks and the pocket list agree with the model" (sketch: Sketch, d
     // No count changes without a reason being given.
     for door in model.doors() {
       for paper in 0..3 {
-        if model.counts([door], last)[paper] != model.counts([door], tonight)[paper] {
+        if model.counts_before([door], last, tonight)[paper]
+            != model.counts([door], tonight)[paper] {
           expect app.remarks[door].any(remark => remark.title == paper)
         }
       }
@@ -87,20 +89,48 @@ test "counts, marks and the pocket list agree with the model" (sketch: Sketch, d
   }
 }
 
+test "counts, marks and the pocket list agree with the model" (sketch: Sketch, day: Day) {
+  expect_true_marks_and_list(model_of(sketch), day)
+}
+
 test "the usual counts and the news agree with the model" (sketch: Sketch, day: Day) {
-  model = Model { ..model_of(sketch), is_news: true }
-  book = book_file.parse(model.text())
-  for (last, tonight) in pairs_with(day) {
-    shifts = Shifts { last_worked: date_of(model, last), tonight: date_of(model, tonight) }
-    news = Comparison.new(book, shifts, :news)
-    for spot in model.spots {
-      place = place_of(spot)
-      expect news.before.at(place) == model.usual_counts(spot.doors, last, tonight)
-      expect news.marks_at(place) == model.marks(spot.doors, last, tonight)
-      expect news.counts_at(place).map(count => count.text(book))
-        == model.count_texts(spot, last, tonight)
+  expect_true_marks_and_list(Model { ..model_of(sketch), is_news: true }, day)
+}
+
+// Returns what a carrier delivers to each door, if she goes by habit except where a list has a
+// count. She finds each stop by its address, and doesn't look at the marks.
+fn delivered_by(list: Str, model: Model, last: Int, tonight: Int) -> List<List<Int>> {
+  var delivered = model.doors().map(door => model.usual_counts([door], last, tonight))
+  var street = "", entrance = "", door: Size? = none
+  for line in list.cut_text("news.\n").1?.lines() else [] {
+    if line.starts_with("[ ] ") {
+      address = "{street} / {entrance} / {line.trim_prefix("[ ] ")}"
+      door = model.spots.first_where(spot => spot.address.equals_no_case_ascii(address))?.number
+    } else if line.starts_with(" ") {
+      words = line.words().list()
+      if not is_reason(line) and door is some(at) and words[1][1..].to_int() is some(paper) {
+        delivered[at][paper] = words[0].to_int() else panic("a count begins with a number")
+      }
+    } else if line.starts_with("E") and line.size == 2 {
+      entrance = line
+    } else {
+      street = line
     }
   }
+
+  delivered
+}
+
+fn expect_right_from_habit(model: Model, day: Day) {
+  for (last, tonight) in pairs_with(day) {
+    list = app_of(Model { ..model, is_news: true }, last, tonight).pocket_list()
+    expect delivered_by(list, model, last, tonight)
+      == model.doors().map(door => model.counts([door], tonight))
+  }
+}
+
+test "the usual papers and the news list get every mailbox right" (sketch: Sketch, day: Day) {
+  expect_right_from_habit(model_of(sketch), day)
 }
 
 fn expect_true_reasons(model: Model, day: Day) {
@@ -182,6 +212,7 @@ test "counts and reasons are right when one line follows another" (
   model = model_of(Sketch { ..sketch, orders: if is_reversed { lines.reversed() } else { lines } })
   expect_true_reasons(model, day)
   expect_true_counts(model)
+  expect_true_marks_and_list(Model { ..model, is_news: true }, day)
 }
 
 test "counts and reasons are right when a hold meets each plan" (

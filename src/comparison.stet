@@ -8,7 +8,11 @@ import ./weekly_order { order_differs }
 pub data Shifts { last_worked: Date, tonight: Date } where last_worked <= tonight
 
 // The changes compare tonight with the night last worked, and the news with the usual papers.
-pub type Mode = changes | news
+// `mark` is the word for a stop that differs.
+pub table Mode | mark: Str {
+  changes      | "changed"
+  news         | "news"
+}
 
 pub fn Shifts.round_before(self, mode: Mode) -> Round {
   match mode {

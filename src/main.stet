@@ -21,7 +21,8 @@ data Options {
   book: cli.File,
   tonight: Date?,      // the date on tonight's papers, such as 2027-01-06
   last_worked: Date?,  // the date on the papers that you last delivered
-  print: Bool,         // print the pocket list, instead of opening the browser
+  news: Bool,          // show what isn't part of the weekly routine, instead of every change
+  print: Bool,         // print the pocket list or the news list, instead of opening the browser
   out: cli.File?,      // where the browser saves the pocket list, instead of pocket-list.txt
 }
 
@@ -103,7 +104,8 @@ fn run(options: Options) -> u8 {
     return cli.report(cli.invalid("paper-route", "--last is after tonight, which is {tonight}"))
   }
 
-  var app = App.new(read_book(options), Shifts { last_worked, tonight })
+  shifts = Shifts { last_worked, tonight }
+  var app = App.new(read_book(options), shifts, if options.news { :news } else { :changes })
   if options.print {
     io.write_stdout(app.pocket_list()) catch e { fail Failure { message: "can't print: {e}" } }
     return 0

@@ -104,6 +104,14 @@ test "--print writes the pocket list, and needs no terminal" {
   expect Stdout.out.contains("Last worked: Tue 5 Jan 2027") and Stdout.out.contains("[ ] Cy")
 }
 
+test "--print --news writes the news list" {
+  run_as_written()
+  Terminal.attached = false
+  Env.arguments = ["book.txt", "--print", "--news", "--tonight", "2027-01-11"]
+  expect main() == 0 and Stdout.out.starts_with("NEWS\nBirch Hill\n")
+  expect Stdout.out.contains("[ ] Cy") and not Stdout.out.contains("[ ] Bo")
+}
+
 // Opens the pocket list for Monday and Wednesday, asks to save it, and quits.
 fn save_list(options: [Text]) {
   run_as_written()

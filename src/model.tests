@@ -359,17 +359,21 @@ pub fn Model.pocket_list(
     "Tonight:     {@fortnight.spoken(tonight)}",
     "Last worked: {@fortnight.spoken(last)}",
   ]
+  if @is_news { lines.insert(0, "NEWS") }
   for index, count in @count_texts(@spots[0], last, tonight) {
     lines.push((if index == 0 { "Carry:" } else { "" }).pad_end(13) + count)
   }
 
-  lines.push(match @changes(@doors(), last, tonight) {
+  lines.push(match @marks(@doors(), last, tonight) {
+    0 if @is_news => "No stop has news."
+    1 if @is_news => "1 stop has news."
+    several if @is_news => "{several} stops have news."
     0 => "No stop has changed."
     1 => "1 stop has changed."
     several => "{several} stops have changed."
   })
 
-  for spot in @spots.filter(spot => @changes(spot.doors, last, tonight) > 0) {
+  for spot in @spots.filter(spot => @marks(spot.doors, last, tonight) > 0) {
     if spot.depth == 1 { lines.extend(["-".repeat(32), spot.name.upper_ascii()]) }
     if spot.depth == 2 { lines.push(spot.name) }
     if spot.depth == 3 {
@@ -377,7 +381,10 @@ pub fn Model.pocket_list(
       for count in @count_texts(spot, last, tonight) {
         lines.push("    {count}")
         for paper in 0..3 {
-          if count.contains(" T{paper} (") { lines.extend(reasons(spot.number, paper)) }
+          is_news = @is_news
+            and count.contains(" T{paper}")
+            and @has_news(spot.number, paper, last, tonight)
+          if is_news or count.contains(" T{paper} (") { lines.extend(reasons(spot.number, paper)) }
         }
       }
     }

@@ -1,9 +1,9 @@
-// The pocket list: the changed stops in walking order, as plain text on a narrow slip.
-import time { Date }
+// The pocket list or the news list: the marked stops in walking order, as plain text on a narrow
+// slip.
 import unicode
 import extra/tui
 import ./book { Book, Place }
-import ./comparison { Comparison, Count, papers_differ }
+import ./comparison { Comparison, papers_differ }
 import ./nights
 import ./remarks { Remark }
 
@@ -22,9 +22,7 @@ pub fn text(book: Book, comparison: Comparison, remarks: [List<Remark>]) -> Text
       :route | :entrance(_) => slip.add_place("", book, place)
       :mailbox(at) => {
         slip.add_place("[ ] ", book, place)
-        for count in comparison.counts_at(place) {
-          slip.add_papers(book, count, remarks[at], comparison.shifts.tonight)
-        }
+        slip.add_papers(book, comparison, at, remarks[at])
       }
     }
   }
@@ -63,14 +61,14 @@ spec fn is_under_own_headings(book: Book, above: [Place], place: Place) -> Bool 
 fn outline(book: Book, comparison: Comparison) -> List<Place> {
   proved require comparison.is_for(book)
 
-  // It has every changed stop, once and in walking order, and no other.
+  // It has every stop that has changed, or has news, once and in walking order, and no other.
   claim stops_in(result) == range_list(0, book.mailboxes.size)
     .filter(at => papers_differ(book, comparison.shifts, comparison.mode, at))
 
   // Each stands under its own street and entrance.
   claim every i, place in result { is_under_own_headings(book, result[..i], place) }
 
-  // No heading sends the carrier to a place where nothing has changed.
+  // No heading sends the carrier to a place where nothing is marked.
   claim every place in result {
     any at in comparison.marked { book.is_within(at, place) }
   }
@@ -102,6 +100,7 @@ fn outline(book: Book, comparison: Comparison) -> List<Place> {
 type Slip { text: Text = "" }
 
 fn Slip.add_heading(edit self, book: Book, comparison: Comparison) {
+  if comparison.mode is :news { @add("", "NEWS") }
   @add("", book.name)
   @add("Tonight:     ", nights.long_name(comparison.shifts.tonight))
   @add("Last worked: ", nights.long_name(comparison.shifts.last_worked))
@@ -109,9 +108,10 @@ fn Slip.add_heading(edit self, book: Book, comparison: Comparison) {
     @add_count(if index == 0 { "Carry:       " } else { "             " }, count.text(book))
   }
 
+  mark = comparison.mode.mark
   match comparison.marked.size {
-    0 => @add("", "No stop has changed.")
-    changes => @add("", "{changes.with_noun("stop has", "stops have")} changed.")
+    0 => @add("", "No stop has {mark}.")
+    stops => @add("", "{stops.with_noun("stop has", "stops have")} {mark}.")
   }
 }
 
@@ -126,12 +126,18 @@ fn Slip.add_place(edit self, prefix: Str, book: Book, place: Place) {
   for note in book.notes_of(place) { @add(" ".repeat(prefix.size), "({note})") }
 }
 
-// A title that hasn't changed is listed too, so that the slip says all that goes in the mailbox.
-fn Slip.add_papers(edit self, book: Book, count: Count, remarks: [Remark], tonight: Date) {
-  @add_count("    ", count.text(book))
-  if count.tonight == count.before { return }
-  for remark in remarks {
-    if remark.title == count.title { @add("      ", remark.reason.text(book, tonight)) }
+// A title that doesn't differ is listed too, so that the slip says all that goes in the mailbox.
+fn Slip.add_papers(edit self, book: Book, comparison: Comparison, stop: Size, remarks: [Remark]) {
+  tonight = comparison.shifts.tonight
+  for count in comparison.counts_at(:mailbox(stop)) {
+    @add_count("    ", count.text(book))
+    if count.tonight == count.before and not comparison.reordered[stop].has(count.title) {
+      continue
+    }
+
+    for remark in remarks {
+      if remark.title == count.title { @add("      ", remark.reason.text(book, tonight)) }
+    }
   }
 }
 

@@ -1,9 +1,10 @@
 import ./book_file
+import ./comparison { Mode }
 import ./helpers { shifts_of, small_book }
 
-fn list_for(source: Str, last_worked: Int, tonight: Int) -> Text {
+fn list_for(source: Str, last_worked: Int, tonight: Int, mode: Mode = :changes) -> Text {
   book = book_file.parse(source)
-  comparison = Comparison.new(book, shifts_of(last_worked, tonight))
+  comparison = Comparison.new(book, shifts_of(last_worked, tonight), mode)
   text(book, comparison, remarks.by_mailbox(book, comparison))
 }
 
@@ -58,4 +59,24 @@ test "a long count to carry stays on one line" {
   papers = "takes AFTENPOSTEN daily copies 120\ntakes AFTENPOSTEN wed copies 12"
   slip = list_for("route R\ntitle AFTENPOSTEN A\nstreet S\nentrance 1\nmailbox Ann\n{papers}", 4, 6)
   expect slip.contains("Carry:\n           132 AFTENPOSTEN (+12)\n1 stop has changed.")
+}
+
+test "the news list has the pocket list's layout and notes, and leaves out the routine" {
+  expect list_for(small_book, 10, 11, :news) == """
+    NEWS
+    Birch Hill
+    Tonight:     Mon 11 Jan 2027
+    Last worked: Sun 10 Jan 2027
+    Carry:       4 POST (+1)
+                 1 FIN
+    1 stop has news.
+    --------------------------------
+    OAK
+    2
+    [ ] Cy
+        1 POST (+1)
+          back from hold
+
+    """
+  expect list_for(small_book, 4, 5, :news).contains("OAK\n9\n(Door code 4471)\n[ ] Ann\n")
 }
