@@ -25,7 +25,7 @@ pub type App {
   // This is set while the pocket list is showing.
   pub preview: Preview? = none,
 }
-  // The comparison and the remarks are always those of this book and the two nights.
+  // The comparison and the remarks are always those of this book, the two nights and the mode.
   claim @comparison.is_for(@book)
   claim remarks.explain(@remarks, @book, @comparison.shifts, @comparison.mode)
   // The rows are the places inside the one that's open, with none left out.
@@ -33,6 +33,8 @@ pub type App {
   // Nothing changes the book, and only the calendar changes the nights.
   claim every method { @book == old @book }
   claim every method except [confirm_date] { @comparison.shifts == old @comparison.shifts }
+  // Picking other nights stays in the news.
+  claim every method except [switch_mode] { @comparison.mode == old @comparison.mode }
 
 pub fn App.new(take book: Book, shifts: Shifts, mode: Mode = :changes) -> App {
   claim result.book == old book and result.comparison.shifts == shifts
@@ -66,6 +68,16 @@ pub fn App.confirm_date(edit self) {
   shifts = picking.confirm() else return
   @picker = none
   @comparison = Frozen.of(Comparison.new(@book, shifts, @comparison.mode))
+  @remarks = Frozen.of(remarks.by_mailbox(@book, @comparison))
+}
+
+// Goes from the changes to the news or back, and keeps the carrier's place.
+pub fn App.switch_mode(edit self) {
+  claim @comparison.mode != old @comparison.mode
+  claim @opened == old @opened and @selected == old @selected
+
+  mode: Mode = if @comparison.mode is :news { :changes } else { :news }
+  @comparison = Frozen.of(Comparison.new(@book, @comparison.shifts, mode))
   @remarks = Frozen.of(remarks.by_mailbox(@book, @comparison))
 }
 

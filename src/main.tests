@@ -131,6 +131,14 @@ test "s saves the same list that --print writes" {
   expect Fs.files["pocket-list.txt"] == Stdout.out and Fs.files["slip.txt"] == Stdout.out
 }
 
+test "--news starts in the news, where s saves the list that --print --news writes" {
+  save_list(["--news"])
+  Stdout.out.clear()
+  Env.arguments.push("--print")
+  expect main() == 0 and Stdout.out.starts_with("NEWS\n")
+  expect Fs.files["pocket-list.txt"] == Stdout.out
+}
+
 test "the pocket list never replaces the book" {
   save_list(["--out", each("book.txt", "./book.txt")])
   expect Fs.files["book.txt"] == small_book and Stdout.out.contains("that would replace the book")

@@ -32,12 +32,13 @@ fn Tour.expect_row(self, shown: Str, name: Str, spot: Spot) {
   counts = @model.count_texts(spot, @last, @tonight)
   papers = if counts.is_empty() { "no papers" } else { counts.join(" ") }
   changes = @model.marks(spot.doors, @last, @tonight)
+  (sign, word) = if @model.is_news { ("!", "news") } else { ("*", "changed") }
   row = if changes == 0 {
     "{name} {papers}"
   } else if spot.depth == 3 {
-    "* {name} {papers} changed"
+    "{sign} {name} {papers} {word}"
   } else {
-    "* {name} {papers} {changes} changed"
+    "{sign} {name} {papers} {changes} {word}"
   }
 
   expect words_of(shown.lines()[0]).join(" ") == row
@@ -71,9 +72,7 @@ fn Tour.visit(edit self, at: Size) {
   }
 }
 
-test "every row on the screen agrees with the model" (sketch: Sketch, a: Day, b: Day) {
-  (last, tonight) = (min(a, b), max(a, b))
-  model = model_of(sketch)
+fn take_tour(model: Model, last: Int, tonight: Int) {
   var tour = Tour {
     model,
     last,
@@ -87,10 +86,19 @@ test "every row on the screen agrees with the model" (sketch: Sketch, a: Day, b:
     "ppd{left.repeat(13 - tonight)}\r{right.repeat(if tonight == 0 { 1 } else { last })}\r"
   )
   (last_name, tonight_name) = (model.fortnight.spoken(last), model.fortnight.spoken(tonight))
-  expect tour.press("").text().starts_with(" Tonight {tonight_name}   Last worked {last_name}")
+  heading = " Tonight {tonight_name}   Last worked {last_name}"
+  expect tour.press("").text().starts_with(if model.is_news { " News {heading}" } else { heading })
   tour.visit(0)
 
   _ = tour.press("p")
   preview = tour.app.preview else panic("p shows the pocket list")
   expect preview.lines.join("\n") + "\n" == app_of(model, last, tonight).pocket_list()
+}
+
+test "every row on the screen agrees with the model" (sketch: Sketch, a: Day, b: Day) {
+  take_tour(model_of(sketch), min(a, b), max(a, b))
+}
+
+test "every row of the news agrees with the model" (sketch: Sketch, a: Day, b: Day) {
+  take_tour(Model { ..model_of(sketch), is_news: true }, min(a, b), max(a, b))
 }

@@ -7,7 +7,7 @@ import extra/term_ui as ui
 import extra/tui { Run, Style }
 import ./app { App, Saving }
 import ./book { Book, Place }
-import ./comparison { Comparison, Count }
+import ./comparison { Comparison, Count, Mode }
 import ./nights
 import ./picker { Picker, Step }
 import ./pocket
@@ -18,6 +18,14 @@ const bold = Style { bold: true }
 const muted = Style { dim: true }
 const note_style = Style { color: :cyan }
 const marked_style = Style { color: :yellow, bold: true }
+
+// What the screen calls things in each mode.
+data Wording { sign: Str, next: Str, list: Str, list_title: Str, other_mode: Str }
+
+table wording(mode: Mode) -> Wording {
+  :changes => Wording { sign: "*", next: "next change", list: "pocket list", list_title: "Pocket list", other_mode: "news" }
+  :news    => Wording { sign: "!", next: "next news", list: "news list", list_title: "News list", other_mode: "changes" }
+}
 
 // The separator takes one of the panel's rows, and the list needs two for a name and its counts.
 const rows_below_summary = 3
@@ -32,14 +40,16 @@ pub fn show(edit app: App, save: fn(Str) -> Saving) {
 }
 
 fn browser_page(edit app: App) {
+  words = wording(app.comparison.mode)
   heading(app.comparison)
   opened_place(edit app)
   if ui.is_pressed(:enter, help: "open") or ui.is_pressed(:right) { app.open_selected() }
   if is_back_pressed() { app.go_back() }
-  if ui.is_pressed(:char('n'), help: "next change") { app.go_to_next_mark() }
+  if ui.is_pressed(:char('n'), help: words.next) { app.go_to_next_mark() }
   if ui.is_pressed(:char('N')) { app.go_to_previous_mark() }
   if ui.is_pressed(:char('d'), help: "dates") { app.start_picking(:tonight) }
-  if ui.is_pressed(:char('p'), help: "pocket list") { app.show_pocket_list() }
+  if ui.is_pressed(:char('p'), help: words.list) { app.show_pocket_list() }
+  if ui.is_pressed(:char('w'), help: words.other_mode) { app.switch_mode() }
 }
 
 fn is_back_pressed() -> Bool {
@@ -50,12 +60,13 @@ fn is_back_pressed() -> Bool {
 fn heading(comparison: Comparison) {
   tonight = Run { text: nights.long_name(comparison.shifts.tonight), style: bold }
   last_worked = Run { text: nights.long_name(comparison.shifts.last_worked), style: bold }
-  full = [Run { text: " Tonight " }, tonight, Run { text: "   Last worked " }, last_worked]
+  name = Run { text: if comparison.mode is :news { " News " } else { "" }, style: marked_style }
+  full = [name, Run { text: " Tonight " }, tonight, Run { text: "   Last worked " }, last_worked]
   ui.with_size(height: :fit, (columns, _) => {
     if full.sum(run => run.text.size) <= columns {
       ui.styled_text(copy full[..])
     } else {
-      ui.styled_text([Run { text: " " }, tonight, Run { text: " vs " }, last_worked])
+      ui.styled_text([name, Run { text: " " }, tonight, Run { text: " vs " }, last_worked])
     }
   })
 }

@@ -92,6 +92,29 @@ test "n and N stay put if nothing has changed" {
   expect not render(edit session, edit app).text().contains("*") and app.opened == :route
 }
 
+test "w switches to the news and back, and keeps the nights, the open place and the selected row" {
+  keys = each("", down, "\r\r{down}", "\r\r\r", "d{down}\r\r\r{down}")
+  expect screen_after("{keys}w").starts_with("News Tonight")
+  expect screen_after("{keys}w") == screen_after("w{keys}")
+  expect screen_after("{keys}ww") == screen_after(keys)
+}
+
+test "the key help shows w" {
+  expect screen_after("").contains("w news") and screen_after("w").contains("w changes")
+}
+
+test "in the news, an open mailbox gives the usual count, and nothing is called changed" {
+  expect screen_after("w\r\r\r").contains("Morning Post: 0 tonight, usually 1")
+  screen = screen_after("w" + each("", "\r", "\r\r", "\r\r\r", "p"))
+  expect not screen.contains("*") and not screen.contains("changed")
+}
+
+test "the heading says News at every size" {
+  var app = new_app(), session = ui.Session.new((each(30..=70), each(10, 24)))
+  session.send_keys("w")
+  expect render(edit session, edit app).text().starts_with(" News ")
+}
+
 test "a street with no entrances says so" {
   expect screen_after("{down}{down}\r\r").contains("The book lists nothing here.")
 }
@@ -212,7 +235,9 @@ fn crowded_book(titles: Few, note_words: Few) -> (Text, List<Text>) {
   for title in 0..=titles {
     code = "{["T", "SUN-", "山山", "LONGNAME"][title % 4]}{title}"
     more = 10.pow(title % 3)
-    text.add("title {code} Name\ntakes {code} daily\ntakes {code} wed copies {more}\n")
+    text.add(
+      "title {code} Name\ntakes {code} daily\ntakes {code} wed copies {more} from 2027-01-05\n"
+    )
     counts.push("{more + 1} {code} (+{more})")
   }
 
@@ -224,13 +249,23 @@ test "on a small screen, each count of the open place can be read whole" (
   rows: Rows,
   titles: Few,
   note_words: Few,
+  mode: Mode,
 ) {
+  expect_whole_counts(columns, rows, titles, note_words, mode)
+}
+
+test "the heading and the key help leave room for the counts on the shortest screen" {
+  expect_whole_counts(each(30..=45), 10, 2, 0, each(Mode.all))
+}
+
+fn expect_whole_counts(columns: Columns, rows: Rows, titles: Few, note_words: Few, mode: Mode) {
   (text, counts) = crowded_book(titles, note_words)
-  var app = App.new(book_file.parse(text), shifts_of(4, 6))
+  var app = App.new(book_file.parse(text), shifts_of(4, 6), mode)
   var session = ui.Session.new((columns, rows))
   session.send_keys("\r")
   first = render(edit session, edit app)
-  expect squeezed(ui.highlighted_text(first)).starts_with("* 1 ")
+  expect squeezed(ui.highlighted_text(first))
+    .starts_with(if mode is :news { "! 1 " } else { "* 1 " })
 
   // This collects what's above the separator, as it's scrolled to its end.
   presses = 2 * titles + note_words + 4

@@ -5,7 +5,12 @@ fn mailbox_page(app: App, mailbox: Size) {
   ui.scroll("mailbox", () => {
     for count in app.comparison.counts_at(:mailbox(mailbox)) {
       name = app.book.titles[count.title].name
-      ui.text("{name}: {count.tonight} tonight, {count.before} when you last worked")
+      before = match app.comparison.mode {
+        :changes => "{count.before} when you last worked"
+        :news => "usually {count.before}"
+      }
+
+      ui.text("{name}: {count.tonight} tonight, {before}")
     }
 
     mailbox_remarks(app, mailbox)

@@ -3,7 +3,7 @@ part of view
 
 fn pocket_page(edit app: App, save: fn(Str) -> Saving) {
   edit preview = app.preview else return
-  ui.panel("Pocket list", height: :fill, padding: (1, 0), () => {
+  ui.panel(wording(app.comparison.mode).list_title, height: :fill, padding: (1, 0), () => {
     ui.with_size((columns, _) => {
       width = columns - 1  // The last column is for the scrollbar.
       ui.scroll_list("pocket list", preview.lines.size, line => {

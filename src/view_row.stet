@@ -12,6 +12,7 @@ const counts_indent = 2
 data Row {
   name: Text,
   marks: Int,
+  sign: Text,
   mark: Text,
   is_stacked: Bool,
   name_width: Size,
@@ -21,13 +22,21 @@ data Row {
 
 fn Row.new(app: App, place: Place, name: Str, width: Size) -> Row {
   marks = app.comparison.marks_at(place)
-  mark = if marks == 0 { "" } else if place is :mailbox(_) { "changed" } else { "{marks} changed" }
+  mode = app.comparison.mode
+  sign = if marks == 0 { " " } else { wording(mode).sign }
+  mark = if marks == 0 {
+    ""
+  } else if place is :mailbox(_) {
+    "{mode.mark}"
+  } else {
+    "{marks} {mode.mark}"
+  }
 
   var counts = app.comparison.counts_at(place)
     .map(count => Run { text: count.text(app.book), style: count_style(count) })
   if counts.is_empty() { counts.push(Run { text: "no papers", style: muted }) }
 
-  // The star takes one column, and there are three gaps.
+  // The sign takes one column, and there are three gaps.
   name_width = width * 3 / 10
   beside = width - name_width - mark_width - 4
   is_stacked =
@@ -35,7 +44,7 @@ fn Row.new(app: App, place: Place, name: Str, width: Size) -> Row {
   room = if is_stacked { max(width - counts_indent, 1) } else { beside }
   lines = break_between(counts, room)
   height = tui.wrap(lines, room).size + Int(is_stacked)
-  Row { name, marks, mark, is_stacked, name_width, counts: lines, height }
+  Row { name, marks, sign, mark, is_stacked, name_width, counts: lines, height }
 }
 
 // Puts as many counts on each line as fit whole, since half of "0 FIN (-1)" would mislead.
@@ -65,7 +74,7 @@ fn count_style(count: Count) -> Style {
 fn Row.show(self) {
   style = if @marks > 0 { marked_style } else { Style {} }
   ui.row(gap: 1, () => {
-    ui.label(if @marks > 0 { "*" } else { " " }, style: style, width: :fixed(1))
+    ui.label(@sign, style: style, width: :fixed(1))
     if @is_stacked {
       ui.text(@name, style: style, width: :fill)
       ui.label(@mark, style: style, width: :fit)
