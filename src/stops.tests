@@ -10,7 +10,7 @@ import ./view
 
 fn december(day: Int) -> Date { Date.of(2026, 12, day) else panic("December has 31 days") }
 
-fn book_with(lines: Str) -> Text {
+pub fn book_with(lines: Str) -> Text {
   start = "route R\ntitle POST Post\ntitle FIN Finance\nstreet Elm\nentrance 1\nmailbox Berg"
   "{start}\n{lines}\nstreet Lake Lane\nentrance Cabins\nmailbox Red cabin"
 }
@@ -22,7 +22,7 @@ fn app_with(lines: Str, last_worked: Date, tonight: Date) -> App {
 fn squeezed(text: Str) -> Text { unicode.words(text.replace("│", " ")).join(" ") }
 
 // Returns the words of the selected row, and of the whole screen.
-fn shown_after(take app: App, keys: Str) -> (Text, Text) {
+pub fn shown_after(take app: App, keys: Str) -> (Text, Text) {
   var session = ui.Session.new((120, 24))
   session.send_keys(keys)
   frame = session.render((edit provider) => with ui.View = edit provider {
@@ -32,16 +32,18 @@ fn shown_after(take app: App, keys: Str) -> (Text, Text) {
   (squeezed(ui.highlighted_text(frame)), squeezed(frame.text()))
 }
 
+pub fn stops_on_list(app: App) -> List<Text> {
+  app.pocket_list().split_text("[ ] ").list()[1..].map(entry => squeezed(entry.cut_text("---").0))
+}
+
 // Returns each stop on the pocket list, and expects its row on the screen to say the same.
 fn changed_stops(lines: Str, last_worked: Date, tonight: Date) -> List<Text> {
   app = app_with(lines, last_worked, tonight)
-  var stops = List<Text>()
-  for at, entry in app.pocket_list().split_text("[ ] ").list()[1..] {
-    stop = squeezed(entry.cut_text("---").0)
+  stops = stops_on_list(app)
+  for at, stop in stops {
     (row, _) = shown_after(app, "n".repeat(at + 1))
     expect row.words().filter(word => not ["*", "POST:", "FIN:"].has(word)).sorted()
       == "{stop} changed".words().list().sorted()
-    stops.push(stop)
   }
 
   stops
