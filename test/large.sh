@@ -1,6 +1,6 @@
 #!/bin/sh
-# Prints the pocket list for a route far longer than anyone could walk: 100,000 mailboxes, of which
-# half move next door.
+# Prints the pocket list and the news list for a route far longer than anyone could walk: 100,000
+# mailboxes, of which half move next door.
 set -e
 
 awk 'BEGIN {
@@ -24,3 +24,16 @@ awk 'BEGIN {
 grep -qx ' *200000 T19' list.txt
 grep -qx '100,000 stops have changed.' list.txt
 test "$(grep -c '^\[ \]' list.txt)" = 100000
+
+"$PROGRAM" book.txt --tonight 2027-01-06 --last 2027-01-04 --print --news > list.txt
+grep -qx '100,000 stops have news.' list.txt
+test "$(grep -c '^\[ \]' list.txt)" = 100000
+
+# Now every household changes its weekly order, though none gets other papers tonight.
+awk '$1 == "move" { next }
+  $3 == "daily" { print $0 " through 2027-01-04\ntakes " $2 " mon-sat from 2027-01-05"; next }
+  { print }' book.txt > reordered.txt
+
+"$PROGRAM" reordered.txt --tonight 2027-01-06 --last 2027-01-04 --print --news > list.txt
+grep -qx '100,000 stops have news.' list.txt
+test "$(grep -c '^ *now takes 1 Mon' list.txt)" = 100000
