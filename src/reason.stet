@@ -4,7 +4,7 @@ import ./book { Book }
 import ./comparison { Mode, Shifts }
 import ./nights { Span }
 import ./subscription { Destination, Order, Subscription }
-import ./weekly_order { Portion, portions_of }
+import ./weekly_order { Portion, Portions, portions_of }
 
 // `through` is none if there's no end.
 pub type Reason =
@@ -14,7 +14,7 @@ pub type Reason =
   | moved_here(home: Size, through: Date?)
   | ended
   | changed
-  | now_takes(List<Portion>)
+  | now_takes(Portions)
   | not_on_weekday
   | gone_home(home: Size)
   | detoured(to: Destination, through: Date?)
@@ -31,7 +31,7 @@ pub type Subscribers {
   last_worked: Set<(Size, Size)>,
   tonight: Set<(Size, Size)>,
   // What each takes tonight. It's empty except for the news.
-  portions: Map<(Size, Size), List<Portion>>,
+  portions: Map<(Size, Size), Portions>,
 }
 
 pub spec fn Subscribers.is_for(self, book: Book, shifts: Shifts, mode: Mode) -> Bool {
@@ -39,7 +39,7 @@ pub spec fn Subscribers.is_for(self, book: Book, shifts: Shifts, mode: Mode) -> 
     @last_worked.has((home, title)) == is_subscribed(book.orders, home, title, shifts.last_worked)
       and @tonight.has((home, title)) == is_subscribed(book.orders, home, title, shifts.tonight)
       and if mode is :news {
-        (@portions.get((home, title)) else [])
+        (@portions.get((home, title))?.value else [])
           == portions_of(book.orders, home, title, shifts.tonight)
       } else {
         true
@@ -71,7 +71,7 @@ pub fn Subscribers.new_order(self, home: Size, title: Size) -> Reason {
 }
 
 fn Subscribers.now_takes(self, home: Size, title: Size) -> Reason {
-  :now_takes(@portions.get((home, title)) else [])
+  :now_takes(@portions.get((home, title)) else Frozen.of(List<Portion>()))
 }
 
 fn subscribers_on(book: Book, night: Date) -> Set<(Size, Size)> {
@@ -94,7 +94,8 @@ fn subscribers_on(book: Book, night: Date) -> Set<(Size, Size)> {
 // Returns whether this says just what a household takes of a title tonight.
 pub spec fn Reason.gives_order(self, book: Book, home: Size, title: Size, tonight: Date) -> Bool {
   if is_subscribed(book.orders, home, title, tonight) {
-    self is :now_takes(portions) and portions == portions_of(book.orders, home, title, tonight)
+    self is :now_takes(portions)
+      and portions.value == portions_of(book.orders, home, title, tonight)
   } else {
     self is :ended
   }
@@ -136,7 +137,7 @@ pub spec fn Reason.is_true(
     :changed => mode is :changes and ((has_begun and took_title) or (has_ended and takes_title))
     :now_takes(portions) => mode is :news
       and (has_begun or (has_ended and takes_title))
-      and portions == portions_of(book.orders, order.home, order.title, tonight)
+      and portions.value == portions_of(book.orders, order.home, order.title, tonight)
     :not_on_weekday => mode is :changes and has_gone and not order.weekdays.has(tonight)
     :gone_home(home) => has_gone and home == order.home and paper.mailbox_on(tonight) == home
     :detoured(to, through) => not is_here

@@ -7,6 +7,9 @@ import ./subscription { Copies, Order }
 // What one `takes` line adds to a weekly order.
 pub data Portion { copies: Copies, weekdays: Weekdays }
 
+// Each of a household's lines may give the whole list as its reason, so it's shared.
+pub type Portions = Frozen<List<Portion>>
+
 pub fn Portion.text(self) -> Text { "{@copies} {@weekdays.text()}" }
 
 // A household's lines for a title whose dates include a night, in written order.
@@ -17,16 +20,17 @@ pub spec fn portions_of(lines: [Order], home: Size, title: Size, night: Date) ->
 }
 
 // Returns those for each pair of a mailbox and a title.
-pub fn portions_on(lines: [Order], night: Date) -> Map<(Size, Size), List<Portion>> {
+pub fn portions_on(lines: [Order], night: Date) -> Map<(Size, Size), Portions> {
   claim every home: Size, title: Size {
-    (result.get((home, title)) else []) == portions_of(lines, home, title, night)
+    (result.get((home, title))?.value else []) == portions_of(lines, home, title, night)
   }
 
-  var portions = Map<(Size, Size), List<Portion>>()
+  var portions = Map<(Size, Size), Portions>()
   for line in lines {
     Order { home, title, copies, weekdays, span } = line
     if span.has(night) {
-      portions.get_or_insert((home, title), []).push(Portion { copies, weekdays })
+      edit own = portions.get_or_insert_by((home, title), () => Frozen.of(List<Portion>()))
+      own.edit_value(list => list.push(Portion { copies, weekdays }))
     }
   }
 

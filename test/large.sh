@@ -37,3 +37,12 @@ awk '$1 == "move" { next }
 "$PROGRAM" reordered.txt --tonight 2027-01-06 --last 2027-01-04 --print --news > list.txt
 grep -qx '100,000 stops have news.' list.txt
 test "$(grep -c '^ *now takes 1 Mon' list.txt)" = 100000
+
+# One household's 100,000 new lines are one reason, which is worked out once.
+awk 'BEGIN {
+  print "route Crowded\ntitle T Title\nstreet S\nentrance E\nmailbox M"
+  for (line = 0; line < 100000; line++) print "takes T daily from 2027-01-05"
+}' > crowded.txt
+
+timeout 20 "$PROGRAM" crowded.txt --tonight 2027-01-06 --last 2027-01-04 --print --news > list.txt
+test "$(grep -c 'now takes' list.txt)" = 1
