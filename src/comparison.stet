@@ -53,6 +53,8 @@ pub spec fn title_differs(
 }
 
 pub spec fn papers_differ(book: Book, shifts: Shifts, mode: Mode, mailbox: Int) -> Bool {
+  opaque
+
   any title in 0..book.titles.size { title_differs(book, shifts, mode, mailbox, title) }
 }
 
@@ -93,7 +95,11 @@ pub spec fn Comparison.is_for(self, book: Book) -> Bool {
 pub fn Comparison.new(book: Book, shifts: Shifts, mode: Mode = :changes) -> Comparison {
   claim result.is_for(book)
   claim result.shifts == shifts and result.mode == mode
-  claim result.before == Load.new(book, shifts.round_before(mode))
+  claim if mode is :changes { result.before == Load.new(book, :on(shifts.last_worked)) }
+  claim if mode is :news {
+    result.before == Load.new(book, :usual(shifts.last_worked, shifts.tonight))
+  }
+
   claim result.tonight == Load.new(book, :on(shifts.tonight))
 
   claim every at in 0..book.mailboxes.size {
@@ -124,6 +130,16 @@ pub fn Comparison.new(book: Book, shifts: Shifts, mode: Mode = :changes) -> Comp
   prove every at in 0..book.mailboxes.size {
     (before.mailboxes[at] != tonight.mailboxes[at] or not reordered[at].is_empty())
       == papers_differ(book, shifts, mode, at)
+  } by {
+    mailbox_differs(
+      book,
+      shifts,
+      mode,
+      at,
+      before.mailboxes[at],
+      tonight.mailboxes[at],
+      reordered[at],
+    )
   }
 
   proof filter_same(
@@ -135,7 +151,8 @@ pub fn Comparison.new(book: Book, shifts: Shifts, mode: Mode = :changes) -> Comp
     == range_list(0, book.mailboxes.size).filter(at => papers_differ(book, shifts, mode, at))
   entrances = marked.map(at => book.mailboxes[at].entrance)
   streets = marked.map(at => book.street_of(book.mailboxes[at]))
-  Comparison {
+  proof marks_are_counted(book, shifts, mode, marked)
+  comparison = Comparison {
     shifts,
     mode,
     before,
@@ -144,6 +161,84 @@ pub fn Comparison.new(book: Book, shifts: Shifts, mode: Mode = :changes) -> Comp
     marked,
     marked_by_entrance: histogram(entrances, book.entrances.size),
     marked_by_street: histogram(streets, book.streets.size),
+  }
+
+  prove comparison.before.is_for(book, shifts.round_before(mode))
+  prove comparison.tonight.is_for(book, :on(shifts.tonight))
+  prove every at, titles in comparison.reordered {
+    every title: Size {
+      titles.has(title) == is_reordered(book, shifts, mode, at, title)
+    }
+  }
+
+  prove every at, marks in comparison.marked_by_entrance {
+    marks == marks_in(book, shifts, mode, :entrance(at))
+  }
+
+  prove every at, marks in comparison.marked_by_street {
+    marks == marks_in(book, shifts, mode, :street(at))
+  }
+
+  comparison
+}
+
+// A mailbox's two counts and its reordered titles are enough to tell whether its papers differ.
+proof fn mailbox_differs(
+  book: Book,
+  shifts: Shifts,
+  mode: Mode,
+  at: Int,
+  before: [Int],
+  tonight: [Int],
+  reordered: [Size],
+) {
+  require before.size == book.titles.size and tonight.size == book.titles.size
+  require every title, count in before {
+    count == copies_sent(book.subscriptions, shifts.round_before(mode), at, title)
+  }
+
+  require every title, count in tonight {
+    count == copies_sent(book.subscriptions, :on(shifts.tonight), at, title)
+  }
+
+  require every title: Size {
+    reordered.has(title) == is_reordered(book, shifts, mode, at, title)
+  }
+
+  claim (before != tonight or not reordered.is_empty()) == papers_differ(book, shifts, mode, at)
+
+  if reordered.first() is some(title) {
+    prove reordered.has(title)
+    prove title < book.titles.size and title_differs(book, shifts, mode, at, title)
+  }
+
+  prove every title in 0..book.titles.size {
+    title_differs(book, shifts, mode, at, title)
+      == (before[title] != tonight[title] or reordered.has(title))
+  }
+}
+
+proof fn marks_are_counted(book: Book, shifts: Shifts, mode: Mode, marked: [Size]) {
+  require marked
+    == range_list(0, book.mailboxes.size).filter(at => papers_differ(book, shifts, mode, at))
+  require every at in marked { at < book.mailboxes.size }
+
+  claim every entrance: Size {
+    marked.map(at => book.mailboxes[at].entrance).count(value => value == entrance)
+      == marks_in(book, shifts, mode, :entrance(entrance))
+  }
+
+  claim every street: Size {
+    marked.map(at => book.street_of(book.mailboxes[at])).count(value => value == street)
+      == marks_in(book, shifts, mode, :street(street))
+  } by {
+    prove marked.map(at => book.street_of(book.mailboxes[at])).count(value => value == street)
+      == marked.count(at => book.street_of(book.mailboxes[at]) == street)
+    count_same(
+      marked,
+      at => book.street_of(book.mailboxes[at]) == street,
+      at => book.is_within(at, :street(street)),
+    )
   }
 }
 

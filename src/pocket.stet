@@ -65,7 +65,12 @@ fn outline(book: Book, comparison: Comparison) -> List<Place> {
   claim stops_in(result) == range_list(0, book.mailboxes.size)
     .filter(at => papers_differ(book, comparison.shifts, comparison.mode, at))
 
-  // Each stands under its own street and entrance.
+  // At a stop that it leaves out, the papers that the carrier has in mind are the right ones.
+  claim every at in 0..book.mailboxes.size {
+    stops_in(result).has(at) or comparison.before.mailboxes[at] == comparison.tonight.mailboxes[at]
+  }
+
+  // Each stop stands under its own street and entrance.
   claim every i, place in result { is_under_own_headings(book, result[..i], place) }
 
   // No heading sends the carrier to a place where nothing is marked.

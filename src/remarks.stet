@@ -8,19 +8,16 @@ import ./subscription { Order, Subscription }
 pub data Remark { title: Size, reason: Reason }
 
 spec fn Remark.is_true(self, book: Book, shifts: Shifts, mode: Mode, mailbox: Size) -> Bool {
-  @gives_new_order(book, shifts, mode, mailbox) or any paper in book.subscriptions {
-    paper.order.title == @title and @reason.is_true(book, paper, shifts, mode, mailbox)
-  }
-}
-
-spec fn Remark.gives_new_order(self, book: Book, shifts: Shifts, mode: Mode, home: Size) -> Bool {
-  is_reordered(book, shifts, mode, home, @title)
-    and @reason.gives_order(book, home, @title, shifts.tonight)
+  (is_reordered(book, shifts, mode, mailbox, @title)
+      and @reason.gives_order(book, mailbox, @title, shifts.tonight))
+    or any paper in book.subscriptions {
+      paper.order.title == @title and @reason.is_true(book, paper, shifts, mode, mailbox)
+    }
 }
 
 // Returns whether each remark is true of its mailbox and is made once, and each count that differs
-// has one. In the news, so does each weekly order that differs.
-pub spec fn explain(remarks: [List<Remark>], book: Book, shifts: Shifts, mode: Mode) -> Bool {
+// has one.
+spec fn explain_counts(remarks: [List<Remark>], book: Book, shifts: Shifts, mode: Mode) -> Bool {
   remarks.size == book.mailboxes.size
     and every at, said in remarks {
       every remark in said { remark.is_true(book, shifts, mode, at) }
@@ -34,12 +31,29 @@ pub spec fn explain(remarks: [List<Remark>], book: Book, shifts: Shifts, mode: M
           or is_unchanged(book.subscriptions, shifts, mode, at, title)
       }
     }
-    and every at, said in remarks {
-      every title in 0..book.titles.size {
-        said.any(remark => remark.title == title and remark.gives_new_order(book, shifts, mode, at))
-          or not is_reordered(book, shifts, mode, at, title)
+}
+
+// The same, and that the news gives each different weekly order at its home mailbox.
+pub spec fn explain(remarks: [List<Remark>], book: Book, shifts: Shifts, mode: Mode) -> Bool {
+  explain_counts(remarks, book, shifts, mode) and every at, said in remarks {
+    every title in 0..book.titles.size {
+      if is_reordered(book, shifts, mode, at, title) {
+        give_new_order(said, book, shifts, at, title)
       }
     }
+  }
+}
+
+spec fn give_new_order(
+  said: [Remark],
+  book: Book,
+  shifts: Shifts,
+  home: Size,
+  title: Size,
+) -> Bool {
+  any remark in said {
+    remark.title == title and remark.reason.gives_order(book, home, title, shifts.tonight)
+  }
 }
 
 spec fn is_unchanged(
@@ -69,6 +83,10 @@ pub fn by_mailbox(book: Book, comparison: Comparison) -> List<List<Remark>> {
       every remark in said { remark.is_true(book, shifts, mode, at) }
     }
 
+    invariant every said in remarks {
+      every remark in said { said.count(other => other == remark) == 1 }
+    }
+
     invariant every earlier in book.subscriptions[..done] {
       every at, said in remarks {
         if has_come_or_gone(earlier, shifts, mode, at)
@@ -81,20 +99,34 @@ pub fn by_mailbox(book: Book, comparison: Comparison) -> List<List<Remark>> {
     Order { title, home, .. } = paper.order
     before = shifts.round_before(mode).mailbox_for(paper)
     tonight = paper.mailbox_on(shifts.tonight)
-    for mailbox in [home, before else home, tonight else home] {
+    mailboxes = [home, before else home, tonight else home]
+    spec said_before = remarks
+    for tried, mailbox in mailboxes {
+      invariant every at, said in said_before {
+        every remark in said { remarks[at].has(remark) }
+      }
+
+      invariant every at in mailboxes[..tried] {
+        if has_come_or_gone(paper, shifts, mode, at)
+            and not is_unchanged(book.subscriptions, shifts, mode, at, title) {
+          remarks[at].any(remark => remark.title == title)
+        }
+      }
+
       explains_change = has_come_or_gone(paper, shifts, mode, mailbox)
         and comparison.before.mailboxes[mailbox][title]
           != comparison.tonight.mailboxes[mailbox][title]
+      prove explains_change
+        == (has_come_or_gone(paper, shifts, mode, mailbox)
+          and not is_unchanged(book.subscriptions, shifts, mode, mailbox, title))
       if explains_change or is_in_force(paper, shifts.tonight, mailbox) {
         why = Reason.new(paper, subscribers, shifts, mode, mailbox)
         remarks[mailbox].push_unique(Remark { title, reason: why })
       }
     }
-  }
 
-  for home, titles in comparison.reordered {
-    for title in titles {
-      remarks[home].push_unique(Remark { title, reason: subscribers.new_order(home, title) })
+    prove every at: Size {
+      if has_come_or_gone(paper, shifts, mode, at) { mailboxes.has(at) }
     }
   }
 
@@ -107,7 +139,48 @@ pub fn by_mailbox(book: Book, comparison: Comparison) -> List<List<Remark>> {
     change_has_cause(book.subscriptions, shifts, mode, at, title)
   }
 
+  add_new_orders(edit remarks, book, comparison, subscribers)
   remarks
+}
+
+// Adds what each household now takes, or that it takes nothing, where its weekly order differs.
+fn add_new_orders(
+  edit remarks: List<List<Remark>>,
+  book: Book,
+  comparison: Comparison,
+  subscribers: Subscribers,
+) {
+  spec shifts = comparison.shifts
+  spec mode = comparison.mode
+  proved require comparison.is_for(book) and subscribers.is_for(book, shifts, mode)
+  proved require explain_counts(remarks, book, shifts, mode)
+
+  claim explain(remarks, book, shifts, mode)
+  claim never panics
+
+  for home, titles in comparison.reordered {
+    invariant explain_counts(remarks, book, shifts, mode)
+    invariant every at in 0..home {
+      every title in comparison.reordered[at] {
+        give_new_order(remarks[at], book, shifts, at, title)
+      }
+    }
+
+    for done, title in titles {
+      invariant explain_counts(remarks, book, shifts, mode)
+      invariant every at in 0..home {
+        every earlier in comparison.reordered[at] {
+          give_new_order(remarks[at], book, shifts, at, earlier)
+        }
+      }
+
+      invariant every earlier in titles[..done] {
+        give_new_order(remarks[home], book, shifts, home, earlier)
+      }
+
+      remarks[home].push_unique(Remark { title, reason: subscribers.new_order(home, title) })
+    }
+  }
 }
 
 proof fn change_has_cause(

@@ -39,6 +39,8 @@ pub fn portions_on(lines: [Order], night: Date) -> Map<(Size, Size), Portions> {
 
 // The copies on one weekday, from the lines whose dates include a night. Monday is 0.
 spec fn copies_ordered(lines: [Order], home: Int, title: Int, night: Date, day: Int) -> Int {
+  claim 0 <= day < 7 or result == 0
+
   lines.sum(line => {
     is_own = line.home == home and line.title == title and line.span.has(night)
     if is_own and line.weekdays.is_included.get(day) == true { line.copies } else { 0 }
@@ -46,6 +48,10 @@ spec fn copies_ordered(lines: [Order], home: Int, title: Int, night: Date, day: 
 }
 
 pub spec fn order_differs(book: Book, home: Int, title: Int, before: Date, after: Date) -> Bool {
+  opaque
+
+  claim if result { title < book.titles.size }
+
   any day in 0..7 {
     copies_ordered(book.orders, home, title, before, day)
       != copies_ordered(book.orders, home, title, after, day)
@@ -62,7 +68,22 @@ pub fn reordered_titles(book: Book, before: Date, after: Date) -> List<List<Size
   }
 
   var reordered = List.filled(book.mailboxes.size, List<Size>())
-  for (home, title, _), gain in gains(book.orders, before, after) {
+  gained = gains(book.orders, before, after)
+  for (home, title, day), gain in gained {
+    invariant reordered.size == book.mailboxes.size
+    invariant every at, titles in reordered {
+      every listed in titles { order_differs(book, at, listed, before, after) }
+    }
+
+    invariant every key, more in gained {
+      if more != 0 and not _rest.has(key) { reordered.get(key.0)?.has(key.1) == true }
+    }
+
+    prove if gain != 0 { order_differs(book, home, title, before, after) } by {
+      prove copies_ordered(book.orders, home, title, before, day)
+        != copies_ordered(book.orders, home, title, after, day)
+    }
+
     if gain != 0 { reordered[home].push_unique(title) }
   }
 
@@ -78,15 +99,43 @@ fn gains(lines: [Order], before: Date, after: Date) -> Map<(Size, Size, Size), I
   }
 
   var gained = Map<(Size, Size, Size), Int>()
-  for line in lines {
-    if line.span.has(before) == line.span.has(after) { continue }
-    gain = if line.span.has(after) { Int(line.copies) } else { -Int(line.copies) }
-    for day, is_included in line.weekdays.is_included {
-      if is_included {
-        gained.get_or_insert((line.home, line.title, day), 0) += gain
-      }
+  for done, line in lines {
+    invariant every home: Size, title: Size, day: Size {
+      (gained.get((home, title, day)) else 0)
+        == copies_ordered(lines[..done], home, title, after, day)
+          - copies_ordered(lines[..done], home, title, before, day)
     }
+
+    if line.span.has(before) == line.span.has(after) { continue }
+    add_line(
+      edit gained,
+      line,
+      if line.span.has(after) { Int(line.copies) } else { -Int(line.copies) },
+    )
   }
 
   gained
+}
+
+fn add_line(edit gained: Map<(Size, Size, Size), Int>, line: Order, gain: Int) {
+  claim every home: Size, title: Size, day: Size {
+    is_own =
+      home == line.home and title == line.title and line.weekdays.is_included.get(day) == true
+    (gained.get((home, title, day)) else 0)
+      == ((old gained).get((home, title, day)) else 0) + if is_own { gain } else { 0 }
+  }
+
+  for done, is_included in line.weekdays.is_included {
+    invariant every home: Size, title: Size, day: Size {
+      is_own =
+        home == line.home and title == line.title and line.weekdays.is_included.get(day) == true
+      (gained.get((home, title, day)) else 0)
+        == ((old gained).get((home, title, day)) else 0)
+          + if is_own and day < done { gain } else { 0 }
+    }
+
+    if is_included {
+      gained.get_or_insert((line.home, line.title, done), 0) += gain
+    }
+  }
 }
