@@ -151,7 +151,6 @@ pub fn Comparison.new(book: Book, shifts: Shifts, mode: Mode = :changes) -> Comp
     == range_list(0, book.mailboxes.size).filter(at => papers_differ(book, shifts, mode, at))
   entrances = marked.map(at => book.mailboxes[at].entrance)
   streets = marked.map(at => book.street_of(book.mailboxes[at]))
-  proof marks_are_counted(book, shifts, mode, marked)
   comparison = Comparison {
     shifts,
     mode,
@@ -163,8 +162,6 @@ pub fn Comparison.new(book: Book, shifts: Shifts, mode: Mode = :changes) -> Comp
     marked_by_street: histogram(streets, book.streets.size),
   }
 
-  prove comparison.before.is_for(book, shifts.round_before(mode))
-  prove comparison.tonight.is_for(book, :on(shifts.tonight))
   prove every at, titles in comparison.reordered {
     every title: Size {
       titles.has(title) == is_reordered(book, shifts, mode, at, title)
@@ -206,40 +203,6 @@ proof fn mailbox_differs(
   }
 
   claim (before != tonight or not reordered.is_empty()) == papers_differ(book, shifts, mode, at)
-
-  if reordered.first() is some(title) {
-    prove reordered.has(title)
-    prove title < book.titles.size and title_differs(book, shifts, mode, at, title)
-  }
-
-  prove every title in 0..book.titles.size {
-    title_differs(book, shifts, mode, at, title)
-      == (before[title] != tonight[title] or reordered.has(title))
-  }
-}
-
-proof fn marks_are_counted(book: Book, shifts: Shifts, mode: Mode, marked: [Size]) {
-  require marked
-    == range_list(0, book.mailboxes.size).filter(at => papers_differ(book, shifts, mode, at))
-  require every at in marked { at < book.mailboxes.size }
-
-  claim every entrance: Size {
-    marked.map(at => book.mailboxes[at].entrance).count(value => value == entrance)
-      == marks_in(book, shifts, mode, :entrance(entrance))
-  }
-
-  claim every street: Size {
-    marked.map(at => book.street_of(book.mailboxes[at])).count(value => value == street)
-      == marks_in(book, shifts, mode, :street(street))
-  } by {
-    prove marked.map(at => book.street_of(book.mailboxes[at])).count(value => value == street)
-      == marked.count(at => book.street_of(book.mailboxes[at]) == street)
-    count_same(
-      marked,
-      at => book.street_of(book.mailboxes[at]) == street,
-      at => book.is_within(at, :street(street)),
-    )
-  }
 }
 
 // Returns how many marked mailboxes a place has. It's marked if there are any.

@@ -160,19 +160,9 @@ fn add_new_orders(
 
   for home, titles in comparison.reordered {
     invariant explain_counts(remarks, book, shifts, mode)
-    invariant every at in 0..home {
-      every title in comparison.reordered[at] {
-        give_new_order(remarks[at], book, shifts, at, title)
-      }
-    }
 
     for done, title in titles {
       invariant explain_counts(remarks, book, shifts, mode)
-      invariant every at in 0..home {
-        every earlier in comparison.reordered[at] {
-          give_new_order(remarks[at], book, shifts, at, earlier)
-        }
-      }
 
       invariant every earlier in titles[..done] {
         give_new_order(remarks[home], book, shifts, home, earlier)

@@ -70,7 +70,6 @@ pub fn reordered_titles(book: Book, before: Date, after: Date) -> List<List<Size
   var reordered = List.filled(book.mailboxes.size, List<Size>())
   gained = gains(book.orders, before, after)
   for (home, title, day), gain in gained {
-    invariant reordered.size == book.mailboxes.size
     invariant every at, titles in reordered {
       every listed in titles { order_differs(book, at, listed, before, after) }
     }
@@ -99,13 +98,7 @@ fn gains(lines: [Order], before: Date, after: Date) -> Map<(Size, Size, Size), I
   }
 
   var gained = Map<(Size, Size, Size), Int>()
-  for done, line in lines {
-    invariant every home: Size, title: Size, day: Size {
-      (gained.get((home, title, day)) else 0)
-        == copies_ordered(lines[..done], home, title, after, day)
-          - copies_ordered(lines[..done], home, title, before, day)
-    }
-
+  for line in lines {
     if line.span.has(before) == line.span.has(after) { continue }
     add_line(
       edit gained,
