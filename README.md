@@ -1,6 +1,6 @@
 # Tonight's Paper Route
 
-A newspaper carrier's route book for the terminal. Pick tonight and the night you last worked, and then open streets, entrances and mailboxes. Each level shows how many copies of each title to carry in, and marks what's different. The differences print as a pocket list.
+A newspaper carrier's route book for the terminal. Pick tonight and the night you last worked, and then open streets, entrances and mailboxes. Each level shows how many copies of each title to carry in, and marks what's different. The differences print as a pocket list. A second view, the news, leaves out the weekly routine.
 
     stet build
     tmp/main sample/birch-hill.txt --tonight 2027-01-06 --last 2027-01-04
@@ -23,15 +23,37 @@ Without `--last`, it starts with a calendar. A night goes by the date that's on 
 | Up, Down, PgUp, PgDn, Home, End | Select a row |
 | Enter or Right | Open it |
 | Left, Esc or Backspace | Go back |
-| `n`, `N` | Go to the next or the previous changed mailbox |
+| `n`, `N` | Go to the next or the previous marked mailbox |
+| `w` | Switch between the changes and the news |
 | `>`, `<` | Scroll the counts and notes at the top, if a small screen has no room for them all |
 | `d` | Pick the two nights |
-| `p` | Show the pocket list. There, `s` saves it over pocket-list.txt, or the file that `--out` names |
+| `p` | Show the pocket list, or in the news view, the news list. There, `s` saves it over pocket-list.txt, or the file that `--out` names |
 | `q` | Quit |
 
 `--print` writes the pocket list to standard output, ready to pipe to a printer. If `--last` is left out, it compares with the night before.
 
     tmp/main sample/birch-hill.txt --tonight 2027-01-06 --last 2027-01-04 --print
+
+## The news
+A carrier knows "comes on Wednesdays" by heart, and can be caught out by a Wednesday paper that has gone on hold, though that's no change from Monday. So the news compares tonight with the usual papers, and not with the night last worked. `w` switches to it, `--news` starts in it, and `--print --news` prints the news list.
+
+```text
+ News  Tonight Wed 6 Jan 2027   Last worked Mon 4 Jan 2027
+╭ Birch Hill ──────────────────────────────────────────────────────────────────╮
+│ ! Carry in               11 POST   4 FIN (-1)   1 LOCAL              7 news  │
+│ ──────────────────────────────────────────────────────────────────────────── │
+│ ! Station Road           6 POST   3 FIN (-1)   1 LOCAL               2 news  │
+│   Church Street          2 POST                                              │
+```
+
+- **The usual papers** come from each `takes` line, joined with its renewals, whose weekdays include tonight's and whose dates include the night last worked. Its paper is expected where it went on the latest of its weekdays, up to and including that night. That's nowhere if it was held, forwarded or hadn't begun.
+- **A title has news** at a stop if tonight's count isn't the usual one, or if that household's weekly order for it differs between the two nights. The weekly order is the copies on each weekday, whatever the holds, moves and forwards. So a stop can have news without being changed, and may show `0 POST`.
+- `!` marks a stop with news, and the places around it. `(+1)` and `(-1)` are differences from the usual count.
+- Holds, moves, forwards and returns are judged from where the paper is expected. A different order gives "subscription ended", or the household's lines for tonight, such as "now takes 2 daily and 1 Sat Sun".
+
+Deliver the usual papers, except where the news list says otherwise.
+
+**The news assumes that you knew the route up to the night last worked,** even on the nights that you didn't walk it. If a Sunday paper went on hold on a Sunday that you had off, and you've worked since, it won't be news next Sunday. To catch up, pick an earlier night as the one last worked.
 
 ## Writing a route book
 A book is a UTF-8 text file that lists its places in walking order. Indenting is optional, and a line that begins with `#` is a comment. A book with a mistake is refused, and the message gives the line.
@@ -59,7 +81,7 @@ street Lake Lane
 - `title` gives a one-word code, and then the paper's name.
 - `takes` is a subscription. Its `copies`, `from` and `through` are optional.
 - A renewal is a `takes` line with the same mailbox, title, days and copies as another, which begins the night after the other ends. The two give the reasons that one unbroken line would.
-- "subscription ended" means that none of the household's lines for the title has tonight in its dates, and "new subscription" that none has the night last worked. Any other line that begins or ends gives "subscription changed", once for that title at that stop.
+- "subscription ended" means that none of the household's lines for the title has tonight in its dates, and "new subscription" that none has the night last worked. Any other line that begins or ends gives "subscription changed", once for that title at that stop. The news says "now takes" in place of those last two.
 - `hold` stops a mailbox's papers, `move` sends them to another mailbox in the book, and `forward` sends them off the route. Each needs `from`. Without `through` it has no end, and without `only` it's for every title. Those go before `to`.
 - A hold wins on a night that it shares with a move or a forward of the same paper, whichever line comes first. The move or forward then goes on, and the end that's given for it is still its own.
 - Two moves or forwards of one paper to different places on one night are refused, even under a hold. The message names both lines.
@@ -75,16 +97,18 @@ The proofs begin once a book's lines have been read, and end before anything is 
 | Each hold, move and forward reaches every subscription of its mailbox, or those of its one title, and no other. It's refused at this stage just when it reaches none, or is a move or forward that clashes with an earlier move or forward. | Reading a line, which mailbox it stands under, which one an address names, whether two addresses are the same, which of a forward's addresses are refused, the line numbers in messages, and putting the parts of the book together |
 | A paper is due between its dates, on its weekdays. Days that are accepted, such as `fri-mon`, include just the days from the first to the last. | The days' names, and which spellings are accepted |
 | A paper is never sent to two addresses on one night. One that's on hold goes to no mailbox. Any other that's due goes to the mailbox that it was moved to, to no mailbox if it's forwarded, and otherwise home. | |
-| The counts that are looked up for a mailbox are exactly the copies that go to it. Those for an entrance, a street and the route are the sums of their mailboxes, and the route has each copy once. | Writing a count as `3 POST (+1)` |
-| A mailbox counts as changed exactly when its number of some title differs between the nights. An entrance, a street and the route count the changed mailboxes in them. | Drawing the mark |
+| A paper is expected only if its weekdays include tonight's and its dates include the night last worked, and then where it went on the latest of its weekdays up to that night. | What's expected if that would be before the calendar's first date |
+| The counts that are looked up for a mailbox are exactly the copies that go to it, or for the usual counts, that are expected there. Those for an entrance, a street and the route are the sums of their mailboxes, and the route has each copy once. | Writing a count as `3 POST (+1)` |
+| A mailbox counts as changed exactly when its number of some title differs between the nights. It has news exactly when some title's count isn't the usual one, or its weekly order differs. An entrance, a street and the route count the marked mailboxes in them. | Drawing the mark |
 | Each count that has changed at a mailbox has a reason, and each reason is true of a paper of that title there. A subscription is only called ended if none of its household's lines for the title has tonight in its dates, and new if none has the night last worked. A held paper is never said to be moved or forwarded. The end that's given for a hold or a move is its own last night, with any extensions. Working out the reasons can't panic. | Their wording, and that a hold or a move is mentioned when the count hasn't changed |
-| The pocket list's outline has every changed stop, once and in walking order, and no other. Each is under its own street and entrance, and no heading is for a place without changes. | Turning the outline into text, with its counts and reasons |
-| The browser's counts, marks and reasons are always those of its book and its two nights, and its rows are all the places inside the open one, in order. The nights change only when the calendar is confirmed, to those that were picked. | The screen, the keys, the pocket list's preview, and the nights that the command line or the clock gives |
+| The same goes for each title with news, whose reasons are judged from where its papers are expected. None is a weekday, "new subscription" or "subscription changed". A different weekly order gives "subscription ended" or "now takes" at its home, and "now takes" has just that household's lines for tonight, in written order. In both views, no reason is given twice for a title at a stop. | Their wording, and that "now takes" always has a line to give |
+| The pocket list's outline has every changed stop, and the news list's every stop with news, once and in walking order, and no other. Each is under its own street and entrance, and no heading is for a place without marks. A stop that the news list leaves out gets just its usual papers. | Turning the outline into text, with its counts and reasons, and so that a carrier who follows the printed news list gets every mailbox right |
+| The browser's counts, marks and reasons are always those of its book, its two nights and its view, and its rows are all the places inside the open one, in order. The nights change only when the calendar is confirmed, to those that were picked. Picking them keeps the view, and switching views keeps the nights, the open place and the selected row. | The screen, the keys, the pocket list's preview, and the nights that the command line or the clock gives |
 | The only file that's written is the pocket list, after the system has said that it isn't the book. | That the list which is saved is the one that was shown |
 
 Each time that a book is loaded, the links between its records and their walking order are checked. That the night last worked isn't after tonight is checked at run time too. Apart from the reasons, the program isn't proved never to panic.
 
-Generated books are compared with a plain model, from their text to each row on a wide screen, each reason and the whole pocket list. They have up to eight mailboxes, streets that are walked twice, plans with no end, renewals and lines that nearly are, holds during moves, and fortnights that cross a new year or a leap day. Other tests read the open place's counts, the pocket list's counts and the calendar on screens from 30 columns by 10 rows. A row in the list may be taller than such a screen has room for, and then its place has to be opened. A script prints the list for 100,000 mailboxes.
+Generated books are compared with a plain model, from their text to each row on a wide screen, each reason and the whole pocket list, in both views. They have up to eight mailboxes, streets that are walked twice, plans with no end, renewals and lines that nearly are, holds during moves, and fortnights that cross a new year or a leap day. Other tests read the open place's counts, the pocket list's counts and the calendar on screens from 30 columns by 10 rows. A row in the list may be taller than such a screen has room for, and then its place has to be opened. A script prints both lists for 100,000 mailboxes.
 
 ## The code
 | In src/ | What it has |
@@ -93,9 +117,11 @@ Generated books are compared with a plain model, from their text to each row on 
 | book_file, with book_terms, book_detours and book_forwards | Reading a book |
 | renewals | Joining a `takes` line with those that renew it |
 | plans | Which subscriptions each hold, move and forward applies to |
-| load, comparison | One night's counts, and what differs between two |
+| round | Where a paper goes on one night, or is expected from habit |
+| weekly_order | What a household takes in a week, and where that differs between two nights |
+| load, comparison | One round's counts, and what differs between two: the changes or the news |
 | reason, remarks | Why a paper has come or gone, and which mailboxes say so |
-| pocket | The pocket list |
+| pocket | The pocket list and the news list |
 | app, picker | The browser's state |
 | view, with the view_ files | The screen and its keys |
 | main | The command line, the clock and files |
