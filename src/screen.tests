@@ -4,7 +4,7 @@ import extra/term_ui as ui
 import extra/tui { Frame }
 import ./agreement { Sketch, app_of, model_of }
 import ./app { App }
-import ./model { Day, Model, Spot }
+import ./model { Day, Model, Spot, Takes }
 import ./view
 
 const down = "\x1b[B"
@@ -47,7 +47,18 @@ fn Tour.expect_row(self, shown: Str, name: Str, spot: Spot) {
 // agreement.tests checks that the remarks are true. This checks that a mailbox's row has its own.
 fn Tour.expect_remarks(self, row: Str, door: Size) {
   tonight = @app.comparison.shifts.tonight
-  expect row.lines()[1..].map(line => words_of(line).join(" "))
+  var shown = List<Text>()
+  for line in row.lines()[1..] {
+    // A remark begins with its title, and a long one is wrapped.
+    text = words_of(line).join(" ")
+    if text.starts_with("T") and text.get(2) == ':' {
+      shown.push(text)
+    } else {
+      shown[shown.size - 1].add(" {text}")
+    }
+  }
+
+  expect shown
     == @app.remarks[door].map(remark => "T{remark.title}: {remark.reason.text(@app.book, tonight)}")
 }
 
@@ -101,4 +112,10 @@ test "every row on the screen agrees with the model" (sketch: Sketch, a: Day, b:
 
 test "every row of the news agrees with the model" (sketch: Sketch, a: Day, b: Day) {
   take_tour(Model { ..model_of(sketch), is_news: true }, min(a, b), max(a, b))
+}
+
+test "a remark that's wider than the screen is shown whole" {
+  takes = Takes { door: 0, paper: 1, copies: 1, days: :daily, from: 1, through: none }
+  sketch = Sketch { fortnight: :new_year, strides: [], orders: List.filled(9, takes), plans: [] }
+  take_tour(Model { ..model_of(sketch), is_news: true }, 0, 1)
 }
