@@ -1,11 +1,12 @@
 # Notes
 
 ## Open questions
-- **Should "now takes" at a cabin name the household?** If a moved paper's line ends and its household still takes the title, the cabin says what that household now takes, just as it said "subscription changed". We use the ticket's words as they are, so it could be read as the cabin's own order.
+- **When is a hold or a move news, if it begins or ends on a night with no edition?** It can't be that night, since no count differs. We take it to be news when the paper next comes out: a paper is expected where it went on the latest of its weekdays *that had an edition*. If it were expected where it would have gone on the missing night, no news list would ever mention the hold, and a carrier who worked every night would deliver from habit (rule 11). A subscription's first paper is put off in the same way.
+- **May a `title` line stand below a `no edition` line?** The ticket puts those "after the titles", so we refuse the `no edition` line, even if the later title is another one, or is down among the streets.
 
 ## Rules that must always hold
-1. A paper that's on hold goes to no address. Any other redirected paper that's due goes to exactly one: the one that it was sent to.
-2. A mailbox gets the papers that are ordered for that night, and none that are on hold.
+1. A paper that's on hold goes to no address. Any other redirected paper that's due and has an edition goes to exactly one: the one that it was sent to.
+2. A mailbox gets the papers that are ordered for that night and have an edition, and none that are on hold.
 3. A stop is marked as changed when its papers differ between the two chosen nights, and only then. The news view marks the stops with news instead.
 4. In both views, the counts and differences for a street, an entrance or the whole route equal the sums of its mailboxes'.
 5. The pocket list has every changed stop, in walking order, and no other.
@@ -17,6 +18,9 @@
 11. A carrier who delivers the usual papers, except where the news list says otherwise, gets every mailbox right.
 12. The news list has every stop with news, in walking order, and no other.
 13. Each title with news has a reason, which is never "comes on" or "not on" a weekday. A different weekly order always gives "subscription ended" or "now takes" at the home mailbox. No reason is repeated for one title at a stop.
+14. No mailbox gets a title on a night when it has no edition.
+15. A `no edition` line changes no count of any other title.
+16. Neither a missing edition nor the paper's coming out again is news at any stop.
 
 ## Other rules
 - A night goes by its papers' date, and from noon the program suggests tomorrow's.
@@ -24,7 +28,7 @@
 - A remark gives a hold's or a move's own end, even if the subscription ends sooner. A hold under an ended subscription is accepted.
 - On a very small screen, it's enough that opening a place shows its counts.
 - A line renews at most one other, and has at most one renewal. If there's a choice, the subscription that began first gets the line that ends last. An open mailbox lists its lines as they're written.
-- At a cabin, whether a moved paper's subscription is new, ended or changed goes by the lines of the household that it came from. So does "now takes".
+- At a cabin, whether a moved paper's subscription is new, ended or changed goes by the lines of the household that it came from. So does "now takes". Each names that household, so two households give a reason each.
 - A hold, a move or a forward applies only to its own mailbox's subscriptions. A paper that was moved to a cabin stays there, even if the cabin's own papers are held or moved on.
 - A hold, a move or a forward that applies to none of its mailbox's subscriptions is refused, since it's probably under the wrong name.
 - Holds of one paper that overlap or follow on from each other count as one, so a remark gives the last night of them all. So do moves or forwards to one address. An address off the route is shown with the capitals that the book first gives it.
@@ -38,4 +42,7 @@
 - The night last worked may be tonight itself, which shows the route with no changes, but it can't be later.
 - The news gives a return, such as "back from hold", only if that title's count at the stop isn't the usual one.
 - "now takes" has "and" between all of its lines, and doesn't add up lines that are alike.
-- If a line's latest weekday would be before the calendar's first date, its paper is expected at home, unless the line has a `from`.
+- In the changes, a count that differs has a "no edition" reason if the stop would have had a copy on the missing night. It has the other reasons too only if it would have differed anyway.
+- On a night with no edition, a hold, a move or a forward is still mentioned at the paper's home, and a different weekly order is still news. A cabin doesn't say "moved here" of a paper that doesn't come.
+- "No FIN tonight." is said even if nobody would have had FIN that night. In the browser it stands above the place's own notes.
+- If a line's latest weekday with an edition would be before the calendar's first date, its paper is expected at home, unless the line has a `from`.
