@@ -429,13 +429,18 @@ pub fn Model.truths(self, takes: Takes, door: Int, last: Int, tonight: Int) -> L
     "subscription changed"
   }
 
+  household = if door == takes.door { "" } else { "{home}: " }
   var truths = List<Text>()
 
   if is_here and door != takes.door { truths.push("moved here from {home}{ending}") }
   if is_here and not was_here {
     if recalled < (takes.from else recalled) {
       truths.push(
-        if @is_news or @is_subscribed(takes, last) { changed } else { "new subscription" }
+        if @is_news or @is_subscribed(takes, last) {
+          household + changed
+        } else {
+          "new subscription"
+        }
       )
     }
 
@@ -451,7 +456,9 @@ pub fn Model.truths(self, takes: Takes, door: Int, last: Int, tonight: Int) -> L
 
   if was_here and not is_here {
     if (takes.through else 13) < tonight {
-      truths.push(if @is_subscribed(takes, tonight) { changed } else { "subscription ended" })
+      truths.push(
+        household + if @is_subscribed(takes, tonight) { changed } else { "subscription ended" }
+      )
     }
 
     if not takes.days.has(@fortnight.weekday_of(tonight)) { truths.push("not on {weekday}") }

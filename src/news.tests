@@ -1,8 +1,8 @@
 // What the carrier reads in the news view and on the news list.
 import ./app { App }
 import ./book_file
-import ./helpers { shifts_of }
-import ./stops { book_with, shown_after, stops_on_list }
+import ./helpers { january, shifts_of }
+import ./stops { book_with, changed_stops, shown_after, stops_on_list }
 
 const sample: [u8] = embed "../sample/birch-hill.txt"
 
@@ -136,4 +136,18 @@ test "the end of a move is news at both of its ends" {
     "Berg 1 POST (+1) {back} 1 FIN (+1) {back}",
     "Red cabin 0 POST (-1) {gone} 0 FIN (-1) {gone}",
   ]
+}
+
+test "a cabin names the household whose subscription has changed or ended" {
+  ending = """
+    takes POST daily through 2027-01-10
+    move from 2027-01-09 through 2027-01-17 to Lake Lane / Cabins / Red cabin
+    """
+  changing = "{ending}\ntakes POST sat,sun from 2027-01-11"
+  cabin = "Red cabin 0 POST (-1) Elm / 1 / Berg:"
+  expect news(changing, 11, 10)
+    == ["Berg 0 POST now takes 1 Sat Sun", "{cabin} now takes 1 Sat Sun"]
+  expect news(ending, 11, 10) == ["Berg 0 POST subscription ended", "{cabin} subscription ended"]
+  expect changed_stops(changing, january(10), january(11)) == ["{cabin} subscription changed"]
+  expect changed_stops(ending, january(10), january(11)) == ["{cabin} subscription ended"]
 }

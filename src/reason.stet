@@ -6,15 +6,16 @@ import ./nights { Span }
 import ./subscription { Destination, Order, Subscription }
 import ./weekly_order { Portion, Portions, portions_of }
 
-// `through` is none if there's no end.
+// `through` is none if there's no end. `household` is the home of a paper that was moved here, and
+// is none at a household's own mailbox.
 pub type Reason =
   | new_subscription
   | comes_on_weekday
   | back(from: Destination)
   | moved_here(home: Size, through: Date?)
-  | ended
-  | changed
-  | now_takes(Portions)
+  | ended(household: Size?)
+  | changed(household: Size?)
+  | now_takes(household: Size?, portions: Portions)
   | not_on_weekday
   | gone_home(home: Size)
   | detoured(to: Destination, through: Date?)
@@ -61,17 +62,21 @@ pub fn Subscribers.new(book: Book, shifts: Shifts, mode: Mode) -> Subscribers {
   }
 }
 
-// Returns what the news says of a household whose weekly order for a title differs.
+// Returns what the news says at the home of a household whose weekly order for a title differs.
 pub fn Subscribers.new_order(self, home: Size, title: Size) -> Reason {
   claim every book: Book, shifts: Shifts {
     if @is_for(book, shifts, :news) { result.gives_order(book, home, title, shifts.tonight) }
   }
 
-  if @tonight.has((home, title)) { @now_takes(home, title) } else { :ended }
+  if @tonight.has((home, title)) {
+    :now_takes(none, @portions_for(home, title))
+  } else {
+    :ended(none)
+  }
 }
 
-fn Subscribers.now_takes(self, home: Size, title: Size) -> Reason {
-  :now_takes(@portions.get((home, title)) else Frozen.of(List<Portion>()))
+fn Subscribers.portions_for(self, home: Size, title: Size) -> Portions {
+  @portions.get((home, title)) else Frozen.of(List<Portion>())
 }
 
 fn subscribers_on(book: Book, night: Date) -> Set<(Size, Size)> {
@@ -94,10 +99,10 @@ fn subscribers_on(book: Book, night: Date) -> Set<(Size, Size)> {
 // Returns whether this says just what a household takes of a title tonight.
 pub spec fn Reason.gives_order(self, book: Book, home: Size, title: Size, tonight: Date) -> Bool {
   if is_subscribed(book.orders, home, title, tonight) {
-    self is :now_takes(portions)
+    self is :now_takes(none, portions)
       and portions.value == portions_of(book.orders, home, title, tonight)
   } else {
-    self is :ended
+    self is :ended(none)
   }
 }
 
@@ -124,6 +129,7 @@ pub spec fn Reason.is_true(
   has_ended = has_gone and order.span.last is some(last) and last < tonight
   took_title = is_subscribed(book.orders, order.home, order.title, last_worked)
   takes_title = is_subscribed(book.orders, order.home, order.title, tonight)
+  named = if mailbox == order.home { none } else { some(order.home) }
   match self {
     :new_subscription => mode is :changes and has_begun and not took_title
     :comes_on_weekday => mode is :changes and has_come and not order.weekdays.has(last_worked)
@@ -133,9 +139,12 @@ pub spec fn Reason.is_true(
       and paper.is_bound_for(from, night)
     :moved_here(home, through) =>
       is_here and home == order.home and paper.stays(:mailbox(mailbox), tonight, through)
-    :ended => has_ended and not takes_title
-    :changed => mode is :changes and ((has_begun and took_title) or (has_ended and takes_title))
-    :now_takes(portions) => mode is :news
+    :ended(household) => household == named and has_ended and not takes_title
+    :changed(household) => mode is :changes
+      and household == named
+      and ((has_begun and took_title) or (has_ended and takes_title))
+    :now_takes(household, portions) => mode is :news
+      and household == named
       and (has_begun or (has_ended and takes_title))
       and portions.value == portions_of(book.orders, order.home, order.title, tonight)
     :not_on_weekday => mode is :changes and has_gone and not order.weekdays.has(tonight)
@@ -178,7 +187,7 @@ pub fn Reason.new(
   if paper.mailbox_on(shifts.tonight) == mailbox {
     why_here(paper, subscribers, shifts, mode)
   } else {
-    why_not_here(paper, subscribers, shifts.tonight, mode)
+    why_not_here(paper, subscribers, shifts.tonight, mode, mailbox)
   }
 }
 
@@ -189,8 +198,8 @@ fn why_here(paper: Subscription, subscribers: Subscribers, shifts: Shifts, mode:
   }
 
   match shifts.round_before(mode).whereabouts(paper) {
-    :not_started if mode is :news => subscribers.now_takes(home, title)
-    :not_started if subscribers.last_worked.has((home, title)) => :changed
+    :not_started if mode is :news => :now_takes(none, subscribers.portions_for(home, title))
+    :not_started if subscribers.last_worked.has((home, title)) => :changed(none)
     :not_started => :new_subscription
     :day_off => :comes_on_weekday
     :detoured(detour) => :back(detour.to)
@@ -203,12 +212,14 @@ fn why_not_here(
   subscribers: Subscribers,
   tonight: Date,
   mode: Mode,
+  mailbox: Size,
 ) -> Reason {
   Order { home, title, .. } = paper.order
+  household = if mailbox == home { none } else { some(home) }
   match paper.whereabouts(tonight) {
-    :ended if mode is :news => subscribers.new_order(home, title)
-    :ended if subscribers.tonight.has((home, title)) => :changed
-    :ended => :ended
+    :ended if not subscribers.tonight.has((home, title)) => :ended(household)
+    :ended if mode is :news => :now_takes(household, subscribers.portions_for(home, title))
+    :ended => :changed(household)
     :day_off => :not_on_weekday
     :home => :gone_home(home)
     :detoured(detour) => :detoured(detour.to, paper.end_of(detour))
@@ -225,9 +236,10 @@ pub fn Reason.text(self, book: Book, tonight: Date) -> Text {
     :back(:elsewhere(address)) => "back from {address}"
     :moved_here(home, through) =>
       "moved here from {book.address_of(:mailbox(home))}{ending(through, tonight)}"
-    :ended => "subscription ended"
-    :changed => "subscription changed"
-    :now_takes(portions) => "now takes {portions.map(portion => portion.text()).join(" and ")}"
+    :ended(household) => "{label(book, household)}subscription ended"
+    :changed(household) => "{label(book, household)}subscription changed"
+    :now_takes(household, portions) =>
+      "{label(book, household)}now takes {portions.map(portion => portion.text()).join(" and ")}"
     :not_on_weekday => "not on {nights.weekday_name(tonight)}s"
     :gone_home(home) => "gone home to {book.address_of(:mailbox(home))}"
     :detoured(to, through) => destination(book, to) + ending(through, tonight)
@@ -240,6 +252,10 @@ pub fn destination(book: Book, to: Destination) -> Text {
     :mailbox(cabin) => "moved to {book.address_of(:mailbox(cabin))}"
     :elsewhere(address) => "forwarded off the route to {address}"
   }
+}
+
+fn label(book: Book, household: Size?) -> Text {
+  if household is some(home) { "{book.address_of(:mailbox(home))}: " } else { "" }
 }
 
 fn ending(last: Date?, tonight: Date) -> Text { Span { last }.suffix(tonight) }

@@ -99,15 +99,26 @@ test "the news gives tonight's lines in written order, and just once" {
 
 test "a new weekly order is given at home, though the papers are at a cabin" {
   lines = "takes POST daily through 2027-01-05\nmove from 2027-01-01 to Elm / Cabin / A"
-  expect remarks_for(lines, :news) == ["subscription ended", "subscription ended", ""]
-  expect remarks_for("{lines}\ntakes POST sun", :news) == ["now takes 1 Sun", "now takes 1 Sun", ""]
+  expect remarks_for(lines, :news)
+    == ["subscription ended", "Elm / 1 / Ann: subscription ended", ""]
+  expect remarks_for("{lines}\ntakes POST sun", :news)
+    == ["now takes 1 Sun", "Elm / 1 / Ann: now takes 1 Sun", ""]
 }
 
-test "a cabin gives a reason once, though it's true of two households" {
+test "a cabin gives a reason once for each household that it's true of" {
   lines = """
+    takes POST mon-fri through 2027-01-05
     takes POST daily through 2027-01-05
     takes POST sun
     move from 2027-01-01 to Elm / Cabin / A
     """
-  expect remarks_for("{lines}\nmailbox Bo\n{lines}", :news)[2] == "now takes 1 Sun"
+  expect remarks_for("{lines}\nmailbox Bo\n{lines}", :news)[2]
+    == "Elm / 1 / Ann: now takes 1 Sun; Elm / 1 / Bo: now takes 1 Sun"
+}
+
+test "a cabin's own household isn't named beside one whose paper was moved there" {
+  ending = "takes POST daily through 2027-01-05"
+  lines = "{ending}\nmailbox Bo\n{ending}\nmove from 2027-01-01 to Elm / 1 / Ann"
+  expect remarks_for(lines, each(Mode.all))[0]
+    == "subscription ended; Elm / 1 / Bo: subscription ended"
 }

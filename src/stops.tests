@@ -37,7 +37,7 @@ pub fn stops_on_list(app: App) -> List<Text> {
 }
 
 // Returns each stop on the pocket list, and expects its row on the screen to say the same.
-fn changed_stops(lines: Str, last_worked: Date, tonight: Date) -> List<Text> {
+pub fn changed_stops(lines: Str, last_worked: Date, tonight: Date) -> List<Text> {
   app = app_with(lines, last_worked, tonight)
   stops = stops_on_list(app)
   for at, stop in stops {
@@ -79,7 +79,7 @@ test "a moved paper's reason goes by its own household's lines" {
   lines =
     "takes POST daily through 2027-01-04\nmove from 2027-01-01 to Lake Lane / Cabins / Red cabin"
   expect changed_stops("{lines}\ntakes POST sun", january(4), january(6))
-    == ["Red cabin 0 POST (-1) subscription changed"]
+    == ["Red cabin 0 POST (-1) Elm / 1 / Berg: subscription changed"]
 }
 
 test "an open mailbox lists a renewal as the book has it" {
