@@ -1,9 +1,10 @@
 // A route book: the streets, entrances and mailboxes of one route, each in walking order, and
 // who subscribes to what.
+import ./editions { Editions }
 import ./subscription { Order, Subscription }
 
 // `code` is the short name that the screen and the pocket list use.
-pub data Title { code: Text, name: Text }
+pub data Title { code: Text, name: Text, editions: Frozen<Editions> = Frozen.of(Editions {}) }
 
 pub data Street { name: Text, notes: List<Text> = [] }
 pub data Entrance { name: Text, street: Size, notes: List<Text> = [] }

@@ -25,6 +25,7 @@ type Draft {
   mailboxes: List<Mailbox> = [],
   orders: List<Order> = [],
   requests: List<Request> = [],
+  first_no_edition_line: Int? = none,
   // The place that was named last, which the next lines are about.
   current: Place = :route,
   mailbox_by_address: Map<Text, Size> = Map(),
@@ -46,7 +47,7 @@ pub fn decode(bytes: [u8]) -> Str {
 pub fn parse(text: Str) -> Book {
   var draft = Draft {}
   for index, line in text.trim_prefix("\u{feff}").lines() {
-    draft.read_line(line, index + 1) catch e {
+    draft.read_line(line, index + 1) catch Problem(e) {
       fail Mistake { line: index + 1, message: e.message }
     }
   }
@@ -94,7 +95,8 @@ fn Draft.read_line(edit self, line: Str, line_number: Int) {
   rest = words[1..]
   match keyword {
     "route" => @name_route(text_of(rest))
-    "title" => @add_title(rest)
+    "title" => @add_title(line_number, rest)
+    "no" => @add_missing_edition(line_number, rest)
     "street" => @add_street(text_of(rest))
     "entrance" => @add_entrance(text_of(rest))
     "mailbox" => @add_mailbox(text_of(rest))
@@ -116,7 +118,11 @@ fn Draft.name_route(edit self, name: Str) {
   @name = name
 }
 
-fn Draft.add_title(edit self, words: [Str]) {
+fn Draft.add_title(edit self, line: Int, words: [Str]) {
+  if @first_no_edition_line is some(early) {
+    fail Mistake { line: early, message: "{no_edition_goes}, but line {line} is a title" }
+  }
+
   [code, _, ..] = words else fail problem("write a code and a name, as in: title POST Morning Post")
   key = unicode.name_key(code)
   if @title_by_code.has(key) { fail problem("there's already a title {code}") }
@@ -127,6 +133,19 @@ fn Draft.add_title(edit self, words: [Str]) {
 
 fn Draft.title_of(self, code: Str) -> Size {
   @title_by_code.get(unicode.name_key(code)) else fail problem("no title {code} is listed above")
+}
+
+const no_edition_goes = "'no edition' goes after the titles and before the first street"
+const no_edition_form = "write a title and a date, as in: no edition FIN on 2027-01-06"
+
+fn Draft.add_missing_edition(edit self, line: Int, words: [Str]) {
+  ["edition", code, ..] = words else fail problem(no_edition_form)
+  if @current is not :route { fail problem(no_edition_goes) }
+  title = @title_of(code)
+  night = read_date(read_terms(words[2..], ["on"]), "on") else fail problem(no_edition_form)
+
+  @titles[title].editions.edit_value(editions => { _ = editions.missing.add(night) })
+  @first_no_edition_line = @first_no_edition_line else line
 }
 
 fn Draft.add_street(edit self, name: Str) {

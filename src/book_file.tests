@@ -72,6 +72,43 @@ test "a title or a subscription that makes no sense is refused" {
   expect mistake_in("{with_title}{line}") == "6: {message}"
 }
 
+// The next line after this is line 4.
+const two_titles = "route R\ntitle POST Post\ntitle FIN Finance\n"
+
+test "a 'no edition' line is for one title and one night, and may be repeated" {
+  once = "{two_titles}no edition fin on 2027-01-06\nno edition FIN on 2027-01-13\n"
+  titles = parse(once).titles
+  expect titles[0].editions.missing.is_empty()
+  expect titles[1].editions.missing == Set.of([january(6), january(13)])
+  expect parse("{once}no edition FIN on 2027-01-06") == parse(once)
+}
+
+test "a 'no edition' line that makes no sense is refused" {
+  (line, message) = each(
+    ("no edition SPORT on 2027-01-06", "no title SPORT is listed above"),
+    ("no edition FIN on 2027-02-30", "'2027-02-30' isn't a date such as 2027-01-06"),
+    ("no edition FIN", no_edition_form),
+    ("no edition", no_edition_form),
+    ("no FIN on 2027-01-06", no_edition_form),
+    ("no edition FIN on", "'on' needs a value after it"),
+    ("no edition FIN 2027-01-06", "'2027-01-06' isn't one of: on"),
+    ("no edition FIN on 2027-01-06 through 2027-01-08", "'through' isn't one of: on"),
+    ("no edition FIN on 2027-01-06 on 2027-01-07", "'on' is given twice"),
+  )
+  expect mistake_in("{two_titles}{line}\nstreet Elm") == "4: {message}"
+}
+
+test "a 'no edition' line is refused after the first street, or above a title" {
+  line = "no edition FIN on 2027-01-13"
+  places = each("street Elm", "street Elm\nentrance 1", "street Elm\nentrance 1\nmailbox Berg")
+  expect mistake_in("{two_titles}{places}\n{line}")
+    == "{4 + places.lines().size}: {no_edition_goes}"
+  expect mistake_in("{two_titles}{line}\n{line}\ntitle SUN The Sun")
+    == "4: {no_edition_goes}, but line 6 is a title"
+  expect mistake_in("{two_titles}{line}\n{places}\ntitle SUN The Sun").starts_with("4: ")
+  expect mistake_in("route R\n{line}\ntitle FIN Finance").starts_with("2: ")
+}
+
 test "a subscription belongs to a mailbox" {
   expect mistake_in("{with_title}entrance 2\ntakes POST daily")
     == "7: this line belongs under a mailbox"
@@ -269,7 +306,7 @@ test "a slash is refused in an address just where a space is next to it" {
 const vocabulary = [
   "\n", "\nroute", "\ntitle", "\nstreet", "\nentrance", "\nmailbox", "\nnote", "\ntakes", "\nhold",
   "\nmove", "\nforward", "POST", "daily", "from 2027-01-04", "through", "only", "copies", "2", "to",
-  "Elm / 1 / Ann", "é",
+  "Elm / 1 / Ann", "é", "\nno", "edition", "on 2027-01-06",
 ]
 
 test "any jumble of words is either a book or a mistake on one of its lines" (choices: List<u8>) {
