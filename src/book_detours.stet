@@ -44,7 +44,7 @@ fn Draft.subscriptions(self) -> List<Subscription> {
   }
 
   all = @plans()
-  plans.subscriptions(renewals.join(@orders), all, @mailboxes.size) catch refusal {
+  plans.subscriptions(renewals.join(@orders), all, @titles, @mailboxes.size) catch refusal {
     fail match refusal {
       :unused(line) => Mistake {
         line,

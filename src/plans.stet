@@ -1,5 +1,6 @@
 // Which subscriptions each hold, move and forward in a book applies to.
 import time { Date }
+import ./book { Title }
 import ./subscription { Detour, Order, Subscription }
 
 // A line of the book that holds or redirects a mailbox's papers. If `only` is none, it's for every
@@ -35,12 +36,17 @@ spec fn is_faulty(plan: Plan, earlier: [Plan], orders: [Order]) -> Bool {
 pub type Refusal = unused(line: Int) | clash(line: Int, earlier_line: Int)
 
 // `mailboxes` is the number of mailboxes in the book.
-pub fn subscriptions(orders: [Order], plans: [Plan], mailboxes: Size) -> List<Subscription> {
+pub fn subscriptions(
+  orders: [Order],
+  plans: [Plan],
+  titles: [Title],
+  mailboxes: Size,
+) -> List<Subscription> {
   claim if succeeds { carry_out(result, orders, plans) }
   claim fails == any i, plan in plans { is_faulty(plan, plans[..i], orders) }
 
   households = orders_by_home(orders, mailboxes)
-  var papers = orders.map(order => Subscription.new(order))
+  var papers = orders.map(order => Subscription.new(order, titles[order.title].editions))
   for done, plan in plans {
     invariant carry_out(papers, orders, plans[..done])
     invariant every i in 0..done { not is_faulty(plans[i], plans[..i], orders) }

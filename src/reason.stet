@@ -19,6 +19,7 @@ pub type Reason =
   | not_on_weekday
   | gone_home(home: Size)
   | detoured(to: Destination, through: Date?)
+  | no_edition(Date)
 
 // Returns whether any of a household's lines for a title has dates that include a night.
 spec fn is_subscribed(lines: [Order], home: Size, title: Size, night: Date) -> Bool {
@@ -148,12 +149,16 @@ pub spec fn Reason.is_true(
       and (has_begun or (has_ended and takes_title))
       and portions.value == portions_of(book.orders, order.home, order.title, tonight)
     :not_on_weekday => mode is :changes and has_gone and not order.weekdays.has(tonight)
-    :gone_home(home) => has_gone and home == order.home and paper.mailbox_on(tonight) == home
+    :gone_home(home) => has_gone and home == order.home and paper.addressed_to(tonight) == home
     :detoured(to, through) => not is_here
       and (was_here or mailbox == order.home)
       and paper.is_due(tonight)
       and paper.is_bound_for(to, tonight)
       and paper.stays(to, tonight, through)
+    :no_edition(night) => mode is :changes
+      and (night == tonight or night == last_worked)
+      and paper.editions.missing.has(night)
+      and paper.addressed_to(night) == mailbox
   }
 }
 
@@ -166,6 +171,15 @@ pub fn is_in_force(paper: Subscription, tonight: Date, mailbox: Size) -> Bool {
 pub fn has_come_or_gone(paper: Subscription, shifts: Shifts, mode: Mode, mailbox: Size) -> Bool {
   was_here = shifts.round_before(mode).mailbox_for(paper) == mailbox
   was_here != (paper.mailbox_on(shifts.tonight) == mailbox)
+}
+
+// Returns the one of the two nights on which a mailbox went without a paper just because it had no
+// edition. The news never gives that as a reason.
+pub fn missed_night(paper: Subscription, shifts: Shifts, mode: Mode, mailbox: Size) -> Date? {
+  Shifts { last_worked, tonight } = shifts
+  if mode is :news or paper.editions.has(last_worked) == paper.editions.has(tonight) { return none }
+  night = if paper.editions.has(tonight) { last_worked } else { tonight }
+  if paper.addressed_to(night) == mailbox { night } else { none }
 }
 
 pub fn Reason.new(
@@ -184,7 +198,10 @@ pub fn Reason.new(
 
   claim never panics
 
-  if paper.mailbox_on(shifts.tonight) == mailbox {
+  if missed_night(paper, shifts, mode, mailbox) is some(night)
+      and has_come_or_gone(paper, shifts, mode, mailbox) {
+    :no_edition(night)
+  } else if paper.mailbox_on(shifts.tonight) == mailbox {
     why_here(paper, subscribers, shifts, mode)
   } else {
     why_not_here(paper, subscribers, shifts.tonight, mode, mailbox)
@@ -243,6 +260,8 @@ pub fn Reason.text(self, book: Book, tonight: Date) -> Text {
     :not_on_weekday => "not on {nights.weekday_name(tonight)}s"
     :gone_home(home) => "gone home to {book.address_of(:mailbox(home))}"
     :detoured(to, through) => destination(book, to) + ending(through, tonight)
+    :no_edition(night) if night == tonight => "no edition tonight"
+    :no_edition(night) => "no edition on {nights.short_name(night, tonight)}"
   }
 }
 

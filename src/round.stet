@@ -5,11 +5,12 @@ import ./subscription { Subscription, Whereabouts }
 // The usual round is what she expects tonight, if she knows the route up to the night last worked.
 pub type Round = on(Date) | usual(last_worked: Date, tonight: Date)
 
-// Returns the night that decides where a paper goes on this round.
+// Returns the night that decides where a paper goes on this round. A night with no edition showed
+// her nothing of where the paper goes, so her habit comes from an earlier one.
 pub fn Round.night_for(self, paper: Subscription) -> Date? {
   match self {
     :on(night) => night
-    :usual(last_worked, _) => paper.order.weekdays.latest(last_worked)
+    :usual(last_worked, _) => paper.editions.latest(paper.order.weekdays, last_worked)
   }
 }
 
@@ -41,5 +42,6 @@ pub fn Round.mailbox_for(self, paper: Subscription) -> Size? {
     }
   }
 
-  paper.mailbox_for(@whereabouts(paper))
+  (:on(date) | :usual(_, date)) = self
+  if paper.editions.has(date) { paper.mailbox_for(@whereabouts(paper)) } else { none }
 }

@@ -2,8 +2,8 @@ import ./book_file
 import ./helpers { january }
 
 // Returns the mailbox where Berg's one paper is expected: 0 for home, and 1 for the cabin.
-fn expected_at(lines: Str, last_worked: Date, tonight: Date) -> Size? {
-  start = "route R\ntitle POST Post\nstreet Elm\nentrance 1\nmailbox Berg"
+fn expected_at(lines: Str, last_worked: Date, tonight: Date, missing: Str = "") -> Size? {
+  start = "route R\ntitle POST Post\n{missing}\nstreet Elm\nentrance 1\nmailbox Berg"
   book = book_file.parse("{start}\n{lines}\nmailbox Cabin")
   Round.usual(last_worked, tonight).mailbox_for(book.subscriptions[0])
 }
@@ -28,4 +28,21 @@ test "a line with no beginning is known on the calendar's first date" {
   (saturday, sunday) = (Date { year: 0, month: 1, day: 1 }, Date { year: 0, month: 1, day: 2 })
   expect expected_at("takes POST sun\nhold from 0000-01-01", saturday, sunday) == 0
   expect expected_at("takes POST sun from 0000-01-01", saturday, sunday) is none
+}
+
+test "a paper is expected where it went on the latest of its weekdays that had an edition" {
+  (plan, mailbox) = each(
+    ("hold from 2027-01-07", some(0)),
+    ("hold from 2027-01-06 through 2027-01-06", none),
+    ("move from 2027-01-06 through 2027-01-06 to Elm / 1 / Cabin", some(1)),
+  )
+  missing = "no edition POST on 2027-01-08\nno edition POST on 2027-01-07"
+  lines = "takes POST mon-fri\n{plan}"
+  expect expected_at(lines, january(10), january(11), missing) == mailbox
+  expect expected_at(lines, january(6), january(7), missing) is none
+}
+
+test "a paper is expected at home if it has had no edition since the calendar's first date" {
+  (saturday, sunday) = (Date { year: 0, month: 1, day: 1 }, Date { year: 0, month: 1, day: 2 })
+  expect expected_at("takes POST daily", saturday, sunday, "no edition POST on 0000-01-01") == 0
 }

@@ -1,5 +1,6 @@
 // One household's order for one title, and where its paper goes on each night.
 import time { Date }
+import ./editions { Editions }
 import ./nights { Span, Weekdays, weekday_of }
 
 // The limit only keeps the totals from overflowing.
@@ -19,13 +20,20 @@ pub spec fn Detour.clashes_with(self, other: Detour) -> Bool {
   @to is not :held and other.to is not :held and @to != other.to and @span.overlaps(other.span)
 }
 
-pub type Subscription { pub readonly order: Order, pub readonly detours: List<Detour> = [] }
+pub type Subscription {
+  pub readonly order: Order,
+  // These are its title's.
+  pub readonly editions: Frozen<Editions>,
+  pub readonly detours: List<Detour> = [],
+}
   // A paper is never sent to two addresses on one night, even under a hold.
   claim every a in @detours {
     every b in @detours { not a.clashes_with(b) }
   }
 
-pub fn Subscription.new(order: Order) -> Subscription { Subscription { order } }
+pub fn Subscription.new(order: Order, editions: Frozen<Editions>) -> Subscription {
+  Subscription { order, editions }
+}
 
 // `earlier` is a position in the subscription's detours.
 pub data Clash { earlier: Size }
@@ -34,7 +42,7 @@ pub data Clash { earlier: Size }
 pub fn Subscription.add_detour(edit self, detour: Detour) {
   claim fails == (old @detours).any(other => other.clashes_with(detour))
   claim @detours == if succeeds { old @detours + [detour] } else { old @detours }
-  claim @order == old @order
+  claim @order == old @order and @editions == old @editions
 
   if detour.to is not :held {
     clash = @detours.find_where(other => {
@@ -49,6 +57,7 @@ pub fn Subscription.add_detour(edit self, detour: Detour) {
 
 pub type Whereabouts = not_started | ended | day_off | home | detoured(Detour)
 
+// This goes by the household's lines, whether or not the night has an edition.
 pub fn Subscription.whereabouts(self, night: Date) -> Whereabouts {
   if @order.span.begins_after(night) { return :not_started }
   if @order.span.ends_before(night) { return :ended }
@@ -64,6 +73,13 @@ pub spec fn Subscription.is_due(self, night: Date) -> Bool {
 
 // Returns the mailbox on this route that gets the paper, if any does.
 pub fn Subscription.mailbox_on(self, night: Date) -> Size? {
+  claim result == if @editions.missing.has(night) { none } else { @addressed_to(night) }
+
+  if @editions.has(night) { @addressed_to(night) } else { none }
+}
+
+// Returns the mailbox on this route that gets the paper if it comes out.
+pub fn Subscription.addressed_to(self, night: Date) -> Size? {
   claim if not @is_due(night) { result is none }
   claim if @is_due(night) and not @detours.any(detour => detour.span.has(night)) {
     result == some(@order.home)

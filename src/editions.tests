@@ -1,0 +1,110 @@
+// What the carrier reads on the nights around one with no edition.
+import ./app { App }
+import ./book_file
+import ./comparison { Mode }
+import ./helpers { shifts_of }
+import ./stops { shown_after, stops_on_list }
+
+// FIN has no edition on Wednesday the 6th. `berg` has Berg's lines for it.
+fn book_with(berg: Str, missing: Str = "") -> Text {
+  """
+    route R
+    title POST Morning Post
+    title FIN Finance Daily
+    no edition FIN on 2027-01-06
+    {missing}
+    street Elm
+    entrance 1
+    mailbox Berg
+    takes POST daily
+    {berg}
+    mailbox Dahl
+    takes POST daily
+    street Lake Lane
+    entrance Cabins
+    mailbox Red cabin
+    """
+}
+
+const weekdays = "takes FIN mon-fri"
+const to_cabin = "to Lake Lane / Cabins / Red cabin"
+
+fn app_for(book: Str, tonight: Int, last_worked: Int, mode: Mode) -> App {
+  App.new(book_file.parse(book), shifts_of(last_worked, tonight), mode)
+}
+
+fn changes(berg: Str, tonight: Int, last_worked: Int) -> List<Text> {
+  stops_on_list(app_for(book_with(berg), tonight, last_worked, :changes))
+}
+
+fn news(berg: Str, tonight: Int, last_worked: Int) -> List<Text> {
+  stops_on_list(app_for(book_with(berg), tonight, last_worked, :news))
+}
+
+test "a missing edition is a change for those who take the title" {
+  app = app_for(book_with(weekdays), 6, 5, :changes)
+  expect shown_after(app, "").1.contains("* Carry in 2 POST 0 FIN (-1) 1 changed")
+  expect shown_after(app, "n").0 == "* Berg 1 POST 0 FIN (-1) changed FIN: no edition tonight"
+  expect stops_on_list(app) == ["Berg 1 POST 0 FIN (-1) no edition tonight"]
+}
+
+test "a missing edition isn't news, and isn't among the usual papers" {
+  app = app_for(book_with(weekdays), 6, 5, :news)
+  (row, screen) = shown_after(app, "")
+  expect row == "Elm 2 POST" and screen.contains("Carry in 2 POST") and not screen.contains("!")
+  expect app.comparison.counts_at(:route).map(count => count.text(app.book)) == ["2 POST"]
+  expect stops_on_list(app).is_empty()
+}
+
+test "a paper that comes out again is a change, but isn't news" {
+  expect changes(weekdays, 7, 6) == ["Berg 1 POST 1 FIN (+1) no edition on Wed 6 Jan"]
+  expect news(weekdays, 7, 6).is_empty()
+  expect shown_after(app_for(book_with(weekdays), 7, 6, :news), "").1
+    .contains("Carry in 2 POST 1 FIN ─")
+  expect changes(weekdays, 7, 5).is_empty() and news(weekdays, 7, 5).is_empty()
+  expect news("takes FIN wed", 13, each(6, 12)).is_empty()
+}
+
+test "a moved paper's missing edition is a change at the cabin alone" {
+  berg = "{weekdays}\nmove from 2027-01-01 through 2027-01-17 {to_cabin}"
+  expect changes(berg, 6, 5) == ["Red cabin 1 POST 0 FIN (-1) no edition tonight"]
+  expect changes(berg, 7, 6) == ["Red cabin 1 POST 1 FIN (+1) no edition on Wed 6 Jan"]
+  expect news(berg, 6, 5).is_empty() and news(berg, 7, 6).is_empty()
+}
+
+test "a count that would have changed anyway keeps its reason" {
+  (berg, tonight, told) = each(
+    ("{weekdays} through 2027-01-05", 6, "0 FIN (-1) subscription ended"),
+    ("takes FIN tue", 6, "0 FIN (-1) not on Wednesdays"),
+    ("{weekdays}\nhold from 2027-01-06 only FIN", 6, "0 FIN (-1) on hold"),
+    ("{weekdays} from 2027-01-07", 7, "1 FIN (+1) new subscription"),
+    ("takes FIN thu", 7, "1 FIN (+1) comes on Thursdays"),
+    (
+      "{weekdays}\nhold from 2027-01-04 through 2027-01-06 only FIN",
+      7,
+      "1 FIN (+1) back from hold",
+    ),
+  )
+  expect changes(berg, tonight, tonight - 1) == ["Berg 1 POST {told}"]
+}
+
+test "a hold or a move that begins or ends with no edition is news when the paper next comes" {
+  (plan, told) = each(
+    ("hold from 2027-01-06 only FIN", "0 FIN (-1) on hold"),
+    ("hold from 2027-01-04 through 2027-01-05 only FIN", "1 FIN (+1) back from hold"),
+    ("move from 2027-01-06 only FIN {to_cabin}", "0 FIN (-1) moved {to_cabin}"),
+  )
+  berg = "{weekdays}\n{plan}"
+  expect news(berg, 6, 5).is_empty() and news(berg, 8, 7).is_empty()
+  expect news(berg, 7, 6)[0] == "Berg 1 POST {told}"
+}
+
+test "a hold for just the night with no edition is never news" {
+  tonight = each(6, 7)
+  berg = "{weekdays}\nhold from 2027-01-06 through 2027-01-06 only FIN"
+  expect news(berg, tonight, tonight - 1).is_empty()
+}
+
+test "a different weekly order is still news on a night with no edition" {
+  expect news("{weekdays} through 2027-01-05", 6, 5) == ["Berg 1 POST 0 FIN subscription ended"]
+}
