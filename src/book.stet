@@ -1,5 +1,6 @@
 // A route book: the streets, entrances and mailboxes of one route, each in walking order, and
 // who subscribes to what.
+import time { Date }
 import ./editions { Editions }
 import ./subscription { Order, Subscription }
 
@@ -134,6 +135,11 @@ pub fn Book.notes_of(self, place: Place) -> [Text] {
     :entrance(at) => @entrances[at].notes
     :mailbox(at) => @mailboxes[at].notes
   }
+}
+
+// Returns a line such as "No FIN tonight." for each title that has no edition, in the book's order.
+pub fn Book.notices(self, tonight: Date) -> List<Text> {
+  @titles.filter(title => not title.editions.has(tonight)).map(title => "No {title.code} tonight.")
 }
 
 pub fn Book.street_of(self, mailbox: Mailbox) -> Size { @entrances[mailbox.entrance].street }

@@ -108,3 +108,35 @@ test "a hold for just the night with no edition is never news" {
 test "a different weekly order is still news on a night with no edition" {
   expect news("{weekdays} through 2027-01-05", 6, 5) == ["Berg 1 POST 0 FIN subscription ended"]
 }
+
+test "both lists say which title is missing, just above the number of stops" {
+  expect app_for(book_with(weekdays), 6, 5, :changes)
+    .pocket_list()
+    .contains("0 FIN (-1)\nNo FIN tonight.\n1 stop has changed.\n")
+  expect app_for(book_with(weekdays), 6, 5, :news)
+    .pocket_list()
+    .ends_with("Carry:       2 POST\nNo FIN tonight.\nNo stop has news.\n")
+}
+
+test "the browser says so under the counts of whichever place is open" {
+  (keys, place) =
+    each(("", "R"), ("\r", "Elm"), ("\r\r", "Elm / 1"), ("\r\r\x1b[B\r", "Elm / 1 / Dahl"))
+  (_, screen) = shown_after(app_for(book_with(weekdays), 6, 5, each(Mode.all)), keys)
+  summary = screen.cut_text("Carry in").1?.cut_text(" ─").0 else panic("{screen}")
+  expect screen.contains("╭ {place} ─") and screen.count("No FIN tonight.") == 1
+  expect summary.ends_with(" No FIN tonight.")
+}
+
+test "nothing says so on another night" {
+  app = app_for(book_with(weekdays), 7, each(5, 6), each(Mode.all))
+  expect not app.pocket_list().contains("No FIN") and not shown_after(app, "").1.contains("No FIN")
+}
+
+test "each missing title has one line, in the order of the titles" {
+  book = book_with(weekdays, "no edition FIN on 2027-01-06\nno edition post on 2027-01-06")
+  (mode, stops) = each((Mode.changes, "2 stops have changed."), (Mode.news, "No stop has news."))
+  app = app_for(book, 6, 5, mode)
+  expect app.pocket_list().contains("\nNo POST tonight.\nNo FIN tonight.\n{stops}\n")
+  expect app.pocket_list().count(" tonight.") == 2
+  expect shown_after(app, "").1.contains("No POST tonight. No FIN tonight. ─")
+}

@@ -113,6 +113,8 @@ fn Slip.add_heading(edit self, book: Book, comparison: Comparison) {
     @add_count(if index == 0 { "Carry:       " } else { "             " }, count.text(book))
   }
 
+  for notice in book.notices(comparison.shifts.tonight) { @add("", notice) }
+
   mark = comparison.mode.mark
   match comparison.marked.size {
     0 => @add("", "No stop has {mark}.")

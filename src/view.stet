@@ -82,14 +82,16 @@ fn opened_place(edit app: App) {
   })
 }
 
-// What to carry into the open place, and its notes. They scroll if they'd crowd out the list.
+// What to carry into the open place, the titles with no edition, and the place's notes. They scroll
+// if they'd crowd out the list.
 fn summary(app: App, width: Size, max_rows: Size) {
   row = Row.new(app, app.opened, "Carry in", width)
-  note_rows = app.book.notes_of(app.opened).sum(note => tui.wrap([Run { text: note }], width).size)
+  lines = app.book.notices(app.comparison.shifts.tonight) + app.book.notes_of(app.opened)
+  note_rows = lines.sum(note => tui.wrap([Run { text: note }], width).size)
   if row.height + note_rows <= max_rows {
     ui.column(width: :fixed(width), () => {
       row.show()
-      notes(app, app.opened)
+      notes(lines)
     })
 
     return
@@ -98,7 +100,7 @@ fn summary(app: App, width: Size, max_rows: Size) {
   name = "summary of {app.opened}"
   ui.scroll(name, takes_focus: false, height: :fixed(max_rows), () => {
     row.show()
-    notes(app, app.opened)
+    notes(lines)
   })
 
   if ui.is_pressed(:char('>'), help: "more") { ui.scroll_by(name, 1) }
@@ -113,7 +115,7 @@ fn place_list(edit app: App, width: Size) {
     if place is :mailbox(at) {
       ui.column(padding: (4, 0), () => {
         mailbox_remarks(app, at)
-        notes(app, place)
+        notes(app.book.notes_of(place))
       })
     }
   })
@@ -126,6 +128,6 @@ fn mailbox_remarks(app: App, mailbox: Size) {
   }
 }
 
-fn notes(app: App, place: Place) {
-  for note in app.book.notes_of(place) { ui.text(note, style: note_style) }
+fn notes(lines: [Text]) {
+  for note in lines { ui.text(note, style: note_style) }
 }

@@ -223,6 +223,27 @@ test "the counts are whole on a screen of 40 by 12" {
   expect lines[7..9].join("\n") == "* Andersen changed\n0 POST (-1) 0 FIN (-1)"
 }
 
+test "the missing titles can all be read on a small screen, above the notes" {
+  codes = List.filled_by(each(1, 2, 12), title => "T{title}")
+  titles = codes.map(code => "title {code} Name\n").join("")
+  missing = codes.map(code => "no edition {code} on 2027-01-06\n").join("")
+  text = "route R\n{titles}{missing}street Elm\nnote Icy\nentrance 1"
+  var app = App.new(book_file.parse(text), shifts_of(4, 6), each(Mode.all))
+  var session = ui.Session.new((30, each(10, 12, 24)))
+  session.send_keys("\r")
+  expect squeezed(ui.highlighted_text(render(edit session, edit app))).starts_with("1")
+
+  var seen = List<Text>()
+  for _ in 0..codes.size + 4 {
+    summary = render(edit session, edit app).text().cut_text("│ ─").0
+    for line in summary.lines() { seen.push_unique(squeezed(line)) }
+    session.send_keys(">")
+  }
+
+  expect seen.filter(line => line.starts_with("No ") or line == "Icy")
+    == codes.map(code => "No {code} tonight.") + ["Icy"]
+}
+
 type Columns = Int where 30 <= it <= 100
 type Rows = Int where 10 <= it <= 30
 type Few = Int where 0 <= it <= 20
