@@ -88,6 +88,20 @@ test "a count that would have changed anyway keeps its reason" {
   expect changes(berg, tonight, tonight - 1) == ["Berg 1 POST {told}"]
 }
 
+test "a missing edition is the only reason if another line would have brought the same copies" {
+  (berg, next) = ("takes FIN mon,tue,thu\ntakes FIN wed", "takes FIN daily from 2027-01-06")
+  expect changes(each(berg, "{weekdays} through 2027-01-05\n{next}"), 6, 5)
+    == ["Berg 1 POST 0 FIN (-1) no edition tonight"]
+  expect changes(berg, 7, 6) == ["Berg 1 POST 1 FIN (+1) no edition on Wed 6 Jan"]
+}
+
+test "both reasons are given if a missing edition is only part of a change" {
+  expect changes("{weekdays}\ntakes FIN tue", 6, 5)
+    == ["Berg 1 POST 0 FIN (-2) no edition tonight not on Wednesdays"]
+  expect changes("{weekdays}\ntakes FIN thu", 7, 6)
+    == ["Berg 1 POST 2 FIN (+2) no edition on Wed 6 Jan comes on Thursdays"]
+}
+
 test "a hold or a move that begins or ends with no edition is news when the paper next comes" {
   (plan, told) = each(
     ("hold from 2027-01-06 only FIN", "0 FIN (-1) on hold"),

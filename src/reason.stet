@@ -173,13 +173,12 @@ pub fn has_come_or_gone(paper: Subscription, shifts: Shifts, mode: Mode, mailbox
   was_here != (paper.mailbox_on(shifts.tonight) == mailbox)
 }
 
-// Returns the one of the two nights on which a mailbox went without a paper just because it had no
-// edition. The news never gives that as a reason.
-pub fn missed_night(paper: Subscription, shifts: Shifts, mode: Mode, mailbox: Size) -> Date? {
+// Returns the night that has no edition of a paper, if just one of the two hasn't. The news never
+// gives that as a reason.
+pub fn missed_night(paper: Subscription, shifts: Shifts, mode: Mode) -> Date? {
   Shifts { last_worked, tonight } = shifts
   if mode is :news or paper.editions.has(last_worked) == paper.editions.has(tonight) { return none }
-  night = if paper.editions.has(tonight) { last_worked } else { tonight }
-  if paper.addressed_to(night) == mailbox { night } else { none }
+  if paper.editions.has(tonight) { last_worked } else { tonight }
 }
 
 pub fn Reason.new(
@@ -198,7 +197,8 @@ pub fn Reason.new(
 
   claim never panics
 
-  if missed_night(paper, shifts, mode, mailbox) is some(night)
+  if missed_night(paper, shifts, mode) is some(night)
+      and paper.addressed_to(night) == mailbox
       and has_come_or_gone(paper, shifts, mode, mailbox) {
     :no_edition(night)
   } else if paper.mailbox_on(shifts.tonight) == mailbox {

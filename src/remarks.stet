@@ -2,7 +2,7 @@
 import ./book { Book }
 import ./comparison { Comparison, Mode, Shifts, is_reordered }
 import ./load { copies_sent }
-import ./reason { Reason, Subscribers, has_come_or_gone, is_in_force }
+import ./reason { Reason, Subscribers, has_come_or_gone, is_in_force, missed_night }
 import ./subscription { Order, Subscription }
 
 pub data Remark { title: Size, reason: Reason }
@@ -78,6 +78,7 @@ pub fn by_mailbox(book: Book, comparison: Comparison) -> List<List<Remark>> {
   var remarks = List.filled(book.mailboxes.size, List<Remark>())
   (shifts, mode) = (comparison.shifts, comparison.mode)
   subscribers = Subscribers.new(book, shifts, mode)
+  missed = add_missing_editions(edit remarks, book, comparison)
   for done, paper in book.subscriptions {
     invariant every at, said in remarks {
       every remark in said { remark.is_true(book, shifts, mode, at) }
@@ -113,12 +114,14 @@ pub fn by_mailbox(book: Book, comparison: Comparison) -> List<List<Remark>> {
         }
       }
 
-      explains_change = has_come_or_gone(paper, shifts, mode, mailbox)
-        and comparison.before.mailboxes[mailbox][title]
-          != comparison.tonight.mailboxes[mailbox][title]
-      prove explains_change
-        == (has_come_or_gone(paper, shifts, mode, mailbox)
-          and not is_unchanged(book.subscriptions, shifts, mode, mailbox, title))
+      had = comparison.before.mailboxes[mailbox][title]
+      gets = comparison.tonight.mailboxes[mailbox][title]
+      prove (had == gets) == is_unchanged(book.subscriptions, shifts, mode, mailbox, title)
+
+      // If the missed copies are the whole difference, the count wouldn't have changed otherwise.
+      is_edition_alone = missed.get((mailbox, title)) == (i128(gets) - had).abs()
+      explains_change =
+        has_come_or_gone(paper, shifts, mode, mailbox) and had != gets and not is_edition_alone
       if explains_change or is_in_force(paper, shifts.tonight, mailbox) {
         why = Reason.new(paper, subscribers, shifts, mode, mailbox)
         remarks[mailbox].push_unique(Remark { title, reason: why })
@@ -141,6 +144,27 @@ pub fn by_mailbox(book: Book, comparison: Comparison) -> List<List<Remark>> {
 
   add_new_orders(edit remarks, book, comparison, subscribers)
   remarks
+}
+
+// Adds "no edition" wherever a count has changed and the stop would have had a copy on the missing
+// night. Returns how many it would have had, for each such pair of a mailbox and a title.
+fn add_missing_editions(
+  edit remarks: List<List<Remark>>,
+  book: Book,
+  comparison: Comparison,
+) -> Map<(Size, Size), i128> {
+  var missed = Map<(Size, Size), i128>()
+  for paper in book.subscriptions {
+    Order { title, copies, .. } = paper.order
+    night = missed_night(paper, comparison.shifts, comparison.mode) else continue
+    mailbox = paper.addressed_to(night) else continue
+    if comparison.before.mailboxes[mailbox][title] != comparison.tonight.mailboxes[mailbox][title] {
+      remarks[mailbox].push_unique(Remark { title, reason: :no_edition(night) })
+      missed.get_or_insert((mailbox, title), 0) += copies
+    }
+  }
+
+  missed
 }
 
 // Adds what each household now takes, or that it takes nothing, where its weekly order differs.
