@@ -5,18 +5,20 @@ import ./app { App }
 import ./book { Place }
 import ./book_file
 import ./comparison { Shifts }
-import ./model { Day, Fortnight, Model, Plan, Spot, Stride, Takes }
+import ./model { Day, Fortnight, Missing, Model, Plan, Spot, Stride, Takes }
 
 pub data Sketch {
   fortnight: Fortnight,
   strides: List<Stride>,
   orders: List<Takes>,
   plans: List<Plan>,
+  missing: List<Missing>,
 }
 
 // Leaves out the orders and plans that a book may not have, and checks that those are refused.
 pub fn model_of(sketch: Sketch) -> Model {
   var model = Model.new(sketch.fortnight, sketch.strides)
+  model.missing = sketch.missing.first_items(6)
   for takes in sketch.orders.first_items(12) { keep_if_valid(edit model, model.with_order(takes)) }
   for plan in sketch.plans.first_items(12) { keep_if_valid(edit model, model.with_plan(plan)) }
   model
@@ -152,6 +154,11 @@ fn expect_true_reasons_in_view(model: Model, day: Day) {
           allowed.extend(truths)
         }
 
+        if model.no_edition_reason(door, paper, last, tonight) is some(why) {
+          expect said.has(why)
+          allowed.push(why)
+        }
+
         if model.is_news and model.is_reordered(door, paper, last, tonight) {
           expect said.has(model.new_order(door, paper, tonight))
           allowed.push(model.new_order(door, paper, tonight))
@@ -226,6 +233,67 @@ test "counts and reasons are right when a hold meets each plan" (
   model = model_of(Sketch { ..sketch, plans: if is_reversed { plans.reversed() } else { plans } })
   expect_true_reasons(model, day)
   expect_true_counts(model)
+}
+
+// Makes every order one for the same title, which then misses some nights in a row.
+fn with_break(sketch: Sketch, from: Day, length: Day) -> Sketch {
+  days = List.filled_by(length % 6 + 1, step => Missing { paper: 0, day: min(from + step, 13) })
+  orders = sketch.orders.map(takes => Takes { ..takes, paper: 0 })
+  Sketch { ..sketch, orders, missing: days }
+}
+
+test "counts and reasons are right when a title misses nights in a row" (
+  sketch: Sketch,
+  from: Day,
+  length: Day,
+  sequel: Sequel,
+) {
+  orders = sketch.orders.flat_map(takes => cut_after(takes, max(from - 1, 0), sequel))
+  model = model_of(with_break(Sketch { ..sketch, orders }, from, length))
+  expect_true_reasons(model, from)
+  expect_true_marks_and_list(Model { ..model, is_news: true }, from)
+}
+
+test "a missing edition empties its own title's counts that night, and changes no others" (
+  sketch: Sketch,
+) {
+  model = model_of(sketch)
+  for night in 0..14 {
+    usual = app_of(Model { ..model, missing: [] }, night, night).comparison.tonight.mailboxes
+    for door, counts in app_of(model, night, night).comparison.tonight.mailboxes {
+      for paper, count in counts {
+        expect count == if model.has_edition(paper, night) { usual[door][paper] } else { 0 }
+      }
+    }
+  }
+}
+
+test "missing editions make no news on a route where nothing else happens" (
+  sketch: Sketch,
+  day: Day,
+) {
+  orders = sketch.orders.map(takes => Takes { ..takes, from: none, through: none })
+  model = Model { ..model_of(Sketch { ..sketch, orders, plans: [] }), is_news: true }
+  for (last, tonight) in pairs_with(day) {
+    expect app_of(model, last, tonight).comparison.marked.is_empty()
+  }
+}
+
+// This doesn't use the model's usual papers: her habit is what she really last delivered.
+test "a carrier who works every night is told of each hold and move, whatever editions are missing" (
+  sketch: Sketch,
+  from: Day,
+  length: Day,
+) {
+  orders = sketch.orders.map(takes => Takes { ..takes, days: :daily, from: none, through: none })
+  model = Model { ..model_of(with_break(Sketch { ..sketch, orders }, from, length)), is_news: true }
+  var habit = model.doors().map(door => model.counts([door], -1))
+  for tonight in 0..14 {
+    app = app_of(model, tonight - 1, tonight)
+    if app.pocket_list().contains("No T0 tonight.") { continue }
+    for stop in app.comparison.marked { habit[stop] = app.comparison.tonight.mailboxes[stop] }
+    expect habit == model.doors().map(door => model.counts([door], tonight))
+  }
 }
 
 const keywords = ["takes", "hold", "move", "forward", "copies", "from", "through", "only", "to"]

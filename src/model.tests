@@ -100,6 +100,9 @@ fn Plan.is_for(self, takes: Takes) -> Bool {
   @door == takes.door and (@only else takes.paper) == takes.paper
 }
 
+// A `no edition` line.
+pub data Missing { paper: Paper, day: Day }
+
 const street_names = ["Oak", "Elm"]
 const towns = ["Rome", "Oslo"]
 
@@ -116,6 +119,7 @@ pub data Model {
   spots: List<Spot> = [Spot { depth: 0, number: 0, name: "Route", address: "Route" }],
   orders: List<Takes> = [],
   plans: List<Plan> = [],
+  missing: List<Missing> = [],
   // Whether the carrier is looking at the news view.
   is_news: Bool = false,
 }
@@ -197,13 +201,20 @@ pub fn Model.text(self) -> Text {
   var text = ""
   for spot in @spots {
     text.add("{["route", "street", "entrance", "mailbox"][spot.depth]} {spot.name}\n")
-    if spot.depth == 0 { text.add("title T0 Zero\ntitle T1 One\ntitle T2 Two\n") }
+    if spot.depth == 0 {
+      text.add("title T0 Zero\ntitle T1 One\ntitle T2 Two\n" + @no_edition_lines())
+    }
+
     if spot.depth < 3 { continue }
     for plan in @plans.filter(plan => plan.door == spot.number) { text.add(@plan_line(plan)) }
     for takes in @orders.filter(takes => takes.door == spot.number) { text.add(@order_line(takes)) }
   }
 
   text
+}
+
+fn Model.no_edition_lines(self) -> Text {
+  @missing.map(line => "no edition T{line.paper}{@term("on", line.day)}\n").join("")
 }
 
 fn Model.term(self, name: Str, day: Int?) -> Text {
@@ -258,8 +269,30 @@ fn Model.kind_on(self, takes: Takes, day: Int) -> Kind {
   @plans.first_where(plan => plan.is_for(takes) and plan.has(day))?.kind else :move(takes.door)
 }
 
-fn Model.goes_to(self, takes: Takes, door: Int, day: Int) -> Bool {
+pub fn Model.has_edition(self, paper: Int, day: Int) -> Bool {
+  not @missing.any(line => line.paper == paper and line.day == day)
+}
+
+// Returns whether a paper goes to a door on a day, if it comes out.
+fn Model.would_go_to(self, takes: Takes, door: Int, day: Int) -> Bool {
   @is_due(takes, day) and @kind_on(takes, day) is :move(to) and to == door
+}
+
+fn Model.goes_to(self, takes: Takes, door: Int, day: Int) -> Bool {
+  @has_edition(takes.paper, day) and @would_go_to(takes, door, day)
+}
+
+// Returns the copies of a title that a door gets on a day, if it comes out.
+fn Model.would_get(self, door: Int, paper: Int, day: Int) -> Int {
+  @orders.sum(takes => if takes.paper == paper and @would_go_to(takes, door, day) {
+    Int(takes.copies)
+  } else {
+    0
+  })
+}
+
+pub fn Model.notices(self, tonight: Int) -> List<Text> {
+  [0, 1, 2].filter(paper => not @has_edition(paper, tonight)).map(paper => "No T{paper} tonight.")
 }
 
 // Returns the copies of each title that go through these doors.
@@ -272,14 +305,20 @@ pub fn Model.counts(self, doors: [Int], day: Int) -> List<Int> {
   counts
 }
 
-// Returns the latest of an order's weekdays, up to and including a day. It may be before day 0.
+// Returns the latest of an order's weekdays with an edition, up to and including a day. It may be
+// before day 0.
 fn Model.latest_day(self, takes: Takes, day: Int) -> Int {
-  if takes.days.has(@fortnight.weekday_of(day)) { day } else { @latest_day(takes, day - 1) }
+  if takes.days.has(@fortnight.weekday_of(day)) and @has_edition(takes.paper, day) {
+    day
+  } else {
+    @latest_day(takes, day - 1)
+  }
 }
 
 // Returns whether the carrier expects the paper of an unbroken order to go to a door tonight.
 fn Model.is_expected(self, takes: Takes, door: Int, last: Int, tonight: Int) -> Bool {
   takes.days.has(@fortnight.weekday_of(tonight))
+    and @has_edition(takes.paper, tonight)
     and takes.has(last)
     and @goes_to(takes, door, @latest_day(takes, last))
 }
@@ -364,6 +403,7 @@ pub fn Model.pocket_list(
     lines.push((if index == 0 { "Carry:" } else { "" }).pad_end(13) + count)
   }
 
+  lines.extend(@notices(tonight))
   lines.push(match @marks(@doors(), last, tonight) {
     0 if @is_news => "No stop has news."
     1 if @is_news => "1 stop has news."
@@ -416,7 +456,16 @@ fn Model.was_at(self, takes: Takes, door: Int, last: Int, tonight: Int) -> Bool 
   if @is_news { @is_expected(takes, door, last, tonight) } else { @goes_to(takes, door, last) }
 }
 
-// Returns all that can truly be said of a paper at a door.
+// Returns what the changes say of a door that went without a title on one of the two days.
+pub fn Model.no_edition_reason(self, door: Int, paper: Int, last: Int, tonight: Int) -> Text? {
+  (had, gets) = (@counts([door], last)[paper], @counts([door], tonight)[paper])
+  if @is_news or had == gets { return none }
+  if gets < @would_get(door, paper, tonight) { return "no edition tonight" }
+  if had == @would_get(door, paper, last) { return none }
+  "no edition on {@fortnight.spoken(last).trim_suffix(" {@fortnight.date(tonight).0}")}"
+}
+
+// Returns all else that can truly be said of a paper at a door.
 pub fn Model.truths(self, takes: Takes, door: Int, last: Int, tonight: Int) -> List<Text> {
   recalled = if @is_news { @latest_day(takes, last) } else { last }
   (was, now) = (@kind_on(takes, recalled), @kind_on(takes, tonight))
@@ -462,7 +511,7 @@ pub fn Model.truths(self, takes: Takes, door: Int, last: Int, tonight: Int) -> L
     }
 
     if not takes.days.has(@fortnight.weekday_of(tonight)) { truths.push("not on {weekday}") }
-    if @goes_to(takes, takes.door, tonight) { truths.push("gone home to {home}") }
+    if @would_go_to(takes, takes.door, tonight) { truths.push("gone home to {home}") }
   }
 
   is_away = @is_due(takes, tonight) and now != :move(takes.door)
@@ -478,10 +527,18 @@ pub fn Model.truths(self, takes: Takes, door: Int, last: Int, tonight: Int) -> L
 }
 
 // Returns whether a paper has to be remarked on at a door: it's part of a count that has changed
-// there, or it's away from this home or at this cabin tonight.
+// there, or it's away from this home or at this cabin tonight. What a missing edition alone
+// has done is left to `no_edition_reason`.
 pub fn Model.needs_remark(self, takes: Takes, door: Int, last: Int, tonight: Int) -> Bool {
-  is_here = @goes_to(takes, door, tonight)
-  if @is_due(takes, tonight) and is_here != (door == takes.door) { return true }
-  is_here != @was_at(takes, door, last, tonight)
+  (was_here, is_here) = (@was_at(takes, door, last, tonight), @goes_to(takes, door, tonight))
+  would_be_here = @would_go_to(takes, door, tonight)
+  if not @is_news and was_here != is_here and would_be_here == @would_go_to(takes, door, last) {
+    return false
+  }
+
+  if door == takes.door and @is_due(takes, tonight) and not would_be_here { return true }
+  if door != takes.door and is_here { return true }
+  is_here != was_here
+    and (@is_news or @would_get(door, takes.paper, last) != @would_get(door, takes.paper, tonight))
     and @counts_before([door], last, tonight)[takes.paper] != @counts([door], tonight)[takes.paper]
 }

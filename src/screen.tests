@@ -69,6 +69,8 @@ fn Tour.visit(edit self, at: Size) {
   expect screen.contains(" {spot.address} ─")
   carry_in = screen.lines().first_where(line => line.contains("Carry in")) else panic("{screen}")
   @expect_row(carry_in, "Carry in", spot)
+  under_counts = screen.cut_text("│ ─").0.lines()[3..]
+  expect under_counts.map(line => words_of(line).join(" ")) == @model.notices(@tonight)
 
   for inner in at + 1..@model.spots.size {
     place = copy @model.spots[inner]
@@ -116,6 +118,13 @@ test "every row of the news agrees with the model" (sketch: Sketch, a: Day, b: D
 
 test "a remark that's wider than the screen is shown whole" {
   takes = Takes { door: 0, paper: 1, copies: 1, days: :daily, from: 1, through: none }
-  sketch = Sketch { fortnight: :new_year, strides: [], orders: List.filled(9, takes), plans: [] }
+  sketch = Sketch {
+    fortnight: :new_year,
+    strides: [],
+    orders: List.filled(9, takes),
+    plans: [],
+    missing: [],
+  }
+
   take_tour(Model { ..model_of(sketch), is_news: true }, 0, 1)
 }
