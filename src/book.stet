@@ -5,7 +5,7 @@ import ./editions { Editions }
 import ./subscription { Order, Subscription }
 
 // `code` is the short name that the screen and the pocket list use.
-pub data Title { code: Text, name: Text, editions: Frozen<Editions> = Frozen.of(Editions {}) }
+pub data Title { code: Text, name: Text, editions: Frozen<Editions> = Frozen.of(Editions.new()) }
 
 pub data Street { name: Text, notes: List<Text> = [] }
 pub data Entrance { name: Text, street: Size, notes: List<Text> = [] }

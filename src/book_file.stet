@@ -4,6 +4,7 @@ part book_detours, book_forwards, book_terms
 import time { Date }
 import unicode
 import ./book { Book, Entrance, Mailbox, Place, Street, Title }
+import ./editions { Editions }
 import ./nights { Span, Weekdays }
 import ./plans { Plan }
 import ./renewals
@@ -25,6 +26,7 @@ type Draft {
   mailboxes: List<Mailbox> = [],
   orders: List<Order> = [],
   requests: List<Request> = [],
+  missing_by_title: Map<Size, List<Date>> = Map(),
   first_no_edition_line: Int? = none,
   // The place that was named last, which the next lines are about.
   current: Place = :route,
@@ -50,6 +52,10 @@ pub fn parse(text: Str) -> Book {
     draft.read_line(line, index + 1) catch Problem(e) {
       fail Mistake { line: index + 1, message: e.message }
     }
+  }
+
+  for title, missing in draft.missing_by_title {
+    draft.titles[title].editions = Frozen.of(Editions.new(missing))
   }
 
   subscriptions = draft.subscriptions()
@@ -144,7 +150,7 @@ fn Draft.add_missing_edition(edit self, line: Int, words: [Str]) {
   title = @title_of(code)
   night = read_date(read_terms(words[2..], ["on"]), "on") else fail problem(no_edition_form)
 
-  @titles[title].editions.edit_value(editions => { _ = editions.missing.add(night) })
+  @missing_by_title.get_or_insert(title, []).push(night)
   @first_no_edition_line = @first_no_edition_line else line
 }
 

@@ -78,8 +78,9 @@ const two_titles = "route R\ntitle POST Post\ntitle FIN Finance\n"
 test "a 'no edition' line is for one title and one night, and may be repeated" {
   once = "{two_titles}no edition fin on 2027-01-06\nno edition FIN on 2027-01-13\n"
   titles = parse(once).titles
-  expect titles[0].editions.missing.is_empty()
-  expect titles[1].editions.missing == Set.of([january(6), january(13)])
+  expect titles[0].editions.value == Editions.new()
+  expect january(1).through(january(31)).filter(night => not titles[1].editions.has(night))
+    == [january(6), january(13)]
   expect parse("{once}no edition FIN on 2027-01-06") == parse(once)
 }
 

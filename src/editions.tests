@@ -2,7 +2,7 @@
 import ./app { App }
 import ./book_file
 import ./comparison { Mode }
-import ./helpers { shifts_of }
+import ./helpers { january, shifts_of }
 import ./stops { shown_after, stops_on_list }
 
 // FIN has no edition on Wednesday the 6th. `berg` has Berg's lines for it.
@@ -153,4 +153,18 @@ test "each missing title has one line, in the order of the titles" {
   expect app.pocket_list().contains("\nNo POST tonight.\nNo FIN tonight.\n{stops}\n")
   expect app.pocket_list().count(" tonight.") == 2
   expect shown_after(app, "").1.contains("No POST tonight. No FIN tonight. ─")
+}
+
+type Day = Int where 1 <= it <= 31
+
+test "the latest edition is found before a break of any length, in whatever order it's listed" (
+  listed: List<Day>,
+  from: Day,
+  days: Weekdays,
+  limit: Day,
+) {
+  missing = listed.map(day => january(day)) + january(from).through(january(31)).reversed()
+  nights = Date { year: 2026, month: 12, day: 25 }.through(january(limit))
+  expect Editions.new(missing).latest(days, january(limit))
+    == nights.last_where(night => days.has(night) and not missing.has(night))
 }

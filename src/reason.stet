@@ -157,7 +157,7 @@ pub spec fn Reason.is_true(
       and paper.stays(to, tonight, through)
     :no_edition(night) => mode is :changes
       and (night == tonight or night == last_worked)
-      and paper.editions.missing.has(night)
+      and not paper.editions.has(night)
       and paper.addressed_to(night) == mailbox
   }
 }

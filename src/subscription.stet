@@ -73,7 +73,7 @@ pub spec fn Subscription.is_due(self, night: Date) -> Bool {
 
 // Returns the mailbox on this route that gets the paper, if any does.
 pub fn Subscription.mailbox_on(self, night: Date) -> Size? {
-  claim result == if @editions.missing.has(night) { none } else { @addressed_to(night) }
+  claim result == if @editions.has(night) { @addressed_to(night) } else { none }
 
   if @editions.has(night) { @addressed_to(night) } else { none }
 }

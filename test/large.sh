@@ -29,6 +29,30 @@ test "$(grep -c '^\[ \]' list.txt)" = 100000
 grep -qx '100,000 stops have news.' list.txt
 test "$(grep -c '^\[ \]' list.txt)" = 100000
 
+# T19 has no edition for ten years through 2026, and then comes out again.
+awk '$0 == "street S0" {
+    for (year = 2026; year > 2016; year--)
+      for (month = 1; month <= 12; month++)
+        for (day = 1; day <= days_in(year, month); day++)
+          printf "no edition T19 on %d-%02d-%02d\n", year, month, day
+  }
+  function days_in(year, month) {
+    if (month == 2) return year % 4 == 0 ? 29 : 28
+    return month == 4 || month == 6 || month == 9 || month == 11 ? 30 : 31
+  }
+  { print }' book.txt > paused.txt
+
+"$PROGRAM" paused.txt --tonight 2026-12-31 --last 2026-12-30 --print > list.txt
+grep -qx 'No T19 tonight.' list.txt
+grep -qx 'No stop has changed.' list.txt
+
+"$PROGRAM" paused.txt --tonight 2027-01-01 --last 2026-12-31 --print > list.txt
+test "$(grep -c '^ *no edition on Thu 31 Dec' list.txt)" = 100000
+
+timeout 20 "$PROGRAM" paused.txt --tonight 2027-01-01 --last 2026-12-31 --print --news > list.txt
+grep -qx ' *200000 T19' list.txt
+grep -qx 'No stop has news.' list.txt
+
 # Now every household changes its weekly order, though none gets other papers tonight.
 awk '$1 == "move" { next }
   $3 == "daily" { print $0 " through 2027-01-04\ntakes " $2 " mon-sat from 2027-01-05"; next }
