@@ -35,6 +35,14 @@ pub data Book {
       if detour.to is :mailbox(cabin) { cabin < mailboxes.size } else { true }
     }))
 
+// Returns whether each subscription comes out on just the nights that its title does.
+pub spec fn follow_editions(papers: [Subscription], titles: [Title]) -> Bool {
+  every paper in papers {
+    paper.order.title < titles.size
+      and identical(paper.editions, titles[paper.order.title].editions)
+  }
+}
+
 // Something that a carrier can open or select.
 pub type Place = route | street(Size) | entrance(Size) | mailbox(Size)
 

@@ -43,6 +43,8 @@ fn Draft.subscriptions(self) -> List<Subscription> {
     renewals.have_same_papers(result.map(paper => paper.order), @orders)
   }
 
+  claim if succeeds { follow_editions(result, @titles) }
+
   all = @plans()
   plans.subscriptions(renewals.join(@orders), all, @titles, @mailboxes.size) catch refusal {
     fail match refusal {

@@ -1,5 +1,6 @@
 // How many copies of each title go to each place on one round.
-import ./book { Book, Place }
+import time { Date }
+import ./book { Book, Place, follow_editions }
 import ./round { Round }
 import ./subscription { Subscription }
 
@@ -125,6 +126,44 @@ pub fn Load.new(book: Book, round: Round) -> Load {
     add_up(mailboxes, book.mailboxes.map(box => book.street_of(box)), book.streets.size, titles)
   route = List.filled_by(titles, title => mailboxes.sum(counts => counts[title]))
   Load { mailboxes, entrances, streets, route }
+}
+
+// No mailbox gets a title on a night when it has no edition, or is expected to.
+pub proof fn missing_title_goes_nowhere(
+  book: Book,
+  last_worked: Date,
+  night: Date,
+  mailbox: Int,
+  title: Size,
+) {
+  require follow_editions(book.subscriptions, book.titles)
+  require title < book.titles.size and not book.titles[title].editions.has(night)
+
+  claim copies_sent(book.subscriptions, :on(night), mailbox, title) == 0
+  claim copies_sent(book.subscriptions, :usual(last_worked, night), mailbox, title) == 0
+}
+
+// If two books differ only in other titles' editions, a title's counts are the same in both.
+pub proof fn other_editions_change_nothing(
+  one: Book,
+  other: Book,
+  round: Round,
+  mailbox: Int,
+  title: Size,
+) {
+  require follow_editions(one.subscriptions, one.titles)
+    and follow_editions(other.subscriptions, other.titles)
+  require title < one.titles.size
+    and title < other.titles.size
+    and identical(one.titles[title], other.titles[title])
+  require one.subscriptions.size == other.subscriptions.size
+    and every at, paper in one.subscriptions {
+      paper.order == other.subscriptions[at].order
+        and paper.detours == other.subscriptions[at].detours
+    }
+
+  claim copies_sent(one.subscriptions, round, mailbox, title)
+    == copies_sent(other.subscriptions, round, mailbox, title)
 }
 
 fn fill_mailboxes(book: Book, round: Round) -> List<Counts> {

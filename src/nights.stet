@@ -94,8 +94,17 @@ pub spec fn Weekdays.is_latest(self, night: Date, limit: Date) -> Bool {
 // Returns none if the calendar has no such night.
 pub fn Weekdays.latest(self, limit: Date) -> Date? {
   claim every night: Date { (result == night) == @is_latest(night, limit) }
+  claim every night: Date {
+    if night <= limit and @is_included[weekday_of(night)] { result is not none }
+  }
 
   for days_back in 0..7 {
+    invariant every date: Date {
+      if date <= limit and (weekday_of(limit) - weekday_of(date)).floor_mod(7) < days_back {
+        not @is_included[weekday_of(date)]
+      }
+    }
+
     night = try limit.plus_days(-days_back)
     if @has(night) { return night }
   }

@@ -1,6 +1,6 @@
 // Which subscriptions each hold, move and forward in a book applies to.
 import time { Date }
-import ./book { Title }
+import ./book { Title, follow_editions }
 import ./subscription { Detour, Order, Subscription }
 
 // A line of the book that holds or redirects a mailbox's papers. If `only` is none, it's for every
@@ -42,13 +42,17 @@ pub fn subscriptions(
   titles: [Title],
   mailboxes: Size,
 ) -> List<Subscription> {
-  claim if succeeds { carry_out(result, orders, plans) }
+  claim if succeeds {
+    carry_out(result, orders, plans) and follow_editions(result, titles)
+  }
+
   claim fails == any i, plan in plans { is_faulty(plan, plans[..i], orders) }
 
   households = orders_by_home(orders, mailboxes)
   var papers = orders.map(order => Subscription.new(order, titles[order.title].editions))
   for done, plan in plans {
     invariant carry_out(papers, orders, plans[..done])
+    invariant follow_editions(papers, titles)
     invariant every i in 0..done { not is_faulty(plans[i], plans[..i], orders) }
 
     affected = households[plan.home].filter(at => plan.covers(orders[at].title))
@@ -56,6 +60,7 @@ pub fn subscriptions(
     if affected.is_empty() { fail Refusal.unused(plan.line) }
     for reached, at in affected {
       invariant papers.size == orders.size
+      invariant follow_editions(papers, titles)
       invariant every i, paper in papers {
         paper.order == orders[i]
           and paper.detours
@@ -102,7 +107,9 @@ pub proof fn plans_are_obeyed(papers: [Subscription], orders: [Order], plans: [P
   claim every paper in papers {
     every plan in plans {
       if plan.is_for(paper.order) and plan.detour.span.has(night) and paper.is_due(night) {
-        if plan.detour.to is :mailbox(cabin) and not is_held(paper.order, plans, night) {
+        if plan.detour.to is :mailbox(cabin)
+            and not is_held(paper.order, plans, night)
+            and paper.editions.has(night) {
           paper.mailbox_on(night) == cabin
         } else {
           paper.mailbox_on(night) is none
@@ -113,6 +120,7 @@ pub proof fn plans_are_obeyed(papers: [Subscription], orders: [Order], plans: [P
 
   claim every paper in papers {
     if paper.is_due(night)
+        and paper.editions.has(night)
         and not plans.any(plan => plan.is_for(paper.order) and plan.detour.span.has(night)) {
       paper.mailbox_on(night) == paper.order.home
     }

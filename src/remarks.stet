@@ -103,6 +103,10 @@ pub fn by_mailbox(book: Book, comparison: Comparison) -> List<List<Remark>> {
     mailboxes = [home, before else home, tonight else home]
     spec said_before = remarks
     for tried, mailbox in mailboxes {
+      invariant every said in remarks {
+        every remark in said { said.count(other => other == remark) == 1 }
+      }
+
       invariant every at, said in said_before {
         every remark in said { remarks[at].has(remark) }
       }
@@ -153,8 +157,30 @@ fn add_missing_editions(
   book: Book,
   comparison: Comparison,
 ) -> Map<(Size, Size), i128> {
+  spec shifts = comparison.shifts
+  spec mode = comparison.mode
+  proved require comparison.is_for(book)
+  proved require remarks.size == book.mailboxes.size and every said in remarks { said.is_empty() }
+
+  claim remarks.size == book.mailboxes.size
+  claim every at, said in remarks {
+    every remark in said { remark.is_true(book, shifts, mode, at) }
+  }
+
+  claim every said in remarks {
+    every remark in said { said.count(other => other == remark) == 1 }
+  }
+
+  claim every key, _ in result {
+    key.0 < remarks.size and remarks[key.0].any(remark => remark.title == key.1)
+  }
+
+  claim never panics
+
   var missed = Map<(Size, Size), i128>()
-  for paper in book.subscriptions {
+  for done, paper in book.subscriptions {
+    invariant every _, copies in missed { 0 <= copies <= done * 1_000_000_000 }
+
     Order { title, copies, .. } = paper.order
     night = missed_night(paper, comparison.shifts, comparison.mode) else continue
     mailbox = paper.addressed_to(night) else continue

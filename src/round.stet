@@ -31,11 +31,15 @@ pub fn Round.whereabouts(self, paper: Subscription) -> Whereabouts {
 pub fn Round.mailbox_for(self, paper: Subscription) -> Size? {
   claim if self is :on(night) { result == paper.mailbox_on(night) }
 
-  // She only expects a paper on its own weekdays, and from a line that she knew.
+  // She only expects a paper on its own weekdays, if it comes out, and from a line that she knew.
   claim if self is :usual(last_worked, tonight) {
-    if paper.order.weekdays.has(tonight) and paper.order.span.has(last_worked) {
+    if paper.order.weekdays.has(tonight)
+        and paper.editions.has(tonight)
+        and paper.order.span.has(last_worked) {
       every night: Date {
-        if paper.order.weekdays.is_latest(night, last_worked) { result == paper.mailbox_on(night) }
+        if paper.editions.is_latest(paper.order.weekdays, night, last_worked) {
+          result == paper.mailbox_on(night)
+        }
       }
     } else {
       result is none
@@ -44,4 +48,13 @@ pub fn Round.mailbox_for(self, paper: Subscription) -> Size? {
 
   (:on(date) | :usual(_, date)) = self
   if paper.editions.has(date) { paper.mailbox_for(@whereabouts(paper)) } else { none }
+}
+
+// A paper with no dates and no plans goes just where she expects, whichever editions are missing.
+pub proof fn editions_are_no_news(paper: Subscription, last_worked: Date, tonight: Date) {
+  require paper.detours.is_empty()
+    and paper.order.span.first is none
+    and paper.order.span.last is none
+
+  claim Round.usual(last_worked, tonight).mailbox_for(paper) == paper.mailbox_on(tonight)
 }
