@@ -46,10 +46,11 @@ A carrier knows "comes on Wednesdays" by heart, and can be caught out by a Wedne
 │   Church Street          2 POST                                              │
 ```
 
-- **The usual papers** come from each `takes` line, joined with its renewals, whose weekdays include tonight's and whose dates include the night last worked. Its paper is expected where it went on the latest of its weekdays, up to and including that night. That's nowhere if it was held, forwarded or hadn't begun.
+- **The usual papers** come from each `takes` line, joined with its renewals, whose weekdays include tonight's and whose dates include the night last worked. Its paper is expected where it went on the latest of its weekdays that had an edition, up to and including that night. That's nowhere if it was held, forwarded or hadn't begun. A title with no edition tonight isn't among them.
 - **A title has news** at a stop if tonight's count isn't the usual one, or if that household's weekly order for it differs between the two nights. The weekly order is the copies on each weekday, whatever the holds, moves and forwards. So a stop can have news without being changed, and may show `0 POST`.
 - `!` marks a stop with news, and the places around it. `(+1)` and `(-1)` are differences from the usual count.
 - Holds, moves, forwards and returns are judged from where the paper is expected. A different order gives "subscription ended", or the household's lines for tonight, such as "now takes 2 daily and 1 Sat Sun".
+- A missing edition is just one line, such as "No FIN tonight." Neither that nor the paper's coming out again is news at a stop. A hold or a move that begins or ends on such a night is news when the paper next comes out.
 
 Deliver the usual papers, except where the news list says otherwise.
 
@@ -62,6 +63,7 @@ A book is a UTF-8 text file that lists its places in walking order. Indenting is
 route Birch Hill
 title POST Morning Post
 title FIN Finance Daily
+no edition FIN on 2027-01-06
 
 street Station Road
   entrance 2 A
@@ -79,6 +81,9 @@ street Lake Lane
 ```
 
 - `title` gives a one-word code, and then the paper's name.
+- `no edition` says that a title doesn't come out on a date, so nobody gets it, at home or at a cabin. Write one line for each title and date, after all the titles and before the first street. Repeating one does no harm.
+  - That night, both lists say "No FIN tonight." above the number of stops, and the browser says so under the counts of the open place.
+  - The changes and the pocket list still go by the papers. Where a missing edition alone changes a count, the reason is "no edition tonight", or "no edition on Wed 6 Jan" if that was the night last worked.
 - `takes` is a subscription. Its `copies`, `from` and `through` are optional.
 - A renewal is a `takes` line with the same mailbox, title, days and copies as another, which begins the night after the other ends. The two give the reasons that one unbroken line would.
 - "subscription ended" means that none of the household's lines for the title has tonight in its dates, and "new subscription" that none has the night last worked. Any other line that begins or ends gives "subscription changed", once for that title at that stop. The news says "now takes" in place of those last two.
@@ -97,25 +102,27 @@ The proofs begin once a book's lines have been read, and end before anything is 
 | Joining renewals never changes how many copies of a title a household is due on any night. That two lines which are joined are a renewal is checked each time. | That every renewal is found, and listing an open mailbox's lines |
 | Each hold, move and forward reaches every subscription of its mailbox, or those of its one title, and no other. It's refused at this stage just when it reaches none, or is a move or forward that clashes with an earlier move or forward. | Reading a line, which mailbox it stands under, which one an address names, whether two addresses are the same, which of a forward's addresses are refused, the line numbers in messages, and putting the parts of the book together |
 | A paper is due between its dates, on its weekdays. Days that are accepted, such as `fri-mon`, include just the days from the first to the last. | The days' names, and which spellings are accepted |
-| A paper is never sent to two addresses on one night. One that's on hold goes to no mailbox. Any other that's due goes to the mailbox that it was moved to, to no mailbox if it's forwarded, and otherwise home. | |
-| A paper is expected only if its weekdays include tonight's and its dates include the night last worked, and then where it went on the latest of its weekdays up to that night. | What's expected if that would be before the calendar's first date |
+| A paper is never sent to two addresses on one night. One that's on hold goes to no mailbox. Any other that's due and has an edition goes to the mailbox that it was moved to, to no mailbox if it's forwarded, and otherwise home. | |
+| No mailbox gets a title, or is expected to, on a night when it has no edition. One title's missing editions change no count of another. | Reading a `no edition` line and keeping its date under its title, and saying "No FIN tonight." |
+| A paper is expected only if its weekdays include tonight's, it has an edition tonight and its dates include the night last worked, and then where it went on the latest of its weekdays that had an edition, up to that night. So one with no dates, holds, moves or forwards goes just where it's expected, whichever editions are missing. | What's expected if that would be before the calendar's first date |
 | The counts that are looked up for a mailbox are exactly the copies that go to it, or for the usual counts, that are expected there. Those for an entrance, a street and the route are the sums of their mailboxes, and the route has each copy once. | Writing a count as `3 POST (+1)` |
 | A mailbox counts as changed exactly when its number of some title differs between the nights. It has news exactly when some title's count isn't the usual one, or its weekly order differs. An entrance, a street and the route count the marked mailboxes in them. | Drawing the mark |
-| Each count that has changed at a mailbox has a reason, and each reason is true of a paper of that title there. A subscription is only called ended if none of its household's lines for the title has tonight in its dates, and new if none has the night last worked. A held paper is never said to be moved or forwarded. The end that's given for a hold or a move is its own last night, with any extensions. Working out the reasons can't panic. | Their wording, and that a hold or a move is mentioned when the count hasn't changed |
-| The same goes for each title with news, whose reasons are judged from where its papers are expected. None is a weekday, "new subscription" or "subscription changed". A different weekly order gives "subscription ended" or "now takes" at its home, and "now takes" has just that household's lines for tonight, in written order. In both views, no reason is given twice for a title at a stop. | Their wording, and that "now takes" always has a line to give |
+| Each count that has changed at a mailbox has a reason, and each reason is true of a paper of that title there. A subscription is only called ended if none of its household's lines for the title has tonight in its dates, and new if none has the night last worked. A held paper is never said to be moved or forwarded. The end that's given for a hold or a move is its own last night, with any extensions. "no edition" is only said of one of the two nights, at a stop that would have had a copy then. A subscription that has ended or changed names its household just when that's another mailbox. Working out the reasons can't panic. | Their wording, that a hold or a move is mentioned when the count hasn't changed, and that "no edition" is the reason where that alone changes a count |
+| The same goes for each title with news, whose reasons are judged from where its papers are expected. None is a weekday, "no edition", "new subscription" or "subscription changed". A different weekly order gives "subscription ended" or "now takes" at its home, and "now takes" has just that household's lines for tonight, in written order. In both views, no reason is given twice for a title at a stop. | Their wording, and that "now takes" always has a line to give |
 | The pocket list's outline has every changed stop, and the news list's every stop with news, once and in walking order, and no other. Each is under its own street and entrance, and no heading is for a place without marks. A stop that the news list leaves out gets just its usual papers. | Turning the outline into text, with its counts and reasons, and so that a carrier who follows the printed news list gets every mailbox right |
 | The browser's counts, marks and reasons are always those of its book, its two nights and its view, and its rows are all the places inside the open one, in order. The nights change only when the calendar is confirmed, to those that were picked. Picking them keeps the view, and switching views keeps the nights, the open place and the selected row. | The screen, the keys, the pocket list's preview, and the nights that the command line or the clock gives |
 | The only file that's written is the pocket list, after the system has said that it isn't the book. | That the list which is saved is the one that was shown |
 
 Each time that a book is loaded, the links between its records and their walking order are checked. That the night last worked isn't after tonight is checked at run time too. Apart from the reasons, the program isn't proved never to panic.
 
-Generated books are compared with a plain model, from their text to each row on a wide screen, each reason and the whole pocket list, in both views. They have up to eight mailboxes, streets that are walked twice, plans with no end, renewals and lines that nearly are, holds during moves, and fortnights that cross a new year or a leap day. Other tests read the open place's counts, the pocket list's counts and the calendar on screens from 30 columns by 10 rows. A row in the list may be taller than such a screen has room for, and then its place has to be opened. A script prints both lists for 100,000 mailboxes.
+Generated books are compared with a plain model, from their text to each row on a wide screen, each reason and the whole pocket list, in both views. They have up to eight mailboxes, streets that are walked twice, plans with no end, renewals and lines that nearly are, holds during moves, missing editions, and fortnights that cross a new year or a leap day. Other tests read the open place's counts, the pocket list's counts and the calendar on screens from 30 columns by 10 rows. A row in the list may be taller than such a screen has room for, and then its place has to be opened. A script prints both lists for 100,000 mailboxes.
 
 ## The code
 | In src/ | What it has |
 |-|-|
 | nights, subscription, book | Dates, where one paper goes on a night, and the route's places |
 | book_file, with book_terms, book_detours and book_forwards | Reading a book |
+| editions | The nights on which a title comes out |
 | renewals | Joining a `takes` line with those that renew it |
 | plans | Which subscriptions each hold, move and forward applies to |
 | round | Where a paper goes on one night, or is expected from habit |
