@@ -209,8 +209,6 @@ fn add_new_orders(
   claim never panics
 
   for home, titles in comparison.reordered {
-    invariant explain_counts(remarks, book, shifts, mode)
-
     for done, title in titles {
       invariant explain_counts(remarks, book, shifts, mode)
 
