@@ -149,7 +149,8 @@ pub spec fn Reason.is_true(
       and (has_begun or (has_ended and takes_title))
       and portions.value == portions_of(book.orders, order.home, order.title, tonight)
     :not_on_weekday => mode is :changes and has_gone and not order.weekdays.has(tonight)
-    :gone_home(home) => has_gone and home == order.home and paper.addressed_to(tonight) == home
+    :gone_home(home) =>
+      has_gone and home != mailbox and home == order.home and paper.addressed_to(tonight) == home
     :detoured(to, through) => not is_here
       and (was_here or mailbox == order.home)
       and paper.is_due(tonight)

@@ -124,6 +124,9 @@ pub fn by_mailbox(book: Book, comparison: Comparison) -> List<List<Remark>> {
 
       // If the missed copies are the whole difference, the count wouldn't have changed otherwise.
       is_edition_alone = missed.get((mailbox, title)) == (i128(gets) - had).abs()
+
+      // The count already has its reason then. The proof needs a long search without this step.
+      prove if is_edition_alone { remarks[mailbox].any(remark => remark.title == title) }
       explains_change =
         has_come_or_gone(paper, shifts, mode, mailbox) and had != gets and not is_edition_alone
       if explains_change or is_in_force(paper, shifts.tonight, mailbox) {
