@@ -95,26 +95,52 @@ street Lake Lane
 - Both dates are included. Capitals don't matter in codes, days or addresses.
 
 ## What's proved
-The proofs begin once a book's lines have been read, and end before anything is put into words or drawn. For any book and any two nights:
+These rules are proved for any book and any two nights. The proofs begin once the book's lines have been read, and end before anything is put into words or drawn. So these jobs are only tested:
 
-| What's proved | What's only tested there |
-|-|-|
-| Joining renewals never changes how many copies of a title a household is due on any night. That two lines which are joined are a renewal is checked each time. | That every renewal is found, and listing an open mailbox's lines |
-| Each hold, move and forward reaches every subscription of its mailbox, or those of its one title, and no other. It's refused at this stage just when it reaches none, or is a move or forward that clashes with an earlier move or forward. | Reading a line, which mailbox it stands under, which one an address names, whether two addresses are the same, which of a forward's addresses are refused, the line numbers in messages, and putting the parts of the book together |
-| A paper is due between its dates, on its weekdays. Days that are accepted, such as `fri-mon`, include just the days from the first to the last. | The days' names, and which spellings are accepted |
-| A paper is never sent to two addresses on one night. One that's on hold goes to no mailbox. Any other that's due and has an edition goes to the mailbox that it was moved to, to no mailbox if it's forwarded, and otherwise home. | |
-| No mailbox gets a title, or is expected to, on a night when it has no edition. One title's missing editions change no count of another. | Reading a `no edition` line and keeping its date under its title, and saying "No FIN tonight." |
-| A paper is expected only if its weekdays include tonight's, it has an edition tonight and its dates include the night last worked, and then where it went on the latest of its weekdays that had an edition, up to that night. So one with no dates, holds, moves or forwards goes just where it's expected, whichever editions are missing. | What's expected if that would be before the calendar's first date |
-| The counts that are looked up for a mailbox are exactly the copies that go to it, or for the usual counts, that are expected there. Those for an entrance, a street and the route are the sums of their mailboxes, and the route has each copy once. | Writing a count as `3 POST (+1)` |
-| A mailbox counts as changed exactly when its number of some title differs between the nights. It has news exactly when some title's count isn't the usual one, or its weekly order differs. An entrance, a street and the route count the marked mailboxes in them. | Drawing the mark |
-| Each count that has changed at a mailbox has a reason, and each reason is true of a paper of that title there. A subscription is only called ended if none of its household's lines for the title has tonight in its dates, and new if none has the night last worked. A held paper is never said to be moved or forwarded. The end that's given for a hold or a move is its own last night, with any extensions. "no edition" is only said of one of the two nights, at a stop that would have had a copy then. A subscription that has ended or changed names its household just when that's another mailbox. Working out the reasons can't panic. | Their wording, that a hold or a move is mentioned when the count hasn't changed, and that "no edition" is the reason where that alone changes a count |
-| The same goes for each title with news, whose reasons are judged from where its papers are expected. None is a weekday, "no edition", "new subscription" or "subscription changed". A different weekly order gives "subscription ended" or "now takes" at its home, and "now takes" has just that household's lines for tonight, in written order. In both views, no reason is given twice for a title at a stop. | Their wording, and that "now takes" always has a line to give |
-| The pocket list's outline has every changed stop, and the news list's every stop with news, once and in walking order, and no other. Each is under its own street and entrance, and no heading is for a place without marks. A stop that the news list leaves out gets just its usual papers. | Turning the outline into text, with its counts and reasons, and so that a carrier who follows the printed news list gets every mailbox right |
-| The browser's counts, marks and reasons are always those of its book, its two nights and its view, and its rows are all the places inside the open one, in order. The nights change only when the calendar is confirmed, to those that were picked. Picking them keeps the view, and switching views keeps the nights, the open place and the selected row. | The screen, the keys, the pocket list's preview, and the nights that the command line or the clock gives |
-| The only file that's written is the pocket list, after the system has said that it isn't the book. | That the list which is saved is the one that was shown |
+- **Reading the book:** each line's words and dates, the mailbox that it stands under, the mailbox that an address names, whether two addresses are the same, which forwarding addresses are refused, the line numbers in messages, and putting the parts together.
+- **Showing the answers:** the wording of counts, reasons and "No FIN tonight.", the text of both lists, the screen and its keys.
+- **Taking the nights** from the command line or the clock.
 
-Each time that a book is loaded, the links between its records and their walking order are checked. That the night last worked isn't after tonight is checked at run time too. Apart from the reasons, the program isn't proved never to panic.
+### Where a paper goes
+- A paper is due between its dates, on its weekdays. A range such as `fri-mon` has just the days from the first to the last.
+- Joining renewals never changes how many copies a household is due on any night. That two joined lines really are a renewal is checked each time. Finding every renewal is only tested.
+- A hold, a move or a forward applies to all of its mailbox's subscriptions, or with `only` to that title's, and to no others. If its words and its address are accepted, it's refused just when it applies to none, or when a paper would be moved or forwarded to two places on one night.
+- A paper that's on hold goes to no mailbox, and nor does one that's forwarded. Any other that's due and has an edition goes to the one mailbox that it was moved to, or else home.
+- No mailbox gets a title on a night when it has no edition, and it isn't among that night's usual papers. One title's missing editions change no count of another.
 
+### Counts and marks
+- A mailbox's count is exactly the copies that go to it, and its usual count is the copies that are expected there. An entrance, a street and the route each have the sum of their mailboxes, and the route has each copy once.
+- The usual papers follow the rule under "The news", except that looking back past the calendar's first date is only tested. A paper with no dates, holds, moves or forwards always goes where it's expected, whichever editions are missing.
+- A mailbox is marked as changed exactly when its count of some title differs between the two nights. It has news exactly when some count isn't the usual one, or its weekly order differs.
+- An entrance, a street and the route count the marked mailboxes in them.
+
+### The two lists
+- The pocket list has every changed stop, and the news list every stop with news, once each and in walking order. Neither has any other stop.
+- Each stop stands under its own street and entrance, and no heading is for a place with nothing marked.
+- A stop that the news list leaves out gets just its usual papers.
+
+**It isn't proved that the usual papers are what you'd deliver from habit, and sometimes they aren't.** A `takes` line that replaces another, and isn't a renewal, is expected nowhere until its own first paper. So if a hold has begun by then, or a move has ended, the news can leave that stop out. A cabin can also be left out when a subscription that was moved there ends. REVIEWS.md has examples.
+
+### Reasons
+- At a mailbox, each title that has changed or has news has a reason. Every reason is true of a paper of that title there, and none is given twice. In the news, reasons are judged from where the paper is expected.
+- "subscription ended" is said only if none of the household's lines for the title has tonight in its dates, and "new subscription" only if none has the night last worked.
+- A held paper is never said to be moved or forwarded. The end that's given for a hold, a move or a forward is its own last night, with any extensions.
+- "no edition" is said only of one of the two nights, at a stop that would have had a copy then.
+- "subscription ended", "subscription changed" and "now takes" name the household just when the paper was moved there from another mailbox.
+- The news never gives a weekday, "no edition", "new subscription" or "subscription changed" as a reason.
+- In the news, a different weekly order gives "subscription ended" or "now takes" at the household's own mailbox. "now takes" lists just its lines for tonight, in written order. That it always has a line to list is only tested.
+
+A true reason needn't be the whole story. It's only tested that the reasons include the cause of the change, such as "no edition" where that alone changes a count, and that a hold or a move is mentioned when the count hasn't changed.
+
+### The browser and its files
+- The browser's counts, marks and reasons are always those of its book, its two nights and its view. Its rows are all the places inside the open one, in order.
+- The nights change only when you confirm them on the calendar, and then to those that you picked. Picking them keeps the view. Switching views keeps the nights, the open place and the selected row.
+- The only file that's written is the saved list, and only after the system has said that it isn't the book. That the saved list is the one that was shown is only tested.
+- Working out the reasons can't panic. That isn't proved of the rest of the program.
+
+Two things are checked each time the program runs, and not proved: that the book's records are properly linked and in walking order, and that the night last worked isn't after tonight.
+
+### How the rest is tested
 Generated books are compared with a plain model, from their text to each row on a wide screen, each reason and the whole pocket list, in both views. They have up to eight mailboxes, streets that are walked twice, plans with no end, renewals and lines that nearly are, holds during moves, missing editions, and fortnights that cross a new year or a leap day. Other tests read the open place's counts, the pocket list's counts and the calendar on screens from 30 columns by 10 rows. A row in the list may be taller than such a screen has room for, and then its place has to be opened. A script prints both lists for 100,000 mailboxes.
 
 ## The code
