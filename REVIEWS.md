@@ -71,3 +71,52 @@ Each of these follows the rules as they're written, and was seen, but could cost
 - **Should a hold be news if it begins before a changed order's first paper?** This is bug 1 with no missing edition. Take `takes POST daily through 2027-01-10`, `takes POST sat,sun from 2027-01-11` and `hold from 2027-01-15 through 2027-01-24`. Monday's news says "now takes 1 Sat Sun". On Saturday and Sunday neither list has Berg, who has always had those papers and is now away.
 - **Should a cabin have news when a subscription that was moved there ends on a night with no paper?** Take `takes FIN mon-fri through 2027-01-05`, moved to Red cabin from the 1st through the 17th. Berg has "subscription ended" on the 6th, with no word of the cabin, and Red cabin is on no night's news list. Without the `no edition` line it is. The same happens to a Sunday paper that ends in midweek.
 - **Are the two limits that README.md names still acceptable?** A forward to `Lake Lane, Cabins, Red cabbin` takes the paper off the route. And a Sunday paper that went on hold on her Sunday off isn't news the next Sunday, if she has worked since.
+
+## 7 January 2027, a second review, of 2debddf
+The code is the same as in the review above, so its four bugs are still open.
+
+### What was tried
+- The built browser in a real terminal: 30 random runs of 25 keys, each typed slowly and then all at once, with the same screens both ways. Also scrolling from one place into another, resizing, the calendar at 30 by 10, no colors, and a route with no streets.
+- Saving to a folder, a missing folder, a pipe and a full device, and printing to a full device. Each failure was reported. Changing the book while the browser is open.
+- The reasons at a cabin, when lines begin or end during a move, or the cabin has papers and holds of its own.
+- 1,500 books with random names and notes, in several scripts and with emoji. The pocket list's wrapping lost no text. Capitals outside English, and dates in words.
+- Keys on a route of 100,000 mailboxes, which took at most 0.3 s each, and opening a mailbox with ten years of history.
+
+### Bugs, worst first
+None changes a count in a book that's written as README.md shows. Each uses the book above without its `no edition` line, with the given lines under Berg.
+
+**5. A line that begins while the paper is at a cabin never gives "subscription changed" or "new subscription".**
+
+    takes POST daily
+    takes POST daily from 2027-01-06
+    move from 2027-01-01 through 2027-01-17 to Lake Lane / Cabins / Red cabin
+
+- Right: 6 against 5 has Red cabin with `2 POST (+1)` and "Elm / 1 / Berg: subscription changed", or with `--news`, "Elm / 1 / Berg: now takes 1 daily and 1 daily". README.md says that "any other line that begins or ends" gives that reason, and NOTES.md that at a cabin it goes by the household's lines. The cabin does get it if the second line ends on the 5th instead.
+- Seen: the cabin's only reason, on both lists, is "moved here from Elm / 1 / Berg through Sun 17 Jan". That was just as true the night before, so nothing at the cabin explains the extra copy. In the changes, Berg doesn't explain it either.
+- Without the first line, "new subscription" is missing in the same way.
+
+**6. A date in a forward's address is accepted if its month is a word. The forward then never ends.** This is the rule that bug 3 breaks, with input that has no separator to catch.
+
+    takes POST daily
+    forward from 2027-01-06 to Rome till 10 Jan 2027
+
+- Right: refused. NOTES.md says "A forward is refused if its address has a date", and this is how the program itself writes one.
+- Seen: accepted, and 11 against 5 still has Berg with `0 POST (-1)`, "forwarded off the route to Rome till 10 Jan 2027". So is `Rome to January 10, 2027`.
+
+**7. Capitals matter in a Turkish address.** Add `street Işık Sokak`, `entrance 2` and `mailbox Kaya` at the end of the book. The pocket list prints that street as `IŞIK SOKAK`.
+
+    takes POST daily
+    forward from 2027-01-06 to IŞIK SOKAK, 2, Kaya
+
+- Right: refused, with "that's on this route, so use 'move'", as `Işık Sokak, 2, Kaya` is. README.md says "Capitals don't matter in codes, days or addresses."
+- Seen: accepted. 6 against 5 has `0 POST (-1)` for the route, and Kaya gets no paper.
+- Likewise, `move from 2027-01-06 to IŞIK SOKAK / 2 / Kaya` should be accepted, and is refused with "no mailbox is at".
+
+### For the owner to decide
+Each of these was seen, and no rule clearly forbids it.
+
+- **Should the browser notice that the book has changed?** Open it, add `hold from 2027-01-06` to the file, pick the nights again and save the list. It says "No stop has changed.", and nothing warns that the book was read only at the start. That matters if it's left open from one night to the next.
+- **Should "on hold" at a cabin say whose paper it is?** Let Red cabin take POST daily, with `hold from 2027-01-06`, while Berg's POST is moved there. 6 against 5 has `1 POST (-1)`, "moved here from Elm / 1 / Berg through Sun 17 Jan" and then "on hold", which reads as if Berg's were held. If Berg's is the one that's held, it's a bare "on hold" too.
+- **Should a forward to `Red cabin`, or to `Red cabin, Cabins, Lake Lane`, be refused?** Both are spelled correctly, and both take the paper off the route.
+- **Should `mailbox Dahl takes POST daily`, on one line, be refused?** It's read as a name, so Dahl gets no paper.
+- **Should an open mailbox repeat every hold and move under every `takes` line of the title?** A line that ended in 2026 is shown with a hold in February 2027. With three years of monthly renewals and weekly moves, the page has thousands of rows, and tonight's line is near the end. With ten years of weekly changes to two titles and weekly moves (1,600 lines), each key took about 2 s, and the program used 1.5 GB.
