@@ -11,8 +11,8 @@ fn news_of(book: Str, tonight: Int, last_worked: Int) -> App {
 }
 
 // Returns each stop on the news list for Berg's lines, and expects its row to say all of that too.
-fn news(lines: Str, tonight: Int, last_worked: Int) -> List<Text> {
-  app = news_of(book_with(lines), tonight, last_worked)
+fn news(lines: Str, tonight: Int, last_worked: Int, missing: Str = "") -> List<Text> {
+  app = news_of(book_with(lines, missing), tonight, last_worked)
   listed = stops_on_list(app)
   for at, stop in listed {
     (row, _) = shown_after(app, "n".repeat(at + 1))
@@ -150,4 +150,45 @@ test "a cabin names the household whose subscription has changed or ended" {
   expect news(ending, 11, 10) == ["Berg 0 POST subscription ended", "{cabin} subscription ended"]
   expect changed_stops(changing, january(10), january(11)) == ["{cabin} subscription changed"]
   expect changed_stops(ending, january(10), january(11)) == ["{cabin} subscription ended"]
+}
+
+const to_cabin = "to Lake Lane / Cabins / Red cabin"
+const no_fin = "no edition FIN on 2027-01-06\n"
+const to_weekends = "takes POST daily through 2027-01-10\ntakes POST sat,sun from 2027-01-11"
+
+test "a hold is news though it begins before a changed order's first paper" {
+  lines = "{to_weekends}\nhold from 2027-01-15 through 2027-01-24"
+  expect news(lines, 16, 15) == ["Berg 0 POST (-1) on hold through Sun 24 Jan"]
+  expect news(lines, 17, 16).is_empty()
+}
+
+test "a changed order's first paper is news only if all of its weekdays are new" {
+  expect news(to_weekends, 16, 15).is_empty()
+  expect shown_after(news_of(book_with(to_weekends), 16, 15), "").1.contains("Carry in 1 POST ─")
+  expect news(to_weekends.replace("daily", "mon-fri"), 16, 15)
+    == ["Berg 1 POST (+1) now takes 1 Sat Sun"]
+}
+
+test "an order that changes on a night with no edition hides no hold, and no end of a move" {
+  lines = "takes FIN mon-fri through 2027-01-05\ntakes FIN mon-sat from 2027-01-06"
+  expect news("{lines}\nhold from 2027-01-07 through 2027-01-20", 7, 6, no_fin)
+    == ["Berg 0 FIN (-1) on hold through Wed 20 Jan"]
+
+  moved = "{lines}\nmove from 2027-01-01 through 2027-01-06 {to_cabin}"
+  expect news(moved, 7, 6, no_fin) == [
+    "Berg 1 FIN (+1) back from Lake Lane / Cabins / Red cabin",
+    "Red cabin 0 FIN (-1) gone home to Elm / 1 / Berg",
+  ]
+  expect shown_after(news_of(book_with(moved, no_fin), 7, 6), "").1
+    .contains("Carry in 1 FIN 2 news")
+}
+
+test "two lines that become one on a night with no edition aren't news, but a hold is" {
+  ending = "takes FIN mon-fri through 2027-01-05"
+  lines = "{ending}\n{ending}\ntakes FIN mon-fri copies 2 from 2027-01-06"
+  expect news_of(book_with(lines, no_fin), 7, 6)
+    .pocket_list()
+    .ends_with("Carry:       2 FIN\nNo stop has news.\n")
+  expect news("{lines}\nhold from 2027-01-06 through 2027-01-20", 7, 6, no_fin)
+    == ["Berg 0 FIN (-2) on hold through Wed 20 Jan"]
 }

@@ -10,8 +10,10 @@ import ./view
 
 fn december(day: Int) -> Date { Date.of(2026, 12, day) else panic("December has 31 days") }
 
-pub fn book_with(lines: Str) -> Text {
-  start = "route R\ntitle POST Post\ntitle FIN Finance\nstreet Elm\nentrance 1\nmailbox Berg"
+// `missing` has any `no edition` lines, each with its line break.
+pub fn book_with(lines: Str, missing: Str = "") -> Text {
+  start =
+    "route R\ntitle POST Post\ntitle FIN Finance\n{missing}street Elm\nentrance 1\nmailbox Berg"
   "{start}\n{lines}\nstreet Lake Lane\nentrance Cabins\nmailbox Red cabin"
 }
 
