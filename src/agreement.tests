@@ -59,7 +59,7 @@ fn reasons_at(app: App, door: Int, paper: Int) -> List<Text> {
 // On the pocket list, only the lines of a reason are indented by six spaces.
 fn is_reason(line: Str) -> Bool { line.size - line.trim_start().size == 6 }
 
-fn expect_true_marks_and_list(model: Model, day: Day) {
+pub fn expect_true_marks_and_list(model: Model, day: Day) {
   for (last, tonight) in pairs_with(day) {
     app = app_of(model, last, tonight)
     for spot in model.spots {
@@ -135,7 +135,7 @@ test "the usual papers and the news list get every mailbox right" (sketch: Sketc
   expect_right_from_habit(model_of(sketch), day)
 }
 
-fn expect_true_reasons(model: Model, day: Day) {
+pub fn expect_true_reasons(model: Model, day: Day) {
   for is_news in [false, true] { expect_true_reasons_in_view(Model { ..model, is_news }, day) }
 }
 

@@ -30,7 +30,7 @@ pub fn Fortnight.written(self, day: Int) -> Text {
   "{year}-{month.zero_pad(2)}-{date.zero_pad(2)}"
 }
 
-fn Fortnight.weekday_of(self, day: Int) -> Int { (@weekday + day).floor_mod(7) }
+pub fn Fortnight.weekday_of(self, day: Int) -> Int { (@weekday + day).floor_mod(7) }
 
 const weekday_names = ["Mon", "Tue", "Wed", "Thu", "Fri", "Sat", "Sun"]
 
@@ -282,6 +282,12 @@ fn Model.goes_to(self, takes: Takes, door: Int, day: Int) -> Bool {
   @has_edition(takes.paper, day) and @would_go_to(takes, door, day)
 }
 
+// Returns the door that gets a household's copies of a title on a day, if any does.
+pub fn Model.stop_for(self, home: Int, paper: Int, day: Int) -> Int? {
+  lines = @lines_on(home, paper, day)
+  @doors().first_where(door => lines.any(takes => @goes_to(takes, door, day)))
+}
+
 // Returns the copies of a title that a door gets on a day, if it comes out.
 fn Model.would_get(self, door: Int, paper: Int, day: Int) -> Int {
   @orders.sum(takes => if takes.paper == paper and @would_go_to(takes, door, day) {
@@ -315,12 +321,33 @@ fn Model.latest_day(self, takes: Takes, day: Int) -> Int {
   }
 }
 
+fn Model.carries_on(self, takes: Takes) -> Bool {
+  from = takes.from else return false
+  before = @weekly_order(takes.door, takes.paper, from - 1)
+  any weekday in 0..7 { takes.days.has(weekday) and before[weekday] > 0 }
+}
+
+// Returns the day that shows the carrier where the paper of an unbroken order goes, if any does.
+fn Model.recalled_day(self, takes: Takes, last: Int) -> Int? {
+  own = @latest_day(takes, last)
+  if (takes.from else own) <= own { return own }
+  if not @carries_on(takes) { return none }
+  for day in reverse -7..=last {
+    is_due = @lines_on(takes.door, takes.paper, day).any(line => @is_due(line, day))
+    if is_due and @has_edition(takes.paper, day) { return day }
+  }
+
+  none
+}
+
 // Returns whether the carrier expects the paper of an unbroken order to go to a door tonight.
 fn Model.is_expected(self, takes: Takes, door: Int, last: Int, tonight: Int) -> Bool {
   takes.days.has(@fortnight.weekday_of(tonight))
     and @has_edition(takes.paper, tonight)
     and takes.has(last)
-    and @goes_to(takes, door, @latest_day(takes, last))
+    and @recalled_day(takes, last) is some(day)
+    and @kind_on(takes, day) is :move(to)
+    and to == door
 }
 
 pub fn Model.usual_counts(self, doors: [Int], last: Int, tonight: Int) -> List<Int> {
@@ -344,7 +371,7 @@ fn Model.lines_on(self, door: Int, paper: Int, day: Int) -> List<Takes> {
   @orders.filter(takes => takes.door == door and takes.paper == paper and takes.has(day))
 }
 
-fn Model.weekly_order(self, door: Int, paper: Int, day: Int) -> List<Int> {
+pub fn Model.weekly_order(self, door: Int, paper: Int, day: Int) -> List<Int> {
   lines = @lines_on(door, paper, day)
   List.filled_by(7, weekday => {
     lines.sum(takes => if takes.days.has(weekday) { Int(takes.copies) } else { 0 })
@@ -467,8 +494,8 @@ pub fn Model.no_edition_reason(self, door: Int, paper: Int, last: Int, tonight: 
 
 // Returns all else that can truly be said of a paper at a door.
 pub fn Model.truths(self, takes: Takes, door: Int, last: Int, tonight: Int) -> List<Text> {
-  recalled = if @is_news { @latest_day(takes, last) } else { last }
-  (was, now) = (@kind_on(takes, recalled), @kind_on(takes, tonight))
+  recalled = if @is_news { @recalled_day(takes, last) } else { some(last) }
+  (was, now) = (@kind_on(takes, recalled else tonight), @kind_on(takes, tonight))
   (home, ending) = (@address(takes.door), @ending(takes, tonight))
   weekday = weekday_plurals[@fortnight.weekday_of(tonight)]
   (was_here, is_here) = (@was_at(takes, door, last, tonight), @goes_to(takes, door, tonight))
@@ -483,7 +510,7 @@ pub fn Model.truths(self, takes: Takes, door: Int, last: Int, tonight: Int) -> L
 
   if is_here and door != takes.door { truths.push("moved here from {home}{ending}") }
   if is_here and not was_here {
-    if recalled < (takes.from else recalled) {
+    if recalled is none or last < (takes.from else last) {
       truths.push(
         if @is_news or @is_subscribed(takes, last) {
           household + changed
@@ -493,7 +520,7 @@ pub fn Model.truths(self, takes: Takes, door: Int, last: Int, tonight: Int) -> L
       )
     }
 
-    if not takes.days.has(@fortnight.weekday_of(recalled)) { truths.push("comes on {weekday}") }
+    if not takes.days.has(@fortnight.weekday_of(last)) { truths.push("comes on {weekday}") }
     if door == takes.door and was != now {
       truths.push(match was {
         :hold => "back from hold"

@@ -1,0 +1,75 @@
+// The news on a short route whose households keep changing their orders.
+import ./agreement { Sketch, app_of, expect_true_marks_and_list, expect_true_reasons, model_of }
+import ./model { Day, Days, Fortnight, Missing, Model, Plan, Takes }
+
+// A line that's replaced after a night by one with other copies, and perhaps with other days.
+data Change { takes: Takes, after: Day, days: Days? }
+
+fn Change.lines(self) -> List<Takes> {
+  first = Takes { ..@takes, door: @takes.door % 2, paper: 0, through: @after }
+  [
+    Takes { ..first, from: if first.from is some(from) and from <= @after { from } else { none } },
+    Takes {
+      ..first,
+      copies: first.copies % 2 + 1,
+      days: @days else first.days,
+      from: min(@after + 1, 13),
+      through: @takes.through,
+    },
+  ]
+}
+
+// Two households take one title, and a third mailbox has none of its own.
+data Story { fortnight: Fortnight, changes: List<Change>, plans: List<Plan>, missing: List<Day> }
+
+fn Story.model(self) -> Model {
+  model_of(Sketch {
+    fortnight: @fortnight,
+    strides: [:mailbox, :mailbox],
+    orders: @changes.first_items(3).flat_map(change => change.lines()),
+    plans: @plans.first_items(3).map(plan => Plan { ..plan, door: plan.door % 2, only: none }),
+    missing: @missing.first_items(3).map(day => Missing { paper: 0, day }),
+  })
+}
+
+// Returns, for each weekday, the stop where she's sure that a household's paper goes. It went there
+// the last time on that weekday, every paper since has too, and the weekday is still in the order.
+fn habits_before(model: Model, home: Int, tonight: Int) -> List<Int?> {
+  var stops = List<Int?>.filled(7, home)
+  for night in -1..tonight {
+    order = model.weekly_order(home, 0, night)
+    today = model.fortnight.weekday_of(night)
+    if order[today] > 0 and model.has_edition(0, night) {
+      stop = model.stop_for(home, 0, night)
+      stops = stops.map(usual => if usual == stop { stop } else { none })
+      stops[today] = stop
+    }
+
+    for weekday, copies in order {
+      if copies == 0 { stops[weekday] = none }
+    }
+  }
+
+  stops
+}
+
+// Her habits are what she really delivered, so this doesn't use the rule for the usual papers.
+test "the news has each stop that has stopped getting a paper, however the order has changed" (
+  story: Story,
+) {
+  model = Model { ..story.model(), is_news: true }
+  for tonight in 0..14 {
+    listed = app_of(model, tonight - 1, tonight).comparison.marked
+    for home in model.doors() {
+      stop = habits_before(model, home, tonight)[model.fortnight.weekday_of(tonight)] else continue
+      if model.has_edition(0, tonight) and model.counts([stop], tonight)[0] == 0 {
+        expect listed.has(stop)
+      }
+    }
+  }
+}
+
+test "the news and its reasons agree with the model when orders change" (story: Story, day: Day) {
+  expect_true_marks_and_list(Model { ..story.model(), is_news: true }, day)
+  expect_true_reasons(story.model(), day)
+}
