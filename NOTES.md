@@ -1,8 +1,7 @@
 # Notes
 
 ## Open questions
-- **When is a hold or a move news, if it begins or ends on a night with no edition?** It can't be that night, since no count differs. We take it to be news when the paper next comes out: a paper is expected where it went on the latest of its weekdays *that had an edition*. If it were expected where it would have gone on the missing night, no news list would ever mention the hold, and a carrier who worked every night would deliver from habit (rule 11). A subscription's first paper is put off in the same way.
-- **May a `title` line stand below a `no edition` line?** The ticket puts those "after the titles", so we refuse the `no edition` line, even if the later title is another one, or is down among the streets.
+- **Should a changed weekend order recall the last weekend, and not the weekday paper since?** Say Berg takes `mon-fri` and `sat,sun`, and the papers are at a cabin for just one weekend. If the weekend line is changed on Monday, the new one is expected at home, where Friday's paper went. So no list tells the cabin "gone home", as Saturday's would have without the change. The cabin only has Monday's "now takes", if the weekly order differs. We follow the ticket's "under any line", and take rule 17 to be about a stop that has had all of the household's papers since its last one on that weekday.
 
 ## Rules that must always hold
 1. A paper that's on hold goes to no address. Any other redirected paper that's due and has an edition goes to exactly one: the one that it was sent to.
@@ -14,13 +13,14 @@
 7. A reason that's given for a change or for news is true, and so is the end that it gives.
 8. A count is never split or cut short if the screen or the pocket list is wide enough for it. From 30 columns by 10 rows, all the counts of the open place can be read, and so can every day on the calendar.
 9. The carrier is never told that a subscription has ended while that household still takes the title, or that it's new when they already took it on the night she last worked.
-10. A book that was accepted before a change to the program, and still is, keeps its counts and marks.
+10. A book that was accepted before a change to the program, and still is, keeps its counts and marks in the changes and on the pocket list.
 11. A carrier who delivers the usual papers, except where the news list says otherwise, gets every mailbox right.
 12. The news list has every stop with news, in walking order, and no other.
 13. Each title with news has a reason, which is never "comes on" or "not on" a weekday. A different weekly order always gives "subscription ended" or "now takes" at the home mailbox. No reason is repeated for one title at a stop.
 14. No mailbox gets a title on a night when it has no edition.
 15. A `no edition` line changes no count of any other title.
 16. Neither a missing edition nor the paper's coming out again is news at any stop.
+17. For a carrier who works every night, changing or ending an order never hides from the news that a stop has stopped getting that paper.
 
 ## Other rules
 - A night goes by its papers' date, and from noon the program suggests tomorrow's.
@@ -45,4 +45,6 @@
 - In the changes, a count that differs has a "no edition" reason if the stop would have had a copy on the missing night. It has the other reasons too only if it would have differed anyway.
 - On a night with no edition, a hold, a move or a forward is still mentioned at the paper's home, and a different weekly order is still news. A cabin doesn't say "moved here" of a paper that doesn't come.
 - "No FIN tonight." is said even if nobody would have had FIN that night. In the browser it stands above the place's own notes.
+- A line and its renewals carry on a habit as one line would, so it goes by the night before the first of them began.
+- A `no edition` line is refused if any `title` line stands below it, even another title's, or one that's down among the streets.
 - If a line's latest weekday with an edition would be before the calendar's first date, its paper is expected at home, unless the line has a `from`.

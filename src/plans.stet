@@ -1,6 +1,7 @@
 // Which subscriptions each hold, move and forward in a book applies to.
 import time { Date }
 import ./book { Title, follow_editions }
+import ./history
 import ./subscription { Detour, Order, Subscription }
 
 // A line of the book that holds or redirects a mailbox's papers. If `only` is none, it's for every
@@ -49,7 +50,11 @@ pub fn subscriptions(
   claim fails == any i, plan in plans { is_faulty(plan, plans[..i], orders) }
 
   households = orders_by_home(orders, mailboxes)
-  var papers = orders.map(order => Subscription.new(order, titles[order.title].editions))
+  histories = history.carried_on(orders)
+  var papers = List.filled_by(orders.size, at => {
+    Subscription.new(orders[at], titles[orders[at].title].editions, histories[at])
+  })
+
   for done, plan in plans {
     invariant carry_out(papers, orders, plans[..done])
     invariant follow_editions(papers, titles)

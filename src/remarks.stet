@@ -128,7 +128,7 @@ pub fn by_mailbox(book: Book, comparison: Comparison) -> List<List<Remark>> {
       // The count already has its reason then. The proof needs a long search without this step.
       prove if is_edition_alone { remarks[mailbox].any(remark => remark.title == title) }
       explains_change =
-        has_come_or_gone(paper, shifts, mode, mailbox) and had != gets and not is_edition_alone
+        had != gets and not is_edition_alone and has_come_or_gone(paper, shifts, mode, mailbox)
       if explains_change or is_in_force(paper, shifts.tonight, mailbox) {
         why = Reason.new(paper, subscribers, shifts, mode, mailbox)
         remarks[mailbox].push_unique(Remark { title, reason: why })

@@ -5,25 +5,39 @@ import ./subscription { Subscription, Whereabouts }
 // The usual round is what she expects tonight, if she knows the route up to the night last worked.
 pub type Round = on(Date) | usual(last_worked: Date, tonight: Date)
 
-// Returns the night that decides where a paper goes on this round. A night with no edition showed
-// her nothing of where the paper goes, so her habit comes from an earlier one.
+// Returns the night that shows her where a line's paper goes, if any does. A night with no edition
+// showed her nothing, so her habit comes from an earlier one.
+pub fn recalled_night(paper: Subscription, last_worked: Date) -> Date? {
+  if paper.editions.latest(paper.order.weekdays, last_worked) is some(night)
+      and not paper.order.span.begins_after(night) {
+    return night
+  }
+
+  // The line has had no paper of its own yet.
+  paper.history?.latest_paper(paper.editions, last_worked)
+}
+
+// Returns the night that decides where a paper goes on this round.
 pub fn Round.night_for(self, paper: Subscription) -> Date? {
   match self {
     :on(night) => night
-    :usual(last_worked, _) => paper.editions.latest(paper.order.weekdays, last_worked)
+    :usual(last_worked, _) => recalled_night(paper, last_worked)
   }
 }
 
 pub fn Round.whereabouts(self, paper: Subscription) -> Whereabouts {
-  if self is :usual(last_worked, tonight) {
-    if paper.order.span.begins_after(last_worked) { return :not_started }
-    if paper.order.span.ends_before(last_worked) { return :ended }
-    if not paper.order.weekdays.has(tonight) { return :day_off }
+  (last_worked, tonight) = match self {
+    :on(night) => return paper.whereabouts(night)
+    :usual(last_worked, tonight) => (last_worked, tonight)
   }
 
-  if @night_for(paper) is some(night) { return paper.whereabouts(night) }
+  if paper.order.span.begins_after(last_worked) { return :not_started }
+  if paper.order.span.ends_before(last_worked) { return :ended }
+  if not paper.order.weekdays.has(tonight) { return :day_off }
+  if recalled_night(paper, last_worked) is some(night) { return paper.plan_for(night) }
 
-  // That night is before the calendar's first date, and so before every date in the book.
+  // A line with no beginning had its paper before the calendar's first date, and so before any
+  // plan.
   if paper.order.span.first is none { :home } else { :not_started }
 }
 

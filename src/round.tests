@@ -46,3 +46,29 @@ test "a paper is expected at home if it has had no edition since the calendar's 
   (saturday, sunday) = (Date { year: 0, month: 1, day: 1 }, Date { year: 0, month: 1, day: 2 })
   expect expected_at("takes POST daily", saturday, sunday, "no edition POST on 0000-01-01") == 0
 }
+
+test "a line that carries on a habit is expected where any of the household's lines last went" {
+  (more, mailbox) = each(
+    ("", some(0)),
+    ("hold from 2027-01-11", some(0)),
+    ("hold from 2027-01-10 through 2027-01-10", none),
+    ("forward from 2027-01-10 through 2027-01-10 to Rome", none),
+    ("move from 2027-01-10 through 2027-01-10 to Elm / 1 / Cabin", some(1)),
+    ("takes POST wed\nmove from 2027-01-13 through 2027-01-13 to Elm / 1 / Cabin", some(1)),
+    ("takes POST wed\nhold from 2027-01-10 through 2027-01-10", some(0)),
+    ("takes POST daily from 9999-12-31\nhold from 2027-01-11", some(0)),
+  )
+  lines = "takes POST sat from 2027-01-11\ntakes POST sat,sun through 2027-01-10\n{more}"
+  expect expected_at(lines, january(15), january(16)) == mailbox
+}
+
+test "a line isn't expected after a gap, or if the household has never had the paper" {
+  earlier = each("sat,sun through 2027-01-11", "sat,sun from 2027-01-11 through 2027-01-12")
+  lines = "takes POST sat from 2027-01-13\ntakes POST {earlier}"
+  expect expected_at(lines, january(15), january(16)) is none
+}
+
+test "a renewal doesn't make a habit of a line that has had no paper" {
+  lines = "takes POST sat from 2027-01-11 through 2027-01-12\ntakes POST sat from 2027-01-13"
+  expect expected_at("{lines}\ntakes POST wed", january(15), january(16)) is none
+}

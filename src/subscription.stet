@@ -1,6 +1,7 @@
 // One household's order for one title, and where its paper goes on each night.
 import time { Date }
 import ./editions { Editions }
+import ./history { History }
 import ./nights { Span, Weekdays, weekday_of }
 
 // The limit only keeps the totals from overflowing.
@@ -24,6 +25,8 @@ pub type Subscription {
   pub readonly order: Order,
   // These are its title's.
   pub readonly editions: Frozen<Editions>,
+  // This is its household's, for its title, if the line carries on an earlier habit.
+  pub readonly history: Frozen<History>?,
   pub readonly detours: List<Detour> = [],
 }
   // A paper is never sent to two addresses on one night, even under a hold.
@@ -31,8 +34,12 @@ pub type Subscription {
     every b in @detours { not a.clashes_with(b) }
   }
 
-pub fn Subscription.new(order: Order, editions: Frozen<Editions>) -> Subscription {
-  Subscription { order, editions }
+pub fn Subscription.new(
+  order: Order,
+  editions: Frozen<Editions>,
+  history: Frozen<History>?,
+) -> Subscription {
+  Subscription { order, editions, history }
 }
 
 // `earlier` is a position in the subscription's detours.
@@ -62,6 +69,11 @@ pub fn Subscription.whereabouts(self, night: Date) -> Whereabouts {
   if @order.span.begins_after(night) { return :not_started }
   if @order.span.ends_before(night) { return :ended }
   if not @order.weekdays.has(night) { return :day_off }
+  @plan_for(night)
+}
+
+// Returns where the household wants the title on a night, whether or not this line is due.
+pub fn Subscription.plan_for(self, night: Date) -> Whereabouts {
   detour = @detours.first_where(detour => detour.span.has(night)) else return :home
   hold = @detours.first_where(other => other.to is :held and other.span.has(night))
   :detoured(hold else detour)

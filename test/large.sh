@@ -70,3 +70,11 @@ awk 'BEGIN {
 
 timeout 20 "$PROGRAM" crowded.txt --tonight 2027-01-06 --last 2027-01-04 --print --news > list.txt
 test "$(grep -c 'now takes' list.txt)" = 1
+
+# They carry on a habit, and none has had its first paper, so each looks for the household's last.
+awk '{ sub(/daily/, "wed"); print } END { print "takes T daily through 2027-01-04" }' \
+  crowded.txt > carried.txt
+
+timeout 20 "$PROGRAM" carried.txt --tonight 2027-01-06 --last 2027-01-05 --print --news > list.txt
+grep -qx 'Carry: *100000 T' list.txt
+grep -qx 'No stop has news.' list.txt
