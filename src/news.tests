@@ -192,3 +192,24 @@ test "two lines that become one on a night with no edition aren't news, but a ho
   expect news("{lines}\nhold from 2027-01-06 through 2027-01-20", 7, 6, no_fin)
     == ["Berg 0 FIN (-2) on hold through Wed 20 Jan"]
 }
+
+const january_at_cabin = "move from 2027-01-01 through 2027-01-31 {to_cabin}"
+const last_sunday = "takes POST sun through 2027-01-12\n{january_at_cabin}"
+
+test "a cabin is told that its Sunday paper has ended or changed in midweek" {
+  (more, told) =
+    each(("", "subscription ended"), ("takes POST sat from 2027-01-13", "now takes 1 Sat"))
+  expect news("{last_sunday}\n{more}", 13, 12)
+    == ["Berg 0 POST {told}", "Red cabin 0 POST Elm / 1 / Berg: {told}"]
+  expect news(last_sunday, 17, 16).is_empty()
+}
+
+test "a cabin isn't told of a paper that she doesn't expect there" {
+  expect news("{last_sunday}\nhold from 2027-01-10 through 2027-01-10", 13, 12)
+    == ["Berg 0 POST subscription ended"]
+}
+
+test "a cabin is told that its paper has ended on a night with no edition" {
+  expect news("takes FIN mon-fri through 2027-01-05\n{january_at_cabin}", 6, 5, no_fin)
+    == ["Berg 0 FIN subscription ended", "Red cabin 0 FIN Elm / 1 / Berg: subscription ended"]
+}
