@@ -159,12 +159,12 @@ fn expect_true_reasons_in_view(model: Model, day: Day) {
           allowed.push(why)
         }
 
-        if model.is_news and model.is_reordered(door, paper, last, tonight) {
-          expect said.has(model.new_order(door, paper, tonight))
-          allowed.push(model.new_order(door, paper, tonight))
-        }
-
         if model.is_news {
+          for order in model.new_orders(door, paper, last, tonight) {
+            expect said.has(order)
+            allowed.push(order)
+          }
+
           expect not said.is_empty() or not model.has_news(door, paper, last, tonight)
           expect not said.any(text => text.starts_with("comes on") or text.starts_with("not on"))
         }

@@ -3,6 +3,7 @@ import ./agreement { Sketch, app_of, expect_true_marks_and_list, expect_true_rea
 import ./model { Day, Days, Fortnight, Missing, Model, Plan, Takes }
 
 // A line that's replaced after a night by one with other copies, and perhaps with other days.
+// If the new one would end before it begins, it's left out, and the first just ends.
 data Change { takes: Takes, after: Day, days: Days? }
 
 fn Change.lines(self) -> List<Takes> {
@@ -61,9 +62,14 @@ test "the news has each stop that has stopped getting a paper, however the order
   for tonight in 0..14 {
     listed = app_of(model, tonight - 1, tonight).comparison.marked
     for home in model.doors() {
-      stop = habits_before(model, home, tonight)[model.fortnight.weekday_of(tonight)] else continue
-      if model.has_edition(0, tonight) and model.counts([stop], tonight)[0] == 0 {
-        expect listed.has(stop)
+      for weekday, habit in habits_before(model, home, tonight) {
+        stop = habit else continue
+        is_missed = weekday == model.fortnight.weekday_of(tonight)
+          and model.has_edition(0, tonight)
+          and model.counts([stop], tonight)[0] == 0
+        if is_missed or model.weekly_order(home, 0, tonight)[weekday] == 0 {
+          expect listed.has(stop)
+        }
       }
     }
   }

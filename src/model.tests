@@ -344,7 +344,12 @@ fn Model.recalled_day(self, takes: Takes, last: Int) -> Int? {
 fn Model.is_expected(self, takes: Takes, door: Int, last: Int, tonight: Int) -> Bool {
   takes.days.has(@fortnight.weekday_of(tonight))
     and @has_edition(takes.paper, tonight)
-    and takes.has(last)
+    and @is_habit(takes, door, last)
+}
+
+// The same, whatever tonight's weekday or edition.
+fn Model.is_habit(self, takes: Takes, door: Int, last: Int) -> Bool {
+  takes.has(last)
     and @recalled_day(takes, last) is some(day)
     and @kind_on(takes, day) is :move(to)
     and to == door
@@ -378,13 +383,29 @@ pub fn Model.weekly_order(self, door: Int, paper: Int, day: Int) -> List<Int> {
   })
 }
 
-pub fn Model.is_reordered(self, door: Int, paper: Int, last: Int, tonight: Int) -> Bool {
+fn Model.is_reordered(self, door: Int, paper: Int, last: Int, tonight: Int) -> Bool {
   @weekly_order(door, paper, last) != @weekly_order(door, paper, tonight)
+}
+
+// Returns what the news says at a door of each weekly order that differs.
+pub fn Model.new_orders(self, door: Int, paper: Int, last: Int, tonight: Int) -> List<Text> {
+  var texts = List<Text>()
+  for home in @doors().filter(home => @is_reordered(home, paper, last, tonight)) {
+    if home == door {
+      texts.push(@new_order(home, paper, tonight))
+    } else if @unbroken_orders().any(
+      takes => takes.door == home and takes.paper == paper and @is_habit(takes, door, last)
+    ) {
+      texts.push("{@address(home)}: {@new_order(home, paper, tonight)}")
+    }
+  }
+
+  texts
 }
 
 pub fn Model.has_news(self, door: Int, paper: Int, last: Int, tonight: Int) -> Bool {
   @counts([door], tonight)[paper] != @usual_counts([door], last, tonight)[paper]
-    or @is_reordered(door, paper, last, tonight)
+    or not @new_orders(door, paper, last, tonight).is_empty()
 }
 
 // Returns how many of these doors have changed, or in the news view, have news.
@@ -473,7 +494,7 @@ fn Model.ending(self, takes: Takes, tonight: Int) -> Text {
 }
 
 // Returns what the news says of a household's lines for a title.
-pub fn Model.new_order(self, door: Int, paper: Int, tonight: Int) -> Text {
+fn Model.new_order(self, door: Int, paper: Int, tonight: Int) -> Text {
   lines = @lines_on(door, paper, tonight).map(takes => "{takes.copies} {takes.days.spoken()}")
   if lines.is_empty() { "subscription ended" } else { "now takes {lines.join(" and ")}" }
 }
