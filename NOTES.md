@@ -16,7 +16,7 @@
 10. A book that was accepted before a change to the program, and still is, keeps its counts and marks in the changes and on the pocket list.
 11. A carrier who delivers the usual papers, except where the news list says otherwise, gets every mailbox right.
 12. The news list has every stop with news, in walking order, and no other.
-13. Each title with news has a reason, which is never "comes on" or "not on" a weekday. A different weekly order always gives "subscription ended" or "now takes" at the home mailbox. No reason is repeated for one title at a stop.
+13. Each title with news has a reason, which is never "comes on" or "not on" a weekday. A different weekly order always gives "subscription ended" or "now takes" at the home mailbox, and at each cabin where one of its lines is expected. No reason is repeated for one title at a stop.
 14. No mailbox gets a title on a night when it has no edition.
 15. A `no edition` line changes no count of any other title.
 16. Neither a missing edition nor the paper's coming out again is news at any stop.

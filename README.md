@@ -49,6 +49,7 @@ A carrier knows "comes on Wednesdays" by heart, and can be caught out by a Wedne
 - **The usual papers** come from each `takes` line, joined with its renewals, whose weekdays include tonight's and whose dates include the night last worked. Its paper is expected where it went on the latest of its weekdays that had an edition, up to and including that night. That's nowhere if it was held, forwarded or hadn't begun. A title with no edition tonight isn't among them.
 - **A line carries on an earlier habit** if, on the night before it began, the household took that title on any of the line's weekdays. Until its own first paper is due and has an edition, it's expected where the household's paper of that title last went, under any line, up to and including the night last worked. That's nowhere if that one was held or forwarded, or there was none.
 - **A title has news** at a stop if tonight's count isn't the usual one, or if that household's weekly order for it differs between the two nights. The weekly order is the copies on each weekday, whatever the holds, moves and forwards. So a stop can have news without being changed, and may show `0 POST`.
+- **A different weekly order is also news at each cabin** where one of that household's lines for the title is expected, whatever tonight's weekday or edition. That goes by the lines whose dates include the night last worked.
 - `!` marks a stop with news, and the places around it. `(+1)` and `(-1)` are differences from the usual count.
 - Holds, moves, forwards and returns are judged from where the paper is expected. A different order gives "subscription ended", or the household's lines for tonight, such as "now takes 2 daily and 1 Sat Sun".
 - A missing edition is just one line, such as "No FIN tonight." Neither that nor the paper's coming out again is news at a stop. A hold or a move that begins or ends on such a night is news when the paper next comes out.

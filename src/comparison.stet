@@ -3,7 +3,7 @@ import time { Date }
 import ./book { Book, Place }
 import ./load { Counts, Load, copies_at, copies_sent }
 import ./round { Round }
-import ./weekly_order { order_differs }
+import ./weekly_order { NewOrder }
 
 pub data Shifts { last_worked: Date, tonight: Date } where last_worked <= tonight
 
@@ -26,16 +26,22 @@ pub type Comparison {
   pub readonly mode: Mode,
   pub readonly before: Load,
   pub readonly tonight: Load,
-  // For each mailbox, the titles that are news because its weekly order differs.
-  pub readonly reordered: List<List<Size>>,
+  // For each mailbox, the weekly orders that are news there.
+  pub readonly reordered: List<List<NewOrder>>,
   // The mailboxes that have changed, or have news, in walking order.
   pub readonly marked: List<Size>,
   marked_by_entrance: List<Int>,
   marked_by_street: List<Int>,
 }
 
-pub spec fn is_reordered(book: Book, shifts: Shifts, mode: Mode, mailbox: Int, title: Int) -> Bool {
-  mode is :news and order_differs(book, mailbox, title, shifts.last_worked, shifts.tonight)
+pub spec fn is_news(order: NewOrder, book: Book, shifts: Shifts, mode: Mode, mailbox: Int) -> Bool {
+  mode is :news and order.is_news_at(mailbox, book, shifts.last_worked, shifts.tonight)
+}
+
+spec fn is_reordered(book: Book, shifts: Shifts, mode: Mode, mailbox: Int, title: Int) -> Bool {
+  any order: NewOrder {
+    order.title == title and is_news(order, book, shifts, mode, mailbox)
+  }
 }
 
 // Returns whether a title has changed at a mailbox, or has news there. This is worked out from the
@@ -70,9 +76,9 @@ pub spec fn Comparison.is_for(self, book: Book) -> Bool {
   @before.is_for(book, @shifts.round_before(@mode))
     and @tonight.is_for(book, :on(@shifts.tonight))
     and @reordered.size == book.mailboxes.size
-    and every at, titles in @reordered {
-      every title: Size {
-        titles.has(title) == is_reordered(book, @shifts, @mode, at, title)
+    and every at, orders in @reordered {
+      every order: NewOrder {
+        orders.has(order) == is_news(order, book, @shifts, @mode, at)
       }
     }
     and every at in 0..book.mailboxes.size {
@@ -122,8 +128,8 @@ pub fn Comparison.new(book: Book, shifts: Shifts, mode: Mode = :changes) -> Comp
   before = Load.new(book, shifts.round_before(mode))
   tonight = Load.new(book, :on(shifts.tonight))
   reordered = match mode {
-    :changes => List.filled(book.mailboxes.size, List<Size>())
-    :news => weekly_order.reordered_titles(book, shifts.last_worked, shifts.tonight)
+    :changes => List.filled(book.mailboxes.size, List<NewOrder>())
+    :news => weekly_order.new_orders(book, shifts.last_worked, shifts.tonight)
   }
 
   marked = differing(before.mailboxes, tonight.mailboxes, reordered)
@@ -162,10 +168,8 @@ pub fn Comparison.new(book: Book, shifts: Shifts, mode: Mode = :changes) -> Comp
     marked_by_street: histogram(streets, book.streets.size),
   }
 
-  prove every at, titles in comparison.reordered {
-    every title: Size {
-      titles.has(title) == is_reordered(book, shifts, mode, at, title)
-    }
+  prove every at, orders in comparison.reordered {
+    every order: NewOrder { orders.has(order) == is_news(order, book, shifts, mode, at) }
   }
 
   prove every at, marks in comparison.marked_by_entrance {
@@ -179,7 +183,7 @@ pub fn Comparison.new(book: Book, shifts: Shifts, mode: Mode = :changes) -> Comp
   comparison
 }
 
-// A mailbox's two counts and its reordered titles are enough to tell whether its papers differ.
+// A mailbox's two counts and its new orders are enough to tell whether its papers differ.
 proof fn mailbox_differs(
   book: Book,
   shifts: Shifts,
@@ -187,7 +191,7 @@ proof fn mailbox_differs(
   at: Int,
   before: [Int],
   tonight: [Int],
-  reordered: [Size],
+  reordered: [NewOrder],
 ) {
   require before.size == book.titles.size and tonight.size == book.titles.size
   require every title, count in before {
@@ -198,8 +202,8 @@ proof fn mailbox_differs(
     count == copies_sent(book.subscriptions, :on(shifts.tonight), at, title)
   }
 
-  require every title: Size {
-    reordered.has(title) == is_reordered(book, shifts, mode, at, title)
+  require every order: NewOrder {
+    reordered.has(order) == is_news(order, book, shifts, mode, at)
   }
 
   claim (before != tonight or not reordered.is_empty()) == papers_differ(book, shifts, mode, at)
@@ -231,7 +235,7 @@ pub fn Comparison.marks_at(self, place: Place) -> Int {
   }
 }
 
-fn differing(before: [Counts], after: [Counts], reordered: [List<Size>]) -> List<Size> {
+fn differing(before: [Counts], after: [Counts], reordered: [List<NewOrder>]) -> List<Size> {
   require before.size == after.size and before.size == reordered.size
 
   claim result == range_list(0, before.size)
@@ -294,8 +298,9 @@ pub fn Comparison.counts_at(self, place: Place) -> List<Count> {
   pair_up(@before.at(place), @tonight.at(place), @reordered_at(place))
 }
 
-fn Comparison.reordered_at(self, place: Place) -> [Size] {
-  if place is :mailbox(at) { @reordered[at] } else { [] }
+// Returns the titles that have news at a stop because of a weekly order.
+pub fn Comparison.reordered_at(self, place: Place) -> List<Size> {
+  if place is :mailbox(at) { @reordered[at].map(order => order.title) } else { [] }
 }
 
 // The titles in `kept` are listed even if both of their counts are zero.

@@ -4,7 +4,7 @@ import ./book { Book }
 import ./comparison { Mode, Shifts }
 import ./nights { Span }
 import ./subscription { Destination, Order, Subscription }
-import ./weekly_order { Portion, Portions, portions_of }
+import ./weekly_order { NewOrder, Portion, Portions, portions_of }
 
 // `through` is none if there's no end. `household` is the home of a paper that was moved here, and
 // is none at a household's own mailbox.
@@ -63,17 +63,22 @@ pub fn Subscribers.new(book: Book, shifts: Shifts, mode: Mode) -> Subscribers {
   }
 }
 
-// Returns what the news says at the home of a household whose weekly order for a title differs.
-pub fn Subscribers.new_order(self, home: Size, title: Size) -> Reason {
+// Returns what the news says of a different weekly order, at its home or at a cabin.
+pub fn Subscribers.new_order(self, order: NewOrder, mailbox: Size) -> Reason {
   claim every book: Book, shifts: Shifts {
-    if @is_for(book, shifts, :news) { result.gives_order(book, home, title, shifts.tonight) }
+    if @is_for(book, shifts, :news) { result.gives_order(book, order, mailbox, shifts.tonight) }
   }
 
+  NewOrder { home, title } = order
   if @tonight.has((home, title)) {
-    :now_takes(none, @portions_for(home, title))
+    :now_takes(household_at(mailbox, home), @portions_for(home, title))
   } else {
-    :ended(none)
+    :ended(household_at(mailbox, home))
   }
+}
+
+fn household_at(mailbox: Size, home: Size) -> Size? {
+  if mailbox == home { none } else { home }
 }
 
 fn Subscribers.portions_for(self, home: Size, title: Size) -> Portions {
@@ -97,13 +102,23 @@ fn subscribers_on(book: Book, night: Date) -> Set<(Size, Size)> {
   subscribers
 }
 
-// Returns whether this says just what a household takes of a title tonight.
-pub spec fn Reason.gives_order(self, book: Book, home: Size, title: Size, tonight: Date) -> Bool {
+// Returns whether this says just what a household takes of a title tonight, and at a cabin, whose
+// it is.
+pub spec fn Reason.gives_order(
+  self,
+  book: Book,
+  order: NewOrder,
+  mailbox: Size,
+  tonight: Date,
+) -> Bool {
+  NewOrder { home, title } = order
+  named = if mailbox == home { none } else { some(home) }
   if is_subscribed(book.orders, home, title, tonight) {
-    self is :now_takes(none, portions)
+    self is :now_takes(household, portions)
+      and household == named
       and portions.value == portions_of(book.orders, home, title, tonight)
   } else {
-    self is :ended(none)
+    self == :ended(named)
   }
 }
 
@@ -233,7 +248,7 @@ fn why_not_here(
   mailbox: Size,
 ) -> Reason {
   Order { home, title, .. } = paper.order
-  household = if mailbox == home { none } else { some(home) }
+  household = household_at(mailbox, home)
   match paper.whereabouts(tonight) {
     :ended if not subscribers.tonight.has((home, title)) => :ended(household)
     :ended if mode is :news => :now_takes(household, subscribers.portions_for(home, title))

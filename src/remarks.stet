@@ -1,15 +1,17 @@
 // Says why a mailbox's papers aren't what the carrier remembers.
 import ./book { Book }
-import ./comparison { Comparison, Mode, Shifts, is_reordered }
+import ./comparison { Comparison, Mode, Shifts, is_news }
 import ./load { copies_sent }
 import ./reason { Reason, Subscribers, has_come_or_gone, is_in_force, missed_night }
 import ./subscription { Order, Subscription }
+import ./weekly_order { NewOrder }
 
 pub data Remark { title: Size, reason: Reason }
 
 spec fn Remark.is_true(self, book: Book, shifts: Shifts, mode: Mode, mailbox: Size) -> Bool {
-  (is_reordered(book, shifts, mode, mailbox, @title)
-      and @reason.gives_order(book, mailbox, @title, shifts.tonight))
+  any order: NewOrder {
+    is_news(order, book, shifts, mode, mailbox) and @gives_order(book, order, shifts, mailbox)
+  }
     or any paper in book.subscriptions {
       paper.order.title == @title and @reason.is_true(book, paper, shifts, mode, mailbox)
     }
@@ -33,27 +35,25 @@ spec fn explain_counts(remarks: [List<Remark>], book: Book, shifts: Shifts, mode
     }
 }
 
-// The same, and that the news gives each different weekly order at its home mailbox.
+// The same, and that the news gives each different weekly order at each stop where it's news.
 pub spec fn explain(remarks: [List<Remark>], book: Book, shifts: Shifts, mode: Mode) -> Bool {
   explain_counts(remarks, book, shifts, mode) and every at, said in remarks {
-    every title in 0..book.titles.size {
-      if is_reordered(book, shifts, mode, at, title) {
-        give_new_order(said, book, shifts, at, title)
+    every order: NewOrder {
+      if is_news(order, book, shifts, mode, at) {
+        any remark in said { remark.gives_order(book, order, shifts, at) }
       }
     }
   }
 }
 
-spec fn give_new_order(
-  said: [Remark],
+spec fn Remark.gives_order(
+  self,
   book: Book,
+  order: NewOrder,
   shifts: Shifts,
-  home: Size,
-  title: Size,
+  mailbox: Size,
 ) -> Bool {
-  any remark in said {
-    remark.title == title and remark.reason.gives_order(book, home, title, shifts.tonight)
-  }
+  @title == order.title and @reason.gives_order(book, order, mailbox, shifts.tonight)
 }
 
 spec fn is_unchanged(
@@ -196,7 +196,7 @@ fn add_missing_editions(
   missed
 }
 
-// Adds what each household now takes, or that it takes nothing, where its weekly order differs.
+// Adds what each household now takes, or that it takes nothing, where its weekly order is news.
 fn add_new_orders(
   edit remarks: List<List<Remark>>,
   book: Book,
@@ -211,15 +211,18 @@ fn add_new_orders(
   claim explain(remarks, book, shifts, mode)
   claim never panics
 
-  for home, titles in comparison.reordered {
-    for done, title in titles {
+  for at, orders in comparison.reordered {
+    for done, order in orders {
       invariant explain_counts(remarks, book, shifts, mode)
 
-      invariant every earlier in titles[..done] {
-        give_new_order(remarks[home], book, shifts, home, earlier)
+      invariant every earlier in orders[..done] {
+        any remark in remarks[at] { remark.gives_order(book, earlier, shifts, at) }
       }
 
-      remarks[home].push_unique(Remark { title, reason: subscribers.new_order(home, title) })
+      remarks[at].push_unique(Remark {
+        title: order.title,
+        reason: subscribers.new_order(order, at),
+      })
     }
   }
 }

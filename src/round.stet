@@ -7,7 +7,7 @@ pub type Round = on(Date) | usual(last_worked: Date, tonight: Date)
 
 // Returns the night that shows her where a line's paper goes, if any does. A night with no edition
 // showed her nothing, so her habit comes from an earlier one.
-pub fn recalled_night(paper: Subscription, last_worked: Date) -> Date? {
+fn recalled_night(paper: Subscription, last_worked: Date) -> Date? {
   if paper.editions.latest(paper.order.weekdays, last_worked) is some(night)
       and not paper.order.span.begins_after(night) {
     return night
@@ -15,6 +15,20 @@ pub fn recalled_night(paper: Subscription, last_worked: Date) -> Date? {
 
   // The line has had no paper of its own yet.
   paper.history?.latest_paper(paper.editions, last_worked)
+}
+
+fn habit(paper: Subscription, last_worked: Date) -> Whereabouts {
+  if paper.order.span.begins_after(last_worked) { return :not_started }
+  if paper.order.span.ends_before(last_worked) { return :ended }
+  if recalled_night(paper, last_worked) is some(night) { return paper.plan_for(night) }
+
+  // With no beginning, its paper came before the calendar's first date, and so before any plan.
+  if paper.order.span.first is none { :home } else { :not_started }
+}
+
+// Returns the mailbox where she expects a line's paper, whatever tonight's weekday or edition.
+pub fn usual_mailbox(paper: Subscription, last_worked: Date) -> Size? {
+  paper.mailbox_for(habit(paper, last_worked))
 }
 
 // Returns the night that decides where a paper goes on this round.
@@ -26,19 +40,12 @@ pub fn Round.night_for(self, paper: Subscription) -> Date? {
 }
 
 pub fn Round.whereabouts(self, paper: Subscription) -> Whereabouts {
-  (last_worked, tonight) = match self {
-    :on(night) => return paper.whereabouts(night)
-    :usual(last_worked, tonight) => (last_worked, tonight)
+  match self {
+    :on(night) => paper.whereabouts(night)
+    :usual(last_worked, tonight)
+      if paper.order.span.has(last_worked) and not paper.order.weekdays.has(tonight) => :day_off
+    :usual(last_worked, _) => habit(paper, last_worked)
   }
-
-  if paper.order.span.begins_after(last_worked) { return :not_started }
-  if paper.order.span.ends_before(last_worked) { return :ended }
-  if not paper.order.weekdays.has(tonight) { return :day_off }
-  if recalled_night(paper, last_worked) is some(night) { return paper.plan_for(night) }
-
-  // A line with no beginning had its paper before the calendar's first date, and so before any
-  // plan.
-  if paper.order.span.first is none { :home } else { :not_started }
 }
 
 // Returns the mailbox on this route that gets the paper, if any does.

@@ -2,7 +2,8 @@
 import time { Date }
 import ./book { Book }
 import ./nights { Weekdays }
-import ./subscription { Copies, Order }
+import ./round { usual_mailbox }
+import ./subscription { Copies, Order, Subscription }
 
 // What one `takes` line adds to a weekly order.
 pub data Portion { copies: Copies, weekdays: Weekdays }
@@ -58,8 +59,54 @@ pub spec fn order_differs(book: Book, home: Int, title: Int, before: Date, after
   }
 }
 
+// A household and a title whose weekly order differs.
+pub data NewOrder { home: Size, title: Size }
+
+// A different weekly order is news at its home, and at each cabin where one of its lines is
+// expected.
+pub spec fn NewOrder.is_news_at(
+  self,
+  mailbox: Int,
+  book: Book,
+  last_worked: Date,
+  tonight: Date,
+) -> Bool {
+  order_differs(book, @home, @title, last_worked, tonight)
+    and (mailbox == @home
+      or any paper in book.subscriptions { @is_expected(paper, mailbox, last_worked) })
+}
+
+spec fn NewOrder.is_expected(self, paper: Subscription, mailbox: Int, last_worked: Date) -> Bool {
+  paper.order.home == @home
+    and paper.order.title == @title
+    and usual_mailbox(paper, last_worked) is some(at)
+    and at == mailbox
+}
+
+// Returns the weekly orders that are news at each mailbox.
+pub fn new_orders(book: Book, last_worked: Date, tonight: Date) -> List<List<NewOrder>> {
+  claim result.size == book.mailboxes.size
+  claim every at, orders in result {
+    every order: NewOrder {
+      orders.has(order) == order.is_news_at(at, book, last_worked, tonight)
+    }
+  }
+
+  reordered = reordered_titles(book, last_worked, tonight)
+  var orders =
+    List.filled_by(reordered.size, home => reordered[home].map(title => NewOrder { home, title }))
+  for paper in book.subscriptions {
+    Order { home, title, .. } = paper.order
+    if reordered[home].has(title) and usual_mailbox(paper, last_worked) is some(mailbox) {
+      orders[mailbox].push_unique(NewOrder { home, title })
+    }
+  }
+
+  orders
+}
+
 // Returns the titles, for each mailbox, whose weekly order differs between two nights.
-pub fn reordered_titles(book: Book, before: Date, after: Date) -> List<List<Size>> {
+fn reordered_titles(book: Book, before: Date, after: Date) -> List<List<Size>> {
   claim result.size == book.mailboxes.size
   claim every home, titles in result {
     every title: Size {
