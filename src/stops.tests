@@ -146,3 +146,27 @@ test "a forward's address may have a slash or 'through' inside a word" {
   address = each("c/o Rossi, Via Roma 4/2, Rome", "Throughgate Farm, Highfell")
   expect mistake_in_forward_to(address) == "nothing"
 }
+
+const on_this_route = "8: that's on this route, so use 'move'"
+
+test "a forward to the cabin is refused, though it has dashes or curly quotes" {
+  address = each(
+    "Lake Lane – Cabins – Red cabin",
+    "Lake Lane-Cabins-Red cabin",
+    "Lake Lane, Cabins, Red-cabin",
+    "Lake Lane · Cabins · Red cabin",
+    "“Lake Lane, Cabins, Red cabin”",
+  )
+  expect mistake_in_forward_to(address) == on_this_route
+}
+
+test "a forward to a cabin is refused, whichever apostrophe it or the book has" {
+  (named, written) = (each("'", "’"), each("'", "’"))
+  lines = "takes POST daily\nforward from 2027-01-06 to Lake Lane, Cabins, Berg{written}s cabin"
+  expect mistake_in("{book_with(lines)}\nmailbox Berg{named}s cabin") == on_this_route
+}
+
+test "a partial, longer or reordered address counts as off the route" {
+  address = each("Red cabin", "Lake Lane, Cabins, Red cabin, Oslo", "Red cabin, Cabins, Lake Lane")
+  expect mistake_in_forward_to(address) == "nothing"
+}
