@@ -93,7 +93,8 @@ street Lake Lane
 - `hold` stops a mailbox's papers, `move` sends them to another mailbox in the book, and `forward` sends them off the route. Each needs `from`. Without `through` it has no end, and without `only` it's for every title. Those go before `to`.
 - A hold wins on a night that it shares with a move or a forward of the same paper, whichever line comes first. The move or forward then goes on, and the end that's given for it is still its own.
 - Two moves or forwards of one paper to different places on one night are refused, even under a hold. The message names both lines.
-- A forward is refused if its address has a slash next to a space, or `through`, `until` or `only` as a whole word, in any capitals. That doesn't catch every mistake: a misspelled cabin that's written any other way, such as `Lake Lane, Cabins, Red cabbin`, counts as off the route.
+- A forward is refused if its words are just those of a mailbox's street, entrance and name, in that order, as in `Lake Lane – Cabins – Red cabin`. Use `move` for that. Punctuation of every kind only ends a word, in the address and in the book's names alike. A partial, reordered or misspelled address still counts as off the route, such as `Red cabin` or `Lake Lane, Cabins, Red cabbin`.
+- A forward is refused if its address has a slash next to a space, or `through`, `until` or `only` as a whole word, in any capitals.
 - Both dates are included. Capitals don't matter in codes, days or addresses.
 
 ## What's proved
