@@ -170,3 +170,31 @@ test "a partial, longer or reordered address counts as off the route" {
   address = each("Red cabin", "Lake Lane, Cabins, Red cabin, Oslo", "Red cabin, Cabins, Lake Lane")
   expect mistake_in_forward_to(address) == "nothing"
 }
+
+test "a forward's address can't have a date, whatever joins its numbers, or with its month in words" {
+  address = each(
+    "Rome—2027-01-10",
+    "Rome-2027-01-10",
+    "Rome 2027–01–10",
+    "Rome till 2027/01/10",
+    "Rome till 10.01.2027",
+    "Rome till 10 Jan 2027",
+    "Rome to January 10, 2027",
+  )
+  expect mistake_in_forward_to(address).starts_with("8: an address can't have a date")
+}
+
+test "house numbers, postal codes and a month's name aren't a date" {
+  address = each(
+    "Storgata 12-14, 2000 Lillestrøm",
+    "4-12-15 Ginza, Tokyo",
+    "10 May Street",
+    "Springfield 62704-1234",
+  )
+  expect mistake_in_forward_to(address) == "nothing"
+}
+
+test "a date with a digit too many is refused if it's written as the book's dates are" {
+  expect mistake_in_forward_to(each("Rome 2027-001-10", "Rome,2027-01-100."))
+    .starts_with("8: an address can't have a date")
+}
