@@ -1,5 +1,8 @@
 // Draws forwarding addresses, with punctuation from all over Unicode.
+import arrays
+import time { Date }
 import unicode
+import zone
 import ./helpers { mistake_in }
 
 // Picks a character from one of Unicode's kinds of punctuation and symbols.
@@ -55,4 +58,68 @@ test "a forward is on the route just if it has a mailbox's words, whatever the p
   for other in [copy cabin[1..], copy cabin[..4], cabin + ["Oslo"], cabin.reversed()] {
     expect mistake_in_forward(written(other, in_address), places) != on_route
   }
+}
+
+// The orders in which a date's parts are written, as zone.format has them.
+const in_numbers = ["%Y %m %d", "%Y %-m %-d", "%Y %-d %m", "%d %m %Y", "%-m %-d %Y"]
+const in_words = ["%d %B %Y", "%-d %b %Y", "%B %-d %Y", "%b %d %Y"]
+
+fn parts_of(date: Date, form: Str) -> List<Text> {
+  zone.format(form, date.start_of_day()).words().map(word => copy word)
+}
+
+fn mistake_with(parts: [Text], gaps: [Gap; 6]) -> Text {
+  mistake_in_forward("Rome{written(parts.map(part => part[..]), gaps)}Italy")
+}
+
+const has_date = "7: an address can't have a date"
+
+// A slash beside a space is refused anyway, with a message of its own.
+fn without_slashes(gaps: [Gap; 6]) -> [Gap; 6] {
+  arrays.map(gaps, gap => if gap.text() == " / " { Gap.space } else { gap })
+}
+
+test "three numbers are a date just if nothing but punctuation joins them" (
+  date: Date,
+  drawn: [Gap; 6],
+) {
+  gaps = without_slashes(drawn)
+  is_joined = not gaps[0].text().contains(" ") and not gaps[1].text().contains(" ")
+  for form in in_numbers {
+    expect mistake_with(parts_of(date, form), gaps).starts_with(has_date) == is_joined
+  }
+}
+
+test "a day, a month's name and a year are a date, whatever is between them" (
+  date: Date,
+  drawn: [Gap; 6],
+  is_shouted: Bool,
+) {
+  for form in in_words {
+    parts = parts_of(date, form).map(part => if is_shouted { part.upper_ascii() } else { part })
+    expect mistake_with(parts, without_slashes(drawn)).starts_with(has_date)
+  }
+}
+
+test "nothing else is taken for a date" {
+  address = each(
+    "10.01.27",
+    "10.01.20270",
+    "100.01.2027",
+    "10.001.2027",
+    "10.2027.01",
+    "2027.01",
+    "2027/01/100",
+    "Flat B2027/1/10",
+    "10 Jan",
+    "Jan 2027",
+    "10 Jan 27",
+    "100 Jan 2027",
+    "10th Jan 2027",
+    "10 Sept 2027",
+    "10 januar 2027",
+    "2027 Jan 10",
+    "10 May Street 2027",
+  )
+  expect mistake_in_forward(address) == "nothing"
 }
