@@ -21,7 +21,7 @@
 15. A `no edition` line changes no count of any other title.
 16. Neither a missing edition nor the paper's coming out again is news at any stop.
 17. For a carrier who works every night, changing or ending an order never hides from the news that a stop has stopped getting that paper.
-18. No forward is accepted whose address has just the words of a mailbox's full address.
+18. No forward is accepted whose address has a date in one of the forms that README.md gives, or just the words of a mailbox's full address.
 
 ## Other rules
 - A night goes by its papers' date, and from noon the program suggests tomorrow's.
@@ -33,7 +33,7 @@
 - A hold, a move or a forward applies only to its own mailbox's subscriptions. A paper that was moved to a cabin stays there, even if the cabin's own papers are held or moved on.
 - A hold, a move or a forward that applies to none of its mailbox's subscriptions is refused, since it's probably under the wrong name.
 - Holds of one paper that overlap or follow on from each other count as one, so a remark gives the last night of them all. So do moves or forwards to one address. An address off the route is shown with the capitals that the book first gives it.
-- A forward is refused if its address has a date, even a mistyped one.
+- A date in a forward's address is refused even if there's no such day, as in `31.02.2027`. Its digits are 0 to 9.
 - A hyphen ends a word in an address, as all punctuation does, and so does a symbol such as `→` or `+`. So a forward to `Rome FIN-only` is refused, and so is one to `Drive-through Lane`.
 - Lines end in LF or CR LF. Another kind of line break in the middle of a line, such as a lone CR, is refused, even in a comment.
 - Two `takes` lines for one title add up, as for two readers in one household.

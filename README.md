@@ -95,6 +95,10 @@ street Lake Lane
 - Two moves or forwards of one paper to different places on one night are refused, even under a hold. The message names both lines.
 - A forward is refused if its words are just those of a mailbox's street, entrance and name, in that order, as in `Lake Lane – Cabins – Red cabin`. Use `move` for that. Punctuation of every kind only ends a word, in the address and in the book's names alike. A partial, reordered or misspelled address still counts as off the route, such as `Red cabin` or `Lake Lane, Cabins, Red cabbin`.
 - A forward is refused if its address has a slash next to a space, or `through`, `until` or `only` as a whole word, in any capitals.
+- A forward is refused if its address has a date in one of these forms, since the forward would never end. No others are caught, so `10.1.27`, `10th Jan 2027` and `Rome2027-01-10` count as part of the address.
+  - A four-digit year before or after two numbers of one or two digits, all joined by punctuation with no spaces, as in `2027/01/10` or `10.1.2027`. It may touch other punctuation.
+  - A day of one or two digits and an English month, in either order, and then a four-digit year, as in `10 Jan 2027` or `January 10, 2027`. The month is written whole or as its first three letters. This may touch punctuation too.
+  - A four-digit year and then just two numbers of any length, joined by plain hyphens, as in the mistyped `2027-001-10`. This needs a space, an end of the address or other ASCII punctuation on each side.
 - Both dates are included. Capitals don't matter in codes, days or addresses.
 
 ## What's proved

@@ -36,6 +36,7 @@ fn refuse_mistakes_in(address: Str) {
   if words.has("until") { fail problem(until_in_address) }
   if words.has("only") { fail problem(only_in_address) }
   if address.contains(" /") or address.contains("/ ") { fail problem(slash_in_address) }
+  if has_other_date(address) { fail problem(date_in_address) }
 }
 
 const date_breaks =
@@ -47,4 +48,38 @@ fn has_book_date(address: Str) -> Bool {
     parts = word.trim_chars("-").split('-').list()
     parts.size == 3 and parts[0].size == 4 and parts.all(part => part.to_u64() is not none)
   })
+}
+
+// Finds a date such as 10.01.2027 or January 10, 2027. Only one that names its month may have
+// spaces, since "Storgata 12-14, 2000 Lillestrøm" isn't one.
+fn has_other_date(address: Str) -> Bool {
+  has_three(plain_words(address), is_date_in_words)
+    or unicode.words(address).any(joined => has_three(plain_words(joined), is_date_in_numbers))
+}
+
+fn has_three(words: [Text], is_match: fn(Str, Str, Str) -> Bool) -> Bool {
+  any at in 2..words.size { is_match(words[at - 2], words[at - 1], words[at]) }
+}
+
+fn is_date_in_numbers(first: Str, second: Str, third: Str) -> Bool {
+  is_short_number(second)
+    and ((is_year(first) and is_short_number(third)) or (is_short_number(first) and is_year(third)))
+}
+
+fn is_date_in_words(first: Str, second: Str, third: Str) -> Bool {
+  is_year(third)
+    and ((is_short_number(first) and is_month(second))
+      or (is_month(first) and is_short_number(second)))
+}
+
+fn is_year(word: Str) -> Bool { word.size == 4 and word.to_u64() is not none }
+fn is_short_number(word: Str) -> Bool { word.size <= 2 and word.to_u64() is not none }
+
+const months = [
+  "january", "february", "march", "april", "may", "june", "july", "august", "september", "october",
+  "november", "december",
+]
+
+fn is_month(word: Str) -> Bool {
+  months.any(month => word == month or word == month.first_bytes(3))
 }
