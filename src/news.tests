@@ -213,3 +213,18 @@ test "a cabin is told that its paper has ended on a night with no edition" {
   expect news("takes FIN mon-fri through 2027-01-05\n{january_at_cabin}", 6, 5, no_fin)
     == ["Berg 0 FIN subscription ended", "Red cabin 0 FIN Elm / 1 / Berg: subscription ended"]
 }
+
+test "a cabin says whose line has begun during a move" {
+  (earlier, count, change, order) = each(
+    ("takes POST daily", "2 POST (+1)", "subscription changed", "now takes 1 daily and 1 daily"),
+    ("", "1 POST (+1)", "new subscription", "now takes 1 daily"),
+  )
+  lines = """
+    {earlier}
+    takes POST daily from 2027-01-06
+    move from 2027-01-01 through 2027-01-17 {to_cabin}
+    """
+  cabin = "Red cabin {count} moved here from Elm / 1 / Berg through Sun 17 Jan Elm / 1 / Berg:"
+  expect changed_stops(lines, january(5), january(6)) == ["{cabin} {change}"]
+  expect news(lines, 6, 5)[1] == "{cabin} {order}"
+}
