@@ -50,7 +50,7 @@ fn pairs_with(day: Day) -> List<(Int, Int)> {
   List.filled_by(14, other => (min(day, other), max(day, other)))
 }
 
-fn reasons_at(app: App, door: Int, paper: Int) -> List<Text> {
+pub fn reasons_at(app: App, door: Int, paper: Int) -> List<Text> {
   app.remarks[door]
     .filter(remark => remark.title == paper)
     .map(remark => remark.reason.text(app.book, app.comparison.shifts.tonight))
@@ -152,6 +152,10 @@ fn expect_true_reasons_in_view(model: Model, day: Day) {
           truths = model.truths(takes, door, last, tonight)
           expect truths.any(truth => said.has(truth))
           allowed.extend(truths)
+          if model.needs_explaining(door, paper, last, tonight)
+              and model.first_paper_reason(takes, door, last, tonight) is some(why) {
+            expect said.has(why)
+          }
         }
 
         if model.no_edition_reason(door, paper, last, tonight) is some(why) {

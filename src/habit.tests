@@ -1,5 +1,10 @@
-// The news on a short route whose households keep changing their orders.
-import ./agreement { Sketch, app_of, expect_true_marks_and_list, expect_true_reasons, model_of }
+// What the carrier is told on a short route whose households keep changing their orders.
+import ./agreement {
+  Sketch, app_of, expect_true_marks_and_list, expect_true_reasons, model_of, reasons_at,
+}
+import ./app { App }
+import ./book_file
+import ./comparison { Comparison }
 import ./model { Day, Days, Fortnight, Missing, Model, Plan, Takes }
 
 // A line that's replaced after a night by one with other copies, and perhaps with other days.
@@ -78,4 +83,30 @@ test "the news has each stop that has stopped getting a paper, however the order
 test "the news and its reasons agree with the model when orders change" (story: Story, day: Day) {
   expect_true_marks_and_list(Model { ..story.model(), is_news: true }, day)
   expect_true_reasons(story.model(), day)
+}
+
+fn is_about_order(reason: Str) -> Bool {
+  reason.contains("subscription") or reason.contains("now takes")
+}
+
+test "a cabin explains a count by the household's order, just as its home would without the move" (
+  story: Story,
+  day: Day,
+  is_news: Bool,
+) {
+  drawn = story.model()
+  orders = drawn.orders.map(takes => Takes { ..takes, door: 0 })
+  if orders.is_empty() { return }
+  model = Model { ..drawn, orders, plans: [], is_news }
+  move = "move from 1900-01-01 to Oak / E0 / Door 2"
+  book = book_file.parse(model.text().replace("mailbox Door 0", "mailbox Door 0\n{move}"))
+  for other in 0..14 {
+    at_home = app_of(model, min(day, other), max(day, other))
+    Comparison { before, tonight, shifts, mode, .. } = at_home.comparison.value
+    if before.mailboxes[0] == tonight.mailboxes[0] { continue }
+    expect reasons_at(App.new(book, shifts, mode), 2, 0).filter(why => is_about_order(why))
+      == reasons_at(at_home, 0, 0)
+        .filter(why => is_about_order(why))
+        .map(why => "Oak / E0 / Door 0: {why}")
+  }
 }

@@ -513,6 +513,18 @@ pub fn Model.no_edition_reason(self, door: Int, paper: Int, last: Int, tonight: 
   "no edition on {@fortnight.spoken(last).trim_suffix(" {@fortnight.date(tonight).0}")}"
 }
 
+// Returns what's said where a paper comes from a line that the carrier has had none from.
+pub fn Model.first_paper_reason(self, takes: Takes, door: Int, last: Int, tonight: Int) -> Text? {
+  is_first = last < (takes.from else last) or (@is_news and @recalled_day(takes, last) is none)
+  if not is_first or not @goes_to(takes, door, tonight) { return none }
+  household = if door == takes.door { "" } else { "{@address(takes.door)}: " }
+  if @is_news {
+    return household + @new_order(takes.door, takes.paper, tonight)
+  }
+
+  household + if @is_subscribed(takes, last) { "subscription changed" } else { "new subscription" }
+}
+
 // Returns all else that can truly be said of a paper at a door.
 pub fn Model.truths(self, takes: Takes, door: Int, last: Int, tonight: Int) -> List<Text> {
   recalled = if @is_news { @recalled_day(takes, last) } else { some(last) }
@@ -531,16 +543,7 @@ pub fn Model.truths(self, takes: Takes, door: Int, last: Int, tonight: Int) -> L
 
   if is_here and door != takes.door { truths.push("moved here from {home}{ending}") }
   if is_here and not was_here {
-    if recalled is none or last < (takes.from else last) {
-      truths.push(
-        if @is_news or @is_subscribed(takes, last) {
-          household + changed
-        } else {
-          "new subscription"
-        }
-      )
-    }
-
+    if @first_paper_reason(takes, door, last, tonight) is some(why) { truths.push(why) }
     if not takes.days.has(@fortnight.weekday_of(last)) { truths.push("comes on {weekday}") }
     if door == takes.door and was != now {
       truths.push(match was {
@@ -586,7 +589,11 @@ pub fn Model.needs_remark(self, takes: Takes, door: Int, last: Int, tonight: Int
 
   if door == takes.door and @is_due(takes, tonight) and not would_be_here { return true }
   if door != takes.door and is_here { return true }
-  is_here != was_here
-    and (@is_news or @would_get(door, takes.paper, last) != @would_get(door, takes.paper, tonight))
-    and @counts_before([door], last, tonight)[takes.paper] != @counts([door], tonight)[takes.paper]
+  is_here != was_here and @needs_explaining(door, takes.paper, last, tonight)
+}
+
+// Returns whether a count differs, and not just because of a missing edition.
+pub fn Model.needs_explaining(self, door: Int, paper: Int, last: Int, tonight: Int) -> Bool {
+  (@is_news or @would_get(door, paper, last) != @would_get(door, paper, tonight))
+    and @counts_before([door], last, tonight)[paper] != @counts([door], tonight)[paper]
 }
