@@ -30,6 +30,7 @@
 - On a very small screen, it's enough that opening a place shows its counts.
 - A line renews at most one other, and has at most one renewal. If there's a choice, the subscription that began first gets the line that ends last. An open mailbox lists its lines as they're written.
 - At a cabin, whether a moved paper's subscription is new, ended or changed goes by the lines of the household that it came from. So does "now takes". Each names that household, so two households give a reason each.
+- A cabin gives the reason for a line's first paper, after "moved here", if the cabin's own count differs. That's so even if the move begins on the same night.
 - A hold, a move or a forward applies only to its own mailbox's subscriptions. A paper that was moved to a cabin stays there, even if the cabin's own papers are held or moved on.
 - A hold, a move or a forward that applies to none of its mailbox's subscriptions is refused, since it's probably under the wrong name.
 - Holds of one paper that overlap or follow on from each other count as one, so a remark gives the last night of them all. So do moves or forwards to one address. An address off the route is shown with the capitals that the book first gives it.

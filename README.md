@@ -89,7 +89,7 @@ street Lake Lane
 - `takes` is a subscription. Its `copies`, `from` and `through` are optional.
 - A renewal is a `takes` line with the same mailbox, title, days and copies as another, which begins the night after the other ends. The two give the reasons that one unbroken line would.
 - "subscription ended" means that none of the household's lines for the title has tonight in its dates, and "new subscription" that none has the night last worked. Any other line that begins or ends gives "subscription changed", once for that title at that stop. The news says "now takes" in place of those last two.
-- At a cabin, "subscription ended", "subscription changed" and "now takes" name the household if they're about a paper that was moved there, as in "Elm / 1 / Berg: now takes 1 Sat Sun".
+- At a cabin, "new subscription", "subscription ended", "subscription changed" and "now takes" name the household if they're about a paper that was moved there, as in "Elm / 1 / Berg: now takes 1 Sat Sun". A line that begins during a move gives its reason there as well as "moved here".
 - `hold` stops a mailbox's papers, `move` sends them to another mailbox in the book, and `forward` sends them off the route. Each needs `from`. Without `through` it has no end, and without `only` it's for every title. Those go before `to`.
 - A hold wins on a night that it shares with a move or a forward of the same paper, whichever line comes first. The move or forward then goes on, and the end that's given for it is still its own.
 - Two moves or forwards of one paper to different places on one night are refused, even under a hold. The message names both lines.

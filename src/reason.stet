@@ -9,7 +9,7 @@ import ./weekly_order { NewOrder, Portion, Portions, portions_of }
 // `through` is none if there's no end. `household` is the home of a paper that was moved here, and
 // is none at a household's own mailbox.
 pub type Reason =
-  | new_subscription
+  | new_subscription(household: Size?)
   | comes_on_weekday
   | back(from: Destination)
   | moved_here(home: Size, through: Date?)
@@ -147,7 +147,8 @@ pub spec fn Reason.is_true(
   takes_title = is_subscribed(book.orders, order.home, order.title, tonight)
   named = if mailbox == order.home { none } else { some(order.home) }
   match self {
-    :new_subscription => mode is :changes and has_begun and not took_title
+    :new_subscription(household) =>
+      mode is :changes and household == named and has_begun and not took_title
     :comes_on_weekday => mode is :changes and has_come and not order.weekdays.has(last_worked)
     :back(from) => has_come
       and mailbox == order.home
@@ -225,18 +226,41 @@ pub fn Reason.new(
 }
 
 fn why_here(paper: Subscription, subscribers: Subscribers, shifts: Shifts, mode: Mode) -> Reason {
-  Order { home, title, .. } = paper.order
+  home = paper.order.home
   if paper.whereabouts(shifts.tonight) is :detoured(move) {
     return :moved_here(home, paper.end_of(move))
   }
 
   match shifts.round_before(mode).whereabouts(paper) {
-    :not_started if mode is :news => :now_takes(none, subscribers.portions_for(home, title))
-    :not_started if subscribers.last_worked.has((home, title)) => :changed(none)
-    :not_started => :new_subscription
+    :not_started => why_begun(paper, subscribers, mode, home)
     :day_off => :comes_on_weekday
     :detoured(detour) => :back(detour.to)
     :ended | :home => panic("the paper has come home since an earlier night")
+  }
+}
+
+// Returns whether a paper comes to this mailbox tonight, from a line that she has had none from.
+pub fn is_first_paper(paper: Subscription, shifts: Shifts, mode: Mode, mailbox: Size) -> Bool {
+  paper.mailbox_on(shifts.tonight) == mailbox
+    and shifts.round_before(mode).whereabouts(paper) is :not_started
+}
+
+pub fn why_begun(
+  paper: Subscription,
+  subscribers: Subscribers,
+  mode: Mode,
+  mailbox: Size,
+) -> Reason {
+  Order { home, title, .. } = paper.order
+  household = household_at(mailbox, home)
+  if mode is :news {
+    return :now_takes(household, subscribers.portions_for(home, title))
+  }
+
+  if subscribers.last_worked.has((home, title)) {
+    :changed(household)
+  } else {
+    :new_subscription(household)
   }
 }
 
@@ -262,7 +286,7 @@ fn why_not_here(
 
 pub fn Reason.text(self, book: Book, tonight: Date) -> Text {
   match self {
-    :new_subscription => "new subscription"
+    :new_subscription(household) => "{label(book, household)}new subscription"
     :comes_on_weekday => "comes on {nights.weekday_name(tonight)}s"
     :back(:held) => "back from hold"
     :back(:mailbox(cabin)) => "back from {book.address_of(:mailbox(cabin))}"

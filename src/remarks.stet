@@ -2,7 +2,9 @@
 import ./book { Book }
 import ./comparison { Comparison, Mode, Shifts, is_news }
 import ./load { copies_sent }
-import ./reason { Reason, Subscribers, has_come_or_gone, is_in_force, missed_night }
+import ./reason {
+  Reason, Subscribers, has_come_or_gone, is_first_paper, is_in_force, missed_night, why_begun,
+}
 import ./subscription { Order, Subscription }
 import ./weekly_order { NewOrder }
 
@@ -131,6 +133,12 @@ pub fn by_mailbox(book: Book, comparison: Comparison) -> List<List<Remark>> {
         had != gets and not is_edition_alone and has_come_or_gone(paper, shifts, mode, mailbox)
       if explains_change or is_in_force(paper, shifts.tonight, mailbox) {
         why = Reason.new(paper, subscribers, shifts, mode, mailbox)
+        remarks[mailbox].push_unique(Remark { title, reason: why })
+      }
+
+      // "moved here" doesn't explain a copy that wouldn't have come to its home before either.
+      if explains_change and mailbox != home and is_first_paper(paper, shifts, mode, mailbox) {
+        why = why_begun(paper, subscribers, mode, mailbox)
         remarks[mailbox].push_unique(Remark { title, reason: why })
       }
     }
