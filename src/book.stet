@@ -2,6 +2,7 @@
 // who subscribes to what.
 import time { Date }
 import ./editions { Editions }
+import ./history
 import ./subscription { Order, Subscription }
 
 // `code` is the short name that the screen and the pocket list use.
@@ -40,6 +41,13 @@ pub spec fn follow_editions(papers: [Subscription], titles: [Title]) -> Bool {
   every paper in papers {
     paper.order.title < titles.size
       and identical(paper.editions, titles[paper.order.title].editions)
+  }
+}
+
+// Returns whether just the subscriptions that carry on a habit have their household's history.
+pub spec fn follow_histories(papers: [Subscription]) -> Bool {
+  every paper in papers {
+    history.suits(paper.history, paper.order, papers.map(other => other.order))
   }
 }
 

@@ -43,7 +43,9 @@ fn Draft.subscriptions(self) -> List<Subscription> {
     renewals.have_same_papers(result.map(paper => paper.order), @orders)
   }
 
-  claim if succeeds { follow_editions(result, @titles) }
+  claim if succeeds {
+    follow_editions(result, @titles) and follow_histories(result)
+  }
 
   all = @plans()
   plans.subscriptions(renewals.join(@orders), all, @titles, @mailboxes.size) catch refusal {

@@ -3,7 +3,7 @@ part book_detours, book_forwards, book_terms
 
 import time { Date }
 import unicode
-import ./book { Book, Entrance, Mailbox, Place, Street, Title, follow_editions }
+import ./book { Book, Entrance, Mailbox, Place, Street, Title, follow_editions, follow_histories }
 import ./editions { Editions }
 import ./nights { Span, Weekdays }
 import ./plans { Plan }
@@ -48,6 +48,7 @@ pub fn decode(bytes: [u8]) -> Str {
 
 pub fn parse(text: Str) -> Book {
   claim if succeeds { follow_editions(result.subscriptions, result.titles) }
+  claim if succeeds { follow_histories(result.subscriptions) }
 
   var draft = Draft {}
   for index, line in text.trim_prefix("\u{feff}").lines() {

@@ -207,6 +207,10 @@ proof fn mailbox_differs(
   }
 
   claim (before != tonight or not reordered.is_empty()) == papers_differ(book, shifts, mode, at)
+
+  prove every order in reordered {
+    order.title < book.titles.size and title_differs(book, shifts, mode, at, order.title)
+  }
 }
 
 // Returns how many marked mailboxes a place has. It's marked if there are any.

@@ -64,6 +64,11 @@ pub spec fn Editions.is_latest(self, weekdays: Weekdays, night: Date, limit: Dat
 // if the calendar has no such night.
 pub fn Editions.latest(self, weekdays: Weekdays, limit: Date) -> Date? {
   claim every night: Date { (result == night) == @is_latest(weekdays, night, limit) }
+  claim every night: Date {
+    if night <= limit and weekdays.is_included[weekday_of(night)] and @has(night) {
+      result is some(found) and night <= found
+    }
+  }
 
   due = try weekdays.latest(limit)
   if @has(due) { return due }

@@ -160,6 +160,7 @@ pub proof fn other_editions_change_nothing(
     and every at, paper in one.subscriptions {
       paper.order == other.subscriptions[at].order
         and paper.detours == other.subscriptions[at].detours
+        and identical(paper.history, other.subscriptions[at].history)
     }
 
   claim copies_sent(one.subscriptions, round, mailbox, title)

@@ -1,6 +1,6 @@
 // Which subscriptions each hold, move and forward in a book applies to.
 import time { Date }
-import ./book { Title, follow_editions }
+import ./book { Title, follow_editions, follow_histories }
 import ./history
 import ./subscription { Detour, Order, Subscription }
 
@@ -44,7 +44,9 @@ pub fn subscriptions(
   mailboxes: Size,
 ) -> List<Subscription> {
   claim if succeeds {
-    carry_out(result, orders, plans) and follow_editions(result, titles)
+    carry_out(result, orders, plans)
+      and follow_editions(result, titles)
+      and follow_histories(result)
   }
 
   claim fails == any i, plan in plans { is_faulty(plan, plans[..i], orders) }
@@ -58,6 +60,7 @@ pub fn subscriptions(
   for done, plan in plans {
     invariant carry_out(papers, orders, plans[..done])
     invariant follow_editions(papers, titles)
+    invariant every i, paper in papers { identical(paper.history, histories[i]) }
     invariant every i in 0..done { not is_faulty(plans[i], plans[..i], orders) }
 
     affected = households[plan.home].filter(at => plan.covers(orders[at].title))
@@ -66,6 +69,7 @@ pub fn subscriptions(
     for reached, at in affected {
       invariant papers.size == orders.size
       invariant follow_editions(papers, titles)
+      invariant every i, paper in papers { identical(paper.history, histories[i]) }
       invariant every i, paper in papers {
         paper.order == orders[i]
           and paper.detours
@@ -84,6 +88,7 @@ pub fn subscriptions(
     }
   }
 
+  prove papers.map(paper => paper.order) == orders
   papers
 }
 

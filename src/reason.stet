@@ -140,8 +140,7 @@ pub spec fn Reason.is_true(
   has_gone = was_here and not is_here
   has_begun = has_come
     and order.span.first is some(first)
-    and (before.night_for(paper) is none
-      or (before.night_for(paper) is some(night) and night < first))
+    and (last_worked < first or before.night_for(paper) is none)
   has_ended = has_gone and order.span.last is some(last) and last < tonight
   took_title = is_subscribed(book.orders, order.home, order.title, last_worked)
   takes_title = is_subscribed(book.orders, order.home, order.title, tonight)
@@ -251,6 +250,12 @@ pub fn why_begun(
   mode: Mode,
   mailbox: Size,
 ) -> Reason {
+  claim every book: Book, shifts: Shifts {
+    if subscribers.is_for(book, shifts, mode) and is_first_paper(paper, shifts, mode, mailbox) {
+      result.is_true(book, paper, shifts, mode, mailbox)
+    }
+  }
+
   Order { home, title, .. } = paper.order
   household = household_at(mailbox, home)
   if mode is :news {

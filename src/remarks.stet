@@ -105,6 +105,10 @@ pub fn by_mailbox(book: Book, comparison: Comparison) -> List<List<Remark>> {
     mailboxes = [home, before else home, tonight else home]
     spec said_before = remarks
     for tried, mailbox in mailboxes {
+      invariant every at, said in remarks {
+        every remark in said { remark.is_true(book, shifts, mode, at) }
+      }
+
       invariant every said in remarks {
         every remark in said { said.count(other => other == remark) == 1 }
       }
@@ -139,6 +143,7 @@ pub fn by_mailbox(book: Book, comparison: Comparison) -> List<List<Remark>> {
       // "moved here" doesn't explain a copy that wouldn't have come to its home before either.
       if explains_change and mailbox != home and is_first_paper(paper, shifts, mode, mailbox) {
         why = why_begun(paper, subscribers, mode, mailbox)
+        prove why.is_true(book, paper, shifts, mode, mailbox)
         remarks[mailbox].push_unique(Remark { title, reason: why })
       }
     }

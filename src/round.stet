@@ -1,5 +1,8 @@
 // One walk of the route, either as the book has it or as the carrier would make it from habit.
 import time { Date }
+import ./book { follow_histories }
+import ./history { is_taken }
+import ./nights { weekday_of }
 import ./subscription { Subscription, Whereabouts }
 
 // The usual round is what she expects tonight, if she knows the route up to the night last worked.
@@ -26,8 +29,41 @@ fn habit(paper: Subscription, last_worked: Date) -> Whereabouts {
   if paper.order.span.first is none { :home } else { :not_started }
 }
 
+spec fn awaits_first_paper(paper: Subscription, last_worked: Date) -> Bool {
+  paper.order.span.first is not none and paper.order.span.has(last_worked) and every night: Date {
+    if night <= last_worked { not (paper.is_due(night) and paper.editions.has(night)) }
+  }
+}
+
 // Returns the mailbox where she expects a line's paper, whatever tonight's weekday or edition.
 pub fn usual_mailbox(paper: Subscription, last_worked: Date) -> Size? {
+  // She only expects a paper from a line that she knew.
+  claim if not paper.order.span.has(last_worked) { result is none }
+
+  // Once it has had a paper, it's expected where that went on the latest of its weekdays.
+  claim every night: Date {
+    if paper.order.span.has(last_worked)
+        and paper.order.span.has(night)
+        and paper.editions.is_latest(paper.order.weekdays, night, last_worked) {
+      result == paper.mailbox_on(night)
+    }
+  }
+
+  // Until then it's expected nowhere, unless it carries on a habit and the household has had one.
+  claim if awaits_first_paper(paper, last_worked) {
+    if paper.history is some(history) {
+      every night: Date {
+        if history.is_latest(paper.editions, night, last_worked) {
+          result == paper.mailbox_for(paper.plan_for(night))
+        }
+      }
+        and (result is none
+          or any night: Date { history.is_latest(paper.editions, night, last_worked) })
+    } else {
+      result is none
+    }
+  }
+
   paper.mailbox_for(habit(paper, last_worked))
 }
 
@@ -52,19 +88,14 @@ pub fn Round.whereabouts(self, paper: Subscription) -> Whereabouts {
 pub fn Round.mailbox_for(self, paper: Subscription) -> Size? {
   claim if self is :on(night) { result == paper.mailbox_on(night) }
 
-  // She only expects a paper on its own weekdays, if it comes out, and from a line that she knew.
+  // She only expects a paper on its own weekdays, and if it comes out.
   claim if self is :usual(last_worked, tonight) {
-    if paper.order.weekdays.has(tonight)
-        and paper.editions.has(tonight)
-        and paper.order.span.has(last_worked) {
-      every night: Date {
-        if paper.editions.is_latest(paper.order.weekdays, night, last_worked) {
-          result == paper.mailbox_on(night)
-        }
+    result
+      == if paper.order.weekdays.has(tonight) and paper.editions.has(tonight) {
+        usual_mailbox(paper, last_worked)
+      } else {
+        none
       }
-    } else {
-      result is none
-    }
   }
 
   (:on(date) | :usual(_, date)) = self
@@ -78,4 +109,37 @@ pub proof fn editions_are_no_news(paper: Subscription, last_worked: Date, tonigh
     and paper.order.span.last is none
 
   claim Round.usual(last_worked, tonight).mailbox_for(paper) == paper.mailbox_on(tonight)
+}
+
+// However a household's lines have changed, its paper is expected at a stop that had it on one of
+// the line's weekdays, if that weekday has stayed in the order and every paper since has gone
+// there. So the news can't miss that it has stopped coming.
+pub proof fn habit_outlasts_changes(
+  papers: [Subscription],
+  paper: Subscription,
+  stop: Size,
+  since: Date,
+  last_worked: Date,
+) {
+  spec lines = papers.map(other => other.order)
+  spec order = paper.order
+
+  require follow_histories(papers) and papers.has(paper)
+  require since <= last_worked and order.span.has(last_worked)
+  require order.weekdays.has(since) and paper.editions.has(since)
+  require every night: Date {
+    if since <= night <= last_worked {
+      is_taken(lines, order.home, order.title, weekday_of(since), night)
+    }
+  }
+
+  require every night: Date {
+    if since <= night <= last_worked
+        and paper.editions.has(night)
+        and is_taken(lines, order.home, order.title, weekday_of(night), night) {
+      paper.mailbox_for(paper.plan_for(night)) == stop
+    }
+  }
+
+  claim usual_mailbox(paper, last_worked) == stop
 }

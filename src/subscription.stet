@@ -49,7 +49,7 @@ pub data Clash { earlier: Size }
 pub fn Subscription.add_detour(edit self, detour: Detour) {
   claim fails == (old @detours).any(other => other.clashes_with(detour))
   claim @detours == if succeeds { old @detours + [detour] } else { old @detours }
-  claim @order == old @order and @editions == old @editions
+  claim @order == old @order and @editions == old @editions and @history == old @history
 
   if detour.to is not :held {
     clash = @detours.find_where(other => {
@@ -74,6 +74,12 @@ pub fn Subscription.whereabouts(self, night: Date) -> Whereabouts {
 
 // Returns where the household wants the title on a night, whether or not this line is due.
 pub fn Subscription.plan_for(self, night: Date) -> Whereabouts {
+  claim if result is :detoured(detour) {
+    @is_bound_for(detour.to, night)
+  } else {
+    result is :home and not @detours.any(detour => detour.span.has(night))
+  }
+
   detour = @detours.first_where(detour => detour.span.has(night)) else return :home
   hold = @detours.first_where(other => other.to is :held and other.span.has(night))
   :detoured(hold else detour)

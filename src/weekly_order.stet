@@ -51,7 +51,7 @@ spec fn copies_ordered(lines: [Order], home: Int, title: Int, night: Date, day: 
 pub spec fn order_differs(book: Book, home: Int, title: Int, before: Date, after: Date) -> Bool {
   opaque
 
-  claim if result { title < book.titles.size }
+  claim if result { home < book.mailboxes.size and title < book.titles.size }
 
   any day in 0..7 {
     copies_ordered(book.orders, home, title, before, day)
@@ -95,7 +95,17 @@ pub fn new_orders(book: Book, last_worked: Date, tonight: Date) -> List<List<New
   reordered = reordered_titles(book, last_worked, tonight)
   var orders =
     List.filled_by(reordered.size, home => reordered[home].map(title => NewOrder { home, title }))
-  for paper in book.subscriptions {
+  for done, paper in book.subscriptions {
+    invariant every at, listed in orders {
+      every order: NewOrder {
+        listed.has(order)
+          == (order_differs(book, order.home, order.title, last_worked, tonight)
+            and (at == order.home or any earlier in book.subscriptions[..done] {
+              order.is_expected(earlier, at, last_worked)
+            }))
+      }
+    }
+
     Order { home, title, .. } = paper.order
     if reordered[home].has(title) and usual_mailbox(paper, last_worked) is some(mailbox) {
       orders[mailbox].push_unique(NewOrder { home, title })
