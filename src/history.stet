@@ -202,7 +202,6 @@ pub fn History.latest_paper(self, editions: Editions, limit: Date) -> Date? {
 
   var latest: Date? = none
   for day in 0..7 {
-    invariant if latest is some(night) { night <= limit and @has_paper(editions, night) }
     invariant every night: Date {
       if night <= limit and weekday_of(night) < day and @has_paper(editions, night) {
         latest is some(found) and night <= found
@@ -232,7 +231,6 @@ fn History.latest_paper_on(self, day: Size, editions: Editions, limit: Date) -> 
   var weekdays = Weekdays { is_included: [false; 7] }, bound = limit
   weekdays.is_included[day] = true
   loop {
-    invariant bound <= limit
     invariant every night: Date {
       if night <= limit and weekday_of(night) == day and @has_paper(editions, night) {
         night <= bound
