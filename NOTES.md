@@ -2,6 +2,7 @@
 
 ## Open questions
 - **Should a changed weekend order recall the last weekend, and not the weekday paper since?** Say Berg takes `mon-fri` and `sat,sun`, and the papers are at a cabin for just one weekend. If the weekend line is changed on Monday, the new one is expected at home, where Friday's paper went. So no list tells the cabin "gone home", as Saturday's would have without the change. The cabin only has Monday's "now takes", if the weekly order differs. We follow the ticket's "under any line", and take rule 17 to be about a stop that has had all of the household's papers since its last one on that weekday.
+- **Should Turkish capitals match?** `IŞIK SOKAK` isn't taken for `Işık Sokak`, so a forward to a mailbox there is accepted if it's written that way, and a move is refused (bug 7 in REVIEWS.md). The ticket leaves that bug out, so we haven't changed how names are compared.
 
 ## Rules that must always hold
 1. A paper that's on hold goes to no address. Any other redirected paper that's due and has an edition goes to exactly one: the one that it was sent to.

@@ -99,7 +99,7 @@ street Lake Lane
   - A four-digit year before or after two numbers of one or two digits, all joined by punctuation with no spaces, as in `2027/01/10` or `10.1.2027`. It may touch other punctuation.
   - A day of one or two digits and an English month, in either order, and then a four-digit year, as in `10 Jan 2027` or `January 10, 2027`. The month is written whole or as its first three letters. This may touch punctuation too.
   - A four-digit year and then just two numbers of any length, joined by plain hyphens, as in the mistyped `2027-001-10`. This needs a space, an end of the address or other ASCII punctuation on each side.
-- Both dates are included. Capitals don't matter in codes, days or addresses.
+- Both dates are included. Capitals don't matter in codes, days or addresses, except that Turkish `ı` and `İ` don't match `I` and `i`.
 
 ## What's proved
 These rules are proved for any book and any two nights. The proofs begin once the book's lines have been read, and end before anything is put into words or drawn. So these jobs are only tested:
@@ -117,8 +117,8 @@ These rules are proved for any book and any two nights. The proofs begin once th
 
 ### Counts and marks
 - A mailbox's count is exactly the copies that go to it, and its usual count is the copies that are expected there. An entrance, a street and the route each have the sum of their mailboxes, and the route has each copy once.
-- The usual papers follow the rule under "The news", except that looking back past the calendar's first date is only tested. A paper with no dates, holds, moves or forwards always goes where it's expected, whichever editions are missing.
-- A mailbox is marked as changed exactly when its count of some title differs between the two nights. It has news exactly when some count isn't the usual one, or its weekly order differs.
+- The usual papers follow the rules under "The news", including those for a line that carries on a habit, except that looking back past the calendar's first date is only tested. A paper with no dates, holds, moves or forwards always goes where it's expected, whichever editions are missing.
+- A mailbox is marked as changed exactly when its count of some title differs between the two nights. It has news exactly when some count isn't the usual one, or a weekly order differs that's its own, or is for a line that's expected there.
 - An entrance, a street and the route count the marked mailboxes in them.
 
 ### The two lists
@@ -126,18 +126,21 @@ These rules are proved for any book and any two nights. The proofs begin once th
 - Each stop stands under its own street and entrance, and no heading is for a place with nothing marked.
 - A stop that the news list leaves out gets just its usual papers.
 
-**It isn't proved that the usual papers are what you'd deliver from habit, and sometimes they aren't.** A `takes` line that replaces another, and isn't a renewal, is expected nowhere until its own first paper. So if a hold has begun by then, or a move has ended, the news can leave that stop out. A cabin can also be left out when a subscription that was moved there ends. REVIEWS.md has examples.
+### Habits
+A change of lines never makes the news forget a stop. If a stop had a household's paper on one of a line's weekdays, that weekday has stayed in the order, and every paper since has gone there too, then the line's paper is expected there.
+
+It's only tested that a carrier who works every night then finds that stop on the news list when the paper stops coming. **Otherwise it isn't proved that the usual papers are what you'd deliver from habit.** If a household's papers went to different places on different weekdays, a changed line is expected where the latest went. NOTES.md has an example.
 
 ### Reasons
 - At a mailbox, each title that has changed or has news has a reason. Every reason is true of a paper of that title there, and none is given twice. In the news, reasons are judged from where the paper is expected.
 - "subscription ended" is said only if none of the household's lines for the title has tonight in its dates, and "new subscription" only if none has the night last worked.
 - A held paper is never said to be moved or forwarded. The end that's given for a hold, a move or a forward is its own last night, with any extensions.
 - "no edition" is said only of one of the two nights, at a stop that would have had a copy then.
-- "subscription ended", "subscription changed" and "now takes" name the household just when the paper was moved there from another mailbox.
+- "new subscription", "subscription ended", "subscription changed" and "now takes" name the household just when the paper was moved there from another mailbox.
 - The news never gives a weekday, "no edition", "new subscription" or "subscription changed" as a reason.
-- In the news, a different weekly order gives "subscription ended" or "now takes" at the household's own mailbox. "now takes" lists just its lines for tonight, in written order. That it always has a line to list is only tested.
+- In the news, a different weekly order gives "subscription ended" or "now takes" at the household's own mailbox, and at each cabin where one of its lines is expected. "now takes" lists just its lines for tonight, in written order. That it always has a line to list is only tested.
 
-A true reason needn't be the whole story. It's only tested that the reasons include the cause of the change, such as "no edition" where that alone changes a count, and that a hold or a move is mentioned when the count hasn't changed.
+A true reason needn't be the whole story. It's only tested that the reasons include the cause of the change, such as "no edition" where that alone changes a count, or a line that has begun during a move, and that a hold or a move is mentioned when the count hasn't changed.
 
 ### The browser and its files
 - The browser's counts, marks and reasons are always those of its book, its two nights and its view. Its rows are all the places inside the open one, in order.
@@ -148,7 +151,7 @@ A true reason needn't be the whole story. It's only tested that the reasons incl
 Two things are checked each time the program runs, and not proved: that the book's records are properly linked and in walking order, and that the night last worked isn't after tonight.
 
 ### How the rest is tested
-Generated books are compared with a plain model, from their text to each row on a wide screen, each reason and the whole pocket list, in both views. They have up to eight mailboxes, streets that are walked twice, plans with no end, renewals and lines that nearly are, holds during moves, missing editions, and fortnights that cross a new year or a leap day. Other tests read the open place's counts, the pocket list's counts and the calendar on screens from 30 columns by 10 rows. A row in the list may be taller than such a screen has room for, and then its place has to be opened. A script prints both lists for 100,000 mailboxes.
+Generated books are compared with a plain model, from their text to each row on a wide screen, each reason and the whole pocket list, in both views. They have up to eight mailboxes, streets that are walked twice, plans with no end, renewals and lines that nearly are, orders that keep changing, holds during moves, missing editions, and fortnights that cross a new year or a leap day. Forwarding addresses are drawn with punctuation from all over Unicode. Other tests read the open place's counts, the pocket list's counts and the calendar on screens from 30 columns by 10 rows. A row in the list may be taller than such a screen has room for, and then its place has to be opened. A script prints both lists for 100,000 mailboxes.
 
 ## The code
 | In src/ | What it has |
@@ -160,11 +163,11 @@ Generated books are compared with a plain model, from their text to each row on 
 | renewals | Joining a `takes` line with those that renew it |
 | plans | Which subscriptions each hold, move and forward applies to |
 | round | Where a paper goes on one night, or is expected from habit |
-| weekly_order | What a household takes in a week, and where that differs between two nights |
+| weekly_order | What a household takes in a week, and the stops where a different one is news |
 | load, comparison | One round's counts, and what differs between two: the changes or the news |
 | reason, remarks | Why a paper has come or gone, and which mailboxes say so |
 | pocket | The pocket list and the news list |
 | app, picker | The browser's state |
 | view, with the view_ files | The screen and its keys |
 | main | The command line, the clock and files |
-| model.tests, with agreement.tests and screen.tests | The plain model, and the tests that compare the program with it |
+| model.tests, with agreement.tests, habit.tests and screen.tests | The plain model, and the tests that compare the program with it |

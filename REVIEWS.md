@@ -1,4 +1,5 @@
 # Reviews
+Bugs 1 to 6 below have since been fixed. Bug 7 is still open.
 
 ## 7 January 2027, of eda239e
 
