@@ -1,5 +1,4 @@
 // Draws forwarding addresses, with punctuation from all over Unicode.
-import arrays
 import time { Date }
 import unicode
 import zone
@@ -30,7 +29,7 @@ fn Gap.text(self) -> Text {
 }
 
 // Puts a gap before, between and after the words.
-fn written(words: [Str], gaps: [Gap; 6]) -> Text {
+fn written(words: [Str], gaps: [Gap]) -> Text {
   var text = gaps[5].text()
   for at, word in words { text.add(word + gaps[at % 5].text()) }
   text
@@ -68,15 +67,15 @@ fn parts_of(date: Date, form: Str) -> List<Text> {
   zone.format(form, date.start_of_day()).words().map(word => copy word)
 }
 
-fn mistake_with(parts: [Text], gaps: [Gap; 6]) -> Text {
+fn mistake_with(parts: [Text], gaps: [Gap]) -> Text {
   mistake_in_forward("Rome{written(parts.map(part => part[..]), gaps)}Italy")
 }
 
 const has_date = "7: an address can't have a date"
 
 // A slash beside a space is refused anyway, with a message of its own.
-fn without_slashes(gaps: [Gap; 6]) -> [Gap; 6] {
-  arrays.map(gaps, gap => if gap.text() == " / " { Gap.space } else { gap })
+fn without_slashes(gaps: [Gap]) -> List<Gap> {
+  gaps.map(gap => if gap.text() == " / " { Gap.space } else { gap })
 }
 
 test "three numbers are a date just if nothing but punctuation joins them" (
