@@ -99,7 +99,12 @@ street Lake Lane
   - A four-digit year before or after two numbers of one or two digits, all joined by punctuation with no spaces, as in `2027/01/10` or `10.1.2027`. It may touch other punctuation.
   - A day of one or two digits and an English month, in either order, and then a four-digit year, as in `10 Jan 2027` or `January 10, 2027`. The month is written whole or as its first three letters. This may touch punctuation too.
   - A four-digit year and then just two numbers of any length, joined by plain hyphens, as in the mistyped `2027-001-10`. This needs a space, an end of the address or other ASCII punctuation on each side.
-- Both dates are included. Capitals don't matter in codes, days or addresses, except that Turkish `ı` and `İ` don't match `I` and `i`.
+- Both dates are included. Capitals don't matter in codes, days or addresses.
+
+## Limits
+- The book is read only at the start, so restart the program after you edit it.
+- A changed line is expected where the household's latest paper went, under any line. So a cabin that had only some weekdays' papers may never get "gone home".
+- Turkish `ı` and `İ` don't match `I` and `i`.
 
 ## What's proved
 These rules are proved for any book and any two nights. The proofs begin once the book's lines have been read, and end before anything is put into words or drawn. So these jobs are only tested:
@@ -129,7 +134,7 @@ These rules are proved for any book and any two nights. The proofs begin once th
 ### Habits
 A change of lines never makes the news forget a stop. If a stop had a household's paper on one of a line's weekdays, that weekday has stayed in the order, and every paper since has gone there too, then the line's paper is expected there.
 
-It's only tested that a carrier who works every night then finds that stop on the news list when the paper stops coming. **Otherwise it isn't proved that the usual papers are what you'd deliver from habit.** If a household's papers went to different places on different weekdays, a changed line is expected where the latest went. NOTES.md has an example.
+It's only tested that a carrier who works every night then finds that stop on the news list when the paper stops coming. **Otherwise it isn't proved that the usual papers are what you'd deliver from habit.**
 
 ### Reasons
 - At a mailbox, each title that has changed or has news has a reason. Every reason is true of a paper of that title there, and none is given twice. In the news, reasons are judged from where the paper is expected.
