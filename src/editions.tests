@@ -2,8 +2,7 @@
 import ./app { App }
 import ./book_file
 import ./comparison { Mode }
-import ./helpers { january, shifts_of }
-import ./stops { shown_after, stops_on_list }
+import ./helpers { Seen, down, january, shifts_of, shown_after, stops_on_list }
 
 // FIN has no edition on Wednesday the 6th. `berg` has Berg's lines for it.
 fn book_with(berg: Str, missing: Str = "") -> Text {
@@ -43,14 +42,14 @@ fn news(berg: Str, tonight: Int, last_worked: Int) -> List<Text> {
 
 test "a missing edition is a change for those who take the title" {
   app = app_for(book_with(weekdays), 6, 5, :changes)
-  expect shown_after(app, "").1.contains("* Carry in 2 POST 0 FIN (-1) 1 changed")
-  expect shown_after(app, "n").0 == "* Berg 1 POST 0 FIN (-1) changed FIN: no edition tonight"
+  expect shown_after(app, "").screen.contains("* Carry in 2 POST 0 FIN (-1) 1 changed")
+  expect shown_after(app, "n").row == "* Berg 1 POST 0 FIN (-1) changed FIN: no edition tonight"
   expect stops_on_list(app) == ["Berg 1 POST 0 FIN (-1) no edition tonight"]
 }
 
 test "a missing edition isn't news, and isn't among the usual papers" {
   app = app_for(book_with(weekdays), 6, 5, :news)
-  (row, screen) = shown_after(app, "")
+  Seen { row, screen } = shown_after(app, "")
   expect row == "Elm 2 POST" and screen.contains("Carry in 2 POST") and not screen.contains("!")
   expect app.comparison.counts_at(:route).map(count => count.text(app.book)) == ["2 POST"]
   expect stops_on_list(app).is_empty()
@@ -59,7 +58,7 @@ test "a missing edition isn't news, and isn't among the usual papers" {
 test "a paper that comes out again is a change, but isn't news" {
   expect changes(weekdays, 7, 6) == ["Berg 1 POST 1 FIN (+1) no edition on Wed 6 Jan"]
   expect news(weekdays, 7, 6).is_empty()
-  expect shown_after(app_for(book_with(weekdays), 7, 6, :news), "").1
+  expect shown_after(app_for(book_with(weekdays), 7, 6, :news), "").screen
     .contains("Carry in 2 POST 1 FIN ─")
   expect changes(weekdays, 7, 5).is_empty() and news(weekdays, 7, 5).is_empty()
   expect news("takes FIN wed", 13, each(6, 12)).is_empty()
@@ -134,8 +133,8 @@ test "both lists say which title is missing, just above the number of stops" {
 
 test "the browser says so under the counts of whichever place is open" {
   (keys, place) =
-    each(("", "R"), ("\r", "Elm"), ("\r\r", "Elm / 1"), ("\r\r\x1b[B\r", "Elm / 1 / Dahl"))
-  (_, screen) = shown_after(app_for(book_with(weekdays), 6, 5, each(Mode.all)), keys)
+    each(("", "R"), ("\r", "Elm"), ("\r\r", "Elm / 1"), ("\r\r{down}\r", "Elm / 1 / Dahl"))
+  screen = shown_after(app_for(book_with(weekdays), 6, 5, each(Mode.all)), keys).screen
   summary = screen.cut_text("Carry in").1?.cut_text(" ─").0 else panic("{screen}")
   expect screen.contains("╭ {place} ─") and screen.count("No FIN tonight.") == 1
   expect summary.ends_with(" No FIN tonight.")
@@ -143,7 +142,8 @@ test "the browser says so under the counts of whichever place is open" {
 
 test "nothing says so on another night" {
   app = app_for(book_with(weekdays), 7, each(5, 6), each(Mode.all))
-  expect not app.pocket_list().contains("No FIN") and not shown_after(app, "").1.contains("No FIN")
+  expect not app.pocket_list().contains("No FIN")
+    and not shown_after(app, "").screen.contains("No FIN")
 }
 
 test "each missing title has one line, in the order of the titles" {
@@ -152,7 +152,7 @@ test "each missing title has one line, in the order of the titles" {
   app = app_for(book, 6, 5, mode)
   expect app.pocket_list().contains("\nNo POST tonight.\nNo FIN tonight.\n{stops}\n")
   expect app.pocket_list().count(" tonight.") == 2
-  expect shown_after(app, "").1.contains("No POST tonight. No FIN tonight. ─")
+  expect shown_after(app, "").screen.contains("No POST tonight. No FIN tonight. ─")
 }
 
 type Day = Int where 1 <= it <= 31

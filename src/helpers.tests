@@ -1,6 +1,12 @@
+// What the tests share: nights, books, and ways to read the screen and the lists.
 import time { Date }
+import unicode
+import extra/term_ui as ui
+import extra/tui { Frame }
+import ./app { App }
 import ./book_file
 import ./comparison { Shifts }
+import ./view
 
 // In January 2027, the 4th and the 11th are Mondays.
 pub fn january(day: Int) -> Date { Date.of(2027, 1, day) else panic("January has 31 days") }
@@ -39,3 +45,49 @@ pub const small_book = """
       mailbox Ann
   street Ash
   """
+
+pub const up = "\x1b[A"
+pub const down = "\x1b[B"
+pub const right = "\x1b[C"
+pub const left = "\x1b[D"
+pub const page_up = "\x1b[5~"
+pub const page_down = "\x1b[6~"
+pub const escape = "\x1b"
+
+// Runs the view with no terminal.
+pub data Browser { app: App, session: ui.Session }
+
+pub fn Browser.new(take app: App, columns: Size = 120, rows: Size = 24) -> Browser {
+  Browser { app, session: ui.Session.new((columns, rows)) }
+}
+
+pub fn Browser.render(edit self) -> Frame {
+  edit app = @app
+  @session.render((edit provider) => with ui.View = edit provider {
+    view.show(edit app, _ => :saved("list.txt"))
+  })
+}
+
+pub fn Browser.press(edit self, keys: Str) -> Frame {
+  @session.send_keys(keys)
+  @render()
+}
+
+// Puts single spaces between words, and leaves out the borders and the scrollbar.
+pub fn squeezed(text: Str) -> Text {
+  unicode.words(text.replace("│", " ").replace("┃", " ")).join(" ")
+}
+
+// The words of the selected row, and of the whole screen.
+pub data Seen { row: Text, screen: Text }
+
+pub fn shown_after(take app: App, keys: Str, columns: Size = 120) -> Seen {
+  var browser = Browser(app, columns)
+  frame = browser.press(keys)
+  Seen { row: squeezed(ui.highlighted_text(frame)), screen: squeezed(frame.text()) }
+}
+
+// Returns the words for each stop on the pocket list or the news list.
+pub fn stops_on_list(app: App) -> List<Text> {
+  app.pocket_list().split_text("[ ] ").list()[1..].map(entry => squeezed(entry.cut_text("---").0))
+}

@@ -1,8 +1,8 @@
 // What the carrier reads in the news view and on the news list.
 import ./app { App }
 import ./book_file
-import ./helpers { january, shifts_of }
-import ./stops { book_with, changed_stops, shown_after, stops_on_list }
+import ./helpers { down, january, shifts_of, shown_after, stops_on_list }
+import ./stops { book_with, changed_stops }
 
 const sample: [u8] = embed "../sample/birch-hill.txt"
 
@@ -15,12 +15,12 @@ fn news(lines: Str, tonight: Int, last_worked: Int, missing: Str = "") -> List<T
   app = news_of(book_with(lines, missing), tonight, last_worked)
   listed = stops_on_list(app)
   for at, stop in listed {
-    (row, _) = shown_after(app, "n".repeat(at + 1))
+    row = shown_after(app, "n".repeat(at + 1)).row
     expect row.starts_with("! {stop.cut(' ').0}") and row.contains(" news ")
     for word in stop.words() { expect row.words().has(word) }
   }
 
-  (_, screen) = shown_after(app, "")
+  screen = shown_after(app, "").screen
   expect if listed.is_empty() {
     not screen.contains("!")
   } else {
@@ -36,7 +36,7 @@ fn pocket_list(lines: Str, tonight: Int, last_worked: Int) -> Text {
 
 test "the sample has seven stops with news, and n and N go between them" {
   app = news_of(sample.utf8_lossy(), 6, 4)
-  expect shown_after(app, "").1.contains("! Carry in 11 POST 4 FIN (-1) 1 LOCAL 7 news")
+  expect shown_after(app, "").screen.contains("! Carry in 11 POST 4 FIN (-1) 1 LOCAL 7 news")
   expect app.pocket_list().contains("7 stops have news.")
 
   names = ["Andersen", "Chaudhry", "Iversen", "Johansen", "Kowalski", "Lund", "Red cabin"]
@@ -44,18 +44,18 @@ test "the sample has seven stops with news, and n and N go between them" {
   expect listed.size == 7 and listed[2] == "Iversen 1 POST (+1) now takes 1 daily"
   for at, name in names {
     expect listed[at].starts_with(name)
-    expect shown_after(app, "n".repeat(at + 1)).0.starts_with("! {name}")
-    expect shown_after(app, "N".repeat(7 - at)).0.starts_with("! {name}")
+    expect shown_after(app, "n".repeat(at + 1)).row.starts_with("! {name}")
+    expect shown_after(app, "N".repeat(7 - at)).row.starts_with("! {name}")
   }
 
-  expect shown_after(app, "nnn").0 == "! Iversen 1 POST (+1) news POST: now takes 1 daily"
+  expect shown_after(app, "nnn").row == "! Iversen 1 POST (+1) news POST: now takes 1 daily"
 }
 
 test "a paper that comes on Wednesdays is a change, but isn't news" {
   app = news_of(sample.utf8_lossy(), 6, 4)
-  to_dahl = "\r\x1b[B\r"
-  expect shown_after(app, to_dahl).0 == "Dahl 1 POST 1 LOCAL"
-  expect shown_after(app, "{to_dahl}w").0
+  to_dahl = "\r{down}\r"
+  expect shown_after(app, to_dahl).row == "Dahl 1 POST 1 LOCAL"
+  expect shown_after(app, "{to_dahl}w").row
     == "* Dahl 1 POST 1 LOCAL (+1) changed LOCAL: comes on Wednesdays"
 }
 
@@ -122,8 +122,8 @@ test "a move is news for each paper on the first night that it's due" {
 
   // The screen still mentions the move that she knows about.
   app = news_of(book_with(at_cabin), 11, 10)
-  expect shown_after(app, "").1.contains("Carry in 1 POST 1 FIN 2 news")
-  expect shown_after(app, "n").0 == "! Berg 0 FIN (-1) news POST: {moved} FIN: {moved}"
+  expect shown_after(app, "").screen.contains("Carry in 1 POST 1 FIN 2 news")
+  expect shown_after(app, "n").row == "! Berg 0 FIN (-1) news POST: {moved} FIN: {moved}"
 }
 
 test "a hold during a move is news at the cabin alone" {
@@ -164,7 +164,8 @@ test "a hold is news though it begins before a changed order's first paper" {
 
 test "a changed order's first paper is news only if all of its weekdays are new" {
   expect news(to_weekends, 16, 15).is_empty()
-  expect shown_after(news_of(book_with(to_weekends), 16, 15), "").1.contains("Carry in 1 POST ─")
+  expect shown_after(news_of(book_with(to_weekends), 16, 15), "").screen
+    .contains("Carry in 1 POST ─")
   expect news(to_weekends.replace("daily", "mon-fri"), 16, 15)
     == ["Berg 1 POST (+1) now takes 1 Sat Sun"]
 }
@@ -179,7 +180,7 @@ test "an order that changes on a night with no edition hides no hold, and no end
     "Berg 1 FIN (+1) back from Lake Lane / Cabins / Red cabin",
     "Red cabin 0 FIN (-1) gone home to Elm / 1 / Berg",
   ]
-  expect shown_after(news_of(book_with(moved, no_fin), 7, 6), "").1
+  expect shown_after(news_of(book_with(moved, no_fin), 7, 6), "").screen
     .contains("Carry in 1 FIN 2 news")
 }
 

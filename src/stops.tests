@@ -1,12 +1,9 @@
 // What the carrier reads about Berg's home and cabin, on the screen and on the pocket list.
 import time { Date }
-import unicode
-import extra/term_ui as ui
 import ./app { App }
 import ./book_file
 import ./comparison { Shifts }
-import ./helpers { january, mistake_in }
-import ./view
+import ./helpers { january, mistake_in, shown_after, stops_on_list }
 
 fn december(day: Int) -> Date { Date.of(2026, 12, day) else panic("December has 31 days") }
 
@@ -21,29 +18,12 @@ fn app_with(lines: Str, last_worked: Date, tonight: Date) -> App {
   App.new(book_file.parse(book_with(lines)), Shifts { last_worked, tonight })
 }
 
-fn squeezed(text: Str) -> Text { unicode.words(text.replace("│", " ")).join(" ") }
-
-// Returns the words of the selected row, and of the whole screen.
-pub fn shown_after(take app: App, keys: Str) -> (Text, Text) {
-  var session = ui.Session.new((120, 24))
-  session.send_keys(keys)
-  frame = session.render((edit provider) => with ui.View = edit provider {
-    view.show(edit app, _ => :saved("list.txt"))
-  })
-
-  (squeezed(ui.highlighted_text(frame)), squeezed(frame.text()))
-}
-
-pub fn stops_on_list(app: App) -> List<Text> {
-  app.pocket_list().split_text("[ ] ").list()[1..].map(entry => squeezed(entry.cut_text("---").0))
-}
-
 // Returns each stop on the pocket list, and expects its row on the screen to say the same.
 pub fn changed_stops(lines: Str, last_worked: Date, tonight: Date) -> List<Text> {
   app = app_with(lines, last_worked, tonight)
   stops = stops_on_list(app)
   for at, stop in stops {
-    (row, _) = shown_after(app, "n".repeat(at + 1))
+    row = shown_after(app, "n".repeat(at + 1)).row
     expect row.words().filter(word => not ["*", "POST:", "FIN:"].has(word)).sorted()
       == "{stop} changed".words().list().sorted()
   }
@@ -85,7 +65,7 @@ test "a moved paper's reason goes by its own household's lines" {
 }
 
 test "an open mailbox lists a renewal as the book has it" {
-  (_, screen) = shown_after(app_with(renewed, january(4), january(6)), "\r\r\r")
+  screen = shown_after(app_with(renewed, january(4), january(6)), "\r\r\r").screen
   expect screen.contains("Sat through Thu 31 Dec 2026") and screen.contains("Sat from Fri 1 Jan")
 }
 

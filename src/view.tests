@@ -1,38 +1,14 @@
-// A Session runs the view with no terminal.
 import unicode
-import extra/tui { Frame }
 import ./book_file
-import ./helpers { shifts_of, small_book }
-
-const up = "\x1b[A"
-const page_up = "\x1b[5~"
-const page_down = "\x1b[6~"
-const escape = "\x1b"
-const down = "\x1b[B"
-const right = "\x1b[C"
-const left = "\x1b[D"
+import ./helpers {
+  Browser, down, escape, left, page_down, page_up, right, shifts_of, shown_after, small_book,
+  squeezed, up,
+}
 
 fn new_app() -> App { App.new(book_file.parse(small_book), shifts_of(4, 6)) }
 
-fn render(edit session: ui.Session, edit app: App) -> Frame {
-  session.render((edit provider) => with ui.View = edit provider {
-    show(edit app, _ => :saved("list.txt"))
-  })
-}
-
-fn frame_after(keys: Str) -> Frame {
-  var app = new_app(), session = ui.Session.new((80, 24))
-  session.send_keys(keys)
-  render(edit session, edit app)
-}
-
-// Puts single spaces between words, and leaves out the borders.
-fn squeezed(text: Str) -> Text {
-  unicode.words(text.replace("│", " ").replace("┃", " ")).join(" ")
-}
-
-fn screen_after(keys: Str) -> Text { squeezed(frame_after(keys).text()) }
-fn row_after(keys: Str) -> Text { squeezed(ui.highlighted_text(frame_after(keys))) }
+fn screen_after(keys: Str) -> Text { shown_after(new_app(), keys, columns: 80).screen }
+fn row_after(keys: Str) -> Text { shown_after(new_app(), keys, columns: 80).row }
 
 test "the streets are listed in walking order" {
   expect row_after("") == "* Oak 2 POST (-2) 1 FIN 2 changed"
@@ -86,10 +62,8 @@ test "n goes on from the selected street or the open mailbox" {
 }
 
 test "n and N stay put if nothing has changed" {
-  var app = App.new(book_file.parse(small_book), shifts_of(4, 4))
-  var session = ui.Session.new((80, 24))
-  session.send_keys("nN")
-  expect not render(edit session, edit app).text().contains("*") and app.opened == :route
+  var browser = Browser(App.new(book_file.parse(small_book), shifts_of(4, 4)), 80, 24)
+  expect not browser.press("nN").text().contains("*") and browser.app.opened == :route
 }
 
 test "w switches to the news and back, and keeps the nights, the open place and the selected row" {
@@ -110,9 +84,8 @@ test "in the news, an open mailbox gives the usual count, and nothing is called 
 }
 
 test "the heading says News at every size" {
-  var app = new_app(), session = ui.Session.new((each(30..=70), each(10, 24)))
-  session.send_keys("w")
-  expect render(edit session, edit app).text().starts_with(" News ")
+  var browser = Browser(new_app(), each(30..=70), each(10, 24))
+  expect browser.press("w").text().starts_with(" News ")
 }
 
 test "a street with no entrances says so" {
@@ -120,22 +93,21 @@ test "a street with no entrances says so" {
 }
 
 test "the calendar puts each date under its weekday" {
-  lines = frame_after("d").text().lines().map(line => copy line)
+  var browser = Browser(new_app(), 80, 24)
+  lines = browser.press("d").text().lines().map(line => copy line)
   expect lines.any(line => line.contains(" Mo  Tu  We  Th  Fr  Sa  Su"))
   expect lines.any(line => line.contains("  4   5 [ 6]  7   8   9  10"))
 }
 
 test "the calendar keeps its Sundays on a narrow screen" {
-  var app = new_app(), session = ui.Session.new((each(34, 40), 12))
-  session.send_keys("d{right.repeat(4)}")
-  screen = render(edit session, edit app).text()
+  var browser = Browser(new_app(), each(34, 40), 12)
+  screen = browser.press("d{right.repeat(4)}").text()
   expect screen.contains(" Mo  Tu  We  Th  Fr  Sa  Su") and screen.contains("  8   9 [10]")
 }
 
 test "the calendar has its Sundays and its sixth week on the smallest screen" {
-  var app = new_app(), session = ui.Session.new((30, 10))
-  session.send_keys("d{page_down.repeat(4)}")
-  screen = squeezed(render(edit session, edit app).text())
+  var browser = Browser(new_app(), 30, 10)
+  screen = squeezed(browser.press("d{page_down.repeat(4)}").text())
   expect screen.contains("Thu 6 May 2027") and screen.contains("24 25 26 27 28 29 30 31")
 }
 
@@ -149,11 +121,12 @@ test "the calendar shows each day under its weekday, and marks the one picked, a
   day: DayOfMonth,
 ) {
   night = Date.of(2027, month, day) else return
-  var app =
-    App.new(book_file.parse(small_book), comparison.Shifts { last_worked: night, tonight: night })
-  var session = ui.Session.new((columns, rows))
-  session.send_keys("d")
-  frame = render(edit session, edit app)
+  var browser = Browser(
+    App.new(book_file.parse(small_book), comparison.Shifts { last_worked: night, tonight: night }),
+    columns,
+    rows,
+  )
+  frame = browser.press("d")
   lines = frame.text().lines().map(line => copy line)
   top = lines.find_where(line => line.contains(" Mo ")) else panic("no weekdays: {frame.text()}")
 
@@ -190,12 +163,13 @@ test "Esc leaves both nights as they were" {
 test "the calendar stops at its first and last dates" {
   (text, keys) = each(("0000-01-01", "{left}{up}{page_up}"), ("9999-12-31", "{right}{page_down}"))
   night = Date.parse(text) else panic("that's a date")
-  var app =
-    App.new(book_file.parse(small_book), comparison.Shifts { last_worked: night, tonight: night })
-  var session = ui.Session.new((80, 24))
-  session.send_keys("d{keys}\r{keys}\r")
-  _ = render(edit session, edit app)
-  expect app.picker is none and app.comparison.shifts.tonight == night
+  var browser = Browser(
+    App.new(book_file.parse(small_book), comparison.Shifts { last_worked: night, tonight: night }),
+    80,
+    24,
+  )
+  _ = browser.press("d{keys}\r{keys}\r")
+  expect browser.app.picker is none and browser.app.comparison.shifts.tonight == night
 }
 
 test "p shows the pocket list, and going back returns to the same place" {
@@ -209,10 +183,8 @@ test "p shows the pocket list, and going back returns to the same place" {
 const sample: [u8] = embed "../sample/birch-hill.txt"
 
 test "the counts are whole on a screen of 40 by 12" {
-  var app = App.new(book_file.parse(sample.utf8_lossy()), shifts_of(4, 6))
-  var session = ui.Session.new((40, 12))
-  session.send_keys("\r\r")
-  lines = render(edit session, edit app).text().lines().map(line => squeezed(line))
+  var browser = Browser(App.new(book_file.parse(sample.utf8_lossy()), shifts_of(4, 6)), 40, 12)
+  lines = browser.press("\r\r").text().lines().map(line => squeezed(line))
   expect lines[0] == "Wed 6 Jan 2027 vs Mon 4 Jan 2027"
   expect lines[2..6].join("\n") == """
     * Carry in 2 changed
@@ -228,16 +200,15 @@ test "the missing titles can all be read on a small screen, above the notes" {
   titles = codes.map(code => "title {code} Name\n").join("")
   missing = codes.map(code => "no edition {code} on 2027-01-06\n").join("")
   text = "route R\n{titles}{missing}street Elm\nnote Icy\nentrance 1"
-  var app = App.new(book_file.parse(text), shifts_of(4, 6), each(Mode.all))
-  var session = ui.Session.new((30, each(10, 12, 24)))
-  session.send_keys("\r")
-  expect squeezed(ui.highlighted_text(render(edit session, edit app))).starts_with("1")
+  var browser =
+    Browser(App.new(book_file.parse(text), shifts_of(4, 6), each(Mode.all)), 30, each(10, 12, 24))
+  expect squeezed(ui.highlighted_text(browser.press("\r"))).starts_with("1")
 
   var seen = List<Text>()
   for _ in 0..codes.size + 4 {
-    summary = render(edit session, edit app).text().cut_text("│ ─").0
+    summary = browser.render().text().cut_text("│ ─").0
     for line in summary.lines() { seen.push_unique(squeezed(line)) }
-    session.send_keys(">")
+    browser.session.send_keys(">")
   }
 
   expect seen.filter(line => line.starts_with("No ") or line == "Icy")
@@ -281,10 +252,8 @@ test "the heading and the key help leave room for the counts on the shortest scr
 
 fn expect_whole_counts(columns: Columns, rows: Rows, titles: Few, note_words: Few, mode: Mode) {
   (text, counts) = crowded_book(titles, note_words)
-  var app = App.new(book_file.parse(text), shifts_of(4, 6), mode)
-  var session = ui.Session.new((columns, rows))
-  session.send_keys("\r")
-  first = render(edit session, edit app)
+  var browser = Browser(App.new(book_file.parse(text), shifts_of(4, 6), mode), columns, rows)
+  first = browser.press("\r")
   expect squeezed(ui.highlighted_text(first))
     .starts_with(if mode is :news { "! 1 " } else { "* 1 " })
 
@@ -292,29 +261,26 @@ fn expect_whole_counts(columns: Columns, rows: Rows, titles: Few, note_words: Fe
   presses = 2 * titles + note_words + 4
   var seen = ""
   for _ in 0..presses {
-    seen.add(render(edit session, edit app).text().cut_text("│ ─").0)
-    session.send_keys(">")
+    seen.add(browser.render().text().cut_text("│ ─").0)
+    browser.session.send_keys(">")
   }
 
   for count in counts { expect seen.contains(" {count}") }
   expect seen.contains(" last")
-  session.send_keys("<".repeat(presses))
-  expect render(edit session, edit app).text() == first.text()
+  expect browser.press("<".repeat(presses)).text() == first.text()
 }
 
 test "a narrow screen wraps the pocket list, and doesn't cut it off" {
-  var app = new_app(), session = ui.Session.new((30, 40))
-  session.send_keys("p")
-  shown = squeezed(render(edit session, edit app).text())
+  var browser = Browser(new_app(), 30, 40)
+  shown = squeezed(browser.press("p").text())
   expect shown.contains("[ ] Cy 0 POST (-1) on hold through Sun 10 Jan")
 }
 
 test "a narrow screen doesn't split a count on the pocket list" {
   papers = "takes LOCAL daily copies 10\ntakes LOCAL wed"
   text = "route R\ntitle LOCAL Voice\nstreet Elm\nentrance 1\nmailbox Ann\n{papers}"
-  var app = App.new(book_file.parse(text), shifts_of(4, 6)), session = ui.Session.new((30, 10))
-  session.send_keys("p{down}{down}")
-  expect render(edit session, edit app).text().contains("11 LOCAL (+1)")
+  var browser = Browser(App.new(book_file.parse(text), shifts_of(4, 6)), 30, 10)
+  expect browser.press("p{down}{down}").text().contains("11 LOCAL (+1)")
 }
 
 test "each count on the pocket list is whole, on paper and on a screen of any width" (
@@ -322,10 +288,8 @@ test "each count on the pocket list is whole, on paper and on a screen of any wi
   titles: Few,
 ) {
   (text, counts) = crowded_book(titles, 0)
-  var app = App.new(book_file.parse(text), shifts_of(4, 6))
-  var session = ui.Session.new((columns, 150))
-  session.send_keys("p")
-  (screen, slip) = (render(edit session, edit app).text(), app.pocket_list())
+  var browser = Browser(App.new(book_file.parse(text), shifts_of(4, 6)), columns, 150)
+  (screen, slip) = (browser.press("p").text(), browser.app.pocket_list())
   expect slip.lines().all(line => unicode.display_width(line) <= 32)
 
   // Each is there once for the route, and once for its mailbox.
@@ -339,12 +303,12 @@ test "no keys or clicks lose the selection, on a screen of any size" (
   columns: u8,
   rows: u8,
 ) {
-  var app = new_app(), session = ui.Session.new((Int(columns), Int(rows)))
-  _ = render(edit session, edit app)
+  var browser = Browser(new_app(), Int(columns), Int(rows))
+  _ = browser.render()
   for choice in choices {
-    events = session.active_events()
-    session.send_event(events[choice % events.size])
-    _ = render(edit session, edit app)
-    expect app.rows.is_empty() or app.selected_place() is not none
+    events = browser.session.active_events()
+    browser.session.send_event(events[choice % events.size])
+    _ = browser.render()
+    expect browser.app.rows.is_empty() or browser.app.selected_place() is not none
   }
 }
