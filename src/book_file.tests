@@ -1,4 +1,4 @@
-import ./helpers { january, mistake_in }
+import ./helpers { book_with, january, mistake_in }
 
 const one_mailbox = "route R\nstreet Elm\nentrance 1\nmailbox Ann\n"
 
@@ -115,10 +115,10 @@ test "a subscription belongs to a mailbox" {
     == "7: this line belongs under a mailbox"
 }
 
-// Ann takes two titles, and these lines of hers begin at line 9. Her cabin is mailbox 1.
-fn book_with(lines: Str) -> Text {
-  papers = "title FIN Finance Daily\ntakes POST daily\ntakes FIN mon-fri\n"
-  "{with_title}{papers}{lines}\nstreet Lake\nentrance Cabins\nmailbox 1/2"
+// Berg takes two titles, and these lines begin at line 9. Her cabin is mailbox 2, and has a slash
+// in its name.
+fn with_two_papers(lines: Str) -> Text {
+  book_with("takes POST daily\ntakes FIN mon-fri\n{lines}") + "\nmailbox 1/2"
 }
 
 // Returns the mailbox that gets a subscription's paper on each night from Thursday to Monday.
@@ -128,66 +128,67 @@ fn mailboxes_of(text: Str, subscription: Size) -> List<Size?> {
 }
 
 test "a hold stops every title from its first night through its last" {
-  text = book_with("hold from 2027-01-08 through 2027-01-10")
+  text = with_two_papers("hold from 2027-01-08 through 2027-01-10")
   expect mailboxes_of(text, 0) == [0, none, none, none, 0]
   expect mailboxes_of(text, 1) == [0, none, none, none, 0]
 }
 
 test "a hold also covers a subscription that's listed after it" {
-  text = book_with("hold from 2027-01-09\ntakes POST daily")
+  text = with_two_papers("hold from 2027-01-09\ntakes POST daily")
   expect mailboxes_of(text, 2) == [0, 0, none, none, none]
 }
 
 test "a moved paper keeps its weekdays" {
-  text = book_with("move from 2027-01-08 to lake / cabins / 1/2")
-  expect mailboxes_of(text, 0) == [0, 1, 1, 1, 1]
-  expect mailboxes_of(text, 1) == [0, 1, none, none, 1]
+  text = with_two_papers("move from 2027-01-08 to lake lane / cabins / 1/2")
+  expect mailboxes_of(text, 0) == [0, 2, 2, 2, 2]
+  expect mailboxes_of(text, 1) == [0, 2, none, none, 2]
 }
 
 test "one title can be forwarded while another is moved" {
-  text = book_with(
-    "forward from 2027-01-08 only FIN to Way to Rome\nmove from 2027-01-08 only POST to Lake / Cabins / 1/2"
+  text = with_two_papers(
+    "forward from 2027-01-08 only FIN to Way to Rome\nmove from 2027-01-08 only POST to Lake Lane / Cabins / 1/2"
   )
-  expect mailboxes_of(text, 0) == [0, 1, 1, 1, 1]
+  expect mailboxes_of(text, 0) == [0, 2, 2, 2, 2]
   expect mailboxes_of(text, 1) == [0, none, none, none, none]
   expect parse(text).subscriptions[1].detours[0].to == :elsewhere("Way to Rome")
 }
 
 test "a paper can't have two destinations on one night" {
-  move = "move from 2027-01-04 through 2027-01-08 to Lake / Cabins / 1/2"
+  move = "move from 2027-01-04 through 2027-01-08 to Lake Lane / Cabins / 1/2"
   (verb, ending) = each(
     ("forward", "to Rome"),
     ("forward", "only FIN to Rome"),
     ("move", "to Elm / 1 / Bo\nmailbox Bo"),
   )
-  expect mistake_in(book_with("{move}\n{verb} from 2027-01-08 {ending}"))
+  expect mistake_in(with_two_papers("{move}\n{verb} from 2027-01-08 {ending}"))
     == "10: line 9 has other plans for this paper on these nights"
-  expect mistake_in(book_with("{move}\n{verb} from 2027-01-09 {ending}")) == "nothing"
+  expect mistake_in(with_two_papers("{move}\n{verb} from 2027-01-09 {ending}")) == "nothing"
 }
 
 test "a clash names the line that it's with, among the mailbox's others" {
   others = "hold from 2027-01-01 only POST\nhold from 2027-01-01 through 2027-01-02 only FIN"
   clash = "forward from 2027-01-08 only FIN to Oslo\nforward from 2027-01-09 only FIN to Rome"
-  expect mistake_in(book_with("{others}\n{clash}"))
+  expect mistake_in(with_two_papers("{others}\n{clash}"))
     == "12: line 11 has other plans for this paper on these nights"
 }
 
 test "a hold wins on a night that it shares with a move" {
-  (only, post) = each(("", none), ("only FIN", some(1)))
-  move = "move from 2027-01-04 through 2027-01-08 to Lake / Cabins / 1/2"
-  text = book_with("{move}\nhold from 2027-01-08 {only}")
+  (only, post) = each(("", none), ("only FIN", some(2)))
+  move = "move from 2027-01-04 through 2027-01-08 to Lake Lane / Cabins / 1/2"
+  text = with_two_papers("{move}\nhold from 2027-01-08 {only}")
   expect mailboxes_of(text, 0)[1] == post
-  expect mailboxes_of(text, 1) == [1, none, none, none, none]
+  expect mailboxes_of(text, 1) == [2, none, none, none, none]
 }
 
 test "a cabin's own hold doesn't stop a paper that was moved there" {
-  text = book_with("move from 2027-01-08 to Lake / Cabins / 1/2")
-  expect mailboxes_of("{text}\ntakes POST daily\nhold from 2027-01-01", 0) == [0, 1, 1, 1, 1]
+  text = with_two_papers("move from 2027-01-08 to Lake Lane / Cabins / 1/2")
+  expect mailboxes_of("{text}\ntakes POST daily\nhold from 2027-01-01", 0) == [0, 2, 2, 2, 2]
 }
 
 test "holds may overlap" {
-  text =
-    book_with("hold from 2027-01-08 through 2027-01-09\nhold from 2027-01-09 through 2027-01-10")
+  text = with_two_papers(
+    "hold from 2027-01-08 through 2027-01-09\nhold from 2027-01-09 through 2027-01-10"
+  )
   expect mailboxes_of(text, 0) == [0, none, none, none, 0]
 }
 
@@ -197,11 +198,11 @@ test "a hold or a move that makes no sense is refused" {
     ("hold from 2027-01-04 only SUN", "no title SUN"),
     ("move from 2027-01-04", "end this line with 'to'"),
     ("move from 2027-01-04 to", "this line needs a name"),
-    ("move from 2027-01-04 to Lake / Cabins / 3", "no mailbox is at 'Lake / Cabins / 3'"),
-    ("move from 2027-01-04 to Elm / 1 / Ann", "this moves the papers to their own mailbox"),
-    ("forward from 2027-01-04 to Lake / Cabins / 1/2", "that's on this route"),
+    ("move from 2027-01-04 to Lake Lane / Cabins / 3", "no mailbox is at 'Lake Lane / Cabins / 3'"),
+    ("move from 2027-01-04 to Elm / 1 / Berg", "this moves the papers to their own mailbox"),
+    ("forward from 2027-01-04 to Lake Lane / Cabins / 1/2", "that's on this route"),
   )
-  expect mistake_in(book_with(line)).starts_with("9: {message}")
+  expect mistake_in(with_two_papers(line)).starts_with("9: {message}")
   expect mistake_in("{with_title}hold from 2027-01-04")
     .starts_with("6: this mailbox takes no paper")
 }
@@ -209,16 +210,16 @@ test "a hold or a move that makes no sense is refused" {
 test "a line can't hide behind a line break of another kind" {
   start = each("# Away", "note Dog", "mailbox Bo")
   mark = each("\r", "\x0b", "\x0c", "\u{85}", "\u{2028}", "\u{2029}")
-  expect mistake_in(book_with("{start}{mark}hold from 2027-01-08"))
+  expect mistake_in(with_two_papers("{start}{mark}hold from 2027-01-08"))
     == "9: this line has an unusual line break in it. Save the book as plain text, with LF or CR LF"
-  expect mistake_in(book_with("{mark}{start}{mark}")) == "nothing"
+  expect mistake_in(with_two_papers("{mark}{start}{mark}")) == "nothing"
 }
 
 test "a forward's terms aren't taken for part of its address" {
   forward = "forward from 2027-01-08 to Rome"
-  expect mistake_in(book_with("{forward} through 2027-01-10")) == "9: {through_in_address}"
-  expect mistake_in(book_with("{forward} only fin")) == "9: {only_in_address}"
-  expect mistake_in(book_with("{forward}, through the gate, only door"))
+  expect mistake_in(with_two_papers("{forward} through 2027-01-10")) == "9: {through_in_address}"
+  expect mistake_in(with_two_papers("{forward} only fin")) == "9: {only_in_address}"
+  expect mistake_in(with_two_papers("{forward}, through the gate, only door"))
     == "9: {through_in_address}"
 }
 
@@ -231,12 +232,13 @@ test "a forward doesn't go on for ever because its end came after 'to'" {
     ("Rome through 2027-1-10", through_in_address),
     ("Rome through 2027-01-10.", through_in_address),
   )
-  expect mistake_in(book_with("forward from 2027-01-08 to {ending}")) == "9: {message}"
+  expect mistake_in(with_two_papers("forward from 2027-01-08 to {ending}")) == "9: {message}"
 }
 
 test "a forward doesn't take every title because its 'only' came after 'to'" {
   ending = each("Rome (only FIN)", "Rome only SUN\ntitle SUN The Sun\ntakes SUN daily")
-  expect mistake_in(book_with("forward from 2027-01-08 to {ending}")) == "9: {only_in_address}"
+  expect mistake_in(with_two_papers("forward from 2027-01-08 to {ending}"))
+    == "9: {only_in_address}"
 }
 
 // FIN is listed above the forward, and SUN-2 below it.
@@ -252,7 +254,7 @@ test "what limits a forward is never taken for its address, however it's written
     each((" ", ""), (" (", ")"), (",", "."), ("; ", ", Italy"), (" / ", "!"), (" --", "-"))
   written = opening + each(limit.lower_ascii(), limit.upper_ascii()) + closing
   address = each("Rome{written}", "{written} to Rome")
-  text = book_with("forward from 2027-01-08 to {address}\ntitle SUN-2 The Sun")
+  text = with_two_papers("forward from 2027-01-08 to {address}\ntitle SUN-2 The Sun")
   expect mistake_in(text).starts_with("9: ")
 }
 
@@ -263,26 +265,29 @@ test "an address off the route may have numbers, dashes and a title's words" {
     "12 Throughway, Flat 1/2, 90210-1234",
     "Lonely Post 4",
   )
-  route = parse(book_with("forward from 2027-01-08 to {address}"))
+  route = parse(with_two_papers("forward from 2027-01-08 to {address}"))
   expect route.subscriptions[0].detours[0].to == :elsewhere(address)
 }
 
 test "a cabin on the route isn't taken to be off it, for want of spaces" {
-  expect mistake_in(book_with("forward from 2027-01-08 to Lake/Cabins/1/2"))
+  expect mistake_in(with_two_papers("forward from 2027-01-08 to Lake Lane/Cabins/1/2"))
     == "9: that's on this route, so use 'move'"
 }
 
 test "a mailbox's address is on the route, whatever stands between its names" {
-  [street, entrance, mailbox] =
-    each(["Elm", "1", "Ann"], ["lake", "CABINS", "1/2"], ["Øvre vei", "2 A", "St. Clair-Berg"])
+  [street, entrance, mailbox] = each(
+    ["Elm", "1", "Berg"],
+    ["lake lane", "CABINS", "1/2"],
+    ["Øvre vei", "2 A", "St. Clair-Berg"],
+  )
   gaps = ["/", " /", "/ ", ", ", " ", " > ", " - "]
   (first_gap, second_gap) = (each(gaps), each(gaps))
   address = "{street}{first_gap}{entrance}{second_gap}{mailbox}"
   more = "street Øvre vei\nentrance 2 A\nmailbox St. Clair-Berg"
-  expect mistake_in(book_with("forward from 2027-01-08 to {address}\n{more}"))
+  expect mistake_in(with_two_papers("forward from 2027-01-08 to {address}\n{more}"))
     == "9: that's on this route, so use 'move'"
   has_spaced_slash = [first_gap, second_gap].any(gap => gap == " /" or gap == "/ ")
-  expect mistake_in(book_with("forward from 2027-01-08 to {address}, Rome\n{more}"))
+  expect mistake_in(with_two_papers("forward from 2027-01-08 to {address}, Rome\n{more}"))
     == if has_spaced_slash { "9: {slash_in_address}" } else { "nothing" }
 }
 
@@ -290,9 +295,10 @@ test "'through', 'until' and 'only' are refused in an address just where they're
   word = each("through", "THROUGH", "until", "Until", "only", "oNLy")
   gap = each(" ", "\t", "\u{a0}", ",", "(", "/", "-", "--", "—", "«", "”", "…")
   refused = each("Rome{gap}{word}{gap}x", "{word}{gap}x", "Rome{gap}{word}", "{word}")
-  expect mistake_in(book_with("forward from 2027-01-08 to {refused}")).starts_with("9: ")
+  expect mistake_in(with_two_papers("forward from 2027-01-08 to {refused}")).starts_with("9: ")
   for accepted in ["{word}gate", "Mon{word}", "{word}øya", "Å{word}"] {
-    expect mistake_in(book_with("forward from 2027-01-08 to Rome{gap}{accepted}")) == "nothing"
+    expect mistake_in(with_two_papers("forward from 2027-01-08 to Rome{gap}{accepted}"))
+      == "nothing"
   }
 }
 
@@ -300,7 +306,7 @@ test "a slash is refused in an address just where a space is next to it" {
   spaces = ["", " ", "  ", "\t", "\u{a0}"]
   slash = "{each(spaces)}/{each(spaces)}"
   address = each("Lake{slash}Cabbins/3", "Lake/Cabbins{slash}3")
-  mistake = mistake_in(book_with("forward from 2027-01-08 to {address}"))
+  mistake = mistake_in(with_two_papers("forward from 2027-01-08 to {address}"))
   expect if slash == "/" { mistake == "nothing" } else { mistake.starts_with("9: ") }
 }
 

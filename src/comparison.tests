@@ -1,10 +1,9 @@
 import ./book_file
-import ./helpers { shifts_of, small_book }
+import ./helpers { book_with, shifts_of, small_book }
 
-// Compares two nights on a street where Ann and Bo have these lines.
-fn compare(ann: Str, bo: Str, last_worked: Int, tonight: Int) -> Comparison {
-  start = "route R\ntitle POST Post\ntitle FIN Finance\nstreet Elm\nentrance 1"
-  book = book_file.parse("{start}\nmailbox Ann\n{ann}\nmailbox Bo\n{bo}")
+// Compares two nights on a street where Berg and Bo have these lines.
+fn compare(berg: Str, bo: Str, last_worked: Int, tonight: Int) -> Comparison {
+  book = book_file.parse(book_with("{berg}\nmailbox Bo\n{bo}"))
   Comparison.new(book, shifts_of(last_worked, tonight))
 }
 
@@ -26,7 +25,7 @@ test "a renewed subscription is no change" {
 
 test "neighbors who swap the same title are no change" {
   swap = "takes POST daily\nmove from 2027-01-05 to Elm / 1 /"
-  expect compare("{swap} Bo", "{swap} Ann", 4, 5).marked.is_empty()
+  expect compare("{swap} Bo", "{swap} Berg", 4, 5).marked.is_empty()
 }
 
 test "another title is a change, though it's still one paper" {
@@ -40,8 +39,7 @@ test "a street is marked when a paper moves along it, though its totals are the 
 }
 
 test "a title with news and no copies is listed at its stop, and not around it" {
-  start = "route R\ntitle POST Post\nstreet Elm\nentrance 1\nmailbox Ann"
-  book = book_file.parse("{start}\ntakes POST sun from 2027-01-05")
+  book = book_file.parse(book_with("takes POST sun from 2027-01-05"))
   news = Comparison.new(book, shifts_of(4, 5), :news)
   expect news.counts_at(:mailbox(0)) == [Count { title: 0, before: 0, tonight: 0 }]
   expect news.counts_at(:entrance(0)).is_empty() and news.marks_at(:entrance(0)) == 1

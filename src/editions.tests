@@ -2,53 +2,38 @@
 import ./app { App }
 import ./book_file
 import ./comparison { Mode }
-import ./helpers { Seen, down, january, shifts_of, shown_after, stops_on_list }
+import ./helpers {
+  Seen, book_with, down, january, no_fin, shifts_of, shown_after, stops_on_list, to_cabin,
+}
 
-// FIN has no edition on Wednesday the 6th. `berg` has Berg's lines for it.
-fn book_with(berg: Str, missing: Str = "") -> Text {
-  """
-    route R
-    title POST Morning Post
-    title FIN Finance Daily
-    no edition FIN on 2027-01-06
-    {missing}
-    street Elm
-    entrance 1
-    mailbox Berg
-    takes POST daily
-    {berg}
-    mailbox Dahl
-    takes POST daily
-    street Lake Lane
-    entrance Cabins
-    mailbox Red cabin
-    """
+// FIN has no edition on Wednesday the 6th. Berg and Dahl take POST, and Berg has these lines too.
+fn book_without_fin(berg: Str, missing: Str = "") -> Text {
+  book_with("takes POST daily\n{berg}\nmailbox Dahl\ntakes POST daily", no_fin + missing)
 }
 
 const weekdays = "takes FIN mon-fri"
-const to_cabin = "to Lake Lane / Cabins / Red cabin"
 
 fn app_for(book: Str, tonight: Int, last_worked: Int, mode: Mode) -> App {
   App.new(book_file.parse(book), shifts_of(last_worked, tonight), mode)
 }
 
 fn changes(berg: Str, tonight: Int, last_worked: Int) -> List<Text> {
-  stops_on_list(app_for(book_with(berg), tonight, last_worked, :changes))
+  stops_on_list(app_for(book_without_fin(berg), tonight, last_worked, :changes))
 }
 
 fn news(berg: Str, tonight: Int, last_worked: Int) -> List<Text> {
-  stops_on_list(app_for(book_with(berg), tonight, last_worked, :news))
+  stops_on_list(app_for(book_without_fin(berg), tonight, last_worked, :news))
 }
 
 test "a missing edition is a change for those who take the title" {
-  app = app_for(book_with(weekdays), 6, 5, :changes)
+  app = app_for(book_without_fin(weekdays), 6, 5, :changes)
   expect shown_after(app, "").screen.contains("* Carry in 2 POST 0 FIN (-1) 1 changed")
   expect shown_after(app, "n").row == "* Berg 1 POST 0 FIN (-1) changed FIN: no edition tonight"
   expect stops_on_list(app) == ["Berg 1 POST 0 FIN (-1) no edition tonight"]
 }
 
 test "a missing edition isn't news, and isn't among the usual papers" {
-  app = app_for(book_with(weekdays), 6, 5, :news)
+  app = app_for(book_without_fin(weekdays), 6, 5, :news)
   Seen { row, screen } = shown_after(app, "")
   expect row == "Elm 2 POST" and screen.contains("Carry in 2 POST") and not screen.contains("!")
   expect app.comparison.counts_at(:route).map(count => count.text(app.book)) == ["2 POST"]
@@ -58,7 +43,7 @@ test "a missing edition isn't news, and isn't among the usual papers" {
 test "a paper that comes out again is a change, but isn't news" {
   expect changes(weekdays, 7, 6) == ["Berg 1 POST 1 FIN (+1) no edition on Wed 6 Jan"]
   expect news(weekdays, 7, 6).is_empty()
-  expect shown_after(app_for(book_with(weekdays), 7, 6, :news), "").screen
+  expect shown_after(app_for(book_without_fin(weekdays), 7, 6, :news), "").screen
     .contains("Carry in 2 POST 1 FIN ─")
   expect changes(weekdays, 7, 5).is_empty() and news(weekdays, 7, 5).is_empty()
   expect news("takes FIN wed", 13, each(6, 12)).is_empty()
@@ -123,10 +108,10 @@ test "a different weekly order is still news on a night with no edition" {
 }
 
 test "both lists say which title is missing, just above the number of stops" {
-  expect app_for(book_with(weekdays), 6, 5, :changes)
+  expect app_for(book_without_fin(weekdays), 6, 5, :changes)
     .pocket_list()
     .contains("0 FIN (-1)\nNo FIN tonight.\n1 stop has changed.\n")
-  expect app_for(book_with(weekdays), 6, 5, :news)
+  expect app_for(book_without_fin(weekdays), 6, 5, :news)
     .pocket_list()
     .ends_with("Carry:       2 POST\nNo FIN tonight.\nNo stop has news.\n")
 }
@@ -134,20 +119,20 @@ test "both lists say which title is missing, just above the number of stops" {
 test "the browser says so under the counts of whichever place is open" {
   (keys, place) =
     each(("", "R"), ("\r", "Elm"), ("\r\r", "Elm / 1"), ("\r\r{down}\r", "Elm / 1 / Dahl"))
-  screen = shown_after(app_for(book_with(weekdays), 6, 5, each(Mode.all)), keys).screen
+  screen = shown_after(app_for(book_without_fin(weekdays), 6, 5, each(Mode.all)), keys).screen
   summary = screen.cut_text("Carry in").1?.cut_text(" ─").0 else panic("{screen}")
   expect screen.contains("╭ {place} ─") and screen.count("No FIN tonight.") == 1
   expect summary.ends_with(" No FIN tonight.")
 }
 
 test "nothing says so on another night" {
-  app = app_for(book_with(weekdays), 7, each(5, 6), each(Mode.all))
+  app = app_for(book_without_fin(weekdays), 7, each(5, 6), each(Mode.all))
   expect not app.pocket_list().contains("No FIN")
     and not shown_after(app, "").screen.contains("No FIN")
 }
 
 test "each missing title has one line, in the order of the titles" {
-  book = book_with(weekdays, "no edition FIN on 2027-01-06\nno edition post on 2027-01-06")
+  book = book_without_fin(weekdays, "{no_fin}no edition post on 2027-01-06\n")
   (mode, stops) = each((Mode.changes, "2 stops have changed."), (Mode.news, "No stop has news."))
   app = app_for(book, 6, 5, mode)
   expect app.pocket_list().contains("\nNo POST tonight.\nNo FIN tonight.\n{stops}\n")

@@ -2,7 +2,7 @@
 import time { Date }
 import unicode
 import zone
-import ./helpers { mistake_in }
+import ./helpers { book_with, mistake_in }
 
 // Picks a character from one of Unicode's kinds of punctuation and symbols.
 data Mark { kind: u8, range: u8, offset: u8 }
@@ -35,10 +35,9 @@ fn written(words: [Str], gaps: [Gap]) -> Text {
   text
 }
 
-// The forward is line 7.
+// The forward is line 8.
 fn mistake_in_forward(address: Str, more: Str = "") -> Text {
-  start = "route R\ntitle POST Post\nstreet Elm\nentrance 1\nmailbox Berg\ntakes POST daily"
-  mistake_in("{start}\nforward from 2027-01-06 to {address}\n{more}")
+  mistake_in(book_with("takes POST daily\nforward from 2027-01-06 to {address}\n{more}"))
 }
 
 const cabin: List<Str> = ["Øvre", "vei", "2", "Berg", "s"]
@@ -52,7 +51,7 @@ test "a forward is on the route just if it has a mailbox's words, whatever the p
     entrance {written(cabin[2..3], in_book)}
     mailbox {written(cabin[3..], in_book)}
     """
-  on_route = "7: that's on this route, so use 'move'"
+  on_route = "8: that's on this route, so use 'move'"
   expect mistake_in_forward(written(cabin, in_address), places) == on_route
   for other in [copy cabin[1..], copy cabin[..4], cabin + ["Oslo"], cabin.reversed()] {
     expect mistake_in_forward(written(other, in_address), places) != on_route
@@ -71,7 +70,7 @@ fn mistake_with(parts: [Text], gaps: [Gap]) -> Text {
   mistake_in_forward("Rome{written(parts.map(part => part[..]), gaps)}Italy")
 }
 
-const has_date = "7: an address can't have a date"
+const has_date = "8: an address can't have a date"
 
 // A slash beside a space is refused anyway, with a message of its own.
 fn without_slashes(gaps: [Gap]) -> List<Gap> {

@@ -21,6 +21,29 @@ pub fn mistake_in(text: Str) -> Text {
   "nothing"
 }
 
+// Returns a book in which Berg, at mailbox 0, has these lines, and Red cabin is the last mailbox.
+// `missing` has any `no edition` lines, each with its line break. Without those, Berg's lines begin
+// at line 7.
+pub fn book_with(lines: Str, missing: Str = "") -> Text {
+  """
+    route R
+    title POST Morning Post
+    title FIN Finance Daily
+    {missing}street Elm
+    entrance 1
+    mailbox Berg
+    {lines}
+    street Lake Lane
+    entrance Cabins
+    mailbox Red cabin
+    """
+}
+
+pub const to_cabin = "to Lake Lane / Cabins / Red cabin"
+pub const no_fin = "no edition FIN on 2027-01-06\n"
+
+pub const sample: [u8] = embed "../sample/birch-hill.txt"
+
 // Between Monday the 4th and Wednesday the 6th, Ann goes to her cabin and Cy goes on vacation.
 pub const small_book = """
   route Birch Hill

@@ -1,10 +1,10 @@
 // What the carrier reads in the news view and on the news list.
 import ./app { App }
 import ./book_file
-import ./helpers { down, january, shifts_of, shown_after, stops_on_list }
-import ./stops { book_with, changed_stops }
-
-const sample: [u8] = embed "../sample/birch-hill.txt"
+import ./helpers {
+  book_with, down, january, no_fin, sample, shifts_of, shown_after, stops_on_list, to_cabin,
+}
+import ./stops { changed_stops }
 
 fn news_of(book: Str, tonight: Int, last_worked: Int) -> App {
   App.new(book_file.parse(book), shifts_of(last_worked, tonight), :news)
@@ -152,8 +152,6 @@ test "a cabin names the household whose subscription has changed or ended" {
   expect changed_stops(ending, january(10), january(11)) == ["{cabin} subscription ended"]
 }
 
-const to_cabin = "to Lake Lane / Cabins / Red cabin"
-const no_fin = "no edition FIN on 2027-01-06\n"
 const to_weekends = "takes POST daily through 2027-01-10\ntakes POST sat,sun from 2027-01-11"
 
 test "a hold is news though it begins before a changed order's first paper" {

@@ -1,11 +1,10 @@
 import ./book_file
-import ./helpers { january, shifts_of }
+import ./helpers { book_with, january, shifts_of, to_cabin }
 
-// Returns the remarks for Ann's home, which has these lines, and for her two cabins. The nights are
+// Returns the remarks for Berg's home, which has these lines, and for two cabins. The nights are
 // Monday the 4th and Wednesday the 6th.
 fn remarks_for(lines: Str, mode: Mode = :changes) -> List<Text> {
-  start = "route R\ntitle POST Post\nstreet Elm\nentrance 1\nmailbox Ann"
-  book = book_file.parse("{start}\n{lines}\nentrance Cabin\nmailbox A\nmailbox B")
+  book = book_file.parse("{book_with(lines)}\nmailbox Boathouse")
   by_mailbox(book, Comparison.new(book, shifts_of(4, 6), mode))
     .map(remarks => remarks.map(remark => remark.reason.text(book, january(6))).join("; "))
 }
@@ -51,13 +50,12 @@ test "a hold that's extended by another ends when that one does" {
 }
 
 test "so does a move that's extended" {
-  first = "move from 2027-01-05 through 2027-01-07 to Elm / Cabin / A"
-  expect remarks_for_daily("{first}\nmove from 2027-01-08 through 2027-01-09 to Elm / Cabin / A")
-    == [
-      "moved to Elm / Cabin / A through Sat 9 Jan",
-      "moved here from Elm / 1 / Ann through Sat 9 Jan",
-      "",
-    ]
+  first = "move from 2027-01-05 through 2027-01-07 {to_cabin}"
+  expect remarks_for_daily("{first}\nmove from 2027-01-08 through 2027-01-09 {to_cabin}") == [
+    "moved {to_cabin} through Sat 9 Jan",
+    "moved here from Elm / 1 / Berg through Sat 9 Jan",
+    "",
+  ]
 }
 
 test "a forward is extended by one whose address has other capitals" {
@@ -68,16 +66,17 @@ test "a forward is extended by one whose address has other capitals" {
 }
 
 test "each end of a move names the other" {
-  expect remarks_for_daily("move from 2027-01-05 to Elm / Cabin / A")
-    == ["moved to Elm / Cabin / A", "moved here from Elm / 1 / Ann", ""]
-  expect remarks_for_daily("move from 2027-01-01 through 2027-01-05 to Elm / Cabin / A")
-    == ["back from Elm / Cabin / A", "gone home to Elm / 1 / Ann", ""]
+  expect remarks_for_daily("move from 2027-01-05 {to_cabin}")
+    == ["moved {to_cabin}", "moved here from Elm / 1 / Berg", ""]
+  expect remarks_for_daily("move from 2027-01-01 through 2027-01-05 {to_cabin}")
+    == ["back from Lake Lane / Cabins / Red cabin", "gone home to Elm / 1 / Berg", ""]
 }
 
 test "a paper can go from one cabin to another" {
-  first = "move from 2027-01-01 through 2027-01-05 to Elm / Cabin / A"
-  expect remarks_for_daily("{first}\nmove from 2027-01-06 to Elm / Cabin / B")
-    == ["moved to Elm / Cabin / B", "moved to Elm / Cabin / B", "moved here from Elm / 1 / Ann"]
+  to_boathouse = "to Lake Lane / Cabins / Boathouse"
+  first = "move from 2027-01-01 through 2027-01-05 {to_cabin}"
+  expect remarks_for_daily("{first}\nmove from 2027-01-06 {to_boathouse}")
+    == ["moved {to_boathouse}", "moved {to_boathouse}", "moved here from Elm / 1 / Berg"]
 }
 
 test "a forwarded paper's address is given at its home" {
@@ -98,11 +97,11 @@ test "the news gives tonight's lines in written order, and just once" {
 }
 
 test "a new weekly order is given at home, though the papers are at a cabin" {
-  lines = "takes POST daily through 2027-01-05\nmove from 2027-01-01 to Elm / Cabin / A"
+  lines = "takes POST daily through 2027-01-05\nmove from 2027-01-01 {to_cabin}"
   expect remarks_for(lines, :news)
-    == ["subscription ended", "Elm / 1 / Ann: subscription ended", ""]
+    == ["subscription ended", "Elm / 1 / Berg: subscription ended", ""]
   expect remarks_for("{lines}\ntakes POST sun", :news)
-    == ["now takes 1 Sun", "Elm / 1 / Ann: now takes 1 Sun", ""]
+    == ["now takes 1 Sun", "Elm / 1 / Berg: now takes 1 Sun", ""]
 }
 
 test "a cabin gives a reason once for each household that it's true of" {
@@ -110,15 +109,15 @@ test "a cabin gives a reason once for each household that it's true of" {
     takes POST mon-fri through 2027-01-05
     takes POST daily through 2027-01-05
     takes POST sun
-    move from 2027-01-01 to Elm / Cabin / A
+    move from 2027-01-01 {to_cabin}
     """
   expect remarks_for("{lines}\nmailbox Bo\n{lines}", :news)[2]
-    == "Elm / 1 / Ann: now takes 1 Sun; Elm / 1 / Bo: now takes 1 Sun"
+    == "Elm / 1 / Berg: now takes 1 Sun; Elm / 1 / Bo: now takes 1 Sun"
 }
 
 test "a cabin's own household isn't named beside one whose paper was moved there" {
   ending = "takes POST daily through 2027-01-05"
-  lines = "{ending}\nmailbox Bo\n{ending}\nmove from 2027-01-01 to Elm / 1 / Ann"
+  lines = "{ending}\nmailbox Bo\n{ending}\nmove from 2027-01-01 to Elm / 1 / Berg"
   expect remarks_for(lines, each(Mode.all))[0]
     == "subscription ended; Elm / 1 / Bo: subscription ended"
 }

@@ -1,10 +1,9 @@
 import ./book_file
-import ./helpers { january }
+import ./helpers { book_with, january, to_cabin }
 
 // Returns the mailbox where Berg's one paper is expected: 0 for home, and 1 for the cabin.
 fn expected_at(lines: Str, last_worked: Date, tonight: Date, missing: Str = "") -> Size? {
-  start = "route R\ntitle POST Post\n{missing}\nstreet Elm\nentrance 1\nmailbox Berg"
-  book = book_file.parse("{start}\n{lines}\nmailbox Cabin")
+  book = book_file.parse(book_with(lines, missing))
   Round.usual(last_worked, tonight).mailbox_for(book.subscriptions[0])
 }
 
@@ -13,8 +12,8 @@ test "a paper is expected where it went on the latest of its weekdays" {
     ("hold from 2027-01-09", some(0)),
     ("hold from 2027-01-08 through 2027-01-08", none),
     ("forward from 2027-01-08 through 2027-01-08 to Rome", none),
-    ("move from 2027-01-08 through 2027-01-08 to Elm / 1 / Cabin", some(1)),
-    ("move from 2027-01-04 through 2027-01-07 to Elm / 1 / Cabin", some(0)),
+    ("move from 2027-01-08 through 2027-01-08 {to_cabin}", some(1)),
+    ("move from 2027-01-04 through 2027-01-07 {to_cabin}", some(0)),
   )
   expect expected_at("takes POST mon-fri\n{plan}", january(10), january(11)) == mailbox
 }
@@ -34,9 +33,9 @@ test "a paper is expected where it went on the latest of its weekdays that had a
   (plan, mailbox) = each(
     ("hold from 2027-01-07", some(0)),
     ("hold from 2027-01-06 through 2027-01-06", none),
-    ("move from 2027-01-06 through 2027-01-06 to Elm / 1 / Cabin", some(1)),
+    ("move from 2027-01-06 through 2027-01-06 {to_cabin}", some(1)),
   )
-  missing = "no edition POST on 2027-01-08\nno edition POST on 2027-01-07"
+  missing = "no edition POST on 2027-01-08\nno edition POST on 2027-01-07\n"
   lines = "takes POST mon-fri\n{plan}"
   expect expected_at(lines, january(10), january(11), missing) == mailbox
   expect expected_at(lines, january(6), january(7), missing) is none
@@ -44,7 +43,7 @@ test "a paper is expected where it went on the latest of its weekdays that had a
 
 test "a paper is expected at home if it has had no edition since the calendar's first date" {
   (saturday, sunday) = (Date { year: 0, month: 1, day: 1 }, Date { year: 0, month: 1, day: 2 })
-  expect expected_at("takes POST daily", saturday, sunday, "no edition POST on 0000-01-01") == 0
+  expect expected_at("takes POST daily", saturday, sunday, "no edition POST on 0000-01-01\n") == 0
 }
 
 test "a line that carries on a habit is expected where any of the household's lines last went" {
@@ -53,8 +52,8 @@ test "a line that carries on a habit is expected where any of the household's li
     ("hold from 2027-01-11", some(0)),
     ("hold from 2027-01-10 through 2027-01-10", none),
     ("forward from 2027-01-10 through 2027-01-10 to Rome", none),
-    ("move from 2027-01-10 through 2027-01-10 to Elm / 1 / Cabin", some(1)),
-    ("takes POST wed\nmove from 2027-01-13 through 2027-01-13 to Elm / 1 / Cabin", some(1)),
+    ("move from 2027-01-10 through 2027-01-10 {to_cabin}", some(1)),
+    ("takes POST wed\nmove from 2027-01-13 through 2027-01-13 {to_cabin}", some(1)),
     ("takes POST wed\nhold from 2027-01-10 through 2027-01-10", some(0)),
     ("takes POST daily from 9999-12-31\nhold from 2027-01-11", some(0)),
   )

@@ -3,16 +3,9 @@ import time { Date }
 import ./app { App }
 import ./book_file
 import ./comparison { Shifts }
-import ./helpers { january, mistake_in, shown_after, stops_on_list }
+import ./helpers { book_with, january, mistake_in, shown_after, stops_on_list, to_cabin }
 
 fn december(day: Int) -> Date { Date.of(2026, 12, day) else panic("December has 31 days") }
-
-// `missing` has any `no edition` lines, each with its line break.
-pub fn book_with(lines: Str, missing: Str = "") -> Text {
-  start =
-    "route R\ntitle POST Post\ntitle FIN Finance\n{missing}street Elm\nentrance 1\nmailbox Berg"
-  "{start}\n{lines}\nstreet Lake Lane\nentrance Cabins\nmailbox Red cabin"
-}
 
 fn app_with(lines: Str, last_worked: Date, tonight: Date) -> App {
   App.new(book_file.parse(book_with(lines)), Shifts { last_worked, tonight })
@@ -58,8 +51,7 @@ test "a line renews only one of two that end together" {
 }
 
 test "a moved paper's reason goes by its own household's lines" {
-  lines =
-    "takes POST daily through 2027-01-04\nmove from 2027-01-01 to Lake Lane / Cabins / Red cabin"
+  lines = "takes POST daily through 2027-01-04\nmove from 2027-01-01 {to_cabin}"
   expect changed_stops("{lines}\ntakes POST sun", january(4), january(6))
     == ["Red cabin 0 POST (-1) Elm / 1 / Berg: subscription changed"]
 }
@@ -69,7 +61,7 @@ test "an open mailbox lists a renewal as the book has it" {
   expect screen.contains("Sat through Thu 31 Dec 2026") and screen.contains("Sat from Fri 1 Jan")
 }
 
-const month_at_cabin = "move from 2027-01-05 through 2027-01-31 to Lake Lane / Cabins / Red cabin"
+const month_at_cabin = "move from 2027-01-05 through 2027-01-31 {to_cabin}"
 const short_hold = "hold from 2027-01-10 through 2027-01-12"
 
 test "a hold interrupts a stay at the cabin, and doesn't shorten it" {

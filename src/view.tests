@@ -1,8 +1,8 @@
 import unicode
 import ./book_file
 import ./helpers {
-  Browser, down, escape, left, page_down, page_up, right, shifts_of, shown_after, small_book,
-  squeezed, up,
+  Browser, book_with, down, escape, left, page_down, page_up, right, sample, shifts_of, shown_after,
+  small_book, squeezed, up,
 }
 
 fn new_app() -> App { App.new(book_file.parse(small_book), shifts_of(4, 6)) }
@@ -180,8 +180,6 @@ test "p shows the pocket list, and going back returns to the same place" {
   expect screen_after("nnp{left}") == screen_after("nn")
 }
 
-const sample: [u8] = embed "../sample/birch-hill.txt"
-
 test "the counts are whole on a screen of 40 by 12" {
   var browser = Browser(App.new(book_file.parse(sample.utf8_lossy()), shifts_of(4, 6)), 40, 12)
   lines = browser.press("\r\r").text().lines().map(line => squeezed(line))
@@ -277,8 +275,7 @@ test "a narrow screen wraps the pocket list, and doesn't cut it off" {
 }
 
 test "a narrow screen doesn't split a count on the pocket list" {
-  papers = "takes LOCAL daily copies 10\ntakes LOCAL wed"
-  text = "route R\ntitle LOCAL Voice\nstreet Elm\nentrance 1\nmailbox Ann\n{papers}"
+  text = book_with("title LOCAL Voice\ntakes LOCAL daily copies 10\ntakes LOCAL wed")
   var browser = Browser(App.new(book_file.parse(text), shifts_of(4, 6)), 30, 10)
   expect browser.press("p{down}{down}").text().contains("11 LOCAL (+1)")
 }

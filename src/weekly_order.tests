@@ -1,10 +1,9 @@
 import ./book_file
-import ./helpers { january }
+import ./helpers { book_with, january }
 
 // Returns the titles whose weekly order differs between the 4th and the 5th.
 fn reordered_by(lines: Str) -> List<Size> {
-  start = "route R\ntitle POST Post\ntitle FIN Finance\nstreet Elm\nentrance 1\nmailbox Berg"
-  reordered_titles(book_file.parse("{start}\n{lines}"), january(4), january(5))[0]
+  reordered_titles(book_file.parse(book_with(lines)), january(4), january(5))[0]
 }
 
 test "a weekly order is the copies on each weekday, however the lines are written" {
