@@ -5,14 +5,28 @@ import extra/term_ui as ui
 import extra/tui { Frame }
 import ./app { App }
 import ./book_file
-import ./comparison { Shifts }
+import ./comparison { Mode, Shifts }
 import ./view
 
 // In January 2027, the 4th and the 11th are Mondays.
 pub fn january(day: Int) -> Date { Date.of(2027, 1, day) else panic("January has 31 days") }
 
-pub fn shifts_of(last_worked: Int, tonight: Int) -> Shifts {
-  Shifts { last_worked: january(last_worked), tonight: january(tonight) }
+// `night(7).against(6)` means that tonight is 7 January 2027, and she last worked on the 6th.
+pub type Night { date: Date }
+
+pub fn night(day: Int) -> Night { Night { date: january(day) } }
+
+pub fn Night.against(self, last_worked: Int) -> Shifts {
+  Shifts { last_worked: january(last_worked), tonight: @date }
+}
+
+pub fn Night.against_december(self, last_worked: Int) -> Shifts {
+  date = Date.of(2026, 12, last_worked) else panic("December has 31 days")
+  Shifts { last_worked: date, tonight: @date }
+}
+
+pub fn app_for(book: Str, shifts: Shifts, mode: Mode = :changes) -> App {
+  App.new(book_file.parse(book), shifts, mode)
 }
 
 // Returns what's wrong with a book, as "LINE: MESSAGE".
@@ -113,4 +127,37 @@ pub fn shown_after(take app: App, keys: Str, columns: Size = 120) -> Seen {
 // Returns the words for each stop on the pocket list or the news list.
 pub fn stops_on_list(app: App) -> List<Text> {
   app.pocket_list().split_text("[ ] ").list()[1..].map(entry => squeezed(entry.cut_text("---").0))
+}
+
+// Returns each stop on the pocket list, and expects its row on the screen to say the same.
+pub fn changes(book: Str, shifts: Shifts) -> List<Text> {
+  app = app_for(book, shifts)
+  stops = stops_on_list(app)
+  for at, stop in stops {
+    row = shown_after(app, "n".repeat(at + 1)).row
+    expect row.words().filter(word => not ["*", "POST:", "FIN:"].has(word)).sorted()
+      == "{stop} changed".words().list().sorted()
+  }
+
+  stops
+}
+
+// Returns each stop on the news list, and expects its row on the screen to say all of that too.
+pub fn news(book: Str, shifts: Shifts) -> List<Text> {
+  app = app_for(book, shifts, :news)
+  stops = stops_on_list(app)
+  for at, stop in stops {
+    row = shown_after(app, "n".repeat(at + 1)).row
+    expect row.starts_with("! {stop.cut(' ').0}") and row.contains(" news ")
+    for word in stop.words() { expect row.words().has(word) }
+  }
+
+  screen = shown_after(app, "").screen
+  expect if stops.is_empty() {
+    not screen.contains("!")
+  } else {
+    screen.contains(" {stops.size} news")
+  }
+
+  stops
 }

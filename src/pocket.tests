@@ -1,15 +1,7 @@
-import ./book_file
-import ./comparison { Mode }
-import ./helpers { shifts_of, small_book }
-
-fn list_for(source: Str, last_worked: Int, tonight: Int, mode: Mode = :changes) -> Text {
-  book = book_file.parse(source)
-  comparison = Comparison.new(book, shifts_of(last_worked, tonight), mode)
-  text(book, comparison, remarks.by_mailbox(book, comparison))
-}
+import ./helpers { app_for, book_with, night, small_book }
 
 test "it lists the changed stops in walking order, and no others" {
-  expect list_for(small_book, 4, 6) == """
+  expect app_for(small_book, night(6).against(4)).pocket_list() == """
     Birch Hill
     Tonight:     Wed 6 Jan 2027
     Last worked: Mon 4 Jan 2027
@@ -41,28 +33,30 @@ test "it lists the changed stops in walking order, and no others" {
 
 test "a changed stop has its notes, and all of tonight's papers" {
   bo = "[ ] Bo\n    (Beware of the dog)\n    2 POST\n    1 FIN (+1)\n      comes on Mondays\n"
-  expect list_for(small_book, 3, 4).ends_with(bo)
+  expect app_for(small_book, night(4).against(3)).pocket_list().ends_with(bo)
 }
 
 test "it says so if nothing has changed" {
-  expect list_for(small_book, 4, 11).ends_with("1 FIN\nNo stop has changed.\n")
+  expect app_for(small_book, night(11).against(4))
+    .pocket_list()
+    .ends_with("1 FIN\nNo stop has changed.\n")
 }
 
 test "long and wide names are wrapped to fit, and not cut off" {
   name = each("x", "é", "山", "x ").repeat(50)
-  slip = list_for("route R\ntitle P Post\nstreet S\nentrance 1\nmailbox {name}\ntakes P mon", 4, 5)
+  slip = app_for(book_with("mailbox {name}\ntakes POST mon"), night(5).against(4)).pocket_list()
   expect slip.lines().all(line => unicode.display_width(line) <= 32)
   expect slip.words().list().join("").contains(name.replace(" ", ""))
 }
 
 test "a long count to carry stays on one line" {
   papers = "takes AFTENPOSTEN daily copies 120\ntakes AFTENPOSTEN wed copies 12"
-  slip = list_for("route R\ntitle AFTENPOSTEN A\nstreet S\nentrance 1\nmailbox Ann\n{papers}", 4, 6)
+  slip = app_for(book_with("title AFTENPOSTEN A\n{papers}"), night(6).against(4)).pocket_list()
   expect slip.contains("Carry:\n           132 AFTENPOSTEN (+12)\n1 stop has changed.")
 }
 
 test "the news list has the pocket list's layout and notes, and leaves out the routine" {
-  expect list_for(small_book, 10, 11, :news) == """
+  expect app_for(small_book, night(11).against(10), :news).pocket_list() == """
     NEWS
     Birch Hill
     Tonight:     Mon 11 Jan 2027
@@ -78,5 +72,7 @@ test "the news list has the pocket list's layout and notes, and leaves out the r
           back from hold
 
     """
-  expect list_for(small_book, 4, 5, :news).contains("OAK\n9\n(Door code 4471)\n[ ] Ann\n")
+  expect app_for(small_book, night(5).against(4), :news)
+    .pocket_list()
+    .contains("OAK\n9\n(Door code 4471)\n[ ] Ann\n")
 }

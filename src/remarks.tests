@@ -1,11 +1,11 @@
 import ./book_file
-import ./helpers { book_with, january, shifts_of, to_cabin }
+import ./helpers { book_with, january, night, to_cabin }
 
 // Returns the remarks for Berg's home, which has these lines, and for two cabins. The nights are
 // Monday the 4th and Wednesday the 6th.
 fn remarks_for(lines: Str, mode: Mode = :changes) -> List<Text> {
   book = book_file.parse("{book_with(lines)}\nmailbox Boathouse")
-  by_mailbox(book, Comparison.new(book, shifts_of(4, 6), mode))
+  by_mailbox(book, Comparison.new(book, night(6).against(4), mode))
     .map(remarks => remarks.map(remark => remark.reason.text(book, january(6))).join("; "))
 }
 

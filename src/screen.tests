@@ -67,7 +67,7 @@ fn Tour.visit(edit self, at: Size) {
 }
 
 fn take_tour(model: Model, last: Int, tonight: Int) {
-  var tour = Tour { model, last, tonight, browser: Browser(app_of(model, 0, 13)) }
+  var tour = Tour { model, last, tonight, browser: Browser(app_of(model, last: 0, tonight: 13)) }
 
   // The pocket list has been shown for other nights, before these are picked on the calendar.
   _ = tour.browser.press(
@@ -103,5 +103,5 @@ test "a remark that's wider than the screen is shown whole" {
     missing: [],
   }
 
-  take_tour(Model { ..model_of(sketch), is_news: true }, 0, 1)
+  take_tour(Model { ..model_of(sketch), is_news: true }, last: 0, tonight: 1)
 }

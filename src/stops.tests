@@ -1,36 +1,15 @@
 // What the carrier reads about Berg's home and cabin, on the screen and on the pocket list.
-import time { Date }
-import ./app { App }
-import ./book_file
-import ./comparison { Shifts }
-import ./helpers { book_with, january, mistake_in, shown_after, stops_on_list, to_cabin }
-
-fn december(day: Int) -> Date { Date.of(2026, 12, day) else panic("December has 31 days") }
-
-fn app_with(lines: Str, last_worked: Date, tonight: Date) -> App {
-  App.new(book_file.parse(book_with(lines)), Shifts { last_worked, tonight })
-}
-
-// Returns each stop on the pocket list, and expects its row on the screen to say the same.
-pub fn changed_stops(lines: Str, last_worked: Date, tonight: Date) -> List<Text> {
-  app = app_with(lines, last_worked, tonight)
-  stops = stops_on_list(app)
-  for at, stop in stops {
-    row = shown_after(app, "n".repeat(at + 1)).row
-    expect row.words().filter(word => not ["*", "POST:", "FIN:"].has(word)).sorted()
-      == "{stop} changed".words().list().sorted()
-  }
-
-  stops
-}
+import ./helpers { app_for, book_with, changes, mistake_in, night, shown_after, to_cabin }
 
 const renewed = "takes POST mon-sat through 2026-12-31\ntakes POST mon-sat from 2027-01-01"
 
 test "a renewal gives the reasons that one unbroken line would" {
-  expect changed_stops(renewed, december(31), january(3)) == ["Berg 0 POST (-1) not on Sundays"]
-  expect changed_stops(renewed, december(27), january(4)) == ["Berg 1 POST (+1) comes on Mondays"]
+  expect changes(book_with(renewed), night(3).against_december(31))
+    == ["Berg 0 POST (-1) not on Sundays"]
+  expect changes(book_with(renewed), night(4).against_december(27))
+    == ["Berg 1 POST (+1) comes on Mondays"]
   held = "{renewed}\nhold from 2027-01-01 through 2027-01-05"
-  expect changed_stops(held, december(31), january(2))
+  expect changes(book_with(held), night(2).against_december(31))
     == ["Berg 0 POST (-1) on hold through Tue 5 Jan"]
 }
 
@@ -41,23 +20,23 @@ test "a subscription has only ended if no line has tonight in its dates" {
     ("takes POST daily copies 2 from 2027-01-05", "2 POST (+1) subscription changed"),
     ("takes POST mon-fri from 2027-02-01", "0 POST (-1) subscription ended"),
   )
-  expect changed_stops("takes POST mon-fri through 2027-01-04\n{second}", january(4), january(6))
+  expect changes(book_with("takes POST mon-fri through 2027-01-04\n{second}"), night(6).against(4))
     == ["Berg {told}"]
 }
 
 test "a line renews only one of two that end together" {
-  lines = "takes POST mon-sat through 2026-12-31\n{renewed}"
-  expect changed_stops(lines, december(31), january(2)) == ["Berg 1 POST (-1) subscription changed"]
+  book = book_with("takes POST mon-sat through 2026-12-31\n{renewed}")
+  expect changes(book, night(2).against_december(31)) == ["Berg 1 POST (-1) subscription changed"]
 }
 
 test "a moved paper's reason goes by its own household's lines" {
   lines = "takes POST daily through 2027-01-04\nmove from 2027-01-01 {to_cabin}"
-  expect changed_stops("{lines}\ntakes POST sun", january(4), january(6))
+  expect changes(book_with("{lines}\ntakes POST sun"), night(6).against(4))
     == ["Red cabin 0 POST (-1) Elm / 1 / Berg: subscription changed"]
 }
 
 test "an open mailbox lists a renewal as the book has it" {
-  screen = shown_after(app_with(renewed, january(4), january(6)), "\r\r\r").screen
+  screen = shown_after(app_for(book_with(renewed), night(6).against(4)), "\r\r\r").screen
   expect screen.contains("Sat through Thu 31 Dec 2026") and screen.contains("Sat from Fri 1 Jan")
 }
 
@@ -66,14 +45,13 @@ const short_hold = "hold from 2027-01-10 through 2027-01-12"
 
 test "a hold interrupts a stay at the cabin, and doesn't shorten it" {
   plans = each("{month_at_cabin}\n{short_hold}", "{short_hold}\n{month_at_cabin}")
-  lines = "takes POST daily\n{plans}"
+  book = book_with("takes POST daily\n{plans}")
   at_cabin = "Red cabin 1 POST (+1) moved here from Elm / 1 / Berg through Sun 31 Jan"
-  expect changed_stops(lines, january(4), january(6))
+  expect changes(book, night(6).against(4))
     == ["Berg 0 POST (-1) moved to Lake Lane / Cabins / Red cabin through Sun 31 Jan", at_cabin]
-  expect changed_stops(lines, january(9), january(10))
-    == ["Red cabin 0 POST (-1) on hold through Tue 12 Jan"]
-  expect app_with(lines, january(9), january(10)).pocket_list().contains("Carry:       0 POST (-1)")
-  expect changed_stops(lines, january(12), january(13)) == [at_cabin]
+  expect changes(book, night(10).against(9)) == ["Red cabin 0 POST (-1) on hold through Tue 12 Jan"]
+  expect app_for(book, night(10).against(9)).pocket_list().contains("Carry:       0 POST (-1)")
+  expect changes(book, night(13).against(12)) == [at_cabin]
 }
 
 test "one title can be held during a forward, and past its end" {
@@ -84,9 +62,9 @@ test "one title can be held during a forward, and past its end" {
     hold from 2027-01-08 through 2027-01-14 only FIN
     """
   forwarded = "0 POST (-1) forwarded off the route to Rome through Sun 10 Jan"
-  expect changed_stops(lines, january(4), january(9))
+  expect changes(book_with(lines), night(9).against(4))
     == ["Berg {forwarded} 0 FIN (-1) on hold through Thu 14 Jan"]
-  expect changed_stops(lines, january(9), january(15))
+  expect changes(book_with(lines), night(15).against(9))
     == ["Berg 1 POST (+1) back from Rome 1 FIN (+1) back from hold"]
 }
 
@@ -134,8 +112,10 @@ test "a forward to the cabin is refused, though it has dashes or curly quotes" {
 
 test "a forward to a cabin is refused, whichever apostrophe it or the book has" {
   (named, written) = (each("'", "’"), each("'", "’"))
-  lines = "takes POST daily\nforward from 2027-01-06 to Lake Lane, Cabins, Berg{written}s cabin"
-  expect mistake_in("{book_with(lines)}\nmailbox Berg{named}s cabin") == on_this_route
+  book = book_with(
+    "takes POST daily\nforward from 2027-01-06 to Lake Lane, Cabins, Berg{written}s cabin"
+  )
+  expect mistake_in("{book}\nmailbox Berg{named}s cabin") == on_this_route
 }
 
 test "a partial, longer or reordered address counts as off the route" {

@@ -1,11 +1,10 @@
 import unicode
-import ./book_file
 import ./helpers {
-  Browser, book_with, down, escape, left, page_down, page_up, right, sample, shifts_of, shown_after,
-  small_book, squeezed, up,
+  Browser, app_for, book_with, down, escape, left, night, page_down, page_up, right, sample,
+  shown_after, small_book, squeezed, up,
 }
 
-fn new_app() -> App { App.new(book_file.parse(small_book), shifts_of(4, 6)) }
+fn new_app() -> App { app_for(small_book, night(6).against(4)) }
 
 fn screen_after(keys: Str) -> Text { shown_after(new_app(), keys, columns: 80).screen }
 fn row_after(keys: Str) -> Text { shown_after(new_app(), keys, columns: 80).row }
@@ -62,7 +61,7 @@ test "n goes on from the selected street or the open mailbox" {
 }
 
 test "n and N stay put if nothing has changed" {
-  var browser = Browser(App.new(book_file.parse(small_book), shifts_of(4, 4)), 80, 24)
+  var browser = Browser(app_for(small_book, night(4).against(4)), 80, 24)
   expect not browser.press("nN").text().contains("*") and browser.app.opened == :route
 }
 
@@ -120,9 +119,9 @@ test "the calendar shows each day under its weekday, and marks the one picked, a
   month: Month,
   day: DayOfMonth,
 ) {
-  night = Date.of(2027, month, day) else return
+  picked = Date.of(2027, month, day) else return
   var browser = Browser(
-    App.new(book_file.parse(small_book), comparison.Shifts { last_worked: night, tonight: night }),
+    app_for(small_book, comparison.Shifts { last_worked: picked, tonight: picked }),
     columns,
     rows,
   )
@@ -131,12 +130,12 @@ test "the calendar shows each day under its weekday, and marks the one picked, a
   top = lines.find_where(line => line.contains(" Mo ")) else panic("no weekdays: {frame.text()}")
 
   var row = top + 1
-  for date in night.year_month().first_day().through(night.year_month().last_day()) {
+  for date in picked.year_month().first_day().through(picked.year_month().last_day()) {
     name = ["Mo", "Tu", "We", "Th", "Fr", "Sa", "Su"][date.weekday() - 1]
     expect lines[top].contains(" {name} ")
     column = lines[top].cut_text(" {name} ").0.char_count()
     cell = lines[row].char_list()[column..column + 3].map(char => "{char}").join("")
-    expect cell[1..] == "{date.day}".pad_start(2) and (cell[..1] != " ") == (date == night)
+    expect cell[1..] == "{date.day}".pad_start(2) and (cell[..1] != " ") == (date == picked)
     if name == "Su" { row += 1 }
   }
 }
@@ -162,14 +161,11 @@ test "Esc leaves both nights as they were" {
 
 test "the calendar stops at its first and last dates" {
   (text, keys) = each(("0000-01-01", "{left}{up}{page_up}"), ("9999-12-31", "{right}{page_down}"))
-  night = Date.parse(text) else panic("that's a date")
-  var browser = Browser(
-    App.new(book_file.parse(small_book), comparison.Shifts { last_worked: night, tonight: night }),
-    80,
-    24,
-  )
+  picked = Date.parse(text) else panic("that's a date")
+  var browser =
+    Browser(app_for(small_book, comparison.Shifts { last_worked: picked, tonight: picked }), 80, 24)
   _ = browser.press("d{keys}\r{keys}\r")
-  expect browser.app.picker is none and browser.app.comparison.shifts.tonight == night
+  expect browser.app.picker is none and browser.app.comparison.shifts.tonight == picked
 }
 
 test "p shows the pocket list, and going back returns to the same place" {
@@ -181,7 +177,7 @@ test "p shows the pocket list, and going back returns to the same place" {
 }
 
 test "the counts are whole on a screen of 40 by 12" {
-  var browser = Browser(App.new(book_file.parse(sample.utf8_lossy()), shifts_of(4, 6)), 40, 12)
+  var browser = Browser(app_for(sample.utf8_lossy(), night(6).against(4)), 40, 12)
   lines = browser.press("\r\r").text().lines().map(line => squeezed(line))
   expect lines[0] == "Wed 6 Jan 2027 vs Mon 4 Jan 2027"
   expect lines[2..6].join("\n") == """
@@ -198,8 +194,7 @@ test "the missing titles can all be read on a small screen, above the notes" {
   titles = codes.map(code => "title {code} Name\n").join("")
   missing = codes.map(code => "no edition {code} on 2027-01-06\n").join("")
   text = "route R\n{titles}{missing}street Elm\nnote Icy\nentrance 1"
-  var browser =
-    Browser(App.new(book_file.parse(text), shifts_of(4, 6), each(Mode.all)), 30, each(10, 12, 24))
+  var browser = Browser(app_for(text, night(6).against(4), each(Mode.all)), 30, each(10, 12, 24))
   expect squeezed(ui.highlighted_text(browser.press("\r"))).starts_with("1")
 
   var seen = List<Text>()
@@ -250,7 +245,7 @@ test "the heading and the key help leave room for the counts on the shortest scr
 
 fn expect_whole_counts(columns: Columns, rows: Rows, titles: Few, note_words: Few, mode: Mode) {
   (text, counts) = crowded_book(titles, note_words)
-  var browser = Browser(App.new(book_file.parse(text), shifts_of(4, 6), mode), columns, rows)
+  var browser = Browser(app_for(text, night(6).against(4), mode), columns, rows)
   first = browser.press("\r")
   expect squeezed(ui.highlighted_text(first))
     .starts_with(if mode is :news { "! 1 " } else { "* 1 " })
@@ -276,7 +271,7 @@ test "a narrow screen wraps the pocket list, and doesn't cut it off" {
 
 test "a narrow screen doesn't split a count on the pocket list" {
   text = book_with("title LOCAL Voice\ntakes LOCAL daily copies 10\ntakes LOCAL wed")
-  var browser = Browser(App.new(book_file.parse(text), shifts_of(4, 6)), 30, 10)
+  var browser = Browser(app_for(text, night(6).against(4)), 30, 10)
   expect browser.press("p{down}{down}").text().contains("11 LOCAL (+1)")
 }
 
@@ -285,7 +280,7 @@ test "each count on the pocket list is whole, on paper and on a screen of any wi
   titles: Few,
 ) {
   (text, counts) = crowded_book(titles, 0)
-  var browser = Browser(App.new(book_file.parse(text), shifts_of(4, 6)), columns, 150)
+  var browser = Browser(app_for(text, night(6).against(4)), columns, 150)
   (screen, slip) = (browser.press("p").text(), browser.app.pocket_list())
   expect slip.lines().all(line => unicode.display_width(line) <= 32)
 
