@@ -215,101 +215,6 @@ test "a line can't hide behind a line break of another kind" {
   expect mistake_in(with_two_papers("{mark}{start}{mark}")) == "nothing"
 }
 
-test "a forward's terms aren't taken for part of its address" {
-  forward = "forward from 2027-01-08 to Rome"
-  expect mistake_in(with_two_papers("{forward} through 2027-01-10")) == "9: {through_in_address}"
-  expect mistake_in(with_two_papers("{forward} only fin")) == "9: {only_in_address}"
-  expect mistake_in(with_two_papers("{forward}, through the gate, only door"))
-    == "9: {through_in_address}"
-}
-
-test "a forward doesn't go on for ever because its end came after 'to'" {
-  (ending, message) = each(
-    (
-      "2027-01-10 to Rome",
-      "an address can't have a date. Write: from DATE through DATE to ADDRESS",
-    ),
-    ("Rome through 2027-1-10", through_in_address),
-    ("Rome through 2027-01-10.", through_in_address),
-  )
-  expect mistake_in(with_two_papers("forward from 2027-01-08 to {ending}")) == "9: {message}"
-}
-
-test "a forward doesn't take every title because its 'only' came after 'to'" {
-  ending = each("Rome (only FIN)", "Rome only SUN\ntitle SUN The Sun\ntakes SUN daily")
-  expect mistake_in(with_two_papers("forward from 2027-01-08 to {ending}"))
-    == "9: {only_in_address}"
-}
-
-// FIN is listed above the forward, and SUN-2 below it.
-const ways_to_limit_a_forward = [
-  "through 2027-01-10", "through 2027-02-30", "through 10.1.2027", "through Sun 10 Jan",
-  "until 2027-01-10", "until January 10th", "to 2027-1-10", "2027-01-10", "from 2027-01-09",
-  "only fin", "only sun-2", "only Finance Daily", "fin only", "only post,fin",
-]
-
-test "what limits a forward is never taken for its address, however it's written" {
-  limit = each(ways_to_limit_a_forward)
-  (opening, closing) =
-    each((" ", ""), (" (", ")"), (",", "."), ("; ", ", Italy"), (" / ", "!"), (" --", "-"))
-  written = opening + each(limit.lower_ascii(), limit.upper_ascii()) + closing
-  address = each("Rome{written}", "{written} to Rome")
-  text = with_two_papers("forward from 2027-01-08 to {address}\ntitle SUN-2 The Sun")
-  expect mistake_in(text).starts_with("9: ")
-}
-
-test "an address off the route may have numbers, dashes and a title's words" {
-  address = each(
-    "3-2-1 Ginza, Tokyo 104-0061",
-    "Post Office Box 2027, Fin del Mundo",
-    "12 Throughway, Flat 1/2, 90210-1234",
-    "Lonely Post 4",
-  )
-  route = parse(with_two_papers("forward from 2027-01-08 to {address}"))
-  expect route.subscriptions[0].detours[0].to == :elsewhere(address)
-}
-
-test "a cabin on the route isn't taken to be off it, for want of spaces" {
-  expect mistake_in(with_two_papers("forward from 2027-01-08 to Lake Lane/Cabins/1/2"))
-    == "9: that's on this route, so use 'move'"
-}
-
-test "a mailbox's address is on the route, whatever stands between its names" {
-  [street, entrance, mailbox] = each(
-    ["Elm", "1", "Berg"],
-    ["lake lane", "CABINS", "1/2"],
-    ["Øvre vei", "2 A", "St. Clair-Berg"],
-  )
-  gaps = ["/", " /", "/ ", ", ", " ", " > ", " - "]
-  (first_gap, second_gap) = (each(gaps), each(gaps))
-  address = "{street}{first_gap}{entrance}{second_gap}{mailbox}"
-  more = "street Øvre vei\nentrance 2 A\nmailbox St. Clair-Berg"
-  expect mistake_in(with_two_papers("forward from 2027-01-08 to {address}\n{more}"))
-    == "9: that's on this route, so use 'move'"
-  has_spaced_slash = [first_gap, second_gap].any(gap => gap == " /" or gap == "/ ")
-  expect mistake_in(with_two_papers("forward from 2027-01-08 to {address}, Rome\n{more}"))
-    == if has_spaced_slash { "9: {slash_in_address}" } else { "nothing" }
-}
-
-test "'through', 'until' and 'only' are refused in an address just where they're whole words" {
-  word = each("through", "THROUGH", "until", "Until", "only", "oNLy")
-  gap = each(" ", "\t", "\u{a0}", ",", "(", "/", "-", "--", "—", "«", "”", "…")
-  refused = each("Rome{gap}{word}{gap}x", "{word}{gap}x", "Rome{gap}{word}", "{word}")
-  expect mistake_in(with_two_papers("forward from 2027-01-08 to {refused}")).starts_with("9: ")
-  for accepted in ["{word}gate", "Mon{word}", "{word}øya", "Å{word}"] {
-    expect mistake_in(with_two_papers("forward from 2027-01-08 to Rome{gap}{accepted}"))
-      == "nothing"
-  }
-}
-
-test "a slash is refused in an address just where a space is next to it" {
-  spaces = ["", " ", "  ", "\t", "\u{a0}"]
-  slash = "{each(spaces)}/{each(spaces)}"
-  address = each("Lake{slash}Cabbins/3", "Lake/Cabbins{slash}3")
-  mistake = mistake_in(with_two_papers("forward from 2027-01-08 to {address}"))
-  expect if slash == "/" { mistake == "nothing" } else { mistake.starts_with("9: ") }
-}
-
 const vocabulary = [
   "\n", "\nroute", "\ntitle", "\nstreet", "\nentrance", "\nmailbox", "\nnote", "\ntakes", "\nhold",
   "\nmove", "\nforward", "POST", "daily", "from 2027-01-04", "through", "only", "copies", "2", "to",

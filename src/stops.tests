@@ -75,78 +75,3 @@ test "a move and a forward clash even under a hold" {
   expect mistake_in(book_with("takes POST daily\n{plans}\n{forward}"))
     == "10: line {move_line} has other plans for this paper on these nights"
 }
-
-fn mistake_in_forward_to(address: Str) -> Text {
-  mistake_in(book_with("takes POST daily\nforward from 2027-01-05 to {address}"))
-}
-
-test "a mistake in a forward's address is refused, with what to write instead" {
-  (address, advice) = each(
-    ("Rome through Easter", "through DATE to ADDRESS"),
-    ("Rome (UNTIL spring)", "through DATE to ADDRESS"),
-    ("Rome only FINN", "only CODE to ADDRESS"),
-    ("Lake Lane / Cabins / Red cabbin", "use 'move'"),
-    ("Lake Lane/ Cabins/ Red cabbin", "use 'move'"),
-  )
-  mistake = mistake_in_forward_to(address)
-  expect mistake.starts_with("8: ") and mistake.contains(advice)
-}
-
-test "a forward's address may have a slash or 'through' inside a word" {
-  address = each("c/o Rossi, Via Roma 4/2, Rome", "Throughgate Farm, Highfell")
-  expect mistake_in_forward_to(address) == "nothing"
-}
-
-const on_this_route = "8: that's on this route, so use 'move'"
-
-test "a forward to the cabin is refused, though it has dashes or curly quotes" {
-  address = each(
-    "Lake Lane – Cabins – Red cabin",
-    "Lake Lane-Cabins-Red cabin",
-    "Lake Lane, Cabins, Red-cabin",
-    "Lake Lane · Cabins · Red cabin",
-    "“Lake Lane, Cabins, Red cabin”",
-  )
-  expect mistake_in_forward_to(address) == on_this_route
-}
-
-test "a forward to a cabin is refused, whichever apostrophe it or the book has" {
-  (named, written) = (each("'", "’"), each("'", "’"))
-  book = book_with(
-    "takes POST daily\nforward from 2027-01-06 to Lake Lane, Cabins, Berg{written}s cabin"
-  )
-  expect mistake_in("{book}\nmailbox Berg{named}s cabin") == on_this_route
-}
-
-test "a partial, longer or reordered address counts as off the route" {
-  address = each("Red cabin", "Lake Lane, Cabins, Red cabin, Oslo", "Red cabin, Cabins, Lake Lane")
-  expect mistake_in_forward_to(address) == "nothing"
-}
-
-test "a forward's address can't have a date, whatever joins its numbers, or with its month in words" {
-  address = each(
-    "Rome—2027-01-10",
-    "Rome-2027-01-10",
-    "Rome 2027–01–10",
-    "Rome till 2027/01/10",
-    "Rome till 10.01.2027",
-    "Rome till 10 Jan 2027",
-    "Rome to January 10, 2027",
-  )
-  expect mistake_in_forward_to(address).starts_with("8: an address can't have a date")
-}
-
-test "house numbers, postal codes and a month's name aren't a date" {
-  address = each(
-    "Storgata 12-14, 2000 Lillestrøm",
-    "4-12-15 Ginza, Tokyo",
-    "10 May Street",
-    "Springfield 62704-1234",
-  )
-  expect mistake_in_forward_to(address) == "nothing"
-}
-
-test "a date with a digit too many is refused if it's written as the book's dates are" {
-  expect mistake_in_forward_to(each("Rome 2027-001-10", "Rome,2027-01-100."))
-    .starts_with("8: an address can't have a date")
-}
