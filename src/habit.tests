@@ -1,11 +1,11 @@
 // What the carrier is told on a short route whose households keep changing their orders.
-import ./agreement {
-  Sketch, app_of, expect_true_marks_and_list, expect_true_reasons, model_of, reasons_at,
-}
 import ./app { App }
 import ./book_file
 import ./comparison { Comparison }
 import ./model { Day, Days, Fortnight, Missing, Model, Plan, Takes }
+import ./model_helpers {
+  Sketch, app_of, expect_true_marks_and_list, expect_true_reasons, model_of, reasons_at,
+}
 
 // A line that's replaced after a night by one with other copies, and perhaps with other days.
 // If the new one would end before it begins, it's left out, and the first just ends.

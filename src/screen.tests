@@ -1,8 +1,8 @@
 // Compares the screen's rows with the plain model, on generated books.
 import extra/term_ui as ui
-import ./agreement { Sketch, app_of, model_of }
 import ./helpers { Browser, down, left, right, squeezed }
 import ./model { Day, Model, Spot, Takes }
+import ./model_helpers { Sketch, app_of, model_of }
 
 // A carrier who goes through a generated book by the keys alone.
 type Tour { model: Model, last: Int, tonight: Int, browser: Browser }
