@@ -21,6 +21,9 @@ const has_date = "9: an address can't have a date. Write: from DATE through DATE
 const has_through =
   "9: put 'through' before 'to', as in: from DATE through DATE to ADDRESS. Or reword the address"
 
+const has_until =
+  "9: an address can't have 'until'. Reword it, or write: from DATE through DATE to ADDRESS"
+
 const has_only =
   "9: put 'only' before 'to', as in: from DATE only CODE to ADDRESS. Or reword the address"
 
@@ -175,6 +178,36 @@ test "house numbers, postal codes and a month's name aren't a date" {
 
 test "a date with a digit too many is refused if it's written as the book's dates are" {
   expect mistake_in_forward(each("Rome 2027-001-10", "Rome,2027-01-100.")) == has_date
+}
+
+test "an address with two mistakes is refused for the one that ranks first" {
+  (address, mistake) = each(
+    ("Rome until 2027-01-10", has_date),
+    ("Rome only 2027-01-10", has_date),
+    ("Rome / 2027-01-10", has_date),
+    ("Rome until 10.01.2027", has_until),
+    ("Rome until—2027-01-10", has_until),
+    ("Rome only until", has_until),
+    ("Rome only 10 Jan 2027", has_only),
+    ("Rome / 10.01.2027", has_spaced_slash),
+  )
+  expect mistake_in_forward(address) == mistake
+}
+
+test "a date needn't be a real day, but has to stand apart, and a symbol ends a word" {
+  (address, mistake) = each(
+    ("Rome 31.02.2027", has_date),
+    ("Drive→through Lane", has_through),
+    ("Rome2027-01-10", "nothing"),
+    ("Rome—2027-001-10", "nothing"),
+  )
+  expect mistake_in_forward(address) == mistake
+}
+
+test "a Turkish address is on the route only with its own dotted and dotless letters" {
+  kaya = "street Işık Sokak\nentrance 2\nmailbox Kaya"
+  expect mistake_in_forward("Işık Sokak, 2, Kaya", kaya) == on_this_route
+  expect mistake_in_forward("IŞIK SOKAK, 2, Kaya", kaya) == "nothing"
 }
 
 // Picks a character from one of Unicode's kinds of punctuation and symbols.
