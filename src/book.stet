@@ -47,7 +47,7 @@ pub spec fn follow_editions(papers: [Subscription], titles: [Title]) -> Bool {
 // Returns whether just the subscriptions that carry on a habit have their household's history.
 pub spec fn follow_histories(papers: [Subscription]) -> Bool {
   every paper in papers {
-    history.suits(paper.history, paper.order, papers.map(other => other.order))
+    history.is_history_if_carried_on(paper.history, paper.order, papers.map(other => other.order))
   }
 }
 

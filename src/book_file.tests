@@ -50,7 +50,7 @@ test "a subscription is due on its weekdays, between its dates" {
   paper = route.subscriptions[0]
   expect route.titles == [Title { code: "POST", name: "Morning Post" }] and paper.order.copies == 2
   expect [4, 5, 6, 7, 11, 12].map(day => paper.whereabouts(january(day)))
-    == [:not_started, :home, :home, :day_off, :home, :ended]
+    == [:before_first_paper, :home, :home, :day_off, :home, :ended]
 }
 
 test "a title or a subscription that makes no sense is refused" {
@@ -124,7 +124,7 @@ fn with_two_papers(lines: Str) -> Text {
 // Returns the mailbox that gets a subscription's paper on each night from Thursday to Monday.
 fn mailboxes_of(text: Str, subscription: Size) -> List<Size?> {
   paper = parse(text).subscriptions[subscription]
-  [7, 8, 9, 10, 11].map(day => paper.mailbox_on(january(day)))
+  [7, 8, 9, 10, 11].map(day => paper.delivered_to(january(day)))
 }
 
 test "a hold stops every title from its first night through its last" {

@@ -1,11 +1,8 @@
 // The nights on which one household takes one title, by all of its lines together.
 import time { Date }
 import ./editions { Editions }
-import ./nights { Weekdays, weekday_of }
+import ./nights { Weekdays, first_date, last_date, weekday_of }
 import ./subscription { Order }
-
-const first_date = Date { year: 0, month: 1, day: 1 }
-const last_date = Date { year: 9999, month: 12, day: 31 }
 
 // `ends` has, for each weekday, the latest end of the lines for it that have begun by `first`.
 data Entry { first: Date, ends: [Date?; 7] }
@@ -27,12 +24,14 @@ spec fn are_in_order(entries: [Entry]) -> Bool {
   }
 }
 
-spec fn cover(entries: [Entry], day: Int, night: Date) -> Bool {
+spec fn any_entry_takes(entries: [Entry], day: Int, night: Date) -> Bool {
   any entry in entries { entry.first <= night and entry.reaches(day, night) }
 }
 
 // Returns whether the household's weekly order on a night has a weekday. Monday is 0.
-pub spec fn History.takes(self, day: Int, night: Date) -> Bool { cover(@entries, day, night) }
+pub spec fn History.takes(self, day: Int, night: Date) -> Bool {
+  any_entry_takes(@entries, day, night)
+}
 
 spec fn line_takes(line: Order, day: Int, night: Date) -> Bool {
   0 <= day < 7 and line.weekdays.is_included[day] and line.span.has(night)
@@ -59,7 +58,11 @@ pub spec fn carries_on(line: Order, lines: [Order]) -> Bool {
 }
 
 // Returns whether this is the history of a line that carries on a habit, or is none for another.
-pub spec fn suits(history: Frozen<History>?, line: Order, lines: [Order]) -> Bool {
+pub spec fn is_history_if_carried_on(
+  history: Frozen<History>?,
+  line: Order,
+  lines: [Order],
+) -> Bool {
   if history is some(known) {
     carries_on(line, lines) and known.is_of(lines, line.home, line.title)
   } else {
@@ -79,7 +82,8 @@ fn History.new(lines: [Order]) -> History {
     invariant every i, entry in entries { entry.first == (sorted[i].span.first else first_date) }
     invariant ends == if done == 0 { [none; 7] } else { entries[done - 1].ends }
     invariant every day in 0..7, night: Date {
-      cover(entries, day, night) == sorted[..done].any(earlier => line_takes(earlier, day, night))
+      any_entry_takes(entries, day, night)
+        == sorted[..done].any(earlier => line_takes(earlier, day, night))
     }
 
     ends = extended(ends, line)
@@ -149,7 +153,7 @@ proof fn needs_another(line: Order, lines: [Order], own: [Order]) {
 // Returns, for each line that carries on an earlier habit, its household's history.
 pub fn carried_on(lines: [Order]) -> List<Frozen<History>?> {
   claim result.size == lines.size
-  claim every at, history in result { suits(history, lines[at], lines) }
+  claim every at, history in result { is_history_if_carried_on(history, lines[at], lines) }
 
   histories = by_household(lines)
   lines.map(line => {

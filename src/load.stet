@@ -34,7 +34,7 @@ spec fn has_shape(rows: [Counts], places: Int, titles: Int) -> Bool {
 // The copies of a title that the subscriptions send to one mailbox.
 pub spec fn copies_sent(papers: [Subscription], round: Round, mailbox: Int, title: Int) -> Int {
   papers.sum(paper => {
-    is_sent = paper.order.title == title and round.mailbox_for(paper) is some(to) and to == mailbox
+    is_sent = paper.order.title == title and round.delivered_to(paper) is some(to) and to == mailbox
     if is_sent { paper.order.copies } else { 0 }
   })
 }
@@ -68,7 +68,7 @@ pub spec fn Load.is_for(self, book: Book, round: Round) -> Bool {
 // The copies of a title that the subscriptions send anywhere on the route.
 spec fn copies_on_route(papers: [Subscription], round: Round, title: Int) -> Int {
   papers.sum(paper => {
-    is_sent = paper.order.title == title and round.mailbox_for(paper) is not none
+    is_sent = paper.order.title == title and round.delivered_to(paper) is not none
     if is_sent { paper.order.copies } else { 0 }
   })
 }
@@ -185,7 +185,7 @@ fn fill_mailboxes(book: Book, round: Round) -> List<Counts> {
       }
     }
 
-    if round.mailbox_for(paper) is some(to) {
+    if round.delivered_to(paper) is some(to) {
       mailboxes[to][paper.order.title] += paper.order.copies
     }
   }

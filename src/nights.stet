@@ -2,6 +2,10 @@
 import time { Date }
 import zone { LocalTime }
 
+// The ends of the calendar.
+pub const first_date = Date { year: 0, month: 1, day: 1 }
+pub const last_date = Date { year: 9999, month: 12, day: 31 }
+
 // From noon onward, the next papers are tomorrow's.
 pub fn tonight_at(now: LocalTime) -> Date {
   if now.time.hour < 12 { return now.date }

@@ -120,9 +120,9 @@ pub proof fn plans_are_obeyed(papers: [Subscription], orders: [Order], plans: [P
         if plan.detour.to is :mailbox(cabin)
             and not is_held(paper.order, plans, night)
             and paper.editions.has(night) {
-          paper.mailbox_on(night) == cabin
+          paper.delivered_to(night) == cabin
         } else {
-          paper.mailbox_on(night) is none
+          paper.delivered_to(night) is none
         }
       }
     }
@@ -132,7 +132,7 @@ pub proof fn plans_are_obeyed(papers: [Subscription], orders: [Order], plans: [P
     if paper.is_due(night)
         and paper.editions.has(night)
         and not plans.any(plan => plan.is_for(paper.order) and plan.detour.span.has(night)) {
-      paper.mailbox_on(night) == paper.order.home
+      paper.delivered_to(night) == paper.order.home
     }
   }
 }

@@ -134,8 +134,8 @@ pub spec fn Reason.is_true(
   Shifts { last_worked, tonight } = shifts
   order = paper.order
   before = shifts.round_before(mode)
-  was_here = before.mailbox_for(paper) == mailbox
-  is_here = paper.mailbox_on(tonight) == mailbox
+  was_here = before.delivered_to(paper) == mailbox
+  is_here = paper.delivered_to(tonight) == mailbox
   has_come = is_here and not was_here
   has_gone = was_here and not is_here
   has_begun = has_come
@@ -181,12 +181,12 @@ pub spec fn Reason.is_true(
 // Returns whether the paper is away from this home tonight, or has been moved to this mailbox.
 pub fn is_in_force(paper: Subscription, tonight: Date, mailbox: Size) -> Bool {
   paper.whereabouts(tonight) is :detoured(_)
-    and (mailbox == paper.order.home or paper.mailbox_on(tonight) == mailbox)
+    and (mailbox == paper.order.home or paper.delivered_to(tonight) == mailbox)
 }
 
 pub fn has_come_or_gone(paper: Subscription, shifts: Shifts, mode: Mode, mailbox: Size) -> Bool {
-  was_here = shifts.round_before(mode).mailbox_for(paper) == mailbox
-  was_here != (paper.mailbox_on(shifts.tonight) == mailbox)
+  was_here = shifts.round_before(mode).delivered_to(paper) == mailbox
+  was_here != (paper.delivered_to(shifts.tonight) == mailbox)
 }
 
 // Returns the night that has no edition of a paper, if just one of the two hasn't. The news never
@@ -217,7 +217,7 @@ pub fn Reason.new(
       and paper.addressed_to(night) == mailbox
       and has_come_or_gone(paper, shifts, mode, mailbox) {
     :no_edition(night)
-  } else if paper.mailbox_on(shifts.tonight) == mailbox {
+  } else if paper.delivered_to(shifts.tonight) == mailbox {
     why_here(paper, subscribers, shifts, mode)
   } else {
     why_not_here(paper, subscribers, shifts.tonight, mode, mailbox)
@@ -231,7 +231,7 @@ fn why_here(paper: Subscription, subscribers: Subscribers, shifts: Shifts, mode:
   }
 
   match shifts.round_before(mode).whereabouts(paper) {
-    :not_started => why_begun(paper, subscribers, mode, home)
+    :before_first_paper => why_begun(paper, subscribers, mode, home)
     :day_off => :comes_on_weekday
     :detoured(detour) => :back(detour.to)
     :ended | :home => panic("the paper has come home since an earlier night")
@@ -240,8 +240,8 @@ fn why_here(paper: Subscription, subscribers: Subscribers, shifts: Shifts, mode:
 
 // Returns whether a paper comes to this mailbox tonight, from a line that she has had none from.
 pub fn is_first_paper(paper: Subscription, shifts: Shifts, mode: Mode, mailbox: Size) -> Bool {
-  paper.mailbox_on(shifts.tonight) == mailbox
-    and shifts.round_before(mode).whereabouts(paper) is :not_started
+  paper.delivered_to(shifts.tonight) == mailbox
+    and shifts.round_before(mode).whereabouts(paper) is :before_first_paper
 }
 
 pub fn why_begun(
@@ -285,7 +285,7 @@ fn why_not_here(
     :day_off => :not_on_weekday
     :home => :gone_home(home)
     :detoured(detour) => :detoured(detour.to, paper.end_of(detour))
-    :not_started => panic("the paper has already been delivered, or is detoured")
+    :before_first_paper => panic("the paper has already been delivered, or is detoured")
   }
 }
 

@@ -100,8 +100,8 @@ pub fn by_mailbox(book: Book, comparison: Comparison) -> List<List<Remark>> {
     }
 
     Order { title, home, .. } = paper.order
-    before = shifts.round_before(mode).mailbox_for(paper)
-    tonight = paper.mailbox_on(shifts.tonight)
+    before = shifts.round_before(mode).delivered_to(paper)
+    tonight = paper.delivered_to(shifts.tonight)
     mailboxes = [home, before else home, tonight else home]
     spec said_before = remarks
     for tried, mailbox in mailboxes {

@@ -20,13 +20,14 @@ fn recalled_night(paper: Subscription, last_worked: Date) -> Date? {
   paper.history?.latest_paper(paper.editions, last_worked)
 }
 
-fn habit(paper: Subscription, last_worked: Date) -> Whereabouts {
-  if paper.order.span.begins_after(last_worked) { return :not_started }
+// Returns where she expects a line's paper, whatever tonight's weekday or edition.
+fn usual_whereabouts(paper: Subscription, last_worked: Date) -> Whereabouts {
+  if paper.order.span.begins_after(last_worked) { return :before_first_paper }
   if paper.order.span.ends_before(last_worked) { return :ended }
-  if recalled_night(paper, last_worked) is some(night) { return paper.plan_for(night) }
+  if recalled_night(paper, last_worked) is some(night) { return paper.whereabouts_if_due(night) }
 
   // With no beginning, its paper came before the calendar's first date, and so before any plan.
-  if paper.order.span.first is none { :home } else { :not_started }
+  if paper.order.span.first is none { :home } else { :before_first_paper }
 }
 
 spec fn awaits_first_paper(paper: Subscription, last_worked: Date) -> Bool {
@@ -35,7 +36,7 @@ spec fn awaits_first_paper(paper: Subscription, last_worked: Date) -> Bool {
   }
 }
 
-// Returns the mailbox where she expects a line's paper, whatever tonight's weekday or edition.
+// Returns the mailbox on this route that `usual_whereabouts` stands for, if any.
 pub fn usual_mailbox(paper: Subscription, last_worked: Date) -> Size? {
   // She only expects a paper from a line that she knew.
   claim if not paper.order.span.has(last_worked) { result is none }
@@ -45,7 +46,7 @@ pub fn usual_mailbox(paper: Subscription, last_worked: Date) -> Size? {
     if paper.order.span.has(last_worked)
         and paper.order.span.has(night)
         and paper.editions.is_latest(paper.order.weekdays, night, last_worked) {
-      result == paper.mailbox_on(night)
+      result == paper.delivered_to(night)
     }
   }
 
@@ -54,7 +55,7 @@ pub fn usual_mailbox(paper: Subscription, last_worked: Date) -> Size? {
     if paper.history is some(history) {
       every night: Date {
         if history.is_latest(paper.editions, night, last_worked) {
-          result == paper.mailbox_for(paper.plan_for(night))
+          result == paper.whereabouts_if_due(night).mailbox(paper.order.home)
         }
       }
         and (result is none
@@ -64,7 +65,7 @@ pub fn usual_mailbox(paper: Subscription, last_worked: Date) -> Size? {
     }
   }
 
-  paper.mailbox_for(habit(paper, last_worked))
+  usual_whereabouts(paper, last_worked).mailbox(paper.order.home)
 }
 
 // Returns the night that decides where a paper goes on this round.
@@ -80,13 +81,18 @@ pub fn Round.whereabouts(self, paper: Subscription) -> Whereabouts {
     :on(night) => paper.whereabouts(night)
     :usual(last_worked, tonight)
       if paper.order.span.has(last_worked) and not paper.order.weekdays.has(tonight) => :day_off
-    :usual(last_worked, _) => habit(paper, last_worked)
+    :usual(last_worked, _) => usual_whereabouts(paper, last_worked)
   }
 }
 
+// Returns the mailbox on this route that gets the paper if it comes out.
+pub fn Round.addressed_to(self, paper: Subscription) -> Size? {
+  @whereabouts(paper).mailbox(paper.order.home)
+}
+
 // Returns the mailbox on this route that gets the paper, if any does.
-pub fn Round.mailbox_for(self, paper: Subscription) -> Size? {
-  claim if self is :on(night) { result == paper.mailbox_on(night) }
+pub fn Round.delivered_to(self, paper: Subscription) -> Size? {
+  claim if self is :on(night) { result == paper.delivered_to(night) }
 
   // She only expects a paper on its own weekdays, and if it comes out.
   claim if self is :usual(last_worked, tonight) {
@@ -99,7 +105,7 @@ pub fn Round.mailbox_for(self, paper: Subscription) -> Size? {
   }
 
   (:on(date) | :usual(_, date)) = self
-  if paper.editions.has(date) { paper.mailbox_for(@whereabouts(paper)) } else { none }
+  if paper.editions.has(date) { @addressed_to(paper) } else { none }
 }
 
 // A paper with no dates and no plans goes just where she expects, whichever editions are missing.
@@ -108,7 +114,7 @@ pub proof fn editions_are_no_news(paper: Subscription, last_worked: Date, tonigh
     and paper.order.span.first is none
     and paper.order.span.last is none
 
-  claim Round.usual(last_worked, tonight).mailbox_for(paper) == paper.mailbox_on(tonight)
+  claim Round.usual(last_worked, tonight).delivered_to(paper) == paper.delivered_to(tonight)
 }
 
 // However a household's lines have changed, its paper is expected at a stop that had it on one of
@@ -137,7 +143,7 @@ pub proof fn habit_outlasts_changes(
     if since <= night <= last_worked
         and paper.editions.has(night)
         and is_taken(lines, order.home, order.title, weekday_of(night), night) {
-      paper.mailbox_for(paper.plan_for(night)) == stop
+      paper.whereabouts_if_due(night).mailbox(paper.order.home) == stop
     }
   }
 

@@ -5,7 +5,7 @@ import ./helpers { book_with, night, to_cabin }
 // Returns the mailbox where Berg's one paper is expected: 0 for home, and 1 for the cabin.
 fn expected_at(lines: Str, shifts: Shifts, missing: Str = "") -> Size? {
   book = book_file.parse(book_with(lines, missing))
-  Round.usual(shifts.last_worked, shifts.tonight).mailbox_for(book.subscriptions[0])
+  Round.usual(shifts.last_worked, shifts.tonight).delivered_to(book.subscriptions[0])
 }
 
 test "a paper is expected where it went on the latest of its weekdays" {

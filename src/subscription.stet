@@ -1,8 +1,9 @@
-// One household's order for one title, and where its paper goes on each night.
+// One household's order for one title, and where its paper goes on each night. A paper is
+// *addressed* to a mailbox whether or not it comes out, and is *delivered* only if it does.
 import time { Date }
 import ./editions { Editions }
 import ./history { History }
-import ./nights { Span, Weekdays, weekday_of }
+import ./nights { Span, Weekdays, last_date, weekday_of }
 
 // The limit only keeps the totals from overflowing.
 pub type Copies = Int where 1 <= it <= 1_000_000_000
@@ -62,18 +63,29 @@ pub fn Subscription.add_detour(edit self, detour: Detour) {
   @detours.push(detour)
 }
 
-pub type Whereabouts = not_started | ended | day_off | home | detoured(Detour)
+// A line is `before_first_paper` until it begins. On the usual round, it may stay so until the
+// carrier has seen where its paper goes.
+pub type Whereabouts = before_first_paper | ended | day_off | home | detoured(Detour)
+
+// Returns the mailbox on this route that this stands for, if any, for a paper with this home.
+pub fn Whereabouts.mailbox(self, home: Size) -> Size? {
+  match self {
+    :home => home
+    :detoured(detour) => if detour.to is :mailbox(cabin) { cabin } else { none }
+    :before_first_paper | :ended | :day_off => none
+  }
+}
 
 // This goes by the household's lines, whether or not the night has an edition.
 pub fn Subscription.whereabouts(self, night: Date) -> Whereabouts {
-  if @order.span.begins_after(night) { return :not_started }
+  if @order.span.begins_after(night) { return :before_first_paper }
   if @order.span.ends_before(night) { return :ended }
   if not @order.weekdays.has(night) { return :day_off }
-  @plan_for(night)
+  @whereabouts_if_due(night)
 }
 
 // Returns where the household wants the title on a night, whether or not this line is due.
-pub fn Subscription.plan_for(self, night: Date) -> Whereabouts {
+pub fn Subscription.whereabouts_if_due(self, night: Date) -> Whereabouts {
   claim if result is :detoured(detour) {
     @is_bound_for(detour.to, night)
   } else {
@@ -90,7 +102,7 @@ pub spec fn Subscription.is_due(self, night: Date) -> Bool {
 }
 
 // Returns the mailbox on this route that gets the paper, if any does.
-pub fn Subscription.mailbox_on(self, night: Date) -> Size? {
+pub fn Subscription.delivered_to(self, night: Date) -> Size? {
   claim result == if @editions.has(night) { @addressed_to(night) } else { none }
 
   if @editions.has(night) { @addressed_to(night) } else { none }
@@ -111,15 +123,7 @@ pub fn Subscription.addressed_to(self, night: Date) -> Size? {
     }
   }
 
-  @mailbox_for(@whereabouts(night))
-}
-
-pub fn Subscription.mailbox_for(self, whereabouts: Whereabouts) -> Size? {
-  match whereabouts {
-    :home => @order.home
-    :detoured(detour) => if detour.to is :mailbox(cabin) { cabin } else { none }
-    :not_started | :ended | :day_off => none
-  }
+  @whereabouts(night).mailbox(@order.home)
 }
 
 // Returns whether the book has a hold or a move to this destination for a night.
@@ -165,7 +169,7 @@ pub fn Subscription.end_of(self, detour: Detour) -> Date? {
       if (detour.span.first else night) <= night <= end { @is_detoured(detour.to, night) }
     }
 
-    decreases 2_932_896 - end.day_number()
+    decreases last_date.day_number() - end.day_number()
 
     end = try extension.span.last
   }
