@@ -3,7 +3,8 @@ import time { Date }
 import ./book { Book, Place }
 import ./load { Counts, Load, copies_at, copies_sent }
 import ./round { Round }
-import ./weekly_order { NewOrder }
+import ./subscription { Account }
+import ./weekly_order { is_news_at }
 
 pub data Shifts { last_worked: Date, tonight: Date } where last_worked <= tonight
 
@@ -26,21 +27,27 @@ pub type Comparison {
   pub readonly mode: Mode,
   pub readonly before: Load,
   pub readonly tonight: Load,
-  // For each mailbox, the weekly orders that are news there.
-  pub readonly reordered: List<List<NewOrder>>,
+  // For each mailbox, the accounts whose different weekly order is news there.
+  pub readonly reordered: List<List<Account>>,
   // The mailboxes that have changed, or have news, in walking order.
   pub readonly marked: List<Size>,
   marked_by_entrance: List<Int>,
   marked_by_street: List<Int>,
 }
 
-pub spec fn is_news(order: NewOrder, book: Book, shifts: Shifts, mode: Mode, mailbox: Int) -> Bool {
-  mode is :news and order.is_news_at(mailbox, book, shifts.last_worked, shifts.tonight)
+pub spec fn is_news(
+  account: Account,
+  book: Book,
+  shifts: Shifts,
+  mode: Mode,
+  mailbox: Int,
+) -> Bool {
+  mode is :news and is_news_at(account, mailbox, book, shifts.last_worked, shifts.tonight)
 }
 
 spec fn is_reordered(book: Book, shifts: Shifts, mode: Mode, mailbox: Int, title: Int) -> Bool {
-  any order: NewOrder {
-    order.title == title and is_news(order, book, shifts, mode, mailbox)
+  any account: Account {
+    account.title == title and is_news(account, book, shifts, mode, mailbox)
   }
 }
 
@@ -76,9 +83,9 @@ pub spec fn Comparison.is_for(self, book: Book) -> Bool {
   @before.is_for(book, @shifts.round_before(@mode))
     and @tonight.is_for(book, :on(@shifts.tonight))
     and @reordered.size == book.mailboxes.size
-    and every at, orders in @reordered {
-      every order: NewOrder {
-        orders.has(order) == is_news(order, book, @shifts, @mode, at)
+    and every at, accounts in @reordered {
+      every account: Account {
+        accounts.has(account) == is_news(account, book, @shifts, @mode, at)
       }
     }
     and every at in 0..book.mailboxes.size {
@@ -128,8 +135,8 @@ pub fn Comparison.new(book: Book, shifts: Shifts, mode: Mode = :changes) -> Comp
   before = Load.new(book, shifts.round_before(mode))
   tonight = Load.new(book, :on(shifts.tonight))
   reordered = match mode {
-    :changes => List.filled(book.mailboxes.size, List<NewOrder>())
-    :news => weekly_order.new_orders(book, shifts.last_worked, shifts.tonight)
+    :changes => List.filled(book.mailboxes.size, List<Account>())
+    :news => weekly_order.reordered_by_stop(book, shifts.last_worked, shifts.tonight)
   }
 
   marked = differing(before.mailboxes, tonight.mailboxes, reordered)
@@ -168,8 +175,10 @@ pub fn Comparison.new(book: Book, shifts: Shifts, mode: Mode = :changes) -> Comp
     marked_by_street: histogram(streets, book.streets.size),
   }
 
-  prove every at, orders in comparison.reordered {
-    every order: NewOrder { orders.has(order) == is_news(order, book, shifts, mode, at) }
+  prove every at, accounts in comparison.reordered {
+    every account: Account {
+      accounts.has(account) == is_news(account, book, shifts, mode, at)
+    }
   }
 
   prove every at, marks in comparison.marked_by_entrance {
@@ -191,7 +200,7 @@ proof fn mailbox_differs(
   at: Int,
   before: [Int],
   tonight: [Int],
-  reordered: [NewOrder],
+  reordered: [Account],
 ) {
   require before.size == book.titles.size and tonight.size == book.titles.size
   require every title, count in before {
@@ -202,14 +211,14 @@ proof fn mailbox_differs(
     count == copies_sent(book.subscriptions, :on(shifts.tonight), at, title)
   }
 
-  require every order: NewOrder {
-    reordered.has(order) == is_news(order, book, shifts, mode, at)
+  require every account: Account {
+    reordered.has(account) == is_news(account, book, shifts, mode, at)
   }
 
   claim (before != tonight or not reordered.is_empty()) == papers_differ(book, shifts, mode, at)
 
-  prove every order in reordered {
-    order.title < book.titles.size and title_differs(book, shifts, mode, at, order.title)
+  prove every account in reordered {
+    account.title < book.titles.size and title_differs(book, shifts, mode, at, account.title)
   }
 }
 
@@ -239,7 +248,7 @@ pub fn Comparison.marks_at(self, place: Place) -> Int {
   }
 }
 
-fn differing(before: [Counts], after: [Counts], reordered: [List<NewOrder>]) -> List<Size> {
+fn differing(before: [Counts], after: [Counts], reordered: [List<Account>]) -> List<Size> {
   require before.size == after.size and before.size == reordered.size
 
   claim result == range_list(0, before.size)
@@ -299,12 +308,12 @@ pub fn Comparison.counts_at(self, place: Place) -> List<Count> {
     if @is_for(book) and book.has(place) { are_counts_at(result, book, @shifts, @mode, place) }
   }
 
-  pair_up(@before.at(place), @tonight.at(place), @reordered_at(place))
+  pair_up(@before.at(place), @tonight.at(place), @titles_reordered_at(place))
 }
 
 // Returns the titles that have news at a stop because of a weekly order.
-pub fn Comparison.reordered_at(self, place: Place) -> List<Size> {
-  if place is :mailbox(at) { @reordered[at].map(order => order.title) } else { [] }
+pub fn Comparison.titles_reordered_at(self, place: Place) -> List<Size> {
+  if place is :mailbox(at) { @reordered[at].map(account => account.title) } else { [] }
 }
 
 // The titles in `kept` are listed even if both of their counts are zero.

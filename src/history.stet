@@ -2,7 +2,7 @@
 import time { Date }
 import ./editions { Editions }
 import ./nights { Weekdays, first_date, last_date, weekday_of }
-import ./subscription { Order }
+import ./subscription { Account, Order }
 
 // `ends` has, for each weekday, the latest end of the lines for it that have begun by `first`.
 data Entry { first: Date, ends: [Date?; 7] }
@@ -38,22 +38,18 @@ spec fn line_takes(line: Order, day: Int, night: Date) -> Bool {
 }
 
 // The same, by the book's lines.
-pub spec fn is_taken(lines: [Order], home: Size, title: Size, day: Int, night: Date) -> Bool {
-  any line in lines {
-    line.home == home and line.title == title and line_takes(line, day, night)
-  }
+pub spec fn is_taken(lines: [Order], account: Account, day: Int, night: Date) -> Bool {
+  any line in lines { account.owns(line) and line_takes(line, day, night) }
 }
 
-pub spec fn History.is_of(self, lines: [Order], home: Size, title: Size) -> Bool {
-  every day in 0..7, night: Date {
-    @takes(day, night) == is_taken(lines, home, title, day, night)
-  }
+pub spec fn History.is_of(self, lines: [Order], account: Account) -> Bool {
+  every day in 0..7, night: Date { @takes(day, night) == is_taken(lines, account, day, night) }
 }
 
 // Returns whether, on the night before a line began, the household took any of its weekdays.
 pub spec fn carries_on(line: Order, lines: [Order]) -> Bool {
   line.span.first?.plus_days(-1) is some(eve) and any day in 0..7 {
-    line.weekdays.is_included[day] and is_taken(lines, line.home, line.title, day, eve)
+    line.weekdays.is_included[day] and is_taken(lines, line.account(), day, eve)
   }
 }
 
@@ -64,7 +60,7 @@ pub spec fn is_history_if_carried_on(
   lines: [Order],
 ) -> Bool {
   if history is some(known) {
-    carries_on(line, lines) and known.is_of(lines, line.home, line.title)
+    carries_on(line, lines) and known.is_of(lines, line.account())
   } else {
     not carries_on(line, lines)
   }
@@ -113,29 +109,26 @@ fn extended(ends: [Date?; 7], line: Order) -> [Date?; 7] {
   later
 }
 
-// Returns the history for each pair of a mailbox and a title that has several lines. A line
-// that stands alone has no other's habit to carry on.
-fn by_household(lines: [Order]) -> Map<(Size, Size), Frozen<History>> {
-  claim every key, history in result { history.is_of(lines, key.0, key.1) }
-  claim every line in lines {
-    result.has((line.home, line.title)) or not carries_on(line, lines)
-  }
+// Returns the history of each account that has several lines. A line that stands alone has no
+// other's habit to carry on.
+fn by_account(lines: [Order]) -> Map<Account, Frozen<History>> {
+  claim every account, history in result { history.is_of(lines, account) }
+  claim every line in lines { result.has(line.account()) or not carries_on(line, lines) }
 
-  var histories = Map<(Size, Size), Frozen<History>>()
-  groups = lines.group_by(line => (line.home, line.title))
+  var histories = Map<Account, Frozen<History>>()
+  groups = lines.group_by(line => line.account())
   prove every line in lines {
-    groups.get((line.home, line.title)) is some(own)
-      and (own.size > 1 or not carries_on(line, lines))
+    groups.get(line.account()) is some(own) and (own.size > 1 or not carries_on(line, lines))
   } by {
-    needs_another(line, lines, groups[(line.home, line.title)])
+    needs_another(line, lines, groups[line.account()])
   }
 
-  for key, own in groups {
+  for account, own in groups {
     invariant every seen, group in groups {
       _rest.has(seen) or group.size <= 1 or histories.has(seen)
     }
 
-    if own.size > 1 { histories[key] = Frozen.of(History.new(own)) }
+    if own.size > 1 { histories[account] = Frozen.of(History.new(own)) }
   }
 
   histories
@@ -144,7 +137,7 @@ fn by_household(lines: [Order]) -> Map<(Size, Size), Frozen<History>> {
 proof fn needs_another(line: Order, lines: [Order], own: [Order]) {
   require lines.has(line)
   require every other in lines {
-    if other.home == line.home and other.title == line.title { own.has(other) }
+    if line.account().owns(other) { own.has(other) }
   }
 
   claim own.size > 1 or not carries_on(line, lines)
@@ -155,9 +148,9 @@ pub fn carried_on(lines: [Order]) -> List<Frozen<History>?> {
   claim result.size == lines.size
   claim every at, history in result { is_history_if_carried_on(history, lines[at], lines) }
 
-  histories = by_household(lines)
+  histories = by_account(lines)
   lines.map(line => {
-    history = try histories.get((line.home, line.title))
+    history = try histories.get(line.account())
     if history.is_carried_on_by(line) { history } else { none }
   })
 }
@@ -177,7 +170,7 @@ fn History.end_for(self, day: Size, night: Date) -> Date? {
 
 fn History.is_carried_on_by(self, line: Order) -> Bool {
   claim every lines: List<Order> {
-    if @is_of(lines, line.home, line.title) { result == carries_on(line, lines) }
+    if @is_of(lines, line.account()) { result == carries_on(line, lines) }
   }
 
   eve = line.span.first?.plus_days(-1) else return false

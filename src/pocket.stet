@@ -136,7 +136,7 @@ fn Slip.add_place(edit self, prefix: Str, book: Book, place: Place) {
 // A title that doesn't differ is listed too, so that the slip says all that goes in the mailbox.
 fn Slip.add_papers(edit self, book: Book, comparison: Comparison, stop: Size, remarks: [Remark]) {
   tonight = comparison.shifts.tonight
-  reordered = comparison.reordered_at(:mailbox(stop))
+  reordered = comparison.titles_reordered_at(:mailbox(stop))
   for count in comparison.counts_at(:mailbox(stop)) {
     @add_count("    ", count.text(book))
     if count.tonight == count.before and not reordered.has(count.title) { continue }

@@ -3,8 +3,8 @@ import time { Date }
 import ./book { Book }
 import ./comparison { Mode, Shifts }
 import ./nights { Span }
-import ./subscription { Destination, Order, Subscription }
-import ./weekly_order { NewOrder, Portion, Portions, portions_of }
+import ./subscription { Account, Destination, Order, Subscription }
+import ./weekly_order { Portion, Portions, portions_of }
 
 // `through` is none if there's no end. `household` is the home of a paper that was moved here, and
 // is none at a household's own mailbox.
@@ -22,27 +22,24 @@ pub type Reason =
   | no_edition(Date)
 
 // Returns whether any of a household's lines for a title has dates that include a night.
-spec fn is_subscribed(lines: [Order], home: Size, title: Size, night: Date) -> Bool {
-  any order in lines {
-    order.home == home and order.title == title and order.span.has(night)
-  }
+spec fn is_subscribed(lines: [Order], account: Account, night: Date) -> Bool {
+  any order in lines { account.owns(order) and order.span.has(night) }
 }
 
-// Who subscribes to what on each of the two nights, as pairs of a mailbox and a title.
+// Who subscribes to what on each of the two nights.
 pub type Subscribers {
-  last_worked: Set<(Size, Size)>,
-  tonight: Set<(Size, Size)>,
+  last_worked: Set<Account>,
+  tonight: Set<Account>,
   // What each takes tonight. It's empty except for the news.
-  portions: Map<(Size, Size), Portions>,
+  portions: Map<Account, Portions>,
 }
 
 pub spec fn Subscribers.is_for(self, book: Book, shifts: Shifts, mode: Mode) -> Bool {
-  every home: Size, title: Size {
-    @last_worked.has((home, title)) == is_subscribed(book.orders, home, title, shifts.last_worked)
-      and @tonight.has((home, title)) == is_subscribed(book.orders, home, title, shifts.tonight)
+  every account: Account {
+    @last_worked.has(account) == is_subscribed(book.orders, account, shifts.last_worked)
+      and @tonight.has(account) == is_subscribed(book.orders, account, shifts.tonight)
       and if mode is :news {
-        (@portions.get((home, title))?.value else [])
-          == portions_of(book.orders, home, title, shifts.tonight)
+        (@portions.get(account)?.value else []) == portions_of(book.orders, account, shifts.tonight)
       } else {
         true
       }
@@ -64,16 +61,15 @@ pub fn Subscribers.new(book: Book, shifts: Shifts, mode: Mode) -> Subscribers {
 }
 
 // Returns what the news says of a different weekly order, at its home or at a cabin.
-pub fn Subscribers.new_order(self, order: NewOrder, mailbox: Size) -> Reason {
+pub fn Subscribers.new_order(self, account: Account, mailbox: Size) -> Reason {
   claim every book: Book, shifts: Shifts {
-    if @is_for(book, shifts, :news) { result.gives_order(book, order, mailbox, shifts.tonight) }
+    if @is_for(book, shifts, :news) { result.gives_order(book, account, mailbox, shifts.tonight) }
   }
 
-  NewOrder { home, title } = order
-  if @tonight.has((home, title)) {
-    :now_takes(household_at(mailbox, home), @portions_for(home, title))
+  if @tonight.has(account) {
+    :now_takes(household_at(mailbox, account.home), @portions_for(account))
   } else {
-    :ended(household_at(mailbox, home))
+    :ended(household_at(mailbox, account.home))
   }
 }
 
@@ -81,22 +77,22 @@ fn household_at(mailbox: Size, home: Size) -> Size? {
   if mailbox == home { none } else { home }
 }
 
-fn Subscribers.portions_for(self, home: Size, title: Size) -> Portions {
-  @portions.get((home, title)) else Frozen.of(List<Portion>())
+fn Subscribers.portions_for(self, account: Account) -> Portions {
+  @portions.get(account) else Frozen.of(List<Portion>())
 }
 
-fn subscribers_on(book: Book, night: Date) -> Set<(Size, Size)> {
-  claim every home: Size, title: Size {
-    result.has((home, title)) == is_subscribed(book.orders, home, title, night)
+fn subscribers_on(book: Book, night: Date) -> Set<Account> {
+  claim every account: Account {
+    result.has(account) == is_subscribed(book.orders, account, night)
   }
 
-  var subscribers = Set<(Size, Size)>()
+  var subscribers = Set<Account>()
   for done, order in book.orders {
-    invariant every home: Size, title: Size {
-      subscribers.has((home, title)) == is_subscribed(book.orders[..done], home, title, night)
+    invariant every account: Account {
+      subscribers.has(account) == is_subscribed(book.orders[..done], account, night)
     }
 
-    if order.span.has(night) { subscribers.add((order.home, order.title)) }
+    if order.span.has(night) { subscribers.add(order.account()) }
   }
 
   subscribers
@@ -107,16 +103,15 @@ fn subscribers_on(book: Book, night: Date) -> Set<(Size, Size)> {
 pub spec fn Reason.gives_order(
   self,
   book: Book,
-  order: NewOrder,
+  account: Account,
   mailbox: Size,
   tonight: Date,
 ) -> Bool {
-  NewOrder { home, title } = order
-  named = if mailbox == home { none } else { some(home) }
-  if is_subscribed(book.orders, home, title, tonight) {
+  named = if mailbox == account.home { none } else { some(account.home) }
+  if is_subscribed(book.orders, account, tonight) {
     self is :now_takes(household, portions)
       and household == named
-      and portions.value == portions_of(book.orders, home, title, tonight)
+      and portions.value == portions_of(book.orders, account, tonight)
   } else {
     self == :ended(named)
   }
@@ -142,8 +137,8 @@ pub spec fn Reason.is_true(
     and order.span.first is some(first)
     and (last_worked < first or before.night_for(paper) is none)
   has_ended = has_gone and order.span.last is some(last) and last < tonight
-  took_title = is_subscribed(book.orders, order.home, order.title, last_worked)
-  takes_title = is_subscribed(book.orders, order.home, order.title, tonight)
+  took_title = is_subscribed(book.orders, order.account(), last_worked)
+  takes_title = is_subscribed(book.orders, order.account(), tonight)
   named = if mailbox == order.home { none } else { some(order.home) }
   match self {
     :new_subscription(household) =>
@@ -162,7 +157,7 @@ pub spec fn Reason.is_true(
     :now_takes(household, portions) => mode is :news
       and household == named
       and (has_begun or (has_ended and takes_title))
-      and portions.value == portions_of(book.orders, order.home, order.title, tonight)
+      and portions.value == portions_of(book.orders, order.account(), tonight)
     :not_on_weekday => mode is :changes and has_gone and not order.weekdays.has(tonight)
     :gone_home(home) =>
       has_gone and home != mailbox and home == order.home and paper.addressed_to(tonight) == home
@@ -256,13 +251,13 @@ pub fn why_begun(
     }
   }
 
-  Order { home, title, .. } = paper.order
-  household = household_at(mailbox, home)
+  account = paper.order.account()
+  household = household_at(mailbox, account.home)
   if mode is :news {
-    return :now_takes(household, subscribers.portions_for(home, title))
+    return :now_takes(household, subscribers.portions_for(account))
   }
 
-  if subscribers.last_worked.has((home, title)) {
+  if subscribers.last_worked.has(account) {
     :changed(household)
   } else {
     :new_subscription(household)
@@ -276,14 +271,14 @@ fn why_not_here(
   mode: Mode,
   mailbox: Size,
 ) -> Reason {
-  Order { home, title, .. } = paper.order
-  household = household_at(mailbox, home)
+  account = paper.order.account()
+  household = household_at(mailbox, account.home)
   match paper.whereabouts(tonight) {
-    :ended if not subscribers.tonight.has((home, title)) => :ended(household)
-    :ended if mode is :news => :now_takes(household, subscribers.portions_for(home, title))
+    :ended if not subscribers.tonight.has(account) => :ended(household)
+    :ended if mode is :news => :now_takes(household, subscribers.portions_for(account))
     :ended => :changed(household)
     :day_off => :not_on_weekday
-    :home => :gone_home(home)
+    :home => :gone_home(account.home)
     :detoured(detour) => :detoured(detour.to, paper.end_of(detour))
     :before_first_paper => panic("the paper has already been delivered, or is detoured")
   }

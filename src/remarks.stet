@@ -5,14 +5,13 @@ import ./load { copies_sent }
 import ./reason {
   Reason, Subscribers, has_come_or_gone, is_first_paper, is_in_force, missed_night, why_begun,
 }
-import ./subscription { Order, Subscription }
-import ./weekly_order { NewOrder }
+import ./subscription { Account, Order, Subscription }
 
 pub data Remark { title: Size, reason: Reason }
 
 spec fn Remark.is_true(self, book: Book, shifts: Shifts, mode: Mode, mailbox: Size) -> Bool {
-  any order: NewOrder {
-    is_news(order, book, shifts, mode, mailbox) and @gives_order(book, order, shifts, mailbox)
+  any account: Account {
+    is_news(account, book, shifts, mode, mailbox) and @gives_order(book, account, shifts, mailbox)
   }
     or any paper in book.subscriptions {
       paper.order.title == @title and @reason.is_true(book, paper, shifts, mode, mailbox)
@@ -40,9 +39,9 @@ spec fn explain_counts(remarks: [List<Remark>], book: Book, shifts: Shifts, mode
 // The same, and that the news gives each different weekly order at each stop where it's news.
 pub spec fn explain(remarks: [List<Remark>], book: Book, shifts: Shifts, mode: Mode) -> Bool {
   explain_counts(remarks, book, shifts, mode) and every at, said in remarks {
-    every order: NewOrder {
-      if is_news(order, book, shifts, mode, at) {
-        any remark in said { remark.gives_order(book, order, shifts, at) }
+    every account: Account {
+      if is_news(account, book, shifts, mode, at) {
+        any remark in said { remark.gives_order(book, account, shifts, at) }
       }
     }
   }
@@ -51,11 +50,11 @@ pub spec fn explain(remarks: [List<Remark>], book: Book, shifts: Shifts, mode: M
 spec fn Remark.gives_order(
   self,
   book: Book,
-  order: NewOrder,
+  account: Account,
   shifts: Shifts,
   mailbox: Size,
 ) -> Bool {
-  @title == order.title and @reason.gives_order(book, order, mailbox, shifts.tonight)
+  @title == account.title and @reason.gives_order(book, account, mailbox, shifts.tonight)
 }
 
 spec fn is_unchanged(
@@ -224,17 +223,17 @@ fn add_new_orders(
   claim explain(remarks, book, shifts, mode)
   claim never panics
 
-  for at, orders in comparison.reordered {
-    for done, order in orders {
+  for at, accounts in comparison.reordered {
+    for done, account in accounts {
       invariant explain_counts(remarks, book, shifts, mode)
 
-      invariant every earlier in orders[..done] {
+      invariant every earlier in accounts[..done] {
         any remark in remarks[at] { remark.gives_order(book, earlier, shifts, at) }
       }
 
       remarks[at].push_unique(Remark {
-        title: order.title,
-        reason: subscribers.new_order(order, at),
+        title: account.title,
+        reason: subscribers.new_order(account, at),
       })
     }
   }

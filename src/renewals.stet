@@ -1,34 +1,33 @@
 // Joins each `takes` line with the lines that renew it.
 import time { Date }
 import ./nights { Span, Weekdays, weekday_of }
-import ./subscription { Copies, Order }
+import ./subscription { Account, Copies, Order }
 
 // What decides whether a line is another's renewal. `first_day` is a day number.
-type Start { home: Size, title: Size, weekdays: Weekdays, copies: Copies, first_day: Int }
+type Start { account: Account, weekdays: Weekdays, copies: Copies, first_day: Int }
 
 fn start_on(order: Order, first_day: Int) -> Start {
-  Order { home, title, weekdays, copies, .. } = order
-  Start { home, title, weekdays, copies, first_day }
+  Start { account: order.account(), weekdays: order.weekdays, copies: order.copies, first_day }
 }
 
-spec fn copies_due(order: Order, home: Size, title: Size, night: Date) -> Int {
+spec fn copies_due(order: Order, account: Account, night: Date) -> Int {
   is_due = order.span.has(night) and order.weekdays.is_included[weekday_of(night)]
-  if is_due and order.home == home and order.title == title { order.copies } else { 0 }
+  if is_due and account.owns(order) { order.copies } else { 0 }
 }
 
 // Returns whether each household is due the same papers from both, on every night.
 pub spec fn have_same_papers(orders: [Order], lines: [Order]) -> Bool {
-  every home: Size, title: Size, night: Date {
-    orders.sum(order => copies_due(order, home, title, night))
-      == lines.sum(order => copies_due(order, home, title, night))
+  every account: Account, night: Date {
+    orders.sum(order => copies_due(order, account, night))
+      == lines.sum(order => copies_due(order, account, night))
   }
 }
 
 // The same, for orders that have a gap where each renewal was.
 spec fn keep_papers(orders: [Order?], lines: [Order]) -> Bool {
-  every home: Size, title: Size, night: Date {
-    orders.sum(slot => if slot is some(order) { copies_due(order, home, title, night) } else { 0 })
-      == lines.sum(order => copies_due(order, home, title, night))
+  every account: Account, night: Date {
+    orders.sum(slot => if slot is some(order) { copies_due(order, account, night) } else { 0 })
+      == lines.sum(order => copies_due(order, account, night))
   }
 }
 
@@ -99,9 +98,9 @@ fn extended(order: Order, renewal: Order) -> Order {
     and renewal.span.has(first)
     and first.day_number() == last.day_number() + 1
 
-  claim every home: Size, title: Size, night: Date {
-    copies_due(result, home, title, night)
-      == copies_due(order, home, title, night) + copies_due(renewal, home, title, night)
+  claim every account: Account, night: Date {
+    copies_due(result, account, night)
+      == copies_due(order, account, night) + copies_due(renewal, account, night)
   }
 
   Order { ..order, span: Span { first: order.span.first, last: renewal.span.last } }

@@ -134,15 +134,13 @@ pub proof fn habit_outlasts_changes(
   require since <= last_worked and order.span.has(last_worked)
   require order.weekdays.has(since) and paper.editions.has(since)
   require every night: Date {
-    if since <= night <= last_worked {
-      is_taken(lines, order.home, order.title, weekday_of(since), night)
-    }
+    if since <= night <= last_worked { is_taken(lines, order.account(), weekday_of(since), night) }
   }
 
   require every night: Date {
     if since <= night <= last_worked
         and paper.editions.has(night)
-        and is_taken(lines, order.home, order.title, weekday_of(night), night) {
+        and is_taken(lines, order.account(), weekday_of(night), night) {
       paper.whereabouts_if_due(night).mailbox(paper.order.home) == stop
     }
   }

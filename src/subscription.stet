@@ -11,6 +11,13 @@ pub type Copies = Int where 1 <= it <= 1_000_000_000
 // `title` and `home` are positions in the book's titles and mailboxes.
 pub data Order { title: Size, home: Size, copies: Copies, weekdays: Weekdays, span: Span }
 
+// One household and one title. All of that household's lines for the title belong to it.
+pub data Account { home: Size, title: Size }
+
+pub fn Order.account(self) -> Account { Account { home: @home, title: @title } }
+
+pub spec fn Account.owns(self, line: Order) -> Bool { line.home == @home and line.title == @title }
+
 // `elsewhere` is an address that isn't on this route.
 pub type Destination = held | mailbox(Size) | elsewhere(Text)
 

@@ -3,7 +3,7 @@ import time { Date }
 import ./book { Book }
 import ./nights { Weekdays }
 import ./round { usual_mailbox }
-import ./subscription { Copies, Order, Subscription }
+import ./subscription { Account, Copies, Order, Subscription }
 
 // What one `takes` line adds to a weekly order.
 pub data Portion { copies: Copies, weekdays: Weekdays }
@@ -13,24 +13,24 @@ pub type Portions = Frozen<List<Portion>>
 
 pub fn Portion.text(self) -> Text { "{@copies} {@weekdays.text()}" }
 
-// A household's lines for a title whose dates include a night, in written order.
-pub spec fn portions_of(lines: [Order], home: Size, title: Size, night: Date) -> [Portion] {
+// An account's lines whose dates include a night, in written order.
+pub spec fn portions_of(lines: [Order], account: Account, night: Date) -> [Portion] {
   lines
-    .filter(line => line.home == home and line.title == title and line.span.has(night))
+    .filter(line => account.owns(line) and line.span.has(night))
     .map(line => Portion { copies: line.copies, weekdays: line.weekdays })
 }
 
-// Returns those for each pair of a mailbox and a title.
-pub fn portions_on(lines: [Order], night: Date) -> Map<(Size, Size), Portions> {
-  claim every home: Size, title: Size {
-    (result.get((home, title))?.value else []) == portions_of(lines, home, title, night)
+// Returns those for each account.
+pub fn portions_on(lines: [Order], night: Date) -> Map<Account, Portions> {
+  claim every account: Account {
+    (result.get(account)?.value else []) == portions_of(lines, account, night)
   }
 
-  var portions = Map<(Size, Size), Portions>()
+  var portions = Map<Account, Portions>()
   for line in lines {
-    Order { home, title, copies, weekdays, span } = line
+    Order { copies, weekdays, span, .. } = line
     if span.has(night) {
-      edit own = portions.get_or_insert_by((home, title), () => Frozen.of(List<Portion>()))
+      edit own = portions.get_or_insert_by(line.account(), () => Frozen.of(List<Portion>()))
       own.edit_value(list => list.push(Portion { copies, weekdays }))
     }
   }
@@ -39,122 +39,127 @@ pub fn portions_on(lines: [Order], night: Date) -> Map<(Size, Size), Portions> {
 }
 
 // The copies on one weekday, from the lines whose dates include a night. Monday is 0.
-spec fn copies_ordered(lines: [Order], home: Int, title: Int, night: Date, day: Int) -> Int {
+spec fn copies_ordered(lines: [Order], account: Account, night: Date, day: Int) -> Int {
   claim 0 <= day < 7 or result == 0
 
   lines.sum(line => {
-    is_own = line.home == home and line.title == title and line.span.has(night)
+    is_own = account.owns(line) and line.span.has(night)
     if is_own and line.weekdays.is_included.get(day) == true { line.copies } else { 0 }
   })
 }
 
-pub spec fn order_differs(book: Book, home: Int, title: Int, before: Date, after: Date) -> Bool {
+pub spec fn order_differs(book: Book, account: Account, before: Date, after: Date) -> Bool {
   opaque
 
-  claim if result { home < book.mailboxes.size and title < book.titles.size }
+  claim if result {
+    account.home < book.mailboxes.size and account.title < book.titles.size
+  }
 
   any day in 0..7 {
-    copies_ordered(book.orders, home, title, before, day)
-      != copies_ordered(book.orders, home, title, after, day)
+    copies_ordered(book.orders, account, before, day)
+      != copies_ordered(book.orders, account, after, day)
   }
 }
 
-// A household and a title whose weekly order differs.
-pub data NewOrder { home: Size, title: Size }
-
 // A different weekly order is news at its home, and at each cabin where one of its lines is
 // expected.
-pub spec fn NewOrder.is_news_at(
-  self,
+pub spec fn is_news_at(
+  account: Account,
   mailbox: Int,
   book: Book,
   last_worked: Date,
   tonight: Date,
 ) -> Bool {
-  order_differs(book, @home, @title, last_worked, tonight)
-    and (mailbox == @home
-      or any paper in book.subscriptions { @is_expected(paper, mailbox, last_worked) })
+  order_differs(book, account, last_worked, tonight)
+    and (mailbox == account.home
+      or any paper in book.subscriptions { is_expected(account, paper, mailbox, last_worked) })
 }
 
-spec fn NewOrder.is_expected(self, paper: Subscription, mailbox: Int, last_worked: Date) -> Bool {
-  paper.order.home == @home
-    and paper.order.title == @title
-    and usual_mailbox(paper, last_worked) is some(at)
-    and at == mailbox
+spec fn is_expected(
+  account: Account,
+  paper: Subscription,
+  mailbox: Int,
+  last_worked: Date,
+) -> Bool {
+  account.owns(paper.order) and usual_mailbox(paper, last_worked) is some(at) and at == mailbox
 }
 
-// Returns the weekly orders that are news at each mailbox.
-pub fn new_orders(book: Book, last_worked: Date, tonight: Date) -> List<List<NewOrder>> {
+// Returns, for each mailbox, the accounts whose different weekly order is news there.
+pub fn reordered_by_stop(book: Book, last_worked: Date, tonight: Date) -> List<List<Account>> {
   claim result.size == book.mailboxes.size
-  claim every at, orders in result {
-    every order: NewOrder {
-      orders.has(order) == order.is_news_at(at, book, last_worked, tonight)
+  claim every at, accounts in result {
+    every account: Account {
+      accounts.has(account) == is_news_at(account, at, book, last_worked, tonight)
     }
   }
 
-  reordered = reordered_titles(book, last_worked, tonight)
-  var orders =
-    List.filled_by(reordered.size, home => reordered[home].map(title => NewOrder { home, title }))
+  by_home = reordered_by_home(book, last_worked, tonight)
+  var by_stop = by_home
   for done, paper in book.subscriptions {
-    invariant every at, listed in orders {
-      every order: NewOrder {
-        listed.has(order)
-          == (order_differs(book, order.home, order.title, last_worked, tonight)
-            and (at == order.home or any earlier in book.subscriptions[..done] {
-              order.is_expected(earlier, at, last_worked)
+    invariant by_stop.size == book.mailboxes.size
+    invariant every at, listed in by_stop {
+      every account: Account {
+        listed.has(account)
+          == (order_differs(book, account, last_worked, tonight)
+            and (at == account.home or any earlier in book.subscriptions[..done] {
+              is_expected(account, earlier, at, last_worked)
             }))
       }
     }
 
-    Order { home, title, .. } = paper.order
-    if reordered[home].has(title) and usual_mailbox(paper, last_worked) is some(mailbox) {
-      orders[mailbox].push_unique(NewOrder { home, title })
+    account = paper.order.account()
+    if by_home[account.home].has(account) and usual_mailbox(paper, last_worked) is some(mailbox) {
+      by_stop[mailbox].push_unique(account)
     }
   }
 
-  orders
+  by_stop
 }
 
-// Returns the titles, for each mailbox, whose weekly order differs between two nights.
-fn reordered_titles(book: Book, before: Date, after: Date) -> List<List<Size>> {
+// Returns, for each mailbox, its own accounts whose weekly order differs between two nights.
+fn reordered_by_home(book: Book, before: Date, after: Date) -> List<List<Account>> {
   claim result.size == book.mailboxes.size
-  claim every home, titles in result {
-    every title: Size {
-      titles.has(title) == order_differs(book, home, title, before, after)
+  claim every home, accounts in result {
+    every account: Account {
+      accounts.has(account)
+        == (account.home == home and order_differs(book, account, before, after))
     }
   }
 
-  var reordered = List.filled(book.mailboxes.size, List<Size>())
+  var reordered = List.filled(book.mailboxes.size, List<Account>())
   gained = gains(book.orders, before, after)
-  for (home, title, day), gain in gained {
-    invariant every at, titles in reordered {
-      every listed in titles { order_differs(book, at, listed, before, after) }
+  for (account, day), gain in gained {
+    invariant every at, accounts in reordered {
+      every listed in accounts {
+        listed.home == at and order_differs(book, listed, before, after)
+      }
     }
 
-    invariant every key, more in gained {
-      if more != 0 and not _rest.has(key) { reordered.get(key.0)?.has(key.1) == true }
+    invariant every (seen, weekday), more in gained {
+      if more != 0 and not _rest.has((seen, weekday)) {
+        reordered.get(seen.home)?.has(seen) == true
+      }
     }
 
-    prove if gain != 0 { order_differs(book, home, title, before, after) } by {
-      prove copies_ordered(book.orders, home, title, before, day)
-        != copies_ordered(book.orders, home, title, after, day)
+    prove if gain != 0 { order_differs(book, account, before, after) } by {
+      prove copies_ordered(book.orders, account, before, day)
+        != copies_ordered(book.orders, account, after, day)
     }
 
-    if gain != 0 { reordered[home].push_unique(title) }
+    if gain != 0 { reordered[account.home].push_unique(account) }
   }
 
   reordered
 }
 
-// Returns how many more copies are ordered on the second night, by mailbox, title and weekday.
-fn gains(lines: [Order], before: Date, after: Date) -> Map<(Size, Size, Size), Int> {
-  claim every home: Size, title: Size, day: Size {
-    (result.get((home, title, day)) else 0)
-      == copies_ordered(lines, home, title, after, day)
-        - copies_ordered(lines, home, title, before, day)
+// Returns how many more copies are ordered on the second night, by account and weekday.
+fn gains(lines: [Order], before: Date, after: Date) -> Map<(Account, Size), Int> {
+  claim every account: Account, day: Size {
+    (result.get((account, day)) else 0)
+      == copies_ordered(lines, account, after, day) - copies_ordered(lines, account, before, day)
   }
 
-  var gained = Map<(Size, Size, Size), Int>()
+  var gained = Map<(Account, Size), Int>()
   for line in lines {
     if line.span.has(before) == line.span.has(after) { continue }
     add_line(
@@ -167,25 +172,20 @@ fn gains(lines: [Order], before: Date, after: Date) -> Map<(Size, Size, Size), I
   gained
 }
 
-fn add_line(edit gained: Map<(Size, Size, Size), Int>, line: Order, gain: Int) {
-  claim every home: Size, title: Size, day: Size {
-    is_own =
-      home == line.home and title == line.title and line.weekdays.is_included.get(day) == true
-    (gained.get((home, title, day)) else 0)
-      == ((old gained).get((home, title, day)) else 0) + if is_own { gain } else { 0 }
+fn add_line(edit gained: Map<(Account, Size), Int>, line: Order, gain: Int) {
+  claim every account: Account, day: Size {
+    is_own = account.owns(line) and line.weekdays.is_included.get(day) == true
+    (gained.get((account, day)) else 0)
+      == ((old gained).get((account, day)) else 0) + if is_own { gain } else { 0 }
   }
 
   for done, is_included in line.weekdays.is_included {
-    invariant every home: Size, title: Size, day: Size {
-      is_own =
-        home == line.home and title == line.title and line.weekdays.is_included.get(day) == true
-      (gained.get((home, title, day)) else 0)
-        == ((old gained).get((home, title, day)) else 0)
-          + if is_own and day < done { gain } else { 0 }
+    invariant every account: Account, day: Size {
+      is_own = account.owns(line) and line.weekdays.is_included.get(day) == true
+      (gained.get((account, day)) else 0)
+        == ((old gained).get((account, day)) else 0) + if is_own and day < done { gain } else { 0 }
     }
 
-    if is_included {
-      gained.get_or_insert((line.home, line.title, done), 0) += gain
-    }
+    if is_included { gained.get_or_insert((line.account(), done), 0) += gain }
   }
 }

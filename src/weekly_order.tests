@@ -3,7 +3,8 @@ import ./helpers { book_with, january }
 
 // Returns the titles whose weekly order differs between the 4th and the 5th.
 fn reordered_by(lines: Str) -> List<Size> {
-  reordered_titles(book_file.parse(book_with(lines)), january(4), january(5))[0]
+  reordered_by_home(book_file.parse(book_with(lines)), january(4), january(5))[0]
+    .map(account => account.title)
 }
 
 test "a weekly order is the copies on each weekday, however the lines are written" {
