@@ -4,7 +4,7 @@ import ./book { Book }
 import ./comparison { Mode, Shifts }
 import ./nights { Span }
 import ./subscription { Account, Destination, Order, Subscription }
-import ./weekly_order { Portion, Portions, portions_of }
+import ./weekly_order { Portion, Portions, is_subscribed, portions_of }
 
 // `through` is none if there's no end. `household` is the home of a paper that was moved here, and
 // is none at a household's own mailbox.
@@ -21,64 +21,71 @@ pub type Reason =
   | detoured(to: Destination, through: Date?)
   | no_edition(Date)
 
-// Returns whether any of a household's lines for a title has dates that include a night.
-spec fn is_subscribed(lines: [Order], account: Account, night: Date) -> Bool {
-  any order in lines { account.owns(order) and order.span.has(night) }
-}
-
-// Who subscribes to what on each of the two nights.
-pub type Subscribers {
-  last_worked: Set<Account>,
-  tonight: Set<Account>,
-  // What each takes tonight. It's empty except for the news.
-  portions: Map<Account, Portions>,
-}
+// What each view needs to know of the accounts, to say why a line has begun or ended. The changes
+// ask which have a line on each night, and the news asks what each takes tonight.
+pub type Subscribers =
+  | changes(last_worked: Set<Account>, tonight: Set<Account>)
+  | news(tonight: Map<Account, Portions>)
 
 pub spec fn Subscribers.is_for(self, book: Book, shifts: Shifts, mode: Mode) -> Bool {
-  every account: Account {
-    @last_worked.has(account) == is_subscribed(book.orders, account, shifts.last_worked)
-      and @tonight.has(account) == is_subscribed(book.orders, account, shifts.tonight)
-      and if mode is :news {
-        (@portions.get(account)?.value else []) == portions_of(book.orders, account, shifts.tonight)
-      } else {
-        true
-      }
+  match self {
+    :changes(last_worked, tonight) => mode is :changes and every account: Account {
+      last_worked.has(account) == is_subscribed(book.orders, account, shifts.last_worked)
+        and tonight.has(account) == is_subscribed(book.orders, account, shifts.tonight)
+    }
+    :news(tonight) => mode is :news and every account: Account {
+      tonight.has(account) == is_subscribed(book.orders, account, shifts.tonight)
+        and (tonight.get(account)?.value else [])
+          == portions_of(book.orders, account, shifts.tonight)
+    }
   }
 }
 
 pub fn Subscribers.new(book: Book, shifts: Shifts, mode: Mode) -> Subscribers {
   claim result.is_for(book, shifts, mode)
 
-  Subscribers {
-    last_worked: subscribers_on(book, shifts.last_worked),
-    tonight: subscribers_on(book, shifts.tonight),
-    portions: if mode is :news {
-      weekly_order.portions_on(book.orders, shifts.tonight)
-    } else {
-      Map()
-    },
+  match mode {
+    :changes =>
+      :changes(subscribers_on(book, shifts.last_worked), subscribers_on(book, shifts.tonight))
+    :news => :news(weekly_order.portions_on(book.orders, shifts.tonight))
   }
 }
 
-// Returns what the news says of a different weekly order, at its home or at a cabin.
-pub fn Subscribers.new_order(self, account: Account, mailbox: Size) -> Reason {
+// Returns what's said at a mailbox when one of an account's lines brings its first paper.
+pub fn Subscribers.why_begun(self, account: Account, mailbox: Size) -> Reason {
+  claim every book: Book, paper: Subscription, shifts: Shifts, mode: Mode {
+    if @is_for(book, shifts, mode)
+        and account.owns(paper.order)
+        and is_first_paper(paper, shifts, mode, mailbox) {
+      result.is_true(book, paper, shifts, mode, mailbox)
+    }
+  }
+
+  household = household_at(mailbox, account)
+  match self {
+    :changes(last_worked, _) if last_worked.has(account) => :changed(household)
+    :changes(_, _) => :new_subscription(household)
+    :news(tonight) => :now_takes(household, tonight.get(account) else Frozen.of(List<Portion>()))
+  }
+}
+
+// Returns what's said at a mailbox when one of an account's lines has ended. The news says the same
+// of any different weekly order.
+pub fn Subscribers.what_remains(self, account: Account, mailbox: Size) -> Reason {
   claim every book: Book, shifts: Shifts {
     if @is_for(book, shifts, :news) { result.gives_order(book, account, mailbox, shifts.tonight) }
   }
 
-  if @tonight.has(account) {
-    :now_takes(household_at(mailbox, account.home), @portions_for(account))
-  } else {
-    :ended(household_at(mailbox, account.home))
+  household = household_at(mailbox, account)
+  match self {
+    :changes(_, tonight) if tonight.has(account) => :changed(household)
+    :news(tonight) if tonight.get(account) is some(portions) => :now_takes(household, portions)
+    :changes(_, _) | :news(_) => :ended(household)
   }
 }
 
-fn household_at(mailbox: Size, home: Size) -> Size? {
-  if mailbox == home { none } else { home }
-}
-
-fn Subscribers.portions_for(self, account: Account) -> Portions {
-  @portions.get(account) else Frozen.of(List<Portion>())
+fn household_at(mailbox: Size, account: Account) -> Size? {
+  if mailbox == account.home { none } else { account.home }
 }
 
 fn subscribers_on(book: Book, night: Date) -> Set<Account> {
@@ -215,7 +222,7 @@ pub fn Reason.new(
   } else if paper.delivered_to(shifts.tonight) == mailbox {
     why_here(paper, subscribers, shifts, mode)
   } else {
-    why_not_here(paper, subscribers, shifts.tonight, mode, mailbox)
+    why_not_here(paper, subscribers, shifts.tonight, mailbox)
   }
 }
 
@@ -226,7 +233,7 @@ fn why_here(paper: Subscription, subscribers: Subscribers, shifts: Shifts, mode:
   }
 
   match shifts.round_before(mode).whereabouts(paper) {
-    :before_first_paper => why_begun(paper, subscribers, mode, home)
+    :before_first_paper => subscribers.why_begun(paper.order.account(), home)
     :day_off => :comes_on_weekday
     :detoured(detour) => :back(detour.to)
     :ended | :home => panic("the paper has come home since an earlier night")
@@ -239,46 +246,16 @@ pub fn is_first_paper(paper: Subscription, shifts: Shifts, mode: Mode, mailbox: 
     and shifts.round_before(mode).whereabouts(paper) is :before_first_paper
 }
 
-pub fn why_begun(
-  paper: Subscription,
-  subscribers: Subscribers,
-  mode: Mode,
-  mailbox: Size,
-) -> Reason {
-  claim every book: Book, shifts: Shifts {
-    if subscribers.is_for(book, shifts, mode) and is_first_paper(paper, shifts, mode, mailbox) {
-      result.is_true(book, paper, shifts, mode, mailbox)
-    }
-  }
-
-  account = paper.order.account()
-  household = household_at(mailbox, account.home)
-  if mode is :news {
-    return :now_takes(household, subscribers.portions_for(account))
-  }
-
-  if subscribers.last_worked.has(account) {
-    :changed(household)
-  } else {
-    :new_subscription(household)
-  }
-}
-
 fn why_not_here(
   paper: Subscription,
   subscribers: Subscribers,
   tonight: Date,
-  mode: Mode,
   mailbox: Size,
 ) -> Reason {
-  account = paper.order.account()
-  household = household_at(mailbox, account.home)
   match paper.whereabouts(tonight) {
-    :ended if not subscribers.tonight.has(account) => :ended(household)
-    :ended if mode is :news => :now_takes(household, subscribers.portions_for(account))
-    :ended => :changed(household)
+    :ended => subscribers.what_remains(paper.order.account(), mailbox)
     :day_off => :not_on_weekday
-    :home => :gone_home(account.home)
+    :home => :gone_home(paper.order.home)
     :detoured(detour) => :detoured(detour.to, paper.end_of(detour))
     :before_first_paper => panic("the paper has already been delivered, or is detoured")
   }

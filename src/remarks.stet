@@ -2,9 +2,7 @@
 import ./book { Book }
 import ./comparison { Comparison, Mode, Shifts, is_news }
 import ./load { copies_sent }
-import ./reason {
-  Reason, Subscribers, has_come_or_gone, is_first_paper, is_in_force, missed_night, why_begun,
-}
+import ./reason { Reason, Subscribers, has_come_or_gone, is_first_paper, is_in_force, missed_night }
 import ./subscription { Account, Order, Subscription }
 
 pub data Remark { title: Size, reason: Reason }
@@ -141,7 +139,7 @@ pub fn by_mailbox(book: Book, comparison: Comparison) -> List<List<Remark>> {
 
       // "moved here" doesn't explain a copy that wouldn't have come to its home before either.
       if explains_change and mailbox != home and is_first_paper(paper, shifts, mode, mailbox) {
-        why = why_begun(paper, subscribers, mode, mailbox)
+        why = subscribers.why_begun(paper.order.account(), mailbox)
         prove why.is_true(book, paper, shifts, mode, mailbox)
         remarks[mailbox].push_unique(Remark { title, reason: why })
       }
@@ -233,7 +231,7 @@ fn add_new_orders(
 
       remarks[at].push_unique(Remark {
         title: account.title,
-        reason: subscribers.new_order(account, at),
+        reason: subscribers.what_remains(account, at),
       })
     }
   }

@@ -13,6 +13,11 @@ pub type Portions = Frozen<List<Portion>>
 
 pub fn Portion.text(self) -> Text { "{@copies} {@weekdays.text()}" }
 
+// Returns whether any of an account's lines has dates that include a night.
+pub spec fn is_subscribed(lines: [Order], account: Account, night: Date) -> Bool {
+  any order in lines { account.owns(order) and order.span.has(night) }
+}
+
 // An account's lines whose dates include a night, in written order.
 pub spec fn portions_of(lines: [Order], account: Account, night: Date) -> [Portion] {
   lines
@@ -20,8 +25,9 @@ pub spec fn portions_of(lines: [Order], account: Account, night: Date) -> [Porti
     .map(line => Portion { copies: line.copies, weekdays: line.weekdays })
 }
 
-// Returns those for each account.
+// Returns those for each account that has any.
 pub fn portions_on(lines: [Order], night: Date) -> Map<Account, Portions> {
+  claim every account: Account { result.has(account) == is_subscribed(lines, account, night) }
   claim every account: Account {
     (result.get(account)?.value else []) == portions_of(lines, account, night)
   }
