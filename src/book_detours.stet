@@ -85,12 +85,7 @@ fn Draft.destination_of(self, request: Request) -> Destination {
       :mailbox(cabin)
     }
     :forward(address) => {
-      // Otherwise that mailbox would be walked past.
-      if @plain_addresses.has(plain_words(address)) {
-        fail problem("that's on this route, so use 'move'")
-      }
-
-      refuse_mistakes_in(address)
+      if @mistake_in_forward(address) is some(message) { fail problem(message) }
       :elsewhere(address)
     }
   }

@@ -14,6 +14,8 @@ fn Draft.first_spelling(edit self, address: Str) -> Text {
   @first_spelling_by_address.get_or_insert(unicode.name_key(address), address)
 }
 
+const on_this_route = "that's on this route, so use 'move'"
+
 const through_in_address =
   "put 'through' before 'to', as in: from DATE through DATE to ADDRESS. Or reword the address"
 
@@ -27,38 +29,50 @@ const only_in_address =
 
 const slash_in_address = "a forward's address can't have a space beside a slash. For a mailbox on this route, use 'move'. Otherwise write a comma"
 
-// An end or a title that's written after 'to' would be ignored, and a misspelled cabin would be
-// walked past.
-fn refuse_mistakes_in(address: Str) {
+// Returns why a forward's address is refused, if it is. An end or a title that's written after 'to'
+// would be ignored, and a cabin on the route would be walked past.
+//
+// An address may have several mistakes, and the first one here picks the message. So a hyphenated
+// date is reported before 'until', 'only' and a slash, and any other date after them.
+fn Draft.mistake_in_forward(self, address: Str) -> Str? {
   words = plain_words(address)
-  if words.has("through") { fail problem(through_in_address) }
-  if has_book_date(address) { fail problem(date_in_address) }
-  if words.has("until") { fail problem(until_in_address) }
-  if words.has("only") { fail problem(only_in_address) }
-  if address.contains(" /") or address.contains("/ ") { fail problem(slash_in_address) }
-  if has_other_date(address) { fail problem(date_in_address) }
+  date = find_date(address)
+  if @plain_addresses.has(words) { return on_this_route }
+  if words.has("through") { return through_in_address }
+  if date == :hyphenated { return date_in_address }
+  if words.has("until") { return until_in_address }
+  if words.has("only") { return only_in_address }
+  if address.contains(" /") or address.contains("/ ") { return slash_in_address }
+  if date is not none { return date_in_address }
+  none
 }
 
-const date_breaks =
-  ascii_set_where(byte => not (byte.is_letter() or byte.is_digit() or byte == '-'))
+// No form has to be a real day.
+type DateForm =
+  | hyphenated       // as the book writes one, even if it's mistyped: 2027-01-10 or 2027-001-10
+  | in_numbers       // 10.01.2027 or 2027/1/10
+  | with_month_name  // 10 Jan 2027 or January 10, 2027
 
-// Finds a date as the book writes one, even if it's mistyped, as in 2027-02-30 or 2027-001-10.
-fn has_book_date(address: Str) -> Bool {
-  address.split_in(date_breaks).any(word => {
-    parts = word.trim_chars("-").split('-').list()
-    parts.size == 3 and parts[0].size == 4 and parts.all(part => part.to_u64() is not none)
-  })
+// Returns the first of those forms that an address has. Each has its own rule for where a date may
+// begin and end.
+fn find_date(address: Str) -> DateForm? {
+  // Only ASCII sets this form apart, so it doesn't cover "Rome—2027-001-10".
+  if address.split_in(ascii_gaps).any(word => is_hyphenated_date(word)) { return :hyphenated }
+
+  // Numbers alone can't have a space between them, since "Storgata 12-14, 2000 Lillestrøm" is no
+  // date.
+  if unicode.words(address).any(joined => has_three(plain_words(joined), is_date_in_numbers)) {
+    return :in_numbers
+  }
+
+  if has_three(plain_words(address), is_date_with_month_name) { :with_month_name } else { none }
 }
 
-// Finds a date such as 10.01.2027 or January 10, 2027. Only one that names its month may have
-// spaces, since "Storgata 12-14, 2000 Lillestrøm" isn't one.
-fn has_other_date(address: Str) -> Bool {
-  has_three(plain_words(address), is_date_in_words)
-    or unicode.words(address).any(joined => has_three(plain_words(joined), is_date_in_numbers))
-}
+const ascii_gaps = ascii_set_where(byte => not (byte.is_letter() or byte.is_digit() or byte == '-'))
 
-fn has_three(words: [Text], is_match: fn(Str, Str, Str) -> Bool) -> Bool {
-  any at in 2..words.size { is_match(words[at - 2], words[at - 1], words[at]) }
+fn is_hyphenated_date(word: Str) -> Bool {
+  parts = word.trim_chars("-").split('-').list()
+  parts.size == 3 and is_year(parts[0]) and parts.all(part => part.to_u64() is not none)
 }
 
 fn is_date_in_numbers(first: Str, second: Str, third: Str) -> Bool {
@@ -66,10 +80,14 @@ fn is_date_in_numbers(first: Str, second: Str, third: Str) -> Bool {
     and ((is_year(first) and is_short_number(third)) or (is_short_number(first) and is_year(third)))
 }
 
-fn is_date_in_words(first: Str, second: Str, third: Str) -> Bool {
+fn is_date_with_month_name(first: Str, second: Str, third: Str) -> Bool {
   is_year(third)
     and ((is_short_number(first) and is_month(second))
       or (is_month(first) and is_short_number(second)))
+}
+
+fn has_three(words: [Text], is_match: fn(Str, Str, Str) -> Bool) -> Bool {
+  any at in 2..words.size { is_match(words[at - 2], words[at - 1], words[at]) }
 }
 
 fn is_year(word: Str) -> Bool { word.size == 4 and word.to_u64() is not none }
