@@ -78,7 +78,9 @@ pub spec fn marks_in(book: Book, shifts: Shifts, mode: Mode, place: Place) -> In
     .count(at => book.is_within(at, place) and papers_differ(book, shifts, mode, at))
 }
 
-// Returns whether this is the comparison of its two nights for this book.
+// Returns whether this is the comparison of its two nights for this book. So `marked` has
+// just the mailboxes whose papers differ, each once and in walking order. A street or an entrance
+// counts those that are in it, even if its own totals are the same.
 pub spec fn Comparison.is_for(self, book: Book) -> Bool {
   @before.is_for(book, @shifts.round_before(@mode))
     and @tonight.is_for(book, :on(@shifts.tonight))
@@ -88,11 +90,6 @@ pub spec fn Comparison.is_for(self, book: Book) -> Bool {
         accounts.has(account) == is_news(account, book, @shifts, @mode, at)
       }
     }
-    and every at in 0..book.mailboxes.size {
-      @marked.has(at) == papers_differ(book, @shifts, @mode, at)
-    }
-    and every at in @marked { at < book.mailboxes.size }
-    and every i in 1..@marked.size { @marked[i - 1] < @marked[i] }
     and @marked
       == range_list(0, book.mailboxes.size).filter(at => papers_differ(book, @shifts, @mode, at))
     and @marked_by_entrance.size == book.entrances.size
@@ -108,29 +105,16 @@ pub spec fn Comparison.is_for(self, book: Book) -> Bool {
 pub fn Comparison.new(book: Book, shifts: Shifts, mode: Mode = :changes) -> Comparison {
   claim result.is_for(book)
   claim result.shifts == shifts and result.mode == mode
-  claim if mode is :changes { result.before == Load.new(book, :on(shifts.last_worked)) }
-  claim if mode is :news {
-    result.before == Load.new(book, :usual(shifts.last_worked, shifts.tonight))
-  }
 
-  claim result.tonight == Load.new(book, :on(shifts.tonight))
-
-  claim every at in 0..book.mailboxes.size {
-    result.marked.has(at) == papers_differ(book, shifts, mode, at)
-  }
-
-  claim every at in result.marked { at < book.mailboxes.size }
-  claim every i in 1..result.marked.size { result.marked[i - 1] < result.marked[i] }
-
-  // A street or an entrance is marked for the mailboxes in it, even if its own totals are the same.
-  claim every at in 0..book.entrances.size {
-    result.marks_at(:entrance(at)) == result.marked.count(box => book.mailboxes[box].entrance == at)
-  }
-
-  claim every at in 0..book.streets.size {
-    result.marks_at(:street(at))
-      == result.marked.count(box => book.entrances[book.mailboxes[box].entrance].street == at)
-  }
+  // `is_for` and the code both get this round from `round_before`, so it's spelled out here.
+  claim result.before.is_for(
+    book,
+    if mode is :news {
+      :usual(shifts.last_worked, shifts.tonight)
+    } else {
+      :on(shifts.last_worked)
+    },
+  )
 
   before = Load.new(book, shifts.round_before(mode))
   tonight = Load.new(book, :on(shifts.tonight))
@@ -192,7 +176,19 @@ pub fn Comparison.new(book: Book, shifts: Shifts, mode: Mode = :changes) -> Comp
   comparison
 }
 
-// A mailbox's two counts and its new orders are enough to tell whether its papers differ.
+// SPEC.md: a stop is marked as changed only when its papers differ between the two chosen nights.
+// It always is then, too.
+pub proof fn marks_are_changes(book: Book, comparison: Comparison, stop: Size) {
+  require comparison.is_for(book) and comparison.mode is :changes and stop < book.mailboxes.size
+
+  claim (comparison.marks_at(:mailbox(stop)) > 0) == any title in 0..book.titles.size {
+    copies_sent(book.subscriptions, :on(comparison.shifts.last_worked), stop, title)
+      != copies_sent(book.subscriptions, :on(comparison.shifts.tonight), stop, title)
+  }
+}
+
+// This only serves the proof of `Comparison.new`. A mailbox's two counts and its reordered accounts
+// are enough to tell whether its papers differ.
 proof fn mailbox_differs(
   book: Book,
   shifts: Shifts,
@@ -240,6 +236,14 @@ pub fn Comparison.marks_at(self, place: Place) -> Int {
     )
   }
 
+  prove every book: Book, at: Size {
+    if @is_for(book) and at < book.mailboxes.size {
+      @marked.has(at) == papers_differ(book, @shifts, @mode, at)
+    }
+  } by {
+    prove range_list(0, book.mailboxes.size)[at] == at
+  }
+
   match place {
     :route => @marked.size
     :street(at) => @marked_by_street[at]
@@ -251,14 +255,9 @@ pub fn Comparison.marks_at(self, place: Place) -> Int {
 fn differing(before: [Counts], after: [Counts], reordered: [List<Account>]) -> List<Size> {
   require before.size == after.size and before.size == reordered.size
 
+  // This only serves the proof of `Comparison.new`.
   claim result == range_list(0, before.size)
     .filter(at => before[at] != after[at] or not reordered[at].is_empty())
-  claim every at in 0..before.size {
-    result.has(at) == (before[at] != after[at] or not reordered[at].is_empty())
-  }
-
-  claim every at in result { at < before.size }
-  claim every i in 1..result.size { result[i - 1] < result[i] }
 
   var positions = List<Size>()
   for at, counts in before {
@@ -269,6 +268,7 @@ fn differing(before: [Counts], after: [Counts], reordered: [List<Account>]) -> L
 }
 
 fn histogram(values: [Size], size: Size) -> List<Int> {
+  // These only serve the proof of `Comparison.new`.
   claim result.size == size
   claim every at, count in result { count == values.count(value => value == at) }
 
@@ -320,6 +320,7 @@ pub fn Comparison.titles_reordered_at(self, place: Place) -> List<Size> {
 fn pair_up(before: [Int], tonight: [Int], kept: [Size]) -> List<Count> {
   require before.size == tonight.size
 
+  // These only serve the proof of `counts_at`.
   claim every count in result {
     count.title < tonight.size
       and count.before == before[count.title]

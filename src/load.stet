@@ -27,6 +27,7 @@ pub fn Load.at(self, place: Place) -> [Int] {
   }
 }
 
+// Returns whether there's a count for each place and each title.
 spec fn has_shape(rows: [Counts], places: Int, titles: Int) -> Bool {
   rows.size == places and every row in rows { row.size == titles }
 }
@@ -82,16 +83,9 @@ spec fn group_sum(mailboxes: [Counts], groups: [Size], group: Int, title: Int) -
 
 pub fn Load.new(book: Book, round: Round) -> Load {
   claim result.is_for(book, round)
-  claim has_shape(result.mailboxes, book.mailboxes.size, book.titles.size)
-  claim has_shape(result.entrances, book.entrances.size, book.titles.size)
-  claim has_shape(result.streets, book.streets.size, book.titles.size)
-  claim result.route.size == book.titles.size
 
-  claim every at, counts in result.mailboxes {
-    every title, count in counts { count == copies_sent(book.subscriptions, round, at, title) }
-  }
-
-  // An entrance, a street and the route each have the sum of their mailboxes.
+  // SPEC.md: the counts for a street equal the sum of its mailboxes. So do those for an entrance,
+  // and for the route.
   claim every at, counts in result.entrances {
     every title, count in counts {
       count == group_sum(result.mailboxes, book.mailboxes.map(box => box.entrance), at, title)
@@ -168,6 +162,7 @@ pub proof fn other_editions_change_nothing(
 }
 
 fn fill_mailboxes(book: Book, round: Round) -> List<Counts> {
+  // These only serve the proof of `Load.new`.
   claim has_shape(result, book.mailboxes.size, book.titles.size)
   claim every at, counts in result {
     every title, count in counts { count == copies_sent(book.subscriptions, round, at, title) }
@@ -197,6 +192,7 @@ fn fill_mailboxes(book: Book, round: Round) -> List<Counts> {
 fn add_up(mailboxes: [Counts], groups: [Size], group_count: Size, titles: Size) -> List<Counts> {
   proved require has_shape(mailboxes, groups.size, titles)
 
+  // These only serve the proof of `Load.new`.
   claim has_shape(result, group_count, titles)
   claim every at, counts in result {
     every title, count in counts { count == group_sum(mailboxes, groups, at, title) }

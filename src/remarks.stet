@@ -40,51 +40,104 @@ type Stop {
 
 fn Stop.remarks(self) -> List<Remark> {
   claim explain_stop(result, @book, @comparison.shifts, @comparison.mode, @mailbox)
+  claim never panics
 
-  // First comes "no edition". If that's the whole of a title's change, it needs no other cause.
-  var remarks = List<Remark>()
+  // First comes "no edition". A title is settled if that's the whole of its change.
   missed = @missed_papers()
-  for paper in missed {
-    remarks.push_unique(Remark { title: paper.title, reason: :no_edition(paper.night) })
-  }
-
+  var remarks = @no_edition_remarks(missed)
   settled = remarks.map(remark => remark.title).filter(title => @is_edition_alone(title, missed))
 
-  // Then each paper has its turn, in the book's order.
-  for at in @papers {
+  // Then come the reasons for each paper, and last, in the news, each different weekly order.
+  @add_paper_remarks(edit remarks, settled)
+  @add_order_remarks(edit remarks)
+  remarks
+}
+
+fn Stop.no_edition_remarks(self, missed: [MissedPaper]) -> List<Remark> {
+  proved require every paper in missed { @can_say(paper.remark()) }
+
+  claim @are_sound(result)
+  claim every remark in result { missed.any(paper => paper.title == remark.title) }
+
+  var remarks = List<Remark>()
+  for paper in missed { remarks.push_unique(paper.remark()) }
+  remarks
+}
+
+fn Stop.add_paper_remarks(self, edit remarks: List<Remark>, settled: [Size]) {
+  proved require @are_sound(remarks) and every title in settled { mention(remarks, title) }
+
+  claim @are_sound(remarks) and @explain_counts(remarks)
+  claim never panics
+
+  (shifts, mode) = (@comparison.shifts, @comparison.mode)
+  for done, at in @papers {
+    invariant @are_sound(remarks) and every title in settled { mention(remarks, title) }
+    invariant every earlier in @papers[..done] {
+      if @is_part_of_change(@book.subscriptions[earlier]) {
+        mention(remarks, @book.subscriptions[earlier].order.title)
+      }
+    }
+
     paper = @book.subscriptions[at]
-    title = paper.order.title
+    Order { title, home, .. } = paper.order
     is_cause = @is_part_of_change(paper) and not settled.has(title)
-    if @paper_reason(paper, is_cause) is some(why) {
+    if is_cause or is_in_force(paper, shifts.tonight, @mailbox) {
+      why = Reason.new(paper, @subscribers, shifts, mode, @mailbox)
+      prove why.is_true(@book, paper, shifts, mode, @mailbox)
+      prove @can_say(Remark { title, reason: why })
       remarks.push_unique(Remark { title, reason: why })
     }
 
-    if is_cause and @first_paper_reason(paper) is some(why) {
+    // "moved here" doesn't explain a copy that wouldn't have come to its home before either.
+    if is_cause and @mailbox != home and is_first_paper(paper, shifts, mode, @mailbox) {
+      why = @subscribers.why_begun(paper.order.account(), @mailbox)
+      prove why.is_true(@book, paper, shifts, mode, @mailbox)
+      prove @can_say(Remark { title, reason: why })
       remarks.push_unique(Remark { title, reason: why })
     }
   }
 
   prove every title in 0..@book.titles.size {
-    remarks.any(remark => remark.title == title)
-      or is_unchanged(@book.subscriptions, @comparison.shifts, @comparison.mode, @mailbox, title)
+    mention(remarks, title) or is_unchanged(@book.subscriptions, shifts, mode, @mailbox, title)
   } by {
-    change_has_cause(@book.subscriptions, @comparison.shifts, @comparison.mode, @mailbox, title)
+    change_has_cause(@book.subscriptions, shifts, mode, @mailbox, title)
+    prove (@difference(title) == 0)
+      == is_unchanged(@book.subscriptions, shifts, mode, @mailbox, title)
   }
+}
 
-  // Last, the news gives each different weekly order.
-  for account in @comparison.reordered[@mailbox] {
+// Adds what each household now takes, or that it takes nothing, where its weekly order is news.
+fn Stop.add_order_remarks(self, edit remarks: List<Remark>) {
+  proved require @are_sound(remarks) and @explain_counts(remarks)
+
+  claim explain_stop(remarks, @book, @comparison.shifts, @comparison.mode, @mailbox)
+  claim never panics
+
+  accounts = @comparison.reordered[@mailbox]
+  for done, account in accounts {
+    invariant @are_sound(remarks) and @explain_counts(remarks)
+    invariant every earlier in accounts[..done] {
+      any remark in remarks {
+        remark.gives_order(@book, earlier, @comparison.shifts, @mailbox)
+      }
+    }
+
     why = @subscribers.what_remains(account, @mailbox)
     remarks.push_unique(Remark { title: account.title, reason: why })
   }
-
-  remarks
 }
 
 // Copies that would have come to a stop on a night, if only they had had an edition.
 data MissedPaper { title: Size, night: Date, copies: Copies }
 
+fn MissedPaper.remark(self) -> Remark { Remark { title: @title, reason: :no_edition(@night) } }
+
 // Leaves out the titles whose count is the same on both nights.
 fn Stop.missed_papers(self) -> List<MissedPaper> {
+  claim every paper in result { paper.title < @book.titles.size and @can_say(paper.remark()) }
+  claim never panics
+
   var missed = List<MissedPaper>()
   for at in @papers {
     paper = @book.subscriptions[at]
@@ -102,7 +155,9 @@ fn Stop.missed_papers(self) -> List<MissedPaper> {
 // Returns whether the missed copies of a title are the whole difference in its count.
 fn Stop.is_edition_alone(self, title: Size, missed: [MissedPaper]) -> Bool {
   var copies: i128 = 0
-  for paper in missed {
+  for done, paper in missed {
+    invariant 0 <= copies <= done * 1_000_000_000
+
     if paper.title == title { copies += paper.copies }
   }
 
@@ -122,25 +177,6 @@ fn Stop.is_part_of_change(self, paper: Subscription) -> Bool {
     and has_come_or_gone(paper, @comparison.shifts, @comparison.mode, @mailbox)
 }
 
-// Says why a paper has come or gone. A hold, a move or a forward that's in force is mentioned even
-// if it's no cause of a change.
-fn Stop.paper_reason(self, paper: Subscription, is_cause: Bool) -> Reason? {
-  (shifts, mode) = (@comparison.shifts, @comparison.mode)
-  if not is_cause and not is_in_force(paper, shifts.tonight, @mailbox) { return none }
-  Reason.new(paper, @subscribers, shifts, mode, @mailbox)
-}
-
-// Says at a cabin that a moved paper's line has begun. "moved here" alone doesn't explain a copy
-// that wouldn't have come to its home before either.
-fn Stop.first_paper_reason(self, paper: Subscription) -> Reason? {
-  is_moved = paper.order.home != @mailbox
-  if is_moved and is_first_paper(paper, @comparison.shifts, @comparison.mode, @mailbox) {
-    @subscribers.why_begun(paper.order.account(), @mailbox)
-  } else {
-    none
-  }
-}
-
 // Returns, for each mailbox, the papers that it may have something to say about: its own, and those
 // that are addressed to it on either round. Each is there once, in the book's order.
 fn papers_by_stop(book: Book, shifts: Shifts, mode: Mode) -> List<List<Size>> {
@@ -149,6 +185,19 @@ fn papers_by_stop(book: Book, shifts: Shifts, mode: Mode) -> List<List<Size>> {
 
   var papers = List.filled(book.mailboxes.size, List<Size>())
   for at, paper in book.subscriptions {
+    invariant papers.size == book.mailboxes.size
+    invariant every listed in papers {
+      every earlier in listed { earlier < at }
+    }
+
+    invariant every mailbox, listed in papers {
+      every earlier in 0..at {
+        if has_come_or_gone(book.subscriptions[earlier], shifts, mode, mailbox) {
+          listed.has(earlier)
+        }
+      }
+    }
+
     home = paper.order.home
     before = shifts.round_before(mode).addressed_to(paper) else home
     tonight = paper.addressed_to(shifts.tonight) else home
@@ -176,10 +225,7 @@ spec fn explain_stop(
   mailbox: Size,
 ) -> Bool {
   are_sound(said, book, shifts, mode, mailbox)
-    and every title in 0..book.titles.size {
-      said.any(remark => remark.title == title)
-        or is_unchanged(book.subscriptions, shifts, mode, mailbox, title)
-    }
+    and explain_counts(said, book, shifts, mode, mailbox)
     and every account: Account {
       if is_news(account, book, shifts, mode, mailbox) {
         any remark in said { remark.gives_order(book, account, shifts, mailbox) }
@@ -193,6 +239,21 @@ spec fn are_sound(said: [Remark], book: Book, shifts: Shifts, mode: Mode, mailbo
     remark.is_true(book, shifts, mode, mailbox) and said.count(other => other == remark) == 1
   }
 }
+
+// Returns whether each title whose count differs has a remark.
+spec fn explain_counts(
+  said: [Remark],
+  book: Book,
+  shifts: Shifts,
+  mode: Mode,
+  mailbox: Size,
+) -> Bool {
+  every title in 0..book.titles.size {
+    mention(said, title) or is_unchanged(book.subscriptions, shifts, mode, mailbox, title)
+  }
+}
+
+spec fn mention(said: [Remark], title: Int) -> Bool { said.any(remark => remark.title == title) }
 
 spec fn Remark.is_true(self, book: Book, shifts: Shifts, mode: Mode, mailbox: Size) -> Bool {
   any account: Account {
@@ -225,6 +286,18 @@ spec fn is_unchanged(
 }
 
 // The rest only serves the proof.
+
+spec fn Stop.can_say(self, remark: Remark) -> Bool {
+  remark.is_true(@book, @comparison.shifts, @comparison.mode, @mailbox)
+}
+
+spec fn Stop.are_sound(self, said: [Remark]) -> Bool {
+  are_sound(said, @book, @comparison.shifts, @comparison.mode, @mailbox)
+}
+
+spec fn Stop.explain_counts(self, said: [Remark]) -> Bool {
+  explain_counts(said, @book, @comparison.shifts, @comparison.mode, @mailbox)
+}
 
 // Returns whether these are positions of subscriptions, among them each that has come to a mailbox
 // or gone from it.

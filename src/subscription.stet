@@ -37,7 +37,8 @@ pub type Subscription {
   pub readonly history: Frozen<History>?,
   pub readonly detours: List<Detour> = [],
 }
-  // A paper is never sent to two addresses on one night, even under a hold.
+  // SPEC.md: a redirected paper is at exactly one address on any night. It's never sent to two,
+  // even under a hold, and `addressed_to` claims that it goes to the one that it was sent to.
   claim every a in @detours {
     every b in @detours { not a.clashes_with(b) }
   }
