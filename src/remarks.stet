@@ -185,7 +185,6 @@ fn papers_by_stop(book: Book, shifts: Shifts, mode: Mode) -> List<List<Size>> {
 
   var papers = List.filled(book.mailboxes.size, List<Size>())
   for at, paper in book.subscriptions {
-    invariant papers.size == book.mailboxes.size
     invariant every listed in papers {
       every earlier in listed { earlier < at }
     }

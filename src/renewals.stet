@@ -41,8 +41,6 @@ pub fn join(lines: [Order]) -> List<Order> {
     invariant keep_papers(orders, lines)
 
     while orders[at] is some(order) and order.span.last is some(last) {
-      invariant keep_papers(orders, lines)
-
       edit candidates = unjoined.get(start_on(order, last.day_number() + 1)) else break
       next = candidates.pop() else break
       renewal = orders[next] else panic("a line renews only one other")

@@ -102,7 +102,6 @@ pub fn reordered_by_stop(book: Book, last_worked: Date, tonight: Date) -> List<L
   by_home = reordered_by_home(book, last_worked, tonight)
   var by_stop = by_home
   for done, paper in book.subscriptions {
-    invariant by_stop.size == book.mailboxes.size
     invariant every at, listed in by_stop {
       every account: Account {
         listed.has(account)
