@@ -38,6 +38,7 @@ type Stop {
   claim @subscribers.is_for(@book, @comparison.shifts, @comparison.mode)
   claim include_changes(@papers, @book, @comparison.shifts, @comparison.mode, @mailbox)
 
+// Returns the stop's remarks in their order. The claims on its steps only serve its own proof.
 fn Stop.remarks(self) -> List<Remark> {
   claim explain_stop(result, @book, @comparison.shifts, @comparison.mode, @mailbox)
   claim never panics
@@ -64,6 +65,8 @@ fn Stop.no_edition_remarks(self, missed: [MissedPaper]) -> List<Remark> {
   remarks
 }
 
+// Adds, in the book's order, why each paper that's a cause of a change has come or gone. A hold, a
+// move or a forward that's in force is mentioned even if it has changed nothing.
 fn Stop.add_paper_remarks(self, edit remarks: List<Remark>, settled: [Size]) {
   proved require @are_sound(remarks) and every title in settled { mention(remarks, title) }
 
