@@ -76,3 +76,13 @@ test "the news list has the pocket list's layout and notes, and leaves out the r
     .pocket_list()
     .contains("OAK\n9\n(Door code 4471)\n[ ] Ann\n")
 }
+
+const readme: [u8] = embed "../README.md"
+const elm: [u8] = embed "../sample/elm.txt"
+
+test "README.md shows its example's book, and the list that it prints" {
+  book = elm.utf8_lossy()
+  for shown in [book, app_for(book, night(6).against(4)).pocket_list()] {
+    expect readme.contains("```text\n{shown}```")
+  }
+}
