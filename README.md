@@ -86,14 +86,14 @@ Stet's prover shows that these rules hold for any book and any two nights.
 - **Each paper goes to the right place.** It's due between its dates, on its weekdays. A paper that's held, is forwarded or has no edition goes to no mailbox. Any other that's due goes to the one mailbox that it was moved to, or else home. A hold, a move or a forward applies to just the papers that it's for, and one that applies to none or sends a paper to a second place is refused.
 - **The counts add up.** A mailbox's count is exactly the copies that go to it, and an entrance, a street and the route each have the sum of their mailboxes. Joining renewals changes nobody's copies, and one title's missing editions change no count of another.
 - **The marks and the lists are exact.** A mailbox is marked just when it has changed, or has news. Each list has the marked stops and no others, in walking order and under their own headings. A stop that the news list leaves out gets just its usual papers.
-- **The usual papers follow the rules given below.** If a stop had a household's paper on a weekday that has stayed in the order, and has had every paper since, then that weekday's paper is expected there, however the lines have changed.
+- **The usual papers follow the rules given below.** If a stop had a household's paper on a weekday that has stayed in the order, and has had every paper since, then it's expected to get the paper of each line for that weekday whose dates include the night last worked, however the lines have changed.
 - **The reasons are true.** Each title that has changed or has news at a mailbox has a reason. Every reason is true of a paper there, and so is the end that it gives, and none is given twice. Working them out can't panic, which isn't proved of the rest of the program.
 - **The browser stays in step.** Its counts, marks and reasons are always those of its book, its two nights and its view. The only file that's written is the saved list, and only after the system has said that it isn't the book.
 
 The proofs begin once the book's lines have been read, and end before anything is put into words or drawn. So these things are only tested:
 
 - Reading the book is only tested, including which mailbox an address names, which forwarding addresses are refused and finding every renewal.
-- So are the wording of counts and reasons, the text of the lists, the screen and its keys, and taking the nights from the command line or the clock.
+- So are the wording of counts and reasons, the text of the lists, the screen and its keys, that the saved list is the one that was shown, and taking the nights from the command line or the clock.
 - It's only tested that the reasons include the cause of a change and come in their order, that a hold or a move is mentioned when the count hasn't changed, and that "now takes" always has a line to list.
 - It's only tested that a carrier who works every night finds a stop on the news list when its paper stops coming. Looking back past the calendar's first date is only tested too.
 
